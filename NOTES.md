@@ -1,0 +1,15 @@
+# Notes
+
+## Open questions about the spec
+- **Does a dependency carry through a chain?** Taken as yes. If panels depend on figures and figures on chapters, a chapter resets both. Otherwise a chapter's first panel could be 4.0.3.
+- **Does an unnumbered item reset anything?** Taken as no. It has no label, and the items after it are numbered as if it weren't there.
+- **What does a skipped level show?** Taken as 0, so a third-level item straight after 2 is 2.0.1. Showing 2.1.1 would make duplicates that no restart asked for.
+- **Are clause 1.2 and figure 1.2 the same label?** Taken as no. A lookup names a counter.
+
+## Rules that must always hold
+1. Every label is the one that I'd get by counting from the beginning.
+2. An item resets only its counter's deeper levels, and the counters declared to depend on it.
+3. If I refresh just the reported stretches after an edit, no stale label is left on my display.
+4. Looking up a label gives me every item that bears it, duplicates included, and no other.
+5. An edit changes only the items that I named, and a refused edit changes nothing.
+6. A long document stays quick: labels, lookups and edits don't scan from the start.
