@@ -1,0 +1,87 @@
+// Sums up what a run of items does to one slot's number, so that the run can be skipped.
+
+// A count can start this high and still not overflow, however many items follow.
+pub type Start = Int where 0 <= it <= 1 << 62
+
+// What one item does to one slot's number. An item in that slot advances or restarts it, and an
+// item elsewhere keeps or resets it.
+pub type Effect = keep | advance | restart(Start) | reset
+
+pub fn Effect.applied_to(self, number: Int) -> Int {
+  match self {
+    :keep => number
+    :advance => number + 1
+    :restart(start) => start
+    :reset => 0
+  }
+}
+
+// A run's first restart or reset pins the number: from there on, it doesn't depend on what came
+// before the run. These are the lowest, the highest and the last of its values from there on.
+data Pinned { low: Int, high: Int, last: Int }
+
+// The default is the tally of an empty run.
+pub type Tally {
+  // Whether any of the run's numbered items are in this slot.
+  has_item: Bool = false,
+  // How often the number advances before it's pinned.
+  added: Int = 0,
+  pinned: Pinned? = none,
+}
+
+pub fn Tally.empty() -> Tally { Tally {} }
+
+pub fn Tally.of(effect: Effect) -> Tally {
+  match effect {
+    :keep => Tally {}
+    :advance => Tally { has_item: true, added: 1 }
+    :restart(start) => Tally { has_item: true, pinned: pinned_at(start) }
+    :reset => Tally { pinned: pinned_at(0) }
+  }
+}
+
+fn pinned_at(number: Int) -> Pinned { Pinned { low: number, high: number, last: number } }
+
+// Returns the tally of this run followed by another.
+pub fn Tally.then(self, next: Tally) -> Tally {
+  has_item = @has_item or next.has_item
+  first = @pinned else return Tally { has_item, added: @added + next.added, pinned: next.pinned }
+
+  peak = first.last + next.added
+  second = next.pinned else pinned_at(peak)
+  pinned = Pinned {
+    low: min(first.low, second.low),
+    high: max(max(first.high, peak), second.high),
+    last: second.last,
+  }
+
+  Tally { has_item, added: @added, pinned }
+}
+
+// Returns the number after the run, given the number before it.
+pub fn Tally.applied_to(self, number: Int) -> Int {
+  if @pinned is some(pinned) { pinned.last } else { number + @added }
+}
+
+// Returns false only if the number is never `wanted` during the run, given the number before it.
+pub fn Tally.may_reach(self, number: Int, wanted: Int) -> Bool {
+  number <= wanted <= number + @added
+    or (@pinned is some(pinned) and pinned.low <= wanted <= pinned.high)
+}
+
+// What a search can look for: a numbered item in the slot, or an item that pins its number.
+pub type Event = item | pin
+
+pub fn Effect.is_a(self, event: Event) -> Bool {
+  match event {
+    :item => self is :advance | :restart(_)
+    :pin => self is :restart(_) | :reset
+  }
+}
+
+pub fn Tally.has(self, event: Event) -> Bool {
+  match event {
+    :item => @has_item
+    :pin => @pinned is not none
+  }
+}
