@@ -59,7 +59,14 @@ pub fn Tree.number_after(self, count: Size, slot: Size, before: Int, scheme: Sch
 }
 
 // Replaces the entries in start..end with new ones.
-pub fn Tree.spliced(
+pub fn Tree.splice(edit self, start: Size, end: Size, take added: List<Entry<T>>, scheme: Scheme) {
+  require start <= end <= @size
+
+  whole = replace(edit self, Tree { size: 0, height: 0, tallies: [], body: :leaf([]) })
+  self = whole.spliced(start, end, added, scheme)
+}
+
+fn Tree.spliced(
   take self,
   start: Size,
   end: Size,

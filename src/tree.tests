@@ -37,7 +37,7 @@ test "splices of any size keep the order, the balance and the numbers" {
     end = start + rng.below(min(plain.size - start + 1, 1 << rng.below(11)))
     added = entries_from(step * 1000, rng.below(1 << rng.below(11)))
     plain = plain[..start] + added + plain[end..]
-    tree = tree.spliced(start, end, added, scheme)
+    tree.splice(start, end, added, scheme)
     expect tree.size == plain.size and tree.is_in_shape()
   }
 
@@ -56,7 +56,7 @@ test "inserting at one end keeps the tree balanced" {
   var tree = Tree<Int>.of([], scheme)
   for count in 0..2000 {
     position = if is_at_top { 0 } else { count }
-    tree = tree.spliced(position, position, entries_from(count, 1), scheme)
+    tree.splice(position, position, entries_from(count, 1), scheme)
   }
 
   expect tree.is_in_shape() and tree.height <= 8
@@ -65,9 +65,7 @@ test "inserting at one end keeps the tree balanced" {
 test "leaves are merged as their entries are removed" {
   scheme = outline()
   var tree = Tree.of(entries_from(0, 64 * leaf_capacity), scheme)
-  for kept in 1..=64 {
-    tree = tree.spliced(kept, kept + leaf_capacity - 1, [], scheme)
-  }
+  for kept in 1..=64 { tree.splice(kept, kept + leaf_capacity - 1, [], scheme) }
 
   expect tree.size == 64 and tree.leaf_count() <= 8
 }

@@ -1,0 +1,90 @@
+fn clause(level: Int, mark: Mark = :next) -> Item<Text> {
+  Item { counter: "clause", level, mark, value: "a clause" }
+}
+
+fn plain(counter: Str) -> Item<Text> { Item { counter, value: "a {counter}" } }
+
+fn document(take items: List<Item<Text>>) -> Sequence<Text> {
+  var sequence = Sequence<Text>.new([
+    Counter { name: "clause", levels: 3 },
+    Counter { name: "figure", within: Anchor { counter: "clause" } },
+    Counter { name: "step", reset_by: [Anchor { counter: "clause", level: 2 }] },
+    Counter { name: "table" },
+  ])
+
+  sequence.splice(0, 0, items)
+  sequence
+}
+
+fn Sequence.labels_text(self) -> Text {
+  texts = List.filled_by(@size(), position => @label(position).map(found => "{found}") else "-")
+  texts.join(" ")
+}
+
+test "an item resets the deeper levels" {
+  sequence = document([clause(1), clause(2), clause(3), clause(3), clause(2), clause(1), clause(2)])
+  expect sequence.labels_text() == "1 1.1 1.1.1 1.1.2 1.2 2 2.1"
+}
+
+test "a skipped level shows as 0" {
+  expect document([clause(2), clause(1), clause(3)]).labels_text() == "0.1 1 1.0.1"
+}
+
+test "a restart sets its own level, and the count goes on from there" {
+  sequence = document([clause(1), clause(2, :restart(7)), clause(2), clause(1, :restart(0))])
+  expect sequence.labels_text() == "1 1.7 1.8 0"
+}
+
+test "the highest restart can be counted on from" {
+  sequence = document([clause(1, :restart(1 << 62)), clause(1)])
+  expect sequence.labels_text() == "4611686018427387904 4611686018427387905"
+  expect Start.of((1 << 62) + 1) is none and Start.of(-1) is none
+}
+
+test "an unnumbered item neither counts nor resets" {
+  sequence = document([clause(1), clause(2), clause(1, :unnumbered), clause(2), clause(1)])
+  expect sequence.labels_text() == "1 1.1 - 1.2 2"
+}
+
+test "a counter is reset only by the levels that it depends on" {
+  others = [plain("figure"), plain("step"), plain("table")]
+  var items = List<Item<Text>>()
+  for level in [1, 3, 2, 1] { items += [clause(level)] + others }
+  expect document(items).labels_text() == "1 1.1 1 1 1.0.1 1.2 2 2 1.1 1.3 1 3 2 2.1 1 4"
+}
+
+test "labels follow each kind of edit" {
+  var sequence = document([clause(1), clause(2), plain("figure")])
+  sequence.insert(0, clause(1))
+  expect sequence.labels_text() == "1 2 2.1 2.1"
+  sequence.set(2, clause(1))
+  expect sequence.labels_text() == "1 2 3 3.1"
+  sequence.remove(1)
+  sequence.push(plain("figure"))
+  expect sequence.labels_text() == "1 2 2.1 2.2"
+  expect sequence.item(3) == plain("figure")
+}
+
+test "a position that has no item is refused" {
+  position = each(-1, 2, Int.max_value(), Int.min_value())
+  var sequence = document([clause(1), clause(2)])
+  expect sequence.item(position) fails NoItem { position, size: 2 }
+  expect sequence.label(position) fails NoItem { .. }
+  expect sequence.set(position, clause(1)) fails NoItem { .. }
+  expect sequence.remove(position) fails NoItem { .. }
+  expect sequence.labels_text() == "1 1.1"
+}
+
+test "a refused splice changes nothing" {
+  var sequence = document([clause(1), clause(2)])
+  expect sequence.insert(3, clause(1)) fails OutOfRange { start: 3, end: 3, size: 2 }
+  expect sequence.splice(-1, 1, []) fails OutOfRange { .. }
+  expect sequence.splice(2, 1, []) fails OutOfRange { .. }
+  expect sequence.splice(0, 2, [clause(1), plain("map")]) fails :unknown_counter("map")
+  expect sequence.splice(0, 2, [clause(1), clause(4)]) fails :unknown_level("clause", 4)
+  expect sequence.push(clause(0)) fails :unknown_level("clause", 0)
+  expect sequence.labels_text() == "1 1.1"
+}
+
+expect "{OutOfRange { start: 1, end: 3, size: 2 }}" == "1..3 isn't within a sequence of size 2"
+expect "{NoItem { position: 2, size: 2 }}" == "a sequence of size 2 has no item at position 2"

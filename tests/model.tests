@@ -1,0 +1,48 @@
+// A slow and plain reading of the spec, which counts from the beginning. It works from the
+// declarations themselves, and calls none of the package's code.
+import numbering { Anchor, Counter, Item }
+
+// Returns each item's numbers, or none if it's unnumbered.
+pub fn labels(counters: [Counter], items: [Item<Int>]) -> List<List<Int>?> {
+  var counts = Map.of(counters, counter => (counter.name, List.filled(counter.levels, 0)))
+  var found = List<List<Int>?>()
+  for item in items {
+    if item.mark is :unnumbered {
+      found.push(none)
+      continue
+    }
+
+    edit own = counts.get(item.counter) else panic("the test uses declared counters")
+    own[item.level - 1] = if item.mark is :restart(start) { start } else { own[item.level - 1] + 1 }
+    own[item.level..].fill(0)
+    for counter in counters {
+      if depends_on(counters, counter, item) {
+        counts[counter.name] = List.filled(counter.levels, 0)
+      }
+    }
+
+    found.push(numbers(counters, counts, item.counter, item.level))
+  }
+
+  found
+}
+
+fn named(counters: [Counter], name: Str) -> Counter {
+  counters.first_where(counter => counter.name == name) else panic("the counter is declared")
+}
+
+fn depends_on(counters: [Counter], counter: Counter, item: Item<Int>) -> Bool {
+  (counter.within is some(within) and is_under(counters, within, item))
+    or counter.reset_by.any(anchor => is_under(counters, anchor, item))
+}
+
+fn is_under(counters: [Counter], anchor: Anchor, item: Item<Int>) -> Bool {
+  (anchor.counter == item.counter and item.level <= anchor.level)
+    or depends_on(counters, named(counters, anchor.counter), item)
+}
+
+fn numbers(counters: [Counter], counts: Map<Text, List<Int>>, name: Str, level: Int) -> List<Int> {
+  own = copy (counts.get(name) else panic("the counter is declared"))[..level]
+  anchor = named(counters, name).within else return own
+  numbers(counters, counts, anchor.counter, anchor.level) + own
+}

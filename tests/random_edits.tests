@@ -1,0 +1,74 @@
+// Makes random edits under random declarations, and compares the package with the model.
+import numbering { Anchor, Counter, Item, Mark, Sequence }
+import random { Rng }
+import ./model
+
+fn random_anchor(edit rng: Rng, counters: [Counter]) -> Anchor {
+  counter = counters[rng.below(counters.size)]
+  Anchor { counter: counter.name, level: 1 + rng.below(counter.levels) }
+}
+
+fn random_counters(edit rng: Rng) -> List<Counter> {
+  var counters = List<Counter>()
+  for index in 0..1 + rng.below(4) {
+    var counter = Counter { name: "counter {index}", levels: 1 + rng.below(3) }
+    if index > 0 {
+      if rng.below(2) == 0 { counter.within = random_anchor(edit rng, counters) }
+      for _ in 0..rng.below(3) { counter.reset_by.push(random_anchor(edit rng, counters)) }
+    }
+
+    counters.push(counter)
+  }
+
+  counters
+}
+
+// One item in `rarity` is a restart, and as many are unnumbered. A high rarity also favors the last
+// counter's deepest level, which gives long runs that nothing resets.
+fn random_item(edit rng: Rng, counters: [Counter], rarity: Int) -> Item<Int> {
+  last = counters[counters.size - 1]
+  anchor = if rng.below(rarity) < 4 {
+    random_anchor(edit rng, counters)
+  } else {
+    Anchor { counter: last.name, level: last.levels }
+  }
+
+  mark: Mark = match rng.below(rarity) {
+    0 => :restart(rng.below(5))
+    1 => :unnumbered
+    else => :next
+  }
+
+  Item { counter: anchor.counter, level: anchor.level, mark, value: rng.below(1_000_000) }
+}
+
+// Usually 0 or 1, and sometimes enough to fill several leaves.
+fn random_count(edit rng: Rng) -> Size {
+  rng.below(if rng.below(4) == 0 { 150 } else { 2 })
+}
+
+fn expect_items(sequence: Sequence<Int>, items: [Item<Int>], labels: [List<Int>?]) {
+  expect sequence.size() == items.size
+  for position, item in items {
+    expect sequence.item(position) == item
+    expect sequence.label(position)?.numbers == labels[position]
+  }
+}
+
+test "any edits leave what counting from the beginning finds" (seed: u32) {
+  var rng = random.new(seed)
+  counters = random_counters(edit rng)
+  rarity = 4 << rng.below(6)
+  var sequence = Sequence<Int>.new(counters), items = List<Item<Int>>()
+  for step in 0..12 {
+    start = rng.below(items.size + 1)
+    end = min(start + random_count(edit rng), items.size)
+    count = if step == 0 { rng.below(300) } else { random_count(edit rng) }
+    added = List.filled_by(count, _ => random_item(edit rng, counters, rarity))
+
+    sequence.splice(start, end, added)
+    items = items[..start] + added + items[end..]
+    labels = model.labels(counters, items)
+    expect_items(sequence, items, labels)
+  }
+}
