@@ -65,6 +65,13 @@ pub fn Sequence.label(self, position: Int) -> Label? fails NoItem {
   Label { numbers: shown.map(slot => @tree.number_after(position + 1, slot, 0, @scheme)) }
 }
 
+// Returns the positions of all of a counter's items that bear a label, in order. Restarts and
+// resets can give several items the same one.
+pub fn Sequence.find(self, counter: Str, wanted: Label) -> List<Size> fails CounterError {
+  slot = @scheme.slot_showing(counter, wanted.numbers.size) else return []
+  @tree.find(slot, wanted.numbers, @scheme)
+}
+
 // Adds an item at the end.
 pub fn Sequence.push(edit self, take item: Item<T>) fails CounterError {
   @replace_entries(@size(), @size(), to_entries([item], @scheme))

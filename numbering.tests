@@ -65,6 +65,32 @@ test "labels follow each kind of edit" {
   expect sequence.item(3) == plain("figure")
 }
 
+fn Sequence.find_text(self, counter: Str, text: Str) -> List<Size> {
+  @find(counter, Label.parse(text) else panic("the test gives a label"))
+}
+
+test "a lookup returns every item that a restart gave the label" {
+  sequence = document([clause(1), clause(2), clause(1), clause(1, :restart(1)), clause(2)])
+  expect sequence.find_text("clause", "1") == [0, 3]
+  expect sequence.find_text("clause", "1.1") == [1, 4]
+  expect sequence.find_text("clause", "2") == [2]
+}
+
+test "a lookup leaves out other counters, unnumbered items and skipped levels" {
+  sequence = document([clause(1), clause(3), clause(2), clause(2, :unnumbered), plain("figure")])
+  expect sequence.find_text("clause", "1.1") == [2]
+  expect sequence.find_text("figure", "1.1") == [4]
+  expect sequence.find_text("clause", each("1.0", "2", "1.1.1.1")) == []
+  expect sequence.find_text("figure", "1") == []
+}
+
+test "a label that no item could bear finds nothing, but an unknown counter is refused" {
+  sequence = document([clause(1)])
+  expect sequence.find("clause", Label { numbers: [] }) == []
+  expect sequence.find("clause", Label { numbers: [each(Int.min_value(), Int.max_value())] }) == []
+  expect sequence.find_text("map", "1") fails :unknown_counter("map")
+}
+
 test "a position that has no item is refused" {
   position = each(-1, 2, Int.max_value(), Int.min_value())
   var sequence = document([clause(1), clause(2)])

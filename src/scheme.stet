@@ -81,6 +81,13 @@ pub fn Scheme.slot_of(self, counter: Str, level: Int) -> Size fails CounterError
     else fail :unknown_level(counter, level)
 }
 
+// Returns the counter's slot whose labels have this many numbers, if it has one.
+pub fn Scheme.slot_showing(self, counter: Str, count: Size) -> Size? fails CounterError {
+  if not @has_counter(counter) { fail :unknown_counter(counter) }
+
+  @slots.find_where(slot => slot.counter == counter and slot.shown.size == count)
+}
+
 // Whether a numbered item in `source` puts the number in `target` back to 0.
 pub fn Scheme.resets(self, source: Size, target: Size) -> Bool {
   source < target and @slots[target].is_reset_by[source]

@@ -1,6 +1,9 @@
 // Holds the entries in order, in an AVL tree whose leaves are short lists. No number is stored.
 // Each subtree has a tally for each slot instead, so an edit only touches one or two paths from the
 // root, however many labels it changes.
+
+part lookup
+
 import ./entry { Entry }
 import ./scheme { Scheme }
 import ./tally { Tally }

@@ -1,5 +1,5 @@
 // Makes random edits under random declarations, and compares the package with the model.
-import numbering { Anchor, Counter, Item, Mark, Sequence }
+import numbering { Anchor, Counter, Item, Label, Mark, Sequence }
 import random { Rng }
 import ./model
 
@@ -55,6 +55,33 @@ fn expect_items(sequence: Sequence<Int>, items: [Item<Int>], labels: [List<Int>?
   }
 }
 
+// Looks up an item's label under every counter, and the labels that are one away from it.
+fn expect_lookups(
+  sequence: Sequence<Int>,
+  counters: [Counter],
+  items: [Item<Int>],
+  labels: [List<Int>?],
+  near: [Int],
+) {
+  var tries: List<List<Int>> = [copy near]
+  for index in 0..near.size {
+    var numbers = copy near
+    numbers[index] += 1
+    tries.push(numbers)
+  }
+
+  for counter in counters {
+    for numbers in tries {
+      var bearers = List<Size>()
+      for position, item in items {
+        if item.counter == counter.name and labels[position] == numbers { bearers.push(position) }
+      }
+
+      expect sequence.find(counter.name, Label { numbers }) == bearers
+    }
+  }
+}
+
 test "any edits leave what counting from the beginning finds" (seed: u32) {
   var rng = random.new(seed)
   counters = random_counters(edit rng)
@@ -70,5 +97,8 @@ test "any edits leave what counting from the beginning finds" (seed: u32) {
     items = items[..start] + added + items[end..]
     labels = model.labels(counters, items)
     expect_items(sequence, items, labels)
+    if rng.choice(labels) is some(some(near)) {
+      expect_lookups(sequence, counters, items, labels, near)
+    }
   }
 }
