@@ -1,10 +1,12 @@
 // An editable sequence of leveled items, such as clauses, figures and steps, that derives labels
 // such as 3.2.1 on demand.
 //
-// Positions start at 0, and levels at 1. A call that's refused changes nothing.
+// Positions start at 0, and levels at 1. A call that's refused changes nothing. Each edit returns
+// the stretches that hold its new items and all the items whose labels it changed.
 
 pub module
 
+import ./src/changes
 import ./src/entry { Entry }
 import ./src/label
 import ./src/scheme { Scheme }
@@ -17,6 +19,7 @@ pub type CounterError = scheme.CounterError
 pub type Label = label.Label
 pub type Mark = entry.Mark
 pub type Start = tally.Start
+pub type Stretch = changes.Stretch
 
 // The value is the caller's own, such as a heading's text.
 pub data Item<T: Owned> { counter: Text, level: Int = 1, mark: Mark = :next, value: T }
@@ -73,37 +76,43 @@ pub fn Sequence.find(self, counter: Str, wanted: Label) -> List<Size> fails Coun
 }
 
 // Adds an item at the end.
-pub fn Sequence.push(edit self, take item: Item<T>) fails CounterError {
+pub fn Sequence.push(edit self, take item: Item<T>) -> List<Stretch> fails CounterError {
   @replace_entries(@size(), @size(), to_entries([item], @scheme))
 }
 
 // Adds an item, which then has this position.
-pub fn Sequence.insert(edit self, position: Int, take item: Item<T>)
+pub fn Sequence.insert(edit self, position: Int, take item: Item<T>) -> List<Stretch>
     fails OutOfRange | CounterError {
   @splice(position, position, [item])
 }
 
 // Replaces an item, as when its level or its mark changes.
-pub fn Sequence.set(edit self, position: Int, take item: Item<T>) fails NoItem | CounterError {
+pub fn Sequence.set(edit self, position: Int, take item: Item<T>) -> List<Stretch>
+    fails NoItem | CounterError {
   @check_item(position)
   @replace_entries(position, position + 1, to_entries([item], @scheme))
 }
 
-pub fn Sequence.remove(edit self, position: Int) fails NoItem {
+pub fn Sequence.remove(edit self, position: Int) -> List<Stretch> fails NoItem {
   @check_item(position)
   @replace_entries(position, position + 1, [])
 }
 
 // Replaces the items in start..end with any number of others. This is the quick way to load, paste
 // or cut many items.
-pub fn Sequence.splice(edit self, start: Int, end: Int, take items: List<Item<T>>)
+pub fn Sequence.splice(edit self, start: Int, end: Int, take items: List<Item<T>>) -> List<Stretch>
     fails OutOfRange | CounterError {
   if not 0 <= start <= end <= @size() { fail OutOfRange { start, end, size: @size() } }
   @replace_entries(start, end, to_entries(items, @scheme))
 }
 
-fn Sequence.replace_entries(edit self, start: Size, end: Size, take added: List<Entry<T>>) {
-  @tree.splice(start, end, added, @scheme)
+fn Sequence.replace_entries(
+  edit self,
+  start: Size,
+  end: Size,
+  take added: List<Entry<T>>,
+) -> List<Stretch> {
+  changes.splice(edit @tree, start, end, added, @scheme)
 }
 
 fn Sequence.check_item(self, position: Int) fails NoItem {

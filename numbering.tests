@@ -12,7 +12,7 @@ fn document(take items: List<Item<Text>>) -> Sequence<Text> {
     Counter { name: "table" },
   ])
 
-  sequence.splice(0, 0, items)
+  _ = sequence.splice(0, 0, items)
   sequence
 }
 
@@ -55,12 +55,12 @@ test "a counter is reset only by the levels that it depends on" {
 
 test "labels follow each kind of edit" {
   var sequence = document([clause(1), clause(2), plain("figure")])
-  sequence.insert(0, clause(1))
+  _ = sequence.insert(0, clause(1))
   expect sequence.labels_text() == "1 2 2.1 2.1"
-  sequence.set(2, clause(1))
+  _ = sequence.set(2, clause(1))
   expect sequence.labels_text() == "1 2 3 3.1"
-  sequence.remove(1)
-  sequence.push(plain("figure"))
+  _ = sequence.remove(1)
+  _ = sequence.push(plain("figure"))
   expect sequence.labels_text() == "1 2 2.1 2.2"
   expect sequence.item(3) == plain("figure")
 }
@@ -89,6 +89,42 @@ test "a label that no item could bear finds nothing, but an unknown counter is r
   expect sequence.find("clause", Label { numbers: [] }) == []
   expect sequence.find("clause", Label { numbers: [each(Int.min_value(), Int.max_value())] }) == []
   expect sequence.find_text("map", "1") fails :unknown_counter("map")
+}
+
+fn stretch(counter: Str, start: Size, end: Size) -> Stretch { Stretch { counter, start, end } }
+
+test "a report stops at the item that resets the count" {
+  var sequence = document([clause(1), clause(2), clause(3), clause(2), clause(1), clause(2)])
+  expect sequence.insert(1, clause(2)) == [stretch("clause", 1, 5)]
+}
+
+test "a report stops at a restart, but a deeper restart doesn't hide a changed chapter" {
+  var sequence = document([clause(1), clause(2, :restart(5)), clause(1, :restart(9)), clause(1)])
+  expect sequence.insert(0, clause(1)) == [stretch("clause", 0, 3)]
+}
+
+test "a report has the counters that show the changed number, and not the others" {
+  var sequence = document([clause(1), plain("step"), plain("figure"), plain("table"), clause(2)])
+  expect sequence.insert(0, clause(1)) == [stretch("clause", 0, 6), stretch("figure", 3, 4)]
+}
+
+test "removing an item that reset a counter reports that counter" {
+  var sequence = document([plain("step"), clause(1), plain("step"), plain("step")])
+  expect sequence.remove(1) == [stretch("step", 1, 3)]
+}
+
+test "an edit that renumbers nothing reports only its own items" {
+  var sequence = document([clause(1), clause(1), clause(1, :unnumbered)])
+  expect sequence.set(0, clause(1, :restart(1))) == [stretch("clause", 0, 1)]
+  expect sequence.insert(1, clause(1, :unnumbered)) == [stretch("clause", 1, 2)]
+  expect sequence.remove(1) == []
+  expect sequence.splice(1, 1, []) == []
+  expect sequence.remove(1) == []
+}
+
+test "an item that loses its label is reported" {
+  var sequence = document([clause(1), clause(1)])
+  expect sequence.set(1, clause(1, :unnumbered)) == [stretch("clause", 1, 2)]
 }
 
 test "a position that has no item is refused" {

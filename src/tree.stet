@@ -2,11 +2,11 @@
 // Each subtree has a tally for each slot instead, so an edit only touches one or two paths from the
 // root, however many labels it changes.
 
-part lookup
+part events, lookup
 
 import ./entry { Entry }
 import ./scheme { Scheme }
-import ./tally { Tally }
+import ./tally { Event, Tally }
 
 const leaf_capacity = 32
 

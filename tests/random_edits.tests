@@ -1,5 +1,5 @@
 // Makes random edits under random declarations, and compares the package with the model.
-import numbering { Anchor, Counter, Item, Label, Mark, Sequence }
+import numbering { Anchor, Counter, Item, Label, Mark, Sequence, Stretch }
 import random { Rng }
 import ./model
 
@@ -82,20 +82,49 @@ fn expect_lookups(
   }
 }
 
+// The stretches have to cover each stale item, begin and end at one, and cover no other numbered
+// item.
+fn expect_report(stretches: [Stretch], items: [Item<Int>], is_stale: [Bool]) {
+  for position, item in items {
+    is_covered = stretches.any(
+      stretch => stretch.counter == item.counter and stretch.start <= position < stretch.end
+    )
+    if is_stale[position] or item.mark is not :unnumbered {
+      expect is_covered == is_stale[position]
+    }
+  }
+
+  for stretch in stretches {
+    expect stretches.count(other => other.counter == stretch.counter) == 1
+    for edge in [Int(stretch.start), stretch.end - 1] {
+      expect is_stale[edge] and items[edge].counter == stretch.counter
+    }
+  }
+
+  expect stretches.map(stretch => stretch.start).is_sorted()
+}
+
 test "any edits leave what counting from the beginning finds" (seed: u32) {
   var rng = random.new(seed)
   counters = random_counters(edit rng)
   rarity = 4 << rng.below(6)
-  var sequence = Sequence<Int>.new(counters), items = List<Item<Int>>()
+  var sequence = Sequence<Int>.new(counters), items = List<Item<Int>>(), labels = List<List<Int>?>()
   for step in 0..12 {
     start = rng.below(items.size + 1)
     end = min(start + random_count(edit rng), items.size)
     count = if step == 0 { rng.below(300) } else { random_count(edit rng) }
     added = List.filled_by(count, _ => random_item(edit rng, counters, rarity))
 
-    sequence.splice(start, end, added)
+    stretches = sequence.splice(start, end, added)
     items = items[..start] + added + items[end..]
-    labels = model.labels(counters, items)
+    old_labels = replace(edit labels, model.labels(counters, items))
+    rest = start + count
+    is_stale = List.filled_by(items.size, position => {
+      if position < start { return labels[position] != old_labels[position] }
+      position < rest or labels[position] != old_labels[position - rest + end]
+    })
+
+    expect_report(stretches, items, is_stale)
     expect_items(sequence, items, labels)
     if rng.choice(labels) is some(some(near)) {
       expect_lookups(sequence, counters, items, labels, near)

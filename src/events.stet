@@ -1,0 +1,44 @@
+// Finds the nearest entry that has a given effect on a slot, by skipping the subtrees that have
+// none.
+part of tree
+
+// Returns the first position, from `start` on, at which the event happens to the slot.
+pub fn Tree.first(self, event: Event, slot: Size, start: Int, scheme: Scheme) -> Size? {
+  if start >= @size or not @tallies[slot].has(event) { return none }
+
+  match @body {
+    :leaf(entries) => {
+      for position in max(start, 0)..entries.size {
+        if entries[position].effect_on(slot, scheme).is_a(event) { return position }
+      }
+
+      none
+    }
+    :branch(left, right) => {
+      if left.first(event, slot, start, scheme) is some(position) { return position }
+      left.size + (try right.first(event, slot, start - left.size, scheme))
+    }
+  }
+}
+
+// Returns the last position before `end` at which the event happens to the slot.
+pub fn Tree.last(self, event: Event, slot: Size, end: Int, scheme: Scheme) -> Size? {
+  if end <= 0 or not @tallies[slot].has(event) { return none }
+
+  match @body {
+    :leaf(entries) => {
+      for position in reverse 0..min(end, entries.size) {
+        if entries[position].effect_on(slot, scheme).is_a(event) { return position }
+      }
+
+      none
+    }
+    :branch(left, right) => {
+      if right.last(event, slot, end - left.size, scheme) is some(position) {
+        return left.size + position
+      }
+
+      left.last(event, slot, end, scheme)
+    }
+  }
+}
