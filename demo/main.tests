@@ -1,0 +1,30 @@
+import system { FakeLog, FakeStdout }
+
+test "the demo draws again only what changed" {
+  var stdout = FakeStdout.new()
+  code = with Console = edit stdout, Log = FakeLog.new() { main() }
+  expect code == 0
+  expect stdout.out.utf8_lossy() == """
+    The manual:
+      0              Foreword
+      1  clause 1    Assembly
+      2  clause 1.1  The frame
+      3  step 1      Unfold the legs
+      4  figure 1.1  The legs, unfolded
+      5  step 2      Tighten the bolts
+      6  clause 1.2  The seat
+      7  step 1      Slide it on
+    A new first clause renumbers the clauses and the figure, but no step:
+      1  clause 1    Safety
+      2  clause 2    Assembly
+      3  clause 2.1  The frame
+      7  clause 2.2  The seat
+      5  figure 2.1  The legs, unfolded
+    A restart makes a second clause 1:
+      9  clause 1    Spare parts
+    A lookup finds both:
+      1  clause 1    Safety
+      9  clause 1    Spare parts
+
+    """
+}
