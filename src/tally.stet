@@ -1,5 +1,7 @@
 // Sums up what a run of items does to one slot's number, so that the run can be skipped.
 
+part proofs/tally
+
 // A count can start this high and still not overflow, however many items follow.
 pub type Start = Int where 0 <= it <= 1 << 62
 
@@ -29,9 +31,15 @@ pub type Tally {
   pinned: Pinned? = none,
 }
 
-pub fn Tally.empty() -> Tally { Tally {} }
+pub fn Tally.empty() -> Tally {
+  claim result.sums_up([])
+
+  Tally {}
+}
 
 pub fn Tally.of(effect: Effect) -> Tally {
+  claim result.sums_up([effect])
+
   match effect {
     :keep => Tally {}
     :advance => Tally { has_item: true, added: 1 }
@@ -83,5 +91,41 @@ pub fn Tally.has(self, event: Event) -> Bool {
   match event {
     :item => @has_item
     :pin => @pinned is not none
+  }
+}
+
+// The number after a run, found by stepping through it.
+pub spec fn counted(effects: [Effect], before: Int) -> Int {
+  last = effects.last() else return before
+  number = counted(effects[..effects.size - 1], before)
+  match last {
+    :keep => number
+    :advance => number + 1
+    :restart(start) => start
+    :reset => 0
+  }
+}
+
+pub spec fn happens(event: Event, effects: [Effect]) -> Bool {
+  effects.any(effect => effect.is_a(event))
+}
+
+// Whether this is a true tally of a run.
+pub spec fn Tally.sums_up(self, effects: [Effect]) -> Bool {
+  opaque
+
+  @has_item == happens(:item, effects)
+    and (@pinned is not none) == happens(:pin, effects)
+    and counted(effects, 0) == (if @pinned is some(pinned) { pinned.last } else { @added })
+    and every count in 0..=effects.size { @bounds(effects[..count]) }
+}
+
+// Whether the tally allows for the number that's reached from 0 by the first part of its run.
+spec fn Tally.bounds(self, first_part: [Effect]) -> Bool {
+  number = counted(first_part, 0)
+  if happens(:pin, first_part) {
+    @pinned is some(pinned) and pinned.low <= number <= pinned.high
+  } else {
+    0 <= number <= @added
   }
 }
