@@ -7,7 +7,7 @@
 pub module
 
 import ./src/changes
-import ./src/entry { Entry }
+import ./src/entry { Entry, counted_label }
 import ./src/label
 import ./src/scheme { Scheme }
 import ./src/tally
@@ -41,9 +41,12 @@ NoItem is Shown {
 }
 
 pub type Sequence<T: Owned> { scheme: Scheme, tree: Tree<T> }
+  claim @tree.is_sound(@scheme)
 
 // Returns an empty sequence whose items may name these counters.
 pub fn Sequence.new(counters: [Counter]) -> Sequence<T> fails CounterError {
+  claim if succeeds { result.size() == 0 }
+
   declared = Scheme.new(counters)
   Sequence { tree: Tree.of([], declared), scheme: declared }
 }
@@ -52,6 +55,9 @@ pub fn Sequence.size(self) -> Size { @tree.size }
 
 // Returns a copy of an item.
 pub fn Sequence.item<T: Owned + Copy>(self, position: Int) -> Item<T> fails NoItem {
+  claim succeeds == (0 <= position < @size())
+  claim if succeeds { stores(@tree.entries()[position], result, @scheme) }
+
   @check_item(position)
   stored = @tree.get(position)
   slot = @scheme.slots[stored.slot]
@@ -60,6 +66,9 @@ pub fn Sequence.item<T: Owned + Copy>(self, position: Int) -> Item<T> fails NoIt
 
 // Returns an item's label, or none if it's unnumbered.
 pub fn Sequence.label(self, position: Int) -> Label? fails NoItem {
+  claim succeeds == (0 <= position < @size())
+  claim if succeeds { result?.numbers == @counted_label(position) }
+
   @check_item(position)
   stored = @tree.get(position)
   if stored.mark is :unnumbered { return none }
@@ -77,23 +86,51 @@ pub fn Sequence.find(self, counter: Str, wanted: Label) -> List<Size> fails Coun
 
 // Adds an item at the end.
 pub fn Sequence.push(edit self, take item: Item<T>) -> List<Stretch> fails CounterError {
+  claim succeeds == is_declared(old item, old @scheme)
+  claim if succeeds {
+    @follows_edit(old self, (old self).size(), (old self).size(), [old item])
+  } else {
+    identical(self, old self)
+  }
+
   @replace_entries(@size(), @size(), to_entries([item], @scheme))
 }
 
 // Adds an item, which then has this position.
 pub fn Sequence.insert(edit self, position: Int, take item: Item<T>) -> List<Stretch>
     fails OutOfRange | CounterError {
+  claim succeeds == (0 <= position <= (old self).size() and is_declared(old item, old @scheme))
+  claim if succeeds {
+    @follows_edit(old self, position, position, [old item])
+  } else {
+    identical(self, old self)
+  }
+
   @splice(position, position, [item])
 }
 
 // Replaces an item, as when its level or its mark changes.
 pub fn Sequence.set(edit self, position: Int, take item: Item<T>) -> List<Stretch>
     fails NoItem | CounterError {
+  claim succeeds == (0 <= position < (old self).size() and is_declared(old item, old @scheme))
+  claim if succeeds {
+    @follows_edit(old self, position, position + 1, [old item])
+  } else {
+    identical(self, old self)
+  }
+
   @check_item(position)
   @replace_entries(position, position + 1, to_entries([item], @scheme))
 }
 
 pub fn Sequence.remove(edit self, position: Int) -> List<Stretch> fails NoItem {
+  claim succeeds == (0 <= position < (old self).size())
+  claim if succeeds {
+    @follows_edit(old self, position, position + 1, [])
+  } else {
+    identical(self, old self)
+  }
+
   @check_item(position)
   @replace_entries(position, position + 1, [])
 }
@@ -102,6 +139,15 @@ pub fn Sequence.remove(edit self, position: Int) -> List<Stretch> fails NoItem {
 // or cut many items.
 pub fn Sequence.splice(edit self, start: Int, end: Int, take items: List<Item<T>>) -> List<Stretch>
     fails OutOfRange | CounterError {
+  claim succeeds
+    == (0 <= start <= end <= (old self).size()
+      and (old items).all(item => is_declared(item, old @scheme)))
+  claim if succeeds {
+    @follows_edit(old self, start, end, old items)
+  } else {
+    identical(self, old self)
+  }
+
   if not 0 <= start <= end <= @size() { fail OutOfRange { start, end, size: @size() } }
   @replace_entries(start, end, to_entries(items, @scheme))
 }
@@ -120,6 +166,12 @@ fn Sequence.check_item(self, position: Int) fails NoItem {
 }
 
 fn to_entries<T: Owned>(take items: List<Item<T>>, declared: Scheme) -> List<Entry<T>> {
+  claim succeeds == (old items).all(item => is_declared(item, declared))
+  claim if succeeds {
+    result.size == old items.size
+      and every index, entry in result { stores(entry, (old items)[index], declared) }
+  }
+
   var entries = List<Entry<T>>()
   for item in take items {
     slot = declared.slot_of(item.counter, item.level)
@@ -127,4 +179,39 @@ fn to_entries<T: Owned>(take items: List<Item<T>>, declared: Scheme) -> List<Ent
   }
 
   entries
+}
+
+// The claims above are written in terms of these definitions, which are never compiled.
+
+// The numbers in an item's label, found by counting from the beginning.
+pub spec fn Sequence.counted_label(self, position: Int) -> [Int]? {
+  counted_label(@tree.entries(), position, @scheme)
+}
+
+// Whether this is `before` with `items` in place of start..end, and no other change.
+pub spec fn Sequence.follows_edit(
+  self,
+  before: Sequence<T>,
+  start: Int,
+  end: Int,
+  items: [Item<T>],
+) -> Bool {
+  entries = @tree.entries()
+  rest = start + items.size
+  0 <= start <= end <= before.size()
+    and @size() - rest == before.size() - end
+    and identical(@scheme, before.scheme)
+    and identical(entries[..start], before.tree.entries()[..start])
+    and identical(entries[rest..], before.tree.entries()[end..])
+    and every index, item in items { stores(entries[start + index], item, @scheme) }
+}
+
+spec fn is_declared<T: Owned>(item: Item<T>, declared: Scheme) -> Bool {
+  declared.has_level(item.counter, item.level)
+}
+
+spec fn stores<T: Owned>(stored: Entry<T>, item: Item<T>, declared: Scheme) -> Bool {
+  declared.is_slot_of(stored.slot, item.counter, item.level)
+    and stored.mark == item.mark
+    and identical(stored.value, item.value)
 }

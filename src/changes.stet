@@ -20,6 +20,12 @@ pub fn splice<T: Owned>(
   take added: List<Entry<T>>,
   scheme: Scheme,
 ) -> List<Stretch> {
+  proved require tree.is_sound(scheme)
+  require start <= end <= tree.size
+  spec before = (old tree).entries()
+  claim tree.is_sound(scheme)
+  claim identical(tree.entries(), before[..start] + old added + before[end..])
+
   var stretches = List<Stretch>()
   for offset, entry in added {
     include(edit stretches, scheme.slots[entry.slot].counter, start + offset)
@@ -50,6 +56,8 @@ fn settled_at<T: Owned>(
   old_number: Int,
   scheme: Scheme,
 ) -> Size {
+  proved require tree.is_sound(scheme)
+
   if tree.number_after(rest, slot, 0, scheme) == old_number { return rest }
   tree.first(:pin, slot, rest, scheme) else tree.size
 }

@@ -1,5 +1,5 @@
 import ./scheme { Scheme }
-import ./tally { Effect, Start }
+import ./tally { Effect, Start, counted }
 
 // How an item gets its number: one more than its level had, a given one, or none at all.
 pub type Mark = next | restart(Start) | unnumbered
@@ -9,10 +9,33 @@ pub data Entry<T: Owned> { slot: Size, mark: Mark, value: T }
 
 // Returns what this item does to the number in a slot.
 pub fn Entry.effect_on(self, slot: Size, scheme: Scheme) -> Effect {
+  claim result == @effect(slot, scheme)
+
   match @mark {
     :unnumbered => :keep
     :next if slot == @slot => :advance
     :restart(start) if slot == @slot => :restart(start)
     else => if scheme.resets(@slot, slot) { :reset } else { :keep }
   }
+}
+
+pub spec fn Entry.effect(self, slot: Int, scheme: Scheme) -> Effect {
+  if @mark is :unnumbered { return :keep }
+  if slot != @slot {
+    return if scheme.is_reset(slot, @slot) { :reset } else { :keep }
+  }
+
+  if @mark is :restart(start) { :restart(start) } else { :advance }
+}
+
+pub spec fn effects<T: Owned>(entries: [Entry<T>], slot: Int, scheme: Scheme) -> [Effect] {
+  entries.map(entry => entry.effect(slot, scheme))
+}
+
+// The numbers in the label at a position, found by counting from the beginning.
+pub spec fn counted_label<T: Owned>(entries: [Entry<T>], position: Int, scheme: Scheme) -> [Int]? {
+  entry = try entries.get(position)
+  if entry.mark is :unnumbered { return none }
+  scheme.shown_by(entry.slot)
+    .map(slot => counted(effects(entries, slot, scheme)[..position + 1], 0))
 }

@@ -75,6 +75,9 @@ fn Scheme.declare(edit self, counter: Counter) fails CounterError {
 fn Scheme.has_counter(self, counter: Str) -> Bool { @slots.any(slot => slot.counter == counter) }
 
 pub fn Scheme.slot_of(self, counter: Str, level: Int) -> Size fails CounterError {
+  claim succeeds == @has_level(counter, level)
+  claim if succeeds { @is_slot_of(result, counter, level) }
+
   if not @has_counter(counter) { fail :unknown_counter(counter) }
 
   @slots.find_where(slot => slot.counter == counter and slot.level == level)
@@ -90,10 +93,28 @@ pub fn Scheme.slot_showing(self, counter: Str, count: Size) -> Size? fails Count
 
 // Whether a numbered item in `source` puts the number in `target` back to 0.
 pub fn Scheme.resets(self, source: Size, target: Size) -> Bool {
+  claim result == @is_reset(target, source)
+
   source < target and @slots[target].is_reset_by[source]
 }
 
 // Whether a numbered item in `source` either advances or resets `target`.
 fn Scheme.moves(self, source: Size, target: Size) -> Bool {
   source == target or @resets(source, target)
+}
+
+pub spec fn Scheme.is_reset(self, target: Int, source: Int) -> Bool {
+  0 <= source < target and @slots.get(target) is some(slot) and slot.is_reset_by.get(source) == true
+}
+
+pub spec fn Scheme.has_level(self, counter: Str, level: Int) -> Bool {
+  @slots.any(slot => slot.counter == counter and slot.level == level)
+}
+
+pub spec fn Scheme.is_slot_of(self, index: Int, counter: Str, level: Int) -> Bool {
+  @slots.get(index) is some(slot) and slot.counter == counter and slot.level == level
+}
+
+pub spec fn Scheme.shown_by(self, index: Int) -> [Size] {
+  if @slots.get(index) is some(slot) { slot.shown } else { [] }
 }

@@ -2,11 +2,11 @@
 // Each subtree has a tally for each slot instead, so an edit only touches one or two paths from the
 // root, however many labels it changes.
 
-part events, lookup
+part events, lookup, proofs/tree
 
-import ./entry { Entry }
+import ./entry { Entry, effects }
 import ./scheme { Scheme }
-import ./tally { Event, Tally }
+import ./tally { Event, Tally, counted, counts_in_two_parts, joined_tally_sums_up, tally_counts }
 
 const leaf_capacity = 32
 
@@ -16,17 +16,28 @@ pub type Tree<T: Owned> {
   tallies: List<Tally>,
   body: Body<T>,
 }
+  claim @size == match @body {
+    :leaf(entries) => entries.size
+    :branch(left, right) => left.size + right.size
+  }
 
 type Body<T: Owned> = leaf(List<Entry<T>>) | branch(Tree<T>, Tree<T>)
 
 pub fn Tree.of(take entries: List<Entry<T>>, scheme: Scheme) -> Tree<T> {
+  claim result.is_sound(scheme) and identical(result.entries(), old entries)
+
   count = entries.size
   split_off_tree(edit entries, count, scheme)
 }
 
 // Moves the last `count` entries into a tree. Working from the end moves each entry only once.
+// allow(deep-input): each call halves the count.
 fn split_off_tree<T: Owned>(edit entries: List<Entry<T>>, count: Size, scheme: Scheme) -> Tree<T> {
   require count <= entries.size
+  spec kept = old entries.size - count
+  claim result.is_sound(scheme) and identical(result.entries(), (old entries)[kept..])
+  claim identical(entries, (old entries)[..kept])
+  claim terminates
 
   if count <= leaf_capacity { return leaf(entries.split_off(entries.size - count), scheme) }
   right = split_off_tree(edit entries, count / 2, scheme)
@@ -36,6 +47,7 @@ fn split_off_tree<T: Owned>(edit entries: List<Entry<T>>, count: Size, scheme: S
 
 pub fn Tree.get(self, position: Size) -> read Entry<T> {
   require position < @size
+  claim identical(result, @entries()[position])
 
   match @body {
     :leaf(entries) => entries[position]
@@ -47,15 +59,23 @@ pub fn Tree.get(self, position: Size) -> read Entry<T> {
 // Returns the number in a slot after the first `count` entries, given the number before them.
 pub fn Tree.number_after(self, count: Size, slot: Size, before: Int, scheme: Scheme) -> Int {
   require count <= @size
+  proved require @is_sound(scheme)
+  claim result == counted(effects(@entries(), slot, scheme)[..count], before)
 
   match @body {
     :leaf(entries) => {
       var number = before
-      for entry in entries[..count] { number = entry.effect_on(slot, scheme).applied_to(number) }
+      for position in 0..count {
+        invariant number == counted(effects(entries, slot, scheme)[..position], before)
+
+        number = entries[position].effect_on(slot, scheme).applied_to(number)
+      }
+
       number
     }
     :branch(left, _) if count < left.size => left.number_after(count, slot, before, scheme)
     :branch(left, right) => {
+      proof skips_left(left, right, count, slot, before, scheme)
       right.number_after(count - left.size, slot, left.tallies[slot].applied_to(before), scheme)
     }
   }
@@ -64,6 +84,9 @@ pub fn Tree.number_after(self, count: Size, slot: Size, before: Int, scheme: Sch
 // Replaces the entries in start..end with new ones.
 pub fn Tree.splice(edit self, start: Size, end: Size, take added: List<Entry<T>>, scheme: Scheme) {
   require start <= end <= @size
+  proved require @is_sound(scheme)
+  spec before = (old self).entries()
+  claim @is_sound(scheme) and identical(@entries(), before[..start] + old added + before[end..])
 
   whole = replace(edit self, Tree { size: 0, height: 0, tallies: [], body: :leaf([]) })
   self = whole.spliced(start, end, added, scheme)
@@ -77,6 +100,10 @@ fn Tree.spliced(
   scheme: Scheme,
 ) -> Tree<T> {
   require start <= end <= @size
+  proved require @is_sound(scheme)
+  spec before = (old self).entries()
+  claim result.is_sound(scheme)
+  claim identical(result.entries(), before[..start] + old added + before[end..])
 
   if start == 0 and end == @size { return Tree.of(added, scheme) }
 
@@ -105,63 +132,87 @@ fn Tree.spliced(
 
 // Puts one tree after another, whatever their heights.
 fn join<T: Owned>(take left: Tree<T>, take right: Tree<T>, scheme: Scheme) -> Tree<T> {
+  proved require left.is_sound(scheme), right.is_sound(scheme)
+  claim result.is_sound(scheme)
+  claim identical(result.entries(), (old left).entries() + (old right).entries())
+
   if left.size == 0 { return right }
   if right.size == 0 { return left }
 
   if left.height > right.height + 1 {
     (outer, inner) = left.into_children()
-    rebalanced(outer, join(inner, right, scheme))
+    rebalanced(outer, join(inner, right, scheme), scheme)
   } else if right.height > left.height + 1 {
     (inner, outer) = right.into_children()
-    rebalanced(join(left, inner, scheme), outer)
+    rebalanced(join(left, inner, scheme), outer, scheme)
   } else if left.height == 0 and right.height == 0 and left.size + right.size <= leaf_capacity {
     // Without this, removals could leave a whole leaf, with its tallies, for each entry.
     var entries = left.into_entries()
     entries.append(right.into_entries())
     leaf(entries, scheme)
   } else {
-    branch(left, right)
+    branch(left, right, scheme)
   }
 }
 
 // Joins two trees whose heights differ by at most two, with a rotation if they differ by two.
-fn rebalanced<T: Owned>(take left: Tree<T>, take right: Tree<T>) -> Tree<T> {
+fn rebalanced<T: Owned>(take left: Tree<T>, take right: Tree<T>, scheme: Scheme) -> Tree<T> {
+  proved require left.is_sound(scheme), right.is_sound(scheme)
+  claim result.is_sound(scheme)
+  claim identical(result.entries(), (old left).entries() + (old right).entries())
+
   if left.height > right.height + 1 {
     (outer, inner) = left.into_children()
-    if outer.height >= inner.height { return branch(outer, branch(inner, right)) }
+    if outer.height >= inner.height { return branch(outer, branch(inner, right, scheme), scheme) }
     (first, second) = inner.into_children()
-    branch(branch(outer, first), branch(second, right))
+    branch(branch(outer, first, scheme), branch(second, right, scheme), scheme)
   } else if right.height > left.height + 1 {
     (inner, outer) = right.into_children()
-    if outer.height >= inner.height { return branch(branch(left, inner), outer) }
+    if outer.height >= inner.height { return branch(branch(left, inner, scheme), outer, scheme) }
     (first, second) = inner.into_children()
-    branch(branch(left, first), branch(second, outer))
+    branch(branch(left, first, scheme), branch(second, outer, scheme), scheme)
   } else {
-    branch(left, right)
+    branch(left, right, scheme)
   }
 }
 
 fn leaf<T: Owned>(take entries: List<Entry<T>>, scheme: Scheme) -> Tree<T> {
+  claim result.is_sound(scheme) and identical(result.entries(), old entries)
+
   tallies = List.filled_by(scheme.slots.size, slot => tally_of(entries, slot, scheme))
   Tree { size: entries.size, height: 0, tallies, body: :leaf(entries) }
 }
 
 fn tally_of<T: Owned>(entries: [Entry<T>], slot: Size, scheme: Scheme) -> Tally {
+  claim result.sums_up(effects(entries, slot, scheme))
+
   var tally = Tally.empty()
-  for entry in entries { tally = tally.then(Tally.of(entry.effect_on(slot, scheme))) }
+  for position, entry in entries {
+    invariant tally.sums_up(effects(entries, slot, scheme)[..position])
+
+    effect = entry.effect_on(slot, scheme)
+    next = Tally.of(effect)
+    proof joined_tally_sums_up(tally, next, effects(entries, slot, scheme)[..position], [effect])
+    tally = tally.then(next)
+  }
+
   tally
 }
 
-fn branch<T: Owned>(take left: Tree<T>, take right: Tree<T>) -> Tree<T> {
-  Tree {
-    size: left.size + right.size,
-    height: max(left.height, right.height) + 1,
-    tallies: List.filled_by(
-      left.tallies.size,
-      slot => left.tallies[slot].then(right.tallies[slot]),
-    ),
-    body: :branch(left, right),
+fn branch<T: Owned>(take left: Tree<T>, take right: Tree<T>, scheme: Scheme) -> Tree<T> {
+  proved require left.is_sound(scheme), right.is_sound(scheme)
+  claim result.is_sound(scheme)
+  claim identical(result.entries(), (old left).entries() + (old right).entries())
+
+  tallies = List.filled_by(scheme.slots.size, slot => left.tallies[slot].then(right.tallies[slot]))
+  prove every slot, tally in tallies {
+    tally.sums_up(effects(left.entries() + right.entries(), slot, scheme))
+  } by {
+    branch_sums_up(left, right, slot, scheme)
   }
+
+  height = max(left.height, right.height) + 1
+  Tree { size: left.size + right.size, height, tallies, body: :branch(left, right) }
 }
 
 fn Tree.into_children(take self) -> (Tree<T>, Tree<T>) {
@@ -172,4 +223,20 @@ fn Tree.into_children(take self) -> (Tree<T>, Tree<T>) {
 fn Tree.into_entries(take self) -> List<Entry<T>> {
   :leaf(entries) = take @body else panic("a tree that has no height is a leaf")
   entries
+}
+
+pub spec fn Tree.entries(self) -> [Entry<T>] {
+  claim result.size == @size
+
+  match @body {
+    :leaf(entries) => entries
+    :branch(left, right) => left.entries() + right.entries()
+  }
+}
+
+// Whether every subtree has a true tally for each of the scheme's slots.
+pub spec fn Tree.is_sound(self, scheme: Scheme) -> Bool {
+  @tallies.size == scheme.slots.size
+    and (every slot, tally in @tallies { tally.sums_up(effects(@entries(), slot, scheme)) })
+    and if @body is :branch(left, right) { left.is_sound(scheme) and right.is_sound(scheme) }
 }
