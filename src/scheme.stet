@@ -1,6 +1,8 @@
 // Turns the caller's counters into a flat list of slots. A slot is one level of one counter, and
 // holds one number of a label. The rest of the package knows counters only by their slots.
 
+part proofs/scheme
+
 // Names a level of a counter. The items at that level and at shallower ones are what another
 // counter depends on.
 pub data Anchor { counter: Text, level: Int = 1 }
@@ -44,32 +46,72 @@ pub type Slot {
 }
 
 pub type Scheme { pub readonly slots: List<Slot> }
+  // A counter's slots differ in their levels, and in how many numbers their labels have.
+  claim every later in 0..@slots.size {
+    every earlier in 0..later {
+      if @slots[earlier].counter == @slots[later].counter {
+        @slots[earlier].level < @slots[later].level
+          and @slots[earlier].shown.size < @slots[later].shown.size
+      }
+    }
+  }
 
 pub fn Scheme.new(counters: [Counter]) -> Scheme fails CounterError {
+  claim if succeeds { result.follows(counters) }
+
   var scheme = Scheme { slots: [] }
-  for counter in counters { scheme.declare(counter) }
+  for index, counter in counters {
+    invariant scheme.follows(counters[..index])
+
+    spec before = scheme
+    scheme.declare(counter)
+    proof declaring_follows(before, scheme, counters[..index], counter)
+  }
+
   scheme
 }
 
 fn Scheme.declare(edit self, counter: Counter) fails CounterError {
+  claim if succeeds { @extends(old self, counter) }
+
   if @has_counter(counter.name) { fail :declared_twice(counter.name) }
   if counter.levels < 1 { fail :no_levels(counter.name) }
 
-  var parents = counter.reset_by.map(anchor => @slot_of(anchor.counter, anchor.level))
-  var prefix = List<Size>()
-  if counter.within is some(anchor) {
-    parent = @slot_of(anchor.counter, anchor.level)
-    parents.push(parent)
-    prefix = @slots[parent].shown
+  parents = counter.anchors().map(anchor => @slot_of(anchor.counter, anchor.level))
+  var is_reset_by = List.filled_by(
+    @slots.size,
+    source => parents.any(parent => source == parent or @resets(source, parent)),
+  )
+  prove every source, is_reset in is_reset_by { is_reset == @reaches_an_anchor(source, counter) }
+  var shown = List<Size>()
+  if counter.within is some(anchor) { shown = @slots[@slot_of(anchor.counter, anchor.level)].shown }
+
+  spec before = self
+  spec prefix = shown
+  var slots = List<Slot>()
+  first = @slots.size
+  for index in 0..counter.levels {
+    invariant slots.size == index and is_reset_by.size == first + index
+    invariant shown == prefix + range_list(first, first + index)
+    invariant every source, is_reset in is_reset_by {
+      is_reset == (source >= first or before.reaches_an_anchor(source, counter))
+    }
+
+    invariant every done, slot in slots {
+      before.is_new_slot(slot, counter, done + 1)
+        and slot.shown == prefix + range_list(first, first + done + 1)
+    }
+
+    shown.push(first + index)
+    slots.push(Slot { counter: counter.name, level: index + 1, shown, is_reset_by })
+    is_reset_by.push(true)
   }
 
-  for level in 1..=counter.levels {
-    slot = @slots.size
-    is_reset_by = List.filled_by(slot, other => parents.any(parent => @moves(other, parent)))
-    prefix.push(slot)
-    @slots.push(Slot { counter: counter.name, level, shown: prefix, is_reset_by })
-    parents = [slot]
-  }
+  @slots.append(slots)
+}
+
+fn Counter.anchors(self) -> List<Anchor> {
+  if @within is some(anchor) { @reset_by + [anchor] } else { @reset_by }
 }
 
 fn Scheme.has_counter(self, counter: Str) -> Bool { @slots.any(slot => slot.counter == counter) }
@@ -98,11 +140,6 @@ pub fn Scheme.resets(self, source: Size, target: Size) -> Bool {
   source < target and @slots[target].is_reset_by[source]
 }
 
-// Whether a numbered item in `source` either advances or resets `target`.
-fn Scheme.moves(self, source: Size, target: Size) -> Bool {
-  source == target or @resets(source, target)
-}
-
 pub spec fn Scheme.is_reset(self, target: Int, source: Int) -> Bool {
   0 <= source < target and @slots.get(target) is some(slot) and slot.is_reset_by.get(source) == true
 }
@@ -117,4 +154,42 @@ pub spec fn Scheme.is_slot_of(self, index: Int, counter: Str, level: Int) -> Boo
 
 pub spec fn Scheme.shown_by(self, index: Int) -> [Size] {
   if @slots.get(index) is some(slot) { slot.shown } else { [] }
+}
+
+spec fn Counter.declared_anchors(self) -> [Anchor] {
+  if @within is some(anchor) { @reset_by + [anchor] } else { @reset_by }
+}
+
+// Whether the counter called `name` is declared to depend on this level of `source`, directly or
+// through other counters.
+pub spec fn depends(counters: [Counter], name: Str, source: Str, level: Int) -> Bool {
+  decreases counters.size
+
+  last = counters.last() else return false
+  earlier = counters[..counters.size - 1]
+  if last.name != name { return depends(earlier, name, source, level) }
+  any anchor in last.declared_anchors() {
+    (anchor.counter == source and level <= anchor.level)
+      or depends(earlier, anchor.counter, source, level)
+  }
+}
+
+// Whether an item resets just the deeper levels of its counter, and the counters that depend on it.
+pub spec fn Scheme.follows(self, counters: [Counter]) -> Bool {
+  (every counter in counters {
+    every anchor in counter.declared_anchors() { @has_level(anchor.counter, anchor.level) }
+  })
+    and (every target_index, target in @slots {
+      every source_index, source in @slots {
+        @is_reset(target_index, source_index)
+          == if source.counter == target.counter {
+            source.level < target.level
+          } else {
+            depends(counters, target.counter, source.counter, source.level)
+          }
+      }
+    })
+    and every slot in @slots {
+      not depends(counters, slot.counter, slot.counter, slot.level)
+    }
 }

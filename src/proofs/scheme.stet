@@ -1,0 +1,117 @@
+part of scheme
+
+// Whether items in `source` advance or reset a level that the counter is anchored to.
+spec fn Scheme.reaches_an_anchor(self, source: Int, counter: Counter) -> Bool {
+  any anchor in counter.declared_anchors() {
+    any parent in 0..@slots.size {
+      @is_slot_of(parent, anchor.counter, anchor.level)
+        and (source == parent or @is_reset(parent, source))
+    }
+  }
+}
+
+// Whether a slot is the right one for a level of the counter that's being added to this scheme.
+spec fn Scheme.is_new_slot(self, slot: Slot, counter: Counter, level: Int) -> Bool {
+  slot.counter == counter.name
+    and slot.level == level
+    and slot.is_reset_by.size == @slots.size + level - 1
+    and every source, is_reset in slot.is_reset_by {
+      is_reset == (source >= @slots.size or @reaches_an_anchor(source, counter))
+    }
+}
+
+// Whether this is `before` with one more counter.
+spec fn Scheme.extends(self, before: Scheme, counter: Counter) -> Bool {
+  first = before.slots.size
+  counter.levels >= 1
+    and @slots.size == first + counter.levels
+    and @slots[..first] == before.slots
+    and (every slot in before.slots { slot.counter != counter.name })
+    and (every anchor in counter.declared_anchors() {
+      before.has_level(anchor.counter, anchor.level)
+    })
+    and every index in first..@slots.size {
+      before.is_new_slot(@slots[index], counter, index - first + 1)
+    }
+}
+
+proof fn nothing_depends_on_a_new_name(counters: [Counter], name: Str, source: Str, level: Int) {
+  require every counter in counters {
+    every anchor in counter.declared_anchors() { anchor.counter != source }
+  }
+
+  claim not depends(counters, name, source, level)
+  decreases counters.size
+
+  if counters.last() is some(last) {
+    earlier = counters[..counters.size - 1]
+    nothing_depends_on_a_new_name(earlier, name, source, level)
+    prove every anchor in last.declared_anchors() {
+      not depends(earlier, anchor.counter, source, level)
+    } by {
+      nothing_depends_on_a_new_name(earlier, anchor.counter, source, level)
+    }
+  }
+}
+
+proof fn anchors_are_dependencies(
+  scheme: Scheme,
+  counters: [Counter],
+  counter: Counter,
+  index: Int,
+) {
+  require scheme.follows(counters), 0 <= index < scheme.slots.size
+  require every anchor in counter.declared_anchors() {
+    scheme.has_level(anchor.counter, anchor.level)
+  }
+
+  spec source = scheme.slots[index]
+  claim scheme.reaches_an_anchor(index, counter)
+    == depends(counters + [counter], counter.name, source.counter, source.level)
+
+  prove (counters + [counter])[..counters.size] == counters
+  prove every parent, slot in scheme.slots {
+    (index == parent or scheme.is_reset(parent, index))
+      == ((slot.counter == source.counter and source.level <= slot.level)
+        or depends(counters, slot.counter, source.counter, source.level))
+  }
+}
+
+proof fn declaring_follows(before: Scheme, after: Scheme, counters: [Counter], counter: Counter) {
+  require before.follows(counters), after.extends(before, counter)
+  claim after.follows(counters + [counter])
+
+  all = counters + [counter]
+  prove all[..counters.size] == counters
+  prove every each in all {
+    every anchor in each.declared_anchors() { before.has_level(anchor.counter, anchor.level) }
+  }
+
+  prove every each in all {
+    every anchor in each.declared_anchors() { after.has_level(anchor.counter, anchor.level) }
+  }
+
+  prove every target in after.slots {
+    every source_index, source in after.slots {
+      if source_index >= before.slots.size {
+        not depends(all, target.counter, source.counter, source.level)
+      }
+    }
+  } by {
+    nothing_depends_on_a_new_name(all, target.counter, counter.name, source.level)
+  }
+
+  prove every index, source in before.slots {
+    before.reaches_an_anchor(index, counter)
+      == depends(all, counter.name, source.counter, source.level)
+  } by {
+    anchors_are_dependencies(before, counters, counter, index)
+  }
+
+  prove every target in before.slots {
+    every source in before.slots {
+      depends(all, target.counter, source.counter, source.level)
+        == depends(counters, target.counter, source.counter, source.level)
+    }
+  }
+}
