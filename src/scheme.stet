@@ -57,15 +57,16 @@ pub type Scheme { pub readonly slots: List<Slot> }
   }
 
 pub fn Scheme.new(counters: [Counter]) -> Scheme fails CounterError {
-  claim if succeeds { result.follows(counters) }
+  claim if succeeds { result.follows(counters) and result.lays_out(counters) }
 
   var scheme = Scheme { slots: [] }
   for index, counter in counters {
-    invariant scheme.follows(counters[..index])
+    invariant scheme.follows(counters[..index]) and scheme.lays_out(counters[..index])
 
     spec before = scheme
     scheme.declare(counter)
     proof declaring_follows(before, scheme, counters[..index], counter)
+    proof declaring_lays_out(before, scheme, counters[..index], counter)
   }
 
   scheme
@@ -73,6 +74,9 @@ pub fn Scheme.new(counters: [Counter]) -> Scheme fails CounterError {
 
 fn Scheme.declare(edit self, counter: Counter) fails CounterError {
   claim if succeeds { @extends(old self, counter) }
+  claim if succeeds {
+    every index in old @slots.size..@slots.size { @is_labeled_for(index, counter) }
+  }
 
   if @has_counter(counter.name) { fail :declared_twice(counter.name) }
   if counter.levels < 1 { fail :no_levels(counter.name) }
@@ -108,6 +112,10 @@ fn Scheme.declare(edit self, counter: Counter) fails CounterError {
   }
 
   @slots.append(slots)
+  prove every index in first + 1..@slots.size {
+    @is_slot_of(index - 1, counter.name, index - first)
+      and @shown_by(index) == @shown_by(index - 1) + [index]
+  }
 }
 
 fn Counter.anchors(self) -> List<Anchor> {
@@ -192,4 +200,30 @@ pub spec fn Scheme.follows(self, counters: [Counter]) -> Bool {
     and every slot in @slots {
       not depends(counters, slot.counter, slot.counter, slot.level)
     }
+}
+
+// Whether the slots are just the declared levels, each with the label that its counter asks for.
+pub spec fn Scheme.lays_out(self, counters: [Counter]) -> Bool {
+  (every counter in counters {
+    every level in 1..=counter.levels { @has_level(counter.name, level) }
+  })
+    and every index in 0..@slots.size {
+      any counter in counters { @is_labeled_for(index, counter) }
+    }
+}
+
+// Whether a slot is one of a counter's, and its label is the level above's and then its own number.
+// Above the first level is whatever the counter is within.
+spec fn Scheme.is_labeled_for(self, index: Int, counter: Counter) -> Bool {
+  slot = @slots.get(index) else return false
+  if slot.counter != counter.name or not 1 <= slot.level <= counter.levels { return false }
+  if slot.level > 1 { return @continues_label(index, slot.counter, slot.level - 1) }
+  anchor = counter.within else return slot.shown == [index]
+  @continues_label(index, anchor.counter, anchor.level)
+}
+
+spec fn Scheme.continues_label(self, index: Int, counter: Str, level: Int) -> Bool {
+  any above in 0..index {
+    @is_slot_of(above, counter, level) and @shown_by(index) == @shown_by(above) + [index]
+  }
 }

@@ -115,3 +115,22 @@ proof fn declaring_follows(before: Scheme, after: Scheme, counters: [Counter], c
     }
   }
 }
+
+proof fn declaring_lays_out(before: Scheme, after: Scheme, counters: [Counter], counter: Counter) {
+  require before.lays_out(counters), after.extends(before, counter)
+  require every index in before.slots.size..after.slots.size {
+    after.is_labeled_for(index, counter)
+  }
+
+  claim after.lays_out(counters + [counter])
+
+  prove every level in 1..=counter.levels {
+    after.is_slot_of(before.slots.size + level - 1, counter.name, level)
+  }
+
+  prove every index in 0..before.slots.size {
+    every earlier in counters {
+      if before.is_labeled_for(index, earlier) { after.is_labeled_for(index, earlier) }
+    }
+  }
+}
