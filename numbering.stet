@@ -11,7 +11,7 @@ import ./src/entry { Entry, counted_label }
 import ./src/label
 import ./src/scheme { Scheme }
 import ./src/tally
-import ./src/tree { Tree }
+import ./src/tree { Tree, is_rising_below }
 
 pub type Anchor = scheme.Anchor
 pub type Counter = scheme.Counter
@@ -83,6 +83,15 @@ pub fn Sequence.label(self, position: Int) -> Label? fails NoItem {
 // Returns the positions of all of a counter's items that bear a label, in order. Restarts and
 // resets can give several items the same one.
 pub fn Sequence.find(self, counter: Str, wanted: Label) -> List<Size> fails CounterError {
+  claim succeeds == @scheme.slots.any(slot => slot.counter == counter)
+  claim if succeeds { is_rising_below(result, @size()) }
+  claim if succeeds {
+    every position in 0..@size() {
+      result.has(position)
+        == (@is_in_counter(position, counter) and @counted_label(position) == wanted.numbers)
+    }
+  }
+
   slot = @scheme.slot_showing(counter, wanted.numbers.size) else return []
   @tree.find(slot, wanted.numbers, @scheme)
 }
@@ -189,6 +198,12 @@ fn to_entries<T: Owned>(take items: List<Item<T>>, declared: Scheme) -> List<Ent
 // The numbers in an item's label, found by counting from the beginning.
 pub spec fn Sequence.counted_label(self, position: Int) -> [Int]? {
   counted_label(@tree.entries(), position, @scheme)
+}
+
+pub spec fn Sequence.is_in_counter(self, position: Int, counter: Str) -> Bool {
+  @tree.entries().get(position) is some(stored)
+    and @scheme.slots.get(stored.slot) is some(slot)
+    and slot.counter == counter
 }
 
 // Whether this is `before` with `items` in place of start..end, and no other change.

@@ -12,45 +12,108 @@ type Lookup {
   position: Size = 0,
   found: List<Size> = [],
 }
+  claim @wanted.size == @shown.size and @numbers.size == @shown.size
 
 // Returns the positions of a slot's numbered entries whose label has these numbers, in order.
 pub fn Tree.find(self, slot: Size, wanted: [Int], scheme: Scheme) -> List<Size> {
+  proved require @is_sound(scheme), scheme.shown_by(slot).size == wanted.size
+  claim is_rising_below(result, @size)
+  claim every position, entry in @entries() {
+    result.has(position)
+      == (entry.slot == slot and counted_label(@entries(), position, scheme) == wanted)
+  }
+
   shown = scheme.slots[slot].shown
   var lookup = Lookup { slot, wanted, shown, numbers: List.filled(shown.size, 0) }
+  spec at_start = lookup
   lookup.search(self, scheme)
+  prove every position, entry in @entries() {
+    at_start.matches(@entries(), position, scheme)
+      == (entry.slot == slot and counted_label(@entries(), position, scheme) == wanted)
+  } by {
+    matches_counted_label(at_start, @entries(), position, scheme)
+  }
+
   lookup.found
 }
 
 fn Lookup.search<T: Owned>(edit self, tree: Tree<T>, scheme: Scheme) {
-  if not @may_match(tree.tallies) { return @skip(tree) }
+  proved require tree.is_sound(scheme), is_rising_below(@found, @position)
+  claim @has_passed(old self, tree.entries(), scheme)
+
+  if not @may_match(tree, scheme) { return @skip(tree, scheme) }
 
   match tree.body {
-    :leaf(entries) => for entry in entries { @visit(entry, scheme) }
+    :leaf(entries) => for index, entry in entries {
+      invariant @has_passed(old self, entries[..index], scheme)
+
+      spec midway = self
+      @visit(entry, scheme)
+      proof passes_both(old self, midway, self, entries[..index], [entry], scheme)
+    }
     :branch(left, right) => {
       @search(left, scheme)
+      spec midway = self
       @search(right, scheme)
+      proof passes_both(old self, midway, self, left.entries(), right.entries(), scheme)
     }
   }
 }
 
-fn Lookup.may_match(self, tallies: [Tally]) -> Bool {
+fn Lookup.may_match<T: Owned>(self, tree: Tree<T>, scheme: Scheme) -> Bool {
+  proved require tree.is_sound(scheme)
+  claim result or @matches_none(tree.entries(), scheme)
+
   for index, slot in @shown {
-    if not tallies[slot].may_reach(@numbers[index], @wanted[index]) { return false }
+    if not tree.tallies[slot].may_reach(@numbers[index], @wanted[index]) {
+      proof unreached_number_rules_out(self, tree, index, scheme)
+      return false
+    }
   }
 
-  tallies[@slot].has(:item)
+  proof missing_item_rules_out(self, tree, scheme)
+  tree.tallies[@slot].has(:item)
 }
 
-fn Lookup.skip<T: Owned>(edit self, tree: Tree<T>) {
+fn Lookup.skip<T: Owned>(edit self, tree: Tree<T>, scheme: Scheme) {
+  proved require tree.is_sound(scheme), is_rising_below(@found, @position)
+  proved require @matches_none(tree.entries(), scheme)
+  claim @has_passed(old self, tree.entries(), scheme)
+
   for index, slot in @shown {
-    @numbers[index] = tree.tallies[slot].applied_to(@numbers[index])
+    invariant @numbers.size == @shown.size
+    invariant every each in 0..@shown.size {
+      @numbers[each]
+        == if each < index {
+          (old self).number_after(each, tree.entries(), scheme)
+        } else {
+          (old @numbers)[each]
+        }
+    }
+
+    tally = tree.tallies[slot]
+    proof tally_counts(tally, effects(tree.entries(), slot, scheme), @numbers[index])
+    @numbers[index] = tally.applied_to(@numbers[index])
   }
 
   @position += tree.size
 }
 
 fn Lookup.visit<T: Owned>(edit self, entry: Entry<T>, scheme: Scheme) {
+  proved require is_rising_below(@found, @position)
+  claim @has_passed(old self, [entry], scheme)
+
   for index, slot in @shown {
+    invariant @numbers.size == @shown.size
+    invariant every each in 0..@shown.size {
+      @numbers[each]
+        == if each < index {
+          (old self).number_after(each, [entry], scheme)
+        } else {
+          (old @numbers)[each]
+        }
+    }
+
     @numbers[index] = entry.effect_on(slot, scheme).applied_to(@numbers[index])
   }
 
@@ -59,4 +122,11 @@ fn Lookup.visit<T: Owned>(edit self, entry: Entry<T>, scheme: Scheme) {
   }
 
   @position += 1
+}
+
+// Whether positions are in order, with none twice, and all before `end`.
+pub spec fn is_rising_below(positions: [Size], end: Int) -> Bool {
+  every later, position in positions {
+    position < end and every earlier in 0..later { positions[earlier] < position }
+  }
 }

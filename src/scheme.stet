@@ -136,6 +136,15 @@ pub fn Scheme.slot_of(self, counter: Str, level: Int) -> Size fails CounterError
 
 // Returns the counter's slot whose labels have this many numbers, if it has one.
 pub fn Scheme.slot_showing(self, counter: Str, count: Size) -> Size? fails CounterError {
+  claim succeeds == @slots.any(slot => slot.counter == counter)
+  claim if succeeds {
+    every index, slot in @slots {
+      (result == index) == (slot.counter == counter and slot.shown.size == count)
+    }
+  }
+
+  claim if succeeds and result is some(index) { index < @slots.size }
+
   if not @has_counter(counter) { fail :unknown_counter(counter) }
 
   @slots.find_where(slot => slot.counter == counter and slot.shown.size == count)

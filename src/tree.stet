@@ -2,11 +2,14 @@
 // Each subtree has a tally for each slot instead, so an edit only touches one or two paths from the
 // root, however many labels it changes.
 
-part events, lookup, proofs/tree
+part events, lookup, proofs/lookup, proofs/tree
 
-import ./entry { Entry, effects }
+import ./entry { Entry, counted_label, effects }
 import ./scheme { Scheme }
-import ./tally { Event, Tally, counted, counts_in_two_parts, joined_tally_sums_up, tally_counts }
+import ./tally {
+  Event, Tally, counted, counts_in_two_parts, joined_tally_sums_up, tally_counts,
+  tally_misses_no_number,
+}
 
 const leaf_capacity = 32
 

@@ -1,0 +1,165 @@
+part of tree
+
+// One of the lookup's numbers, as it would be after these entries.
+spec fn Lookup.number_after<T: Owned>(
+  self,
+  index: Int,
+  entries: [Entry<T>],
+  scheme: Scheme,
+) -> Int {
+  require 0 <= index < @shown.size
+
+  counted(effects(entries, @shown[index], scheme), @numbers[index])
+}
+
+// Whether the lookup should find the entry at this offset, if these are the entries ahead of it.
+spec fn Lookup.matches<T: Owned>(self, entries: [Entry<T>], offset: Int, scheme: Scheme) -> Bool {
+  entry = entries.get(offset) else return false
+  entry.slot == @slot and entry.mark is not :unnumbered and every index, number in @wanted {
+    @number_after(index, entries[..offset + 1], scheme) == number
+  }
+}
+
+spec fn Lookup.matches_none<T: Owned>(self, entries: [Entry<T>], scheme: Scheme) -> Bool {
+  every offset in 0..entries.size { not @matches(entries, offset, scheme) }
+}
+
+// Whether this is what the lookup `before` should be once it has gone past these entries.
+spec fn Lookup.has_passed<T: Owned>(
+  self,
+  before: Lookup,
+  entries: [Entry<T>],
+  scheme: Scheme,
+) -> Bool {
+  @slot == before.slot
+    and @wanted == before.wanted
+    and @shown == before.shown
+    and @position == before.position + entries.size
+    and is_rising_below(@found, @position)
+    and (every index, number in @numbers { number == before.number_after(index, entries, scheme) })
+    and every position in 0..@position {
+      @found.has(position)
+        == if position < before.position {
+          before.found.has(position)
+        } else {
+          before.matches(entries, position - before.position, scheme)
+        }
+    }
+}
+
+proof fn numbers_carry_on<T: Owned>(
+  before: Lookup,
+  midway: Lookup,
+  first: [Entry<T>],
+  second: [Entry<T>],
+  scheme: Scheme,
+) {
+  require midway.has_passed(before, first, scheme)
+  claim every index in 0..before.shown.size {
+    before.number_after(index, first + second, scheme) == midway.number_after(index, second, scheme)
+  } by {
+    slot = before.shown[index]
+    prove effects(first + second, slot, scheme)
+      == effects(first, slot, scheme) + effects(second, slot, scheme)
+    counts_in_two_parts(
+      effects(first, slot, scheme),
+      effects(second, slot, scheme),
+      before.numbers[index],
+    )
+  }
+}
+
+proof fn passes_both<T: Owned>(
+  before: Lookup,
+  midway: Lookup,
+  after: Lookup,
+  first: [Entry<T>],
+  second: [Entry<T>],
+  scheme: Scheme,
+) {
+  require midway.has_passed(before, first, scheme), after.has_passed(midway, second, scheme)
+  claim after.has_passed(before, first + second, scheme)
+
+  both = first + second
+  numbers_carry_on(before, midway, first, second, scheme)
+  prove every offset in 0..first.size {
+    before.matches(both, offset, scheme) == before.matches(first, offset, scheme)
+  } by {
+    prove identical(both[..offset + 1], first[..offset + 1])
+  }
+
+  prove every offset in first.size..both.size {
+    before.matches(both, offset, scheme) == midway.matches(second, offset - first.size, scheme)
+  } by {
+    more = second[..offset - first.size + 1]
+    prove identical(both[..offset + 1], first + more)
+    numbers_carry_on(before, midway, first, more, scheme)
+  }
+}
+
+proof fn unreached_number_rules_out<T: Owned>(
+  lookup: Lookup,
+  tree: Tree<T>,
+  index: Int,
+  scheme: Scheme,
+) {
+  require tree.is_sound(scheme),
+    0 <= index < lookup.shown.size,
+    lookup.shown[index] < tree.tallies.size
+
+  spec slot = lookup.shown[index]
+  spec tally = tree.tallies[slot]
+
+  require tally.may_reach(lookup.numbers[index], lookup.wanted[index]) returns _
+  require not tally.may_reach(lookup.numbers[index], lookup.wanted[index])
+
+  claim lookup.matches_none(tree.entries(), scheme)
+
+  entries = tree.entries()
+  prove every offset in 0..entries.size { not lookup.matches(entries, offset, scheme) } by {
+    prove effects(entries[..offset + 1], slot, scheme)
+      == effects(entries, slot, scheme)[..offset + 1]
+    tally_misses_no_number(
+      tally,
+      effects(entries, slot, scheme),
+      lookup.numbers[index],
+      lookup.wanted[index],
+      offset + 1,
+    )
+    prove lookup.number_after(index, entries[..offset + 1], scheme) != lookup.wanted[index]
+  }
+}
+
+proof fn missing_item_rules_out<T: Owned>(lookup: Lookup, tree: Tree<T>, scheme: Scheme) {
+  require tree.is_sound(scheme)
+  claim if tree.tallies.get(lookup.slot) is some(tally) and not tally.has(:item) {
+    lookup.matches_none(tree.entries(), scheme)
+  }
+
+  prove every offset, entry in tree.entries() {
+    if entry.slot == lookup.slot and entry.mark is not :unnumbered {
+      effects(tree.entries(), lookup.slot, scheme)[offset].is_a(:item)
+    }
+  }
+}
+
+proof fn matches_counted_label<T: Owned>(
+  lookup: Lookup,
+  entries: [Entry<T>],
+  position: Int,
+  scheme: Scheme,
+) {
+  require 0 <= position < entries.size, lookup.shown == scheme.shown_by(lookup.slot)
+  require every number in lookup.numbers { number == 0 }
+  claim lookup.matches(entries, position, scheme)
+    == (entries[position].slot == lookup.slot
+      and counted_label(entries, position, scheme) == lookup.wanted)
+
+  prove every index, slot in lookup.shown {
+    lookup.number_after(index, entries[..position + 1], scheme)
+      == counted(effects(entries, slot, scheme)[..position + 1], 0)
+  } by {
+    prove effects(entries[..position + 1], slot, scheme)
+      == effects(entries, slot, scheme)[..position + 1]
+  }
+}
