@@ -100,10 +100,10 @@ pub fn Sequence.find(self, counter: Str, wanted: Label) -> List<Size> fails Coun
 pub fn Sequence.push(edit self, take item: Item<T>) -> List<Stretch> fails CounterError {
   claim succeeds == is_declared(old item, old @scheme)
   claim if succeeds {
-    @follows_edit(old self, (old self).size(), (old self).size(), [old item])
-  } else {
-    identical(self, old self)
+    @follows_edit(old self, (old self).size(), (old self).size(), [old item], result)
   }
+
+  claim if fails { identical(self, old self) }
 
   @replace_entries(@size(), @size(), to_entries([item], @scheme))
 }
@@ -113,10 +113,10 @@ pub fn Sequence.insert(edit self, position: Int, take item: Item<T>) -> List<Str
     fails OutOfRange | CounterError {
   claim succeeds == (0 <= position <= (old self).size() and is_declared(old item, old @scheme))
   claim if succeeds {
-    @follows_edit(old self, position, position, [old item])
-  } else {
-    identical(self, old self)
+    @follows_edit(old self, position, position, [old item], result)
   }
+
+  claim if fails { identical(self, old self) }
 
   @splice(position, position, [item])
 }
@@ -126,10 +126,10 @@ pub fn Sequence.set(edit self, position: Int, take item: Item<T>) -> List<Stretc
     fails NoItem | CounterError {
   claim succeeds == (0 <= position < (old self).size() and is_declared(old item, old @scheme))
   claim if succeeds {
-    @follows_edit(old self, position, position + 1, [old item])
-  } else {
-    identical(self, old self)
+    @follows_edit(old self, position, position + 1, [old item], result)
   }
+
+  claim if fails { identical(self, old self) }
 
   @check_item(position)
   @replace_entries(position, position + 1, to_entries([item], @scheme))
@@ -137,11 +137,8 @@ pub fn Sequence.set(edit self, position: Int, take item: Item<T>) -> List<Stretc
 
 pub fn Sequence.remove(edit self, position: Int) -> List<Stretch> fails NoItem {
   claim succeeds == (0 <= position < (old self).size())
-  claim if succeeds {
-    @follows_edit(old self, position, position + 1, [])
-  } else {
-    identical(self, old self)
-  }
+  claim if succeeds { @follows_edit(old self, position, position + 1, [], result) }
+  claim if fails { identical(self, old self) }
 
   @check_item(position)
   @replace_entries(position, position + 1, [])
@@ -154,11 +151,8 @@ pub fn Sequence.splice(edit self, start: Int, end: Int, take items: List<Item<T>
   claim succeeds
     == (0 <= start <= end <= (old self).size()
       and (old items).all(item => is_declared(item, old @scheme)))
-  claim if succeeds {
-    @follows_edit(old self, start, end, old items)
-  } else {
-    identical(self, old self)
-  }
+  claim if succeeds { @follows_edit(old self, start, end, old items, result) }
+  claim if fails { identical(self, old self) }
 
   if not 0 <= start <= end <= @size() { fail OutOfRange { start, end, size: @size() } }
   @replace_entries(start, end, to_entries(items, @scheme))
@@ -206,13 +200,15 @@ pub spec fn Sequence.is_in_counter(self, position: Int, counter: Str) -> Bool {
     and slot.counter == counter
 }
 
-// Whether this is `before` with `items` in place of start..end, and no other change.
+// Whether this is `before` with `items` in place of start..end, and no other change, and whether
+// the report covers those items and every label that changed.
 pub spec fn Sequence.follows_edit(
   self,
   before: Sequence<T>,
   start: Int,
   end: Int,
   items: [Item<T>],
+  report: [Stretch],
 ) -> Bool {
   entries = @tree.entries()
   rest = start + items.size
@@ -221,6 +217,7 @@ pub spec fn Sequence.follows_edit(
     and identical(@scheme, before.scheme)
     and identical(entries[..start], before.tree.entries()[..start])
     and identical(entries[rest..], before.tree.entries()[end..])
+    and changes.covers_changes(report, before.tree.entries(), entries, start, rest, @scheme)
     and every index, item in items { stores(entries[start + index], item, @scheme) }
 }
 

@@ -3,8 +3,12 @@
 // The items after an edit do the same things to each number as they did before. So a number that's
 // the same just after the edit stays the same, and one that differs goes on differing until an item
 // pins it. A label has changed exactly when a number that it shows still differs.
-import ./entry { Entry }
+
+part proofs/changes
+
+import ./entry { Entry, counted_label, effects }
 import ./scheme { Scheme }
+import ./tally { counted, counts_in_two_parts, happens, offset_lasts_until_pinned }
 import ./tree { Tree }
 
 // Says that a counter's items in start..end need to be drawn again. Other counters' items may lie
@@ -25,10 +29,13 @@ pub fn splice<T: Owned>(
   spec before = (old tree).entries()
   claim tree.is_sound(scheme)
   claim identical(tree.entries(), before[..start] + old added + before[end..])
+  claim covers_changes(result, before, tree.entries(), start, start + old added.size, scheme)
 
   var stretches = List<Stretch>()
   for offset, entry in added {
-    include(edit stretches, scheme.slots[entry.slot].counter, start + offset)
+    invariant every done in 0..offset { covers(stretches, added[done].slot, start + done, scheme) }
+
+    include(edit stretches, scheme.slots[entry.slot].counter, start + offset, start + offset + 1)
   }
 
   rest = start + added.size
@@ -38,11 +45,39 @@ pub fn splice<T: Owned>(
     scheme.slots.size,
     slot => settled_at(tree, slot, rest, old_numbers[slot], scheme),
   )
+  spec for_added = stretches
   for slot in 0..scheme.slots.size {
+    invariant only_grew(for_added, stretches)
+    invariant every done in 0..slot {
+      covers_unsettled(stretches, tree, done, rest, settled, scheme)
+    }
+
     include_changed(edit stretches, tree, slot, rest, settled, scheme)
   }
 
+  spec unsorted = stretches
   stretches.sort_by(stretch => stretch.start)
+  prove only_grew(unsorted, stretches)
+  prove every position in 0..start {
+    counted_label(tree.entries(), position, scheme) == counted_label(before, position, scheme)
+  } by {
+    earlier_labels_stay(before, tree.entries(), position, scheme)
+  }
+
+  prove every position in start..rest {
+    covers(stretches, tree.entries()[position].slot, position, scheme)
+  } by {
+    prove covers(for_added, (old added)[position - start].slot, position, scheme)
+  }
+
+  prove every position in rest..tree.size {
+    covers(stretches, tree.entries()[position].slot, position, scheme)
+      or counted_label(tree.entries(), position, scheme)
+        == counted_label(before, position - rest + end, scheme)
+  } by {
+    uncovered_label_stays(unsorted, before, tree, end, rest, position, settled, scheme)
+  }
+
   stretches
 }
 
@@ -57,6 +92,7 @@ fn settled_at<T: Owned>(
   scheme: Scheme,
 ) -> Size {
   proved require tree.is_sound(scheme)
+  claim is_settled_at(result, tree, slot, rest, old_number, scheme)
 
   if tree.number_after(rest, slot, 0, scheme) == old_number { return rest }
   tree.first(:pin, slot, rest, scheme) else tree.size
@@ -71,24 +107,64 @@ fn include_changed<T: Owned>(
   settled: [Size],
   scheme: Scheme,
 ) {
+  proved require tree.is_sound(scheme)
+  claim only_grew(old stretches, stretches)
+  claim covers_unsettled(stretches, tree, slot, rest, settled, scheme)
+
   var end = rest
-  for shown in scheme.slots[slot].shown { end = max(end, settled[shown]) }
+  shown = scheme.slots[slot].shown
+  for index, each in shown {
+    invariant end >= rest
+      and every done in shown[..index] { done < settled.size and settled[done] <= end }
+
+    end = max(end, settled[each])
+  }
+
   if end == rest { return }
 
   first = tree.first(:item, slot, rest, scheme) else return
   if first >= end { return }
   last = tree.last(:item, slot, end, scheme) else panic("the first item is before the end")
-  include(edit stretches, scheme.slots[slot].counter, first)
-  include(edit stretches, scheme.slots[slot].counter, last)
+  include(edit stretches, scheme.slots[slot].counter, first, last + 1)
 }
 
-// Widens a counter's stretch to cover a position, or starts one there.
-fn include(edit stretches: List<Stretch>, counter: Str, position: Size) {
+// Widens a counter's stretch to cover start..end, or adds one.
+fn include(edit stretches: List<Stretch>, counter: Str, start: Size, end: Size) {
+  claim only_grew(old stretches, stretches) and spans(stretches, counter, start, end)
+
   if stretches.find_where(stretch => stretch.counter == counter) is some(index) {
     edit stretch = stretches[index]
-    stretch.start = min(stretch.start, position)
-    stretch.end = max(stretch.end, position + 1)
+    stretch.start = min(stretch.start, start)
+    stretch.end = max(stretch.end, end)
   } else {
-    stretches.push(Stretch { counter, start: position, end: position + 1 })
+    stretches.push(Stretch { counter, start, end })
+  }
+}
+
+// Whether the stretches cover the new entries, which are in start..rest, and every other entry
+// whose label isn't what it was.
+pub spec fn covers_changes<T: Owned>(
+  stretches: [Stretch],
+  before: [Entry<T>],
+  after: [Entry<T>],
+  start: Int,
+  rest: Int,
+  scheme: Scheme,
+) -> Bool {
+  every position, entry in after {
+    old_position = if position < start { position } else { position + before.size - after.size }
+    is_stale = start <= position < rest
+      or counted_label(after, position, scheme) != counted_label(before, old_position, scheme)
+    if is_stale { covers(stretches, entry.slot, position, scheme) }
+  }
+}
+
+spec fn covers(stretches: [Stretch], slot: Int, position: Int, scheme: Scheme) -> Bool {
+  scheme.slots.get(slot) is some(found) and spans(stretches, found.counter, position, position + 1)
+}
+
+spec fn spans(stretches: [Stretch], counter: Str, start: Int, end: Int) -> Bool {
+  any stretch in stretches {
+    stretch.counter == counter and stretch.start <= start and end <= stretch.end
   }
 }

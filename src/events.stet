@@ -4,6 +4,16 @@ part of tree
 
 // Returns the first position, from `start` on, at which the event happens to the slot.
 pub fn Tree.first(self, event: Event, slot: Size, start: Int, scheme: Scheme) -> Size? {
+  proved require @is_sound(scheme)
+  claim if result is some(found) {
+    start <= found < @size and @happens_at(found, event, slot, scheme)
+  }
+
+  claim every position in max(start, 0)..(result else @size) {
+    not @happens_at(position, event, slot, scheme)
+  }
+
+  proof tally_shows_events(self, event, slot, scheme)
   if start >= @size or not @tallies[slot].has(event) { return none }
 
   match @body {
@@ -23,6 +33,16 @@ pub fn Tree.first(self, event: Event, slot: Size, start: Int, scheme: Scheme) ->
 
 // Returns the last position before `end` at which the event happens to the slot.
 pub fn Tree.last(self, event: Event, slot: Size, end: Int, scheme: Scheme) -> Size? {
+  proved require @is_sound(scheme)
+  claim if result is some(found) {
+    found < min(end, @size) and @happens_at(found, event, slot, scheme)
+  }
+
+  claim every position in 0..min(end, @size) {
+    if @happens_at(position, event, slot, scheme) { result is some(found) and position <= found }
+  }
+
+  proof tally_shows_events(self, event, slot, scheme)
   if end <= 0 or not @tallies[slot].has(event) { return none }
 
   match @body {
@@ -41,4 +61,8 @@ pub fn Tree.last(self, event: Event, slot: Size, end: Int, scheme: Scheme) -> Si
       left.last(event, slot, end, scheme)
     }
   }
+}
+
+pub spec fn Tree.happens_at(self, position: Int, event: Event, slot: Int, scheme: Scheme) -> Bool {
+  @entries().get(position) is some(entry) and entry.effect(slot, scheme).is_a(event)
 }

@@ -37,3 +37,14 @@ proof fn skips_left<T: Owned>(
     counts_in_two_parts(first, second, before)
   }
 }
+
+proof fn tally_shows_events<T: Owned>(tree: Tree<T>, event: Event, slot: Int, scheme: Scheme) {
+  require tree.is_sound(scheme)
+  claim if tree.tallies.get(slot) is some(tally) and not tally.has(event) {
+    every position in 0..tree.size { not tree.happens_at(position, event, slot, scheme) }
+  }
+
+  prove every position, entry in tree.entries() {
+    effects(tree.entries(), slot, scheme)[position] == entry.effect(slot, scheme)
+  }
+}
