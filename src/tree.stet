@@ -23,6 +23,12 @@ pub type Tree<T: Owned> {
     :leaf(entries) => entries.size
     :branch(left, right) => left.size + right.size
   }
+  // The tree is balanced, so a path from the root to an entry takes logarithmic time.
+  claim match @body {
+    :leaf(entries) => @height == 0 and entries.size <= leaf_capacity
+    :branch(left, right) =>
+      @height == max(left.height, right.height) + 1 and can_be_siblings(left, right, 1)
+  }
 
 type Body<T: Owned> = leaf(List<Entry<T>>) | branch(Tree<T>, Tree<T>)
 
@@ -138,6 +144,7 @@ fn join<T: Owned>(take left: Tree<T>, take right: Tree<T>, scheme: Scheme) -> Tr
   proved require left.is_sound(scheme), right.is_sound(scheme)
   claim result.is_sound(scheme)
   claim identical(result.entries(), (old left).entries() + (old right).entries())
+  claim 0 <= result.height - max(old left.height, old right.height) <= 1
 
   if left.size == 0 { return right }
   if right.size == 0 { return left }
@@ -161,8 +168,13 @@ fn join<T: Owned>(take left: Tree<T>, take right: Tree<T>, scheme: Scheme) -> Tr
 // Joins two trees whose heights differ by at most two, with a rotation if they differ by two.
 fn rebalanced<T: Owned>(take left: Tree<T>, take right: Tree<T>, scheme: Scheme) -> Tree<T> {
   proved require left.is_sound(scheme), right.is_sound(scheme)
+  proved require can_be_siblings(left, right, 2)
   claim result.is_sound(scheme)
   claim identical(result.entries(), (old left).entries() + (old right).entries())
+  claim 0 <= result.height - max(old left.height, old right.height) <= 1
+  claim if can_be_siblings(old left, old right, 1) {
+    result.height > max(old left.height, old right.height)
+  }
 
   if left.height > right.height + 1 {
     (outer, inner) = left.into_children()
@@ -180,6 +192,7 @@ fn rebalanced<T: Owned>(take left: Tree<T>, take right: Tree<T>, scheme: Scheme)
 }
 
 fn leaf<T: Owned>(take entries: List<Entry<T>>, scheme: Scheme) -> Tree<T> {
+  proved require entries.size <= leaf_capacity
   claim result.is_sound(scheme) and identical(result.entries(), old entries)
 
   tallies = List.filled_by(scheme.slots.size, slot => tally_of(entries, slot, scheme))
@@ -204,6 +217,7 @@ fn tally_of<T: Owned>(entries: [Entry<T>], slot: Size, scheme: Scheme) -> Tally 
 
 fn branch<T: Owned>(take left: Tree<T>, take right: Tree<T>, scheme: Scheme) -> Tree<T> {
   proved require left.is_sound(scheme), right.is_sound(scheme)
+  proved require can_be_siblings(left, right, 1)
   claim result.is_sound(scheme)
   claim identical(result.entries(), (old left).entries() + (old right).entries())
 
@@ -242,4 +256,9 @@ pub spec fn Tree.is_sound(self, scheme: Scheme) -> Bool {
   @tallies.size == scheme.slots.size
     and (every slot, tally in @tallies { tally.sums_up(effects(@entries(), slot, scheme)) })
     and if @body is :branch(left, right) { left.is_sound(scheme) and right.is_sound(scheme) }
+}
+
+// Whether neither tree is empty, and their heights differ by at most `gap`.
+spec fn can_be_siblings<T: Owned>(left: Tree<T>, right: Tree<T>, gap: Int) -> Bool {
+  left.size > 0 and right.size > 0 and -gap <= left.height - right.height <= gap
 }
