@@ -8,7 +8,7 @@ part proofs/changes
 
 import ./entry { Entry, counted_label, effects }
 import ./scheme { Scheme }
-import ./tally { counted, counts_in_two_parts, happens, offset_lasts_until_pinned }
+import ./tally { counted, counts_in_two_parts, offset_lasts_until_pinned }
 import ./tree { Tree }
 
 // Says that a counter's items in start..end need to be drawn again. Other counters' items may lie
@@ -45,9 +45,8 @@ pub fn splice<T: Owned>(
     scheme.slots.size,
     slot => settled_at(tree, slot, rest, old_numbers[slot], scheme),
   )
-  spec for_added = stretches
+
   for slot in 0..scheme.slots.size {
-    invariant only_grew(for_added, stretches)
     invariant every done in 0..slot {
       covers_unsettled(stretches, tree, done, rest, settled, scheme)
     }
@@ -58,18 +57,17 @@ pub fn splice<T: Owned>(
   spec unsorted = stretches
   stretches.sort_by(stretch => stretch.start)
   prove only_grew(unsorted, stretches)
+
+  // The labels before the edit are as they were, and the new entries are covered.
   prove every position in 0..start {
     counted_label(tree.entries(), position, scheme) == counted_label(before, position, scheme)
-  } by {
-    earlier_labels_stay(before, tree.entries(), position, scheme)
   }
 
   prove every position in start..rest {
     covers(stretches, tree.entries()[position].slot, position, scheme)
-  } by {
-    prove covers(for_added, (old added)[position - start].slot, position, scheme)
   }
 
+  // Each later entry is covered too, unless all the numbers that it shows have settled.
   prove every position in rest..tree.size {
     covers(stretches, tree.entries()[position].slot, position, scheme)
       or counted_label(tree.entries(), position, scheme)
@@ -113,11 +111,11 @@ fn include_changed<T: Owned>(
 
   var end = rest
   shown = scheme.slots[slot].shown
-  for index, each in shown {
+  for index, shown_slot in shown {
     invariant end >= rest
       and every done in shown[..index] { done < settled.size and settled[done] <= end }
 
-    end = max(end, settled[each])
+    end = max(end, settled[shown_slot])
   }
 
   if end == rest { return }

@@ -13,7 +13,6 @@ pub fn Tree.first(self, event: Event, slot: Size, start: Int, scheme: Scheme) ->
     not @happens_at(position, event, slot, scheme)
   }
 
-  proof tally_shows_events(self, event, slot, scheme)
   if start >= @size or not @tallies[slot].has(event) { return none }
 
   match @body {
@@ -42,7 +41,6 @@ pub fn Tree.last(self, event: Event, slot: Size, end: Int, scheme: Scheme) -> Si
     if @happens_at(position, event, slot, scheme) { result is some(found) and position <= found }
   }
 
-  proof tally_shows_events(self, event, slot, scheme)
   if end <= 0 or not @tallies[slot].has(event) { return none }
 
   match @body {

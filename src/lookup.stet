@@ -25,15 +25,7 @@ pub fn Tree.find(self, slot: Size, wanted: [Int], scheme: Scheme) -> List<Size> 
 
   shown = scheme.slots[slot].shown
   var lookup = Lookup { slot, wanted, shown, numbers: List.filled(shown.size, 0) }
-  spec at_start = lookup
   lookup.search(self, scheme)
-  prove every position, entry in @entries() {
-    at_start.matches(@entries(), position, scheme)
-      == (entry.slot == slot and counted_label(@entries(), position, scheme) == wanted)
-  } by {
-    matches_counted_label(at_start, @entries(), position, scheme)
-  }
-
   lookup.found
 }
 
@@ -45,8 +37,6 @@ fn Lookup.search<T: Owned>(edit self, tree: Tree<T>, scheme: Scheme) {
 
   match tree.body {
     :leaf(entries) => for index, entry in entries {
-      invariant @has_passed(old self, entries[..index], scheme)
-
       spec midway = self
       @visit(entry, scheme)
       proof passes_both(old self, midway, self, entries[..index], [entry], scheme)
@@ -71,7 +61,6 @@ fn Lookup.may_match<T: Owned>(self, tree: Tree<T>, scheme: Scheme) -> Bool {
     }
   }
 
-  proof missing_item_rules_out(self, tree, scheme)
   tree.tallies[@slot].has(:item)
 }
 
@@ -81,16 +70,6 @@ fn Lookup.skip<T: Owned>(edit self, tree: Tree<T>, scheme: Scheme) {
   claim @has_passed(old self, tree.entries(), scheme)
 
   for index, slot in @shown {
-    invariant @numbers.size == @shown.size
-    invariant every each in 0..@shown.size {
-      @numbers[each]
-        == if each < index {
-          (old self).number_after(each, tree.entries(), scheme)
-        } else {
-          (old @numbers)[each]
-        }
-    }
-
     tally = tree.tallies[slot]
     proof tally_counts(tally, effects(tree.entries(), slot, scheme), @numbers[index])
     @numbers[index] = tally.applied_to(@numbers[index])
@@ -104,16 +83,6 @@ fn Lookup.visit<T: Owned>(edit self, entry: Entry<T>, scheme: Scheme) {
   claim @has_passed(old self, [entry], scheme)
 
   for index, slot in @shown {
-    invariant @numbers.size == @shown.size
-    invariant every each in 0..@shown.size {
-      @numbers[each]
-        == if each < index {
-          (old self).number_after(each, [entry], scheme)
-        } else {
-          (old @numbers)[each]
-        }
-    }
-
     @numbers[index] = entry.effect_on(slot, scheme).applied_to(@numbers[index])
   }
 

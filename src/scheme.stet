@@ -61,8 +61,6 @@ pub fn Scheme.new(counters: [Counter]) -> Scheme fails CounterError {
 
   var scheme = Scheme { slots: [] }
   for index, counter in counters {
-    invariant scheme.follows(counters[..index]) and scheme.lays_out(counters[..index])
-
     spec before = scheme
     scheme.declare(counter)
     proof declaring_follows(before, scheme, counters[..index], counter)
@@ -86,7 +84,6 @@ fn Scheme.declare(edit self, counter: Counter) fails CounterError {
     @slots.size,
     source => parents.any(parent => source == parent or @resets(source, parent)),
   )
-  prove every source, is_reset in is_reset_by { is_reset == @reaches_an_anchor(source, counter) }
   var shown = List<Size>()
   if counter.within is some(anchor) { shown = @slots[@slot_of(anchor.counter, anchor.level)].shown }
 

@@ -6,10 +6,7 @@ part events, lookup, proofs/lookup, proofs/tree
 
 import ./entry { Entry, counted_label, effects }
 import ./scheme { Scheme }
-import ./tally {
-  Event, Tally, counted, counts_in_two_parts, joined_tally_sums_up, tally_counts,
-  tally_misses_no_number,
-}
+import ./tally { Event, Tally, counted, joined_tally_sums_up, tally_counts, tally_misses_no_number }
 
 const leaf_capacity = 32
 
@@ -74,12 +71,7 @@ pub fn Tree.number_after(self, count: Size, slot: Size, before: Int, scheme: Sch
   match @body {
     :leaf(entries) => {
       var number = before
-      for position in 0..count {
-        invariant number == counted(effects(entries, slot, scheme)[..position], before)
-
-        number = entries[position].effect_on(slot, scheme).applied_to(number)
-      }
-
+      for entry in entries[..count] { number = entry.effect_on(slot, scheme).applied_to(number) }
       number
     }
     :branch(left, _) if count < left.size => left.number_after(count, slot, before, scheme)
@@ -206,10 +198,7 @@ fn tally_of<T: Owned>(entries: [Entry<T>], slot: Size, scheme: Scheme) -> Tally 
   for position, entry in entries {
     invariant tally.sums_up(effects(entries, slot, scheme)[..position])
 
-    effect = entry.effect_on(slot, scheme)
-    next = Tally.of(effect)
-    proof joined_tally_sums_up(tally, next, effects(entries, slot, scheme)[..position], [effect])
-    tally = tally.then(next)
+    tally = tally.then(Tally.of(entry.effect_on(slot, scheme)))
   }
 
   tally

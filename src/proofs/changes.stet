@@ -39,22 +39,6 @@ spec fn covers_unsettled<T: Owned>(
   }
 }
 
-proof fn earlier_labels_stay<T: Owned>(
-  before: [Entry<T>],
-  after: [Entry<T>],
-  position: Int,
-  scheme: Scheme,
-) {
-  require 0 <= position < min(before.size, after.size)
-  require identical(before[..position + 1], after[..position + 1])
-  claim counted_label(after, position, scheme) == counted_label(before, position, scheme)
-
-  prove identical(before[position], after[position])
-  prove every slot in scheme.shown_by(after[position].slot) {
-    effects(after, slot, scheme)[..position + 1] == effects(before, slot, scheme)[..position + 1]
-  }
-}
-
 proof fn settled_number_stays<T: Owned>(
   before: [Entry<T>],
   tree: Tree<T>,
@@ -77,16 +61,9 @@ proof fn settled_number_stays<T: Owned>(
     == counted(old_effects[..position - rest + end + 1], 0)
 
   common = new_effects[rest..position + 1]
-  prove new_effects[..position + 1] == new_effects[..rest] + common
-  prove old_effects[end..] == new_effects[rest..]
-  prove old_effects[..position - rest + end + 1] == old_effects[..end] + common
-  counts_in_two_parts(new_effects[..rest], common, 0)
   counts_in_two_parts(old_effects[..end], common, 0)
   offset_lasts_until_pinned(common, counted(new_effects[..rest], 0))
   offset_lasts_until_pinned(common, counted(old_effects[..end], 0))
-  prove if tree.happens_at(settled, :pin, slot, scheme) {
-    common[settled - rest].is_a(:pin) and happens(:pin, common)
-  }
 }
 
 proof fn uncovered_label_stays<T: Owned>(
@@ -121,12 +98,9 @@ proof fn uncovered_label_stays<T: Owned>(
     or counted_label(tree.entries(), position, scheme)
       == counted_label(before, position - rest + end, scheme)
 
-  prove identical(before[position - rest + end], entry)
   if entry.mark is not :unnumbered
       and entry.slot < scheme.slots.size
       and not covers(stretches, entry.slot, position, scheme) {
-    prove tree.happens_at(position, :item, entry.slot, scheme)
-    prove covers_unsettled(stretches, tree, entry.slot, rest, settled, scheme)
     prove every slot in scheme.shown_by(entry.slot) {
       counted(effects(tree.entries(), slot, scheme)[..position + 1], 0)
         == counted(effects(before, slot, scheme)[..position - rest + end + 1], 0)

@@ -57,15 +57,6 @@ proof fn numbers_carry_on<T: Owned>(
   require midway.has_passed(before, first, scheme)
   claim every index in 0..before.shown.size {
     before.number_after(index, first + second, scheme) == midway.number_after(index, second, scheme)
-  } by {
-    slot = before.shown[index]
-    prove effects(first + second, slot, scheme)
-      == effects(first, slot, scheme) + effects(second, slot, scheme)
-    counts_in_two_parts(
-      effects(first, slot, scheme),
-      effects(second, slot, scheme),
-      before.numbers[index],
-    )
   }
 }
 
@@ -82,17 +73,11 @@ proof fn passes_both<T: Owned>(
 
   both = first + second
   numbers_carry_on(before, midway, first, second, scheme)
-  prove every offset in 0..first.size {
-    before.matches(both, offset, scheme) == before.matches(first, offset, scheme)
-  } by {
-    prove identical(both[..offset + 1], first[..offset + 1])
-  }
 
   prove every offset in first.size..both.size {
     before.matches(both, offset, scheme) == midway.matches(second, offset - first.size, scheme)
   } by {
     more = second[..offset - first.size + 1]
-    prove identical(both[..offset + 1], first + more)
     numbers_carry_on(before, midway, first, more, scheme)
   }
 }
@@ -117,8 +102,6 @@ proof fn unreached_number_rules_out<T: Owned>(
 
   entries = tree.entries()
   prove every offset in 0..entries.size { not lookup.matches(entries, offset, scheme) } by {
-    prove effects(entries[..offset + 1], slot, scheme)
-      == effects(entries, slot, scheme)[..offset + 1]
     tally_misses_no_number(
       tally,
       effects(entries, slot, scheme),
@@ -126,40 +109,5 @@ proof fn unreached_number_rules_out<T: Owned>(
       lookup.wanted[index],
       offset + 1,
     )
-    prove lookup.number_after(index, entries[..offset + 1], scheme) != lookup.wanted[index]
-  }
-}
-
-proof fn missing_item_rules_out<T: Owned>(lookup: Lookup, tree: Tree<T>, scheme: Scheme) {
-  require tree.is_sound(scheme)
-  claim if tree.tallies.get(lookup.slot) is some(tally) and not tally.has(:item) {
-    lookup.matches_none(tree.entries(), scheme)
-  }
-
-  prove every offset, entry in tree.entries() {
-    if entry.slot == lookup.slot and entry.mark is not :unnumbered {
-      effects(tree.entries(), lookup.slot, scheme)[offset].is_a(:item)
-    }
-  }
-}
-
-proof fn matches_counted_label<T: Owned>(
-  lookup: Lookup,
-  entries: [Entry<T>],
-  position: Int,
-  scheme: Scheme,
-) {
-  require 0 <= position < entries.size, lookup.shown == scheme.shown_by(lookup.slot)
-  require every number in lookup.numbers { number == 0 }
-  claim lookup.matches(entries, position, scheme)
-    == (entries[position].slot == lookup.slot
-      and counted_label(entries, position, scheme) == lookup.wanted)
-
-  prove every index, slot in lookup.shown {
-    lookup.number_after(index, entries[..position + 1], scheme)
-      == counted(effects(entries, slot, scheme)[..position + 1], 0)
-  } by {
-    prove effects(entries[..position + 1], slot, scheme)
-      == effects(entries, slot, scheme)[..position + 1]
   }
 }

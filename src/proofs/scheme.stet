@@ -54,42 +54,11 @@ proof fn nothing_depends_on_a_new_name(counters: [Counter], name: Str, source: S
   }
 }
 
-proof fn anchors_are_dependencies(
-  scheme: Scheme,
-  counters: [Counter],
-  counter: Counter,
-  index: Int,
-) {
-  require scheme.follows(counters), 0 <= index < scheme.slots.size
-  require every anchor in counter.declared_anchors() {
-    scheme.has_level(anchor.counter, anchor.level)
-  }
-
-  spec source = scheme.slots[index]
-  claim scheme.reaches_an_anchor(index, counter)
-    == depends(counters + [counter], counter.name, source.counter, source.level)
-
-  prove (counters + [counter])[..counters.size] == counters
-  prove every parent, slot in scheme.slots {
-    (index == parent or scheme.is_reset(parent, index))
-      == ((slot.counter == source.counter and source.level <= slot.level)
-        or depends(counters, slot.counter, source.counter, source.level))
-  }
-}
-
 proof fn declaring_follows(before: Scheme, after: Scheme, counters: [Counter], counter: Counter) {
   require before.follows(counters), after.extends(before, counter)
   claim after.follows(counters + [counter])
 
   all = counters + [counter]
-  prove all[..counters.size] == counters
-  prove every each in all {
-    every anchor in each.declared_anchors() { before.has_level(anchor.counter, anchor.level) }
-  }
-
-  prove every each in all {
-    every anchor in each.declared_anchors() { after.has_level(anchor.counter, anchor.level) }
-  }
 
   prove every target in after.slots {
     every source_index, source in after.slots {
@@ -99,20 +68,6 @@ proof fn declaring_follows(before: Scheme, after: Scheme, counters: [Counter], c
     }
   } by {
     nothing_depends_on_a_new_name(all, target.counter, counter.name, source.level)
-  }
-
-  prove every index, source in before.slots {
-    before.reaches_an_anchor(index, counter)
-      == depends(all, counter.name, source.counter, source.level)
-  } by {
-    anchors_are_dependencies(before, counters, counter, index)
-  }
-
-  prove every target in before.slots {
-    every source in before.slots {
-      depends(all, target.counter, source.counter, source.level)
-        == depends(counters, target.counter, source.counter, source.level)
-    }
   }
 }
 
@@ -126,11 +81,5 @@ proof fn declaring_lays_out(before: Scheme, after: Scheme, counters: [Counter], 
 
   prove every level in 1..=counter.levels {
     after.is_slot_of(before.slots.size + level - 1, counter.name, level)
-  }
-
-  prove every index in 0..before.slots.size {
-    every earlier in counters {
-      if before.is_labeled_for(index, earlier) { after.is_labeled_for(index, earlier) }
-    }
   }
 }

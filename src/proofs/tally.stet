@@ -24,7 +24,6 @@ pub proof fn joined_tally_sums_up(left: Tally, right: Tally, first: [Effect], se
 
   if left.then(right) returns joined {
     both = first + second
-    counts_in_two_parts(first, second, 0)
     offset_lasts_until_pinned(second, counted(first, 0))
     prove every count in 0..=both.size { joined.bounds(both[..count]) } by {
       joined_tally_bounds(left, right, joined, first, second, count)
@@ -50,11 +49,8 @@ proof fn joined_tally_bounds(
 
   if count <= first.size {
     prove (first + second)[..count] == first[..count]
-    prove left.bounds(first[..count])
   } else {
     more = second[..count - first.size]
-    prove (first + second)[..count] == first + more
-    prove right.bounds(more)
     counts_in_two_parts(first, more, 0)
     offset_lasts_until_pinned(more, counted(first, 0))
   }
@@ -79,8 +75,6 @@ pub proof fn tally_misses_no_number(
   claim if tally.may_reach(before, wanted) returns false {
     counted(effects[..count], before) != wanted
   }
-
-  prove tally.bounds(effects[..count])
 
   offset_lasts_until_pinned(effects[..count], before)
 }

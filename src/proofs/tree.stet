@@ -8,7 +8,6 @@ proof fn branch_sums_up<T: Owned>(left: Tree<T>, right: Tree<T>, slot: Int, sche
 
   first = effects(left.entries(), slot, scheme)
   second = effects(right.entries(), slot, scheme)
-  prove effects(left.entries() + right.entries(), slot, scheme) == first + second
   joined_tally_sums_up(left.tallies[slot], right.tallies[slot], first, second)
 }
 
@@ -34,17 +33,5 @@ proof fn skips_left<T: Owned>(
     second = effects(right.entries(), slot, scheme)[..count - left.size]
     prove effects(left.entries() + right.entries(), slot, scheme)[..count] == first + second
     tally_counts(left.tallies[slot], first, before)
-    counts_in_two_parts(first, second, before)
-  }
-}
-
-proof fn tally_shows_events<T: Owned>(tree: Tree<T>, event: Event, slot: Int, scheme: Scheme) {
-  require tree.is_sound(scheme)
-  claim if tree.tallies.get(slot) is some(tally) and not tally.has(event) {
-    every position in 0..tree.size { not tree.happens_at(position, event, slot, scheme) }
-  }
-
-  prove every position, entry in tree.entries() {
-    effects(tree.entries(), slot, scheme)[position] == entry.effect(slot, scheme)
   }
 }
