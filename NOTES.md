@@ -5,6 +5,7 @@
 - **Does an unnumbered item reset anything?** Taken as no. It has no label, and the items after it are numbered as if it weren't there.
 - **What does a skipped level show?** Taken as 0, so a third-level item straight after 2 is 2.0.1. Showing 2.1.1 would make duplicates that no restart asked for.
 - **Are clause 1.2 and figure 1.2 the same label?** Taken as no. A lookup names a counter.
+- **Does a lookup have to stay quick when most items restart at unrelated numbers?** Taken as no. It's still right, but may then visit every item. No index was found that avoids this for labels of several levels and keeps edits logarithmic.
 
 ## Rules that must always hold
 1. Every label is the one that I'd get by counting from the beginning.
@@ -12,4 +13,11 @@
 3. If I refresh just the reported stretches after an edit, no stale label is left on my display.
 4. Looking up a label gives me every item that bears it, duplicates included, and no other.
 5. An edit changes only the items that I named, and a refused edit changes nothing.
-6. A long document stays quick: labels, lookups and edits don't scan from the start.
+6. A long document stays quick: labels, lookups and edits don't scan from the start, apart from the lookups in the last question above.
+
+## Other rules
+- A restart's number is from 0 to 2^62, so that counting on from it can't overflow. It sets only the item's own level, and resets what any item at that level does.
+- An item that's put in by `set` or `splice` counts as new, and is reported even if it has its predecessor's label. A removed item isn't reported, and nor is one whose position shifted but whose label stayed.
+- A lookup of a label with too many or too few numbers finds nothing. A lookup under an undeclared counter is refused.
+- A skipped level isn't an item, so 2.0 isn't found just because 2.0.1 exists.
+- `Label.parse` takes only digits with single dots between them, and ignores leading zeros.
