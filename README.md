@@ -56,6 +56,7 @@ A label takes logarithmic time, and so does an edit of one item, however many la
 A lookup skips each part of the sequence whose range of numbers rules the label out. It takes logarithmic time if the labels only rise. Each restart, or reset by `reset_by`, can add one more part to search. So at worst, when nearly every item restarts at an unrelated number, a lookup visits them all, which took 14 ms for a million.
 
 ## What's proved
+- `Sequence.new` accepts counters just when each has a name of its own and at least one level, and its anchors name levels of earlier counters.
 - Every label is the one that's found by counting from the beginning, and has the levels that its counter declares.
 - An item resets just its counter's deeper levels, and the counters that depend on it, directly or through others.
 - A lookup returns every item that bears the label and no other, in order and once each.
@@ -65,4 +66,4 @@ A lookup skips each part of the sequence whose range of numbers rules the label 
 
 The proofs are checked for sequences whose values are Ints, and the code never looks at a value. They cover the calls that return: indexes and sums that aren't proved safe are checked at run time.
 
-These are only tested: that stretches are no wider than they need to be, their order and their number, which declarations `Sequence.new` accepts, which error a refusal gives, printing and parsing labels, and speed. Random edits under random declarations are also compared with a plain model.
+These are only tested: that stretches are no wider than they need to be, their order and their number, which error a refusal gives, printing and parsing labels, and speed. Random edits under random declarations are also compared with a plain model.

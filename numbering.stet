@@ -45,6 +45,7 @@ pub type Sequence<T: Owned> { scheme: Scheme, tree: Tree<T> }
 
 // Returns an empty sequence whose items may name these counters.
 pub fn Sequence.new(counters: [Counter]) -> Sequence<T> fails CounterError {
+  claim succeeds == scheme.are_well_declared(counters)
   claim if succeeds { result.size() == 0 }
   claim if succeeds {
     result.scheme.follows(counters) and result.scheme.lays_out(counters)

@@ -127,6 +127,12 @@ test "an item that loses its label is reported" {
   expect sequence.set(1, clause(1, :unnumbered)) == [stretch("clause", 1, 2)]
 }
 
+test "a sequence may have no counters, and then refuses every item" {
+  var sequence = Sequence<Text>.new([])
+  expect sequence.push(clause(1)) fails :unknown_counter("clause")
+  expect sequence.splice(0, 0, []) == [] and sequence.size() == 0
+}
+
 test "a position that has no item is refused" {
   position = each(-1, 2, Int.max_value(), Int.min_value())
   var sequence = document([clause(1), clause(2)])

@@ -57,11 +57,16 @@ pub type Scheme { pub readonly slots: List<Slot> }
   }
 
 pub fn Scheme.new(counters: [Counter]) -> Scheme fails CounterError {
+  claim succeeds == are_well_declared(counters)
   claim if succeeds { result.follows(counters) and result.lays_out(counters) }
 
   var scheme = Scheme { slots: [] }
   for index, counter in counters {
+    invariant scheme.follows(counters[..index]) and scheme.lays_out(counters[..index])
+    invariant every done in 0..index { may_follow(counters[..done], counters[done]) }
+
     spec before = scheme
+    proof has_room_for_what_may_follow(scheme, counters[..index], counter)
     scheme.declare(counter)
     proof declaring_follows(before, scheme, counters[..index], counter)
     proof declaring_lays_out(before, scheme, counters[..index], counter)
@@ -71,6 +76,7 @@ pub fn Scheme.new(counters: [Counter]) -> Scheme fails CounterError {
 }
 
 fn Scheme.declare(edit self, counter: Counter) fails CounterError {
+  claim succeeds == (old self).has_room_for(counter)
   claim if succeeds { @extends(old self, counter) }
   claim if succeeds {
     every index in old @slots.size..@slots.size { @is_labeled_for(index, counter) }
@@ -172,6 +178,21 @@ pub spec fn Scheme.shown_by(self, index: Int) -> [Size] {
 
 spec fn Counter.declared_anchors(self) -> [Anchor] {
   if @within is some(anchor) { @reset_by + [anchor] } else { @reset_by }
+}
+
+pub spec fn are_well_declared(counters: [Counter]) -> Bool {
+  every index, counter in counters { may_follow(counters[..index], counter) }
+}
+
+// Whether a counter has a level, a new name, and anchors only at the levels of earlier counters.
+spec fn may_follow(earlier: [Counter], counter: Counter) -> Bool {
+  counter.levels >= 1
+    and (every other in earlier { other.name != counter.name })
+    and every anchor in counter.declared_anchors() {
+      any other in earlier {
+        other.name == anchor.counter and 1 <= anchor.level <= other.levels
+      }
+    }
 }
 
 // Whether the counter called `name` is declared to depend on this level of `source`, directly or

@@ -20,19 +20,34 @@ spec fn Scheme.is_new_slot(self, slot: Slot, counter: Counter, level: Int) -> Bo
     }
 }
 
+// Whether a counter can be added to this scheme.
+spec fn Scheme.has_room_for(self, counter: Counter) -> Bool {
+  counter.levels >= 1
+    and (every slot in @slots { slot.counter != counter.name })
+    and every anchor in counter.declared_anchors() { @has_level(anchor.counter, anchor.level) }
+}
+
 // Whether this is `before` with one more counter.
 spec fn Scheme.extends(self, before: Scheme, counter: Counter) -> Bool {
   first = before.slots.size
-  counter.levels >= 1
+  before.has_room_for(counter)
     and @slots.size == first + counter.levels
     and @slots[..first] == before.slots
-    and (every slot in before.slots { slot.counter != counter.name })
-    and (every anchor in counter.declared_anchors() {
-      before.has_level(anchor.counter, anchor.level)
-    })
     and every index in first..@slots.size {
       before.is_new_slot(@slots[index], counter, index - first + 1)
     }
+}
+
+proof fn has_room_for_what_may_follow(scheme: Scheme, counters: [Counter], counter: Counter) {
+  require scheme.lays_out(counters), are_well_declared(counters)
+  claim scheme.has_room_for(counter) == may_follow(counters, counter)
+
+  prove every other in counters { scheme.has_level(other.name, 1) }
+  prove every slot in scheme.slots {
+    any other in counters {
+      other.name == slot.counter and 1 <= slot.level <= other.levels
+    }
+  }
 }
 
 proof fn nothing_depends_on_a_new_name(counters: [Counter], name: Str, source: Str, level: Int) {
