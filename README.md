@@ -60,10 +60,10 @@ A lookup skips each part of the sequence whose range of numbers rules the label 
 - Every label is the one that's found by counting from the beginning, and has the levels that its counter declares.
 - An item resets just its counter's deeper levels, and the counters that depend on it, directly or through others.
 - A lookup returns every item that bears the label and no other, in order and once each.
-- An edit's stretches cover its new items and every item whose label changed.
+- An edit's stretches cover its new items and every item whose label changed, and no other numbered item of their counters. Each lies within the sequence, and begins and ends at a new or changed item. They're in order, with at most one for each counter.
 - An edit changes only the items that it names. It's refused just when a position, a counter or a level doesn't exist, and then it changes nothing.
 - The tree that holds the items stays balanced.
 
 The proofs are checked for sequences whose values are Ints, and the code never looks at a value. They cover the calls that return: indexes and sums that aren't proved safe are checked at run time.
 
-These are only tested: that stretches are no wider than they need to be, their order and their number, which error a refusal gives, printing and parsing labels, and speed. Random edits under random declarations are also compared with a plain model.
+These are only tested: which error a refusal gives, printing and parsing labels, and speed. Random edits under random declarations are also compared with a plain model.

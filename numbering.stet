@@ -202,7 +202,7 @@ pub spec fn Sequence.is_in_counter(self, position: Int, counter: Str) -> Bool {
 }
 
 // Whether this is `before` with `items` in place of start..end, and no other change, and whether
-// the report covers those items and every label that changed.
+// the report covers those items and every label that changed, and no other label.
 pub spec fn Sequence.follows_edit(
   self,
   before: Sequence<T>,
@@ -218,7 +218,7 @@ pub spec fn Sequence.follows_edit(
     and identical(@scheme, before.scheme)
     and identical(entries[..start], before.tree.entries()[..start])
     and identical(entries[rest..], before.tree.entries()[end..])
-    and changes.covers_changes(report, before.tree.entries(), entries, start, rest, @scheme)
+    and changes.reports_changes(report, before.tree.entries(), entries, start, rest, @scheme)
     and every index, item in items { stores(entries[start + index], item, @scheme) }
 }
 

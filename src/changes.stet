@@ -16,7 +16,7 @@ import ./tree { Tree }
 pub data Stretch { counter: Text, start: Size, end: Size }
 
 // Replaces the entries in start..end, and returns at most one stretch for each counter, in order of
-// their starts. They cover the new entries and those whose labels changed.
+// their starts. They cover the new entries and those whose labels changed, and no other label.
 pub fn splice<T: Owned>(
   edit tree: Tree<T>,
   start: Size,
@@ -29,11 +29,20 @@ pub fn splice<T: Owned>(
   spec before = (old tree).entries()
   claim tree.is_sound(scheme)
   claim identical(tree.entries(), before[..start] + old added + before[end..])
-  claim covers_changes(result, before, tree.entries(), start, start + old added.size, scheme)
+  claim reports_changes(result, before, tree.entries(), start, start + old added.size, scheme)
 
   var stretches = List<Stretch>()
   for offset, entry in added {
     invariant every done in 0..offset { covers(stretches, added[done].slot, start + done, scheme) }
+    invariant has_no_counter_twice(stretches)
+    invariant every stretch in stretches {
+      every edge in stretch.edges() {
+        start <= edge < start + offset
+          and is_in_counter(added[edge - start], stretch.counter, scheme)
+      }
+    }
+
+    invariant every stretch in stretches { stretch.start < stretch.end }
 
     include(edit stretches, scheme.slots[entry.slot].counter, start + offset, start + offset + 1)
   }
@@ -49,6 +58,11 @@ pub fn splice<T: Owned>(
   for slot in 0..scheme.slots.size {
     invariant every done in 0..slot {
       covers_unsettled(stretches, tree, done, rest, settled, scheme)
+    }
+
+    invariant has_no_counter_twice(stretches)
+    invariant every stretch in stretches {
+      stretch.has_due_edges(tree, start, rest, settled, scheme)
     }
 
     include_changed(edit stretches, tree, slot, rest, settled, scheme)
@@ -74,6 +88,13 @@ pub fn splice<T: Owned>(
         == counted_label(before, position - rest + end, scheme)
   } by {
     uncovered_label_stays(unsorted, before, tree, end, rest, position, settled, scheme)
+  }
+
+  prove has_no_counter_twice(stretches)
+  prove every stretch in stretches {
+    stretch.is_tight(before, tree.entries(), start, rest, scheme)
+  } by {
+    due_edges_make_it_tight(stretch, before, tree, start, end, rest, settled, scheme)
   }
 
   stretches
@@ -108,12 +129,22 @@ fn include_changed<T: Owned>(
   proved require tree.is_sound(scheme)
   claim only_grew(old stretches, stretches)
   claim covers_unsettled(stretches, tree, slot, rest, settled, scheme)
+  claim if has_no_counter_twice(old stretches) { has_no_counter_twice(stretches) }
+  claim every start in 0..=rest {
+    if every stretch in old stretches {
+      stretch.has_due_edges(tree, start, rest, settled, scheme)
+    } {
+      every stretch in stretches { stretch.has_due_edges(tree, start, rest, settled, scheme) }
+    }
+  }
 
   var end = rest
   shown = scheme.slots[slot].shown
   for index, shown_slot in shown {
     invariant end >= rest
       and every done in shown[..index] { done < settled.size and settled[done] <= end }
+    invariant end == rest
+      or any done in shown[..index] { done < settled.size and settled[done] == end }
 
     end = max(end, settled[shown_slot])
   }
@@ -129,6 +160,7 @@ fn include_changed<T: Owned>(
 // Widens a counter's stretch to cover start..end, or adds one.
 fn include(edit stretches: List<Stretch>, counter: Str, start: Size, end: Size) {
   claim only_grew(old stretches, stretches) and spans(stretches, counter, start, end)
+  claim if has_no_counter_twice(old stretches) { has_no_counter_twice(stretches) }
 
   if stretches.find_where(stretch => stretch.counter == counter) is some(index) {
     edit stretch = stretches[index]
@@ -139,9 +171,9 @@ fn include(edit stretches: List<Stretch>, counter: Str, start: Size, end: Size) 
   }
 }
 
-// Whether the stretches cover the new entries, which are in start..rest, and every other entry
-// whose label isn't what it was.
-pub spec fn covers_changes<T: Owned>(
+// Whether the stretches are in order, one at most for each counter, and cover every stale entry and
+// no other label. The new entries are in start..rest.
+pub spec fn reports_changes<T: Owned>(
   stretches: [Stretch],
   before: [Entry<T>],
   after: [Entry<T>],
@@ -149,12 +181,63 @@ pub spec fn covers_changes<T: Owned>(
   rest: Int,
   scheme: Scheme,
 ) -> Bool {
-  every position, entry in after {
-    old_position = if position < start { position } else { position + before.size - after.size }
-    is_stale = start <= position < rest
-      or counted_label(after, position, scheme) != counted_label(before, old_position, scheme)
-    if is_stale { covers(stretches, entry.slot, position, scheme) }
+  has_no_counter_twice(stretches)
+    and (every index in 1..stretches.size { stretches[index - 1].start <= stretches[index].start })
+    and (every stretch in stretches { stretch.is_tight(before, after, start, rest, scheme) })
+    and every position, entry in after {
+      if is_stale(position, before, after, start, rest, scheme) {
+        covers(stretches, entry.slot, position, scheme)
+      }
+    }
+}
+
+// Whether the entry at a position is new, or its label isn't what it was.
+spec fn is_stale<T: Owned>(
+  position: Int,
+  before: [Entry<T>],
+  after: [Entry<T>],
+  start: Int,
+  rest: Int,
+  scheme: Scheme,
+) -> Bool {
+  old_position = if position < start { position } else { position + before.size - after.size }
+  start <= position < rest
+    or counted_label(after, position, scheme) != counted_label(before, old_position, scheme)
+}
+
+// Whether a stretch lies within the entries, begins and ends at stale ones of its counter, and has
+// no numbered one between them that isn't stale.
+spec fn Stretch.is_tight<T: Owned>(
+  self,
+  before: [Entry<T>],
+  after: [Entry<T>],
+  start: Int,
+  rest: Int,
+  scheme: Scheme,
+) -> Bool {
+  @start < @end <= after.size
+    and (every edge in @edges() {
+      is_in_counter(after[edge], @counter, scheme)
+        and is_stale(edge, before, after, start, rest, scheme)
+    })
+    and every position in @start..@end {
+      if is_in_counter(after[position], @counter, scheme)
+          and after[position].mark is not :unnumbered {
+        is_stale(position, before, after, start, rest, scheme)
+      }
+    }
+}
+
+spec fn Stretch.edges(self) -> [Int] { [Int(@start), @end - 1] }
+
+spec fn has_no_counter_twice(stretches: [Stretch]) -> Bool {
+  every later in 0..stretches.size {
+    every earlier in 0..later { stretches[earlier].counter != stretches[later].counter }
   }
+}
+
+spec fn is_in_counter<T: Owned>(entry: Entry<T>, counter: Str, scheme: Scheme) -> Bool {
+  scheme.slots.get(entry.slot) is some(slot) and slot.counter == counter
 }
 
 spec fn covers(stretches: [Stretch], slot: Int, position: Int, scheme: Scheme) -> Bool {

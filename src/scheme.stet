@@ -55,6 +55,14 @@ pub type Scheme { pub readonly slots: List<Slot> }
       }
     }
   }
+  // An item shows or resets each number that its counter's other levels show.
+  claim every index, slot in @slots {
+    every other in @slots {
+      if other.counter == slot.counter {
+        every shown in other.shown { slot.shown.has(shown) or @is_reset(shown, index) }
+      }
+    }
+  }
 
 pub fn Scheme.new(counters: [Counter]) -> Scheme fails CounterError {
   claim succeeds == are_well_declared(counters)
