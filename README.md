@@ -62,8 +62,9 @@ A lookup skips each part of the sequence whose range of numbers rules the label 
 - A lookup returns every item that bears the label and no other, in order and once each.
 - An edit's stretches cover its new items and every item whose label changed, and no other numbered item of their counters. Each lies within the sequence, and begins and ends at a new or changed item. They're in order, with at most one for each counter.
 - An edit changes only the items that it names. It's refused just when a position, a counter or a level doesn't exist, and then it changes nothing.
-- The tree that holds the items stays balanced.
+- The tree that holds the items stays balanced, with a height of at most 2 log2(size) + 1.
+- A label takes steps in proportion to that height, for each of its numbers. So does each search that an edit makes for the ends of its stretches.
 
 The proofs are checked for sequences whose values are Ints, and the code never looks at a value. They cover the calls that return: indexes and sums that aren't proved safe are checked at run time.
 
-These are only tested: which error a refusal gives, printing and parsing labels, and speed. Random edits under random declarations are also compared with a plain model.
+These are only tested: which error a refusal gives, printing and parsing labels, and the speed of lookups and of whole edits. Random edits under random declarations are also compared with a plain model.

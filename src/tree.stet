@@ -4,6 +4,7 @@
 
 part events, lookup, proofs/lookup, proofs/tree
 
+import cost
 import ./entry { Entry, counted_label, effects }
 import ./scheme { Scheme }
 import ./tally { Event, Tally, counted, joined_tally_sums_up, tally_counts, tally_misses_no_number }
@@ -20,12 +21,13 @@ pub type Tree<T: Owned> {
     :leaf(entries) => entries.size
     :branch(left, right) => left.size + right.size
   }
-  // The tree is balanced, so a path from the root to an entry takes logarithmic time.
+  // The tree is balanced, so its height is at most about twice the logarithm of its size.
   claim match @body {
     :leaf(entries) => @height == 0 and entries.size <= leaf_capacity
     :branch(left, right) =>
       @height == max(left.height, right.height) + 1 and can_be_siblings(left, right, 1)
   }
+  claim @height == 0 or 1 << (@height / 2) <= @size
 
 type Body<T: Owned> = leaf(List<Entry<T>>) | branch(Tree<T>, Tree<T>)
 
@@ -54,6 +56,7 @@ fn split_off_tree<T: Owned>(edit entries: List<Entry<T>>, count: Size, scheme: S
 pub fn Tree.get(self, position: Size) -> read Entry<T> {
   require position < @size
   claim identical(result, @entries()[position])
+  claim cost.steps() <= @descent_steps()
 
   match @body {
     :leaf(entries) => entries[position]
@@ -67,6 +70,7 @@ pub fn Tree.number_after(self, count: Size, slot: Size, before: Int, scheme: Sch
   require count <= @size
   proved require @is_sound(scheme)
   claim result == counted(effects(@entries(), slot, scheme)[..count], before)
+  claim cost.steps() <= @descent_steps()
 
   match @body {
     :leaf(entries) => {
@@ -239,6 +243,9 @@ pub spec fn Tree.entries(self) -> [Entry<T>] {
     :branch(left, right) => left.entries() + right.entries()
   }
 }
+
+// The most steps that it takes to go from the root to an entry, with a look at each sibling.
+pub spec fn Tree.descent_steps(self) -> Int { 2 * @height + leaf_capacity }
 
 // Whether every subtree has a true tally for each of the scheme's slots.
 pub spec fn Tree.is_sound(self, scheme: Scheme) -> Bool {
