@@ -1,0 +1,124 @@
+// Checks that calls don't scan, on documents whose shapes each depend on one way to skip items.
+//
+// Each call is timed on a thousand items and on a million. A scan would be a thousand times slower
+// on the second, so the limit is a ratio, which doesn't depend on the machine's speed.
+import numbering { Anchor, Counter, Item, Label, Mark, Sequence }
+
+const small_size = 1000
+const large_size = 1_000_000
+const max_slowdown = 20
+const batch_size = 500
+
+data Failed { check: Text }
+
+fn verify(holds: Bool, check: Str) {
+  if not holds { fail Failed { check } }
+}
+
+fn item(counter: Str, level: Int = 1, mark: Mark = :next) -> Item<Int> {
+  Item { counter, level, mark, value: 0 }
+}
+
+// Returns `head` and then as many parts as it takes to reach `size`.
+fn document(size: Int, head: [Item<Int>], part: fn(Int) -> List<Item<Int>>) -> Sequence<Int> {
+  var items = copy head, index = 0
+  while items.size < size {
+    items.append(part(index))
+    index += 1
+  }
+
+  var sequence = Sequence<Int>.new([
+    Counter { name: "clause", levels: 3 },
+    Counter { name: "figure", within: Anchor { counter: "clause" } },
+    Counter { name: "step", reset_by: [Anchor { counter: "clause", level: 2 }] },
+  ])
+
+  _ = sequence.splice(0, 0, items)
+  sequence
+}
+
+// Returns the time of the quickest of several batches, since other programs can only add to it.
+fn batch_time<E>(edit sequence: Sequence<Int>, call: fn(edit Sequence<Int>) fails E) -> Duration {
+  var best = Duration.from_seconds(3600)
+  began = Clock.monotonic()
+  for _ in 0..20 {
+    start = Clock.monotonic()
+    for _ in 0..batch_size { call(edit sequence) }
+    best = min(best, Clock.monotonic() - start)
+    if Clock.monotonic() - began > 5s { break }
+  }
+
+  best
+}
+
+fn check_scaling<E>(
+  name: Str,
+  build: fn(Int) -> Sequence<Int> fails E,
+  call: fn(edit Sequence<Int>) fails E,
+) {
+  var small = build(small_size), large = build(large_size)
+  small_time = batch_time(edit small, call)
+  large_time = batch_time(edit large, call)
+  Console.print("{name}: {batch_size} calls take {small_time} and then {large_time}")
+  verify(large_time <= small_time * max_slowdown, "{name} doesn't scan")
+}
+
+fn verify_found(sequence: Sequence<Int>, counter: Str, take numbers: List<Int>, count: Int) {
+  verify(sequence.find(counter, Label { numbers }).size == count, "the number of items found")
+}
+
+fn long_clause(size: Int) -> Sequence<Int> {
+  document(size, [item("clause"), item("step"), item("figure")], _ => [item("clause", 3)])
+}
+
+fn short_chapters(size: Int) -> Sequence<Int> {
+  document(size, [], _ => [item("clause"), item("clause", 2)])
+}
+
+// Numbers that were imported from another program are often a restart on every chapter.
+fn imported_chapters(size: Int) -> Sequence<Int> {
+  document(size, [], index => [item("clause", 1, :restart(2 * index)), item("clause", 2)])
+}
+
+fn check_lookups() {
+  check_scaling("find the only step", long_clause, (edit sequence) => {
+    verify_found(sequence, "step", [1], 1)
+  })
+
+  check_scaling("find by the last number", long_clause, (edit sequence) => {
+    verify_found(sequence, "clause", [1, 0, sequence.size() / 2], 1)
+  })
+
+  check_scaling("find by the first number", short_chapters, (edit sequence) => {
+    verify_found(sequence, "clause", [sequence.size() / 4, 1], 1)
+  })
+
+  check_scaling("find among rising restarts", imported_chapters, (edit sequence) => {
+    verify_found(sequence, "clause", [sequence.size() / 2, 1], 1)
+  })
+}
+
+// Edits look forward for the first item that they renumber, and back for the last.
+fn check_edits() {
+  for halves, name in ["start", "middle", "end"] {
+    check_scaling("edit the {name} of a long clause", long_clause, (edit sequence) => {
+      insert_and_remove(edit sequence, halves, item("clause"))
+    })
+
+    check_scaling("edit the {name} of short chapters", short_chapters, (edit sequence) => {
+      insert_and_remove(edit sequence, halves, item("clause", 2))
+    })
+  }
+}
+
+fn insert_and_remove(edit sequence: Sequence<Int>, halves: Int, added: Item<Int>) {
+  // An odd position is just before a short chapter's section, which is then renumbered.
+  position = min(sequence.size() * halves / 2 + 1, sequence.size() - 1)
+  verify(not sequence.insert(position, added).is_empty(), "an insert is reported")
+  _ = sequence.remove(position)
+}
+
+fn main() {
+  check_lookups()
+  check_edits()
+}
