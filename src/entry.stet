@@ -19,6 +19,11 @@ pub fn Entry.effect_on(self, slot: Size, scheme: Scheme) -> Effect {
   }
 }
 
+// Whether this item restarts one of the numbers that a slot's labels show.
+pub fn Entry.restarts_label(self, slot: Size, scheme: Scheme) -> Bool {
+  @mark is :restart(_) and scheme.slots[slot].shown.has(@slot)
+}
+
 pub spec fn Entry.effect(self, slot: Int, scheme: Scheme) -> Effect {
   if @mark is :unnumbered { return :keep }
   if slot != @slot {

@@ -1,4 +1,5 @@
-// Finds the entries that bear a label, and skips each subtree whose tallies rule the label out.
+// Finds the entries that bear a label, and skips each subtree whose tallies or roster rule the
+// label out.
 part of tree
 
 // A lookup that has got as far as `position`.
@@ -61,7 +62,8 @@ fn Lookup.may_match<T: Owned>(self, tree: Tree<T>, scheme: Scheme) -> Bool {
     }
   }
 
-  tree.tallies[@slot].has(:item)
+  spans = tree.spans(@slot) else return true
+  may_have(spans, @numbers, @wanted)
 }
 
 fn Lookup.skip<T: Owned>(edit self, tree: Tree<T>, scheme: Scheme) {

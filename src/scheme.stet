@@ -43,6 +43,8 @@ pub type Slot {
   pub readonly shown: List<Size>,
   // Says for each earlier slot whether its items reset this one. No later slot's do.
   is_reset_by: List<Bool>,
+  // Whether its labels have several numbers, and are reset by an item that they don't show.
+  pub readonly is_repeated_by_resets: Bool,
 }
 
 pub type Scheme { pub readonly slots: List<Slot> }
@@ -118,7 +120,17 @@ fn Scheme.declare(edit self, counter: Counter) fails CounterError {
     }
 
     shown.push(first + index)
-    slots.push(Slot { counter: counter.name, level: index + 1, shown, is_reset_by })
+
+    // It's reset by each of the other slots that it shows, so any more are ones that it doesn't.
+    is_repeated_by_resets = shown.size > 1 and is_reset_by.count(is_reset => is_reset) >= shown.size
+    slots.push(Slot {
+      counter: counter.name,
+      level: index + 1,
+      shown,
+      is_reset_by,
+      is_repeated_by_resets,
+    })
+
     is_reset_by.push(true)
   }
 

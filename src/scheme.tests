@@ -37,6 +37,19 @@ test "a label begins with that of the level which its counter is within" {
   expect shown_by_item("note", 1) == "note1"
 }
 
+test "a label of several numbers can be repeated just by a reset that it doesn't show" {
+  chapter = Anchor { counter: "clause" }
+  scheme = Scheme.new([
+    Counter { name: "clause", levels: 2 },
+    Counter { name: "figure", within: chapter },
+    Counter { name: "step", levels: 2, reset_by: [chapter] },
+    Counter { name: "note", within: chapter, reset_by: [Anchor { counter: "figure" }] },
+  ])
+
+  repeated = scheme.slots.filter(slot => slot.is_repeated_by_resets)
+  expect repeated.map(slot => "{slot.counter}{slot.level}").join(" ") == "step2 note1"
+}
+
 test "a counter needs a name of its own, and a level" {
   expect Scheme.new([Counter { name: "a" }, Counter { name: "a" }]) fails :declared_twice("a")
   expect Scheme.new([Counter { name: "a", levels: each(0, -1) }]) fails :no_levels("a")

@@ -2,10 +2,11 @@
 // Each subtree has a tally for each slot instead, so an edit only touches one or two paths from the
 // root, however many labels it changes.
 
-part events, lookup, proofs/lookup, proofs/tree
+part events, lookup, rosters, proofs/lookup, proofs/tree
 
 import cost
 import ./entry { Entry, counted_label, effects }
+import ./roster { Draft, Roster, Span, may_have }
 import ./scheme { Scheme }
 import ./tally { Event, Tally, counted, joined_tally_sums_up, tally_counts, tally_misses_no_number }
 
@@ -15,6 +16,8 @@ pub type Tree<T: Owned> {
   pub readonly size: Size,
   height: Size,
   tallies: List<Tally>,
+  // By slot. Those past the end of the list are rising.
+  rosters: List<Roster>,
   body: Body<T>,
 }
   claim @size == match @body {
@@ -93,7 +96,7 @@ pub fn Tree.splice(edit self, start: Size, end: Size, take added: List<Entry<T>>
   spec before = (old self).entries()
   claim @is_sound(scheme) and identical(@entries(), before[..start] + old added + before[end..])
 
-  whole = replace(edit self, Tree { size: 0, height: 0, tallies: [], body: :leaf([]) })
+  whole = replace(edit self, Tree { size: 0, height: 0, tallies: [], rosters: [], body: :leaf([]) })
   self = whole.spliced(start, end, added, scheme)
 }
 
@@ -192,7 +195,8 @@ fn leaf<T: Owned>(take entries: List<Entry<T>>, scheme: Scheme) -> Tree<T> {
   claim result.is_sound(scheme) and identical(result.entries(), old entries)
 
   tallies = List.filled_by(scheme.slots.size, slot => tally_of(entries, slot, scheme))
-  Tree { size: entries.size, height: 0, tallies, body: :leaf(entries) }
+  rosters = leaf_rosters(entries, tallies, scheme)
+  Tree { size: entries.size, height: 0, tallies, rosters, body: :leaf(entries) }
 }
 
 fn tally_of<T: Owned>(entries: [Entry<T>], slot: Size, scheme: Scheme) -> Tally {
@@ -221,8 +225,9 @@ fn branch<T: Owned>(take left: Tree<T>, take right: Tree<T>, scheme: Scheme) -> 
     branch_sums_up(left, right, slot, scheme)
   }
 
+  rosters = branch_rosters(left, right, scheme)
   height = max(left.height, right.height) + 1
-  Tree { size: left.size + right.size, height, tallies, body: :branch(left, right) }
+  Tree { size: left.size + right.size, height, tallies, rosters, body: :branch(left, right) }
 }
 
 fn Tree.into_children(take self) -> (Tree<T>, Tree<T>) {

@@ -1,4 +1,5 @@
 import random
+import ./entry { Mark }
 import ./scheme { Counter }
 
 fn outline() -> Scheme { Scheme.new([Counter { name: "clause", levels: 2 }]) }
@@ -68,4 +69,60 @@ test "leaves are merged as their entries are removed" {
   for kept in 1..=64 { tree.splice(kept, kept + leaf_capacity - 1, [], scheme) }
 
   expect tree.size == 64 and tree.leaf_count() <= 8
+}
+
+fn chapter(mark: Mark, sections: Size) -> List<Entry<Int>> {
+  [Entry { slot: 0, mark, value: 0 }]
+    + List.filled(sections, Entry { slot: 1, mark: :next, value: 0 })
+}
+
+// Expects that each subtree with a listed roster is searched just when it has the wanted label.
+fn Lookup.expect_exact(edit self, tree: Tree<Int>, scheme: Scheme) {
+  var walk = copy self
+  for position in 0..tree.size { walk.visit(tree.get(position), scheme) }
+  if tree.spans(@slot) is not none {
+    expect @may_match(tree, scheme) == (walk.found.size > @found.size)
+  }
+
+  if tree.body is :branch(left, right) {
+    @expect_exact(left, scheme)
+    @expect_exact(right, scheme)
+  }
+
+  self = walk
+}
+
+test "a roster rules out every label that its subtree lacks, after any edits" {
+  var rng = random.new(each(0..6))
+  scheme = outline()
+  var tree = Tree<Int>.of([], scheme)
+  for _ in 0..60 {
+    var added =
+      chapter(if rng.below(3) == 0 { :restart(rng.below(3)) } else { :next }, rng.below(20))
+    if rng.below(4) == 0 {
+      added.push(Entry { slot: 1, mark: :restart(rng.below(40)), value: 0 })
+    }
+
+    start = rng.below(tree.size + 1)
+    tree.splice(start, min(start + rng.below(4), tree.size), added, scheme)
+  }
+
+  expect tree.spans(1) is not none
+  for _ in 0..30 {
+    wanted = [rng.below(8), rng.below(40)]
+    var lookup = Lookup { slot: 1, wanted, shown: scheme.slots[1].shown, numbers: [0, 0] }
+    lookup.expect_exact(tree, scheme)
+  }
+}
+
+test "a tree whose labels only rise has no rosters" {
+  expect Tree.of(entries_from(0, 1000), outline()).rosters.is_empty()
+}
+
+test "a rising subtree is listed with its sibling only if it's quick to walk" {
+  scheme = outline()
+  size = each(max_walk, max_walk + 1)
+  restarted = Tree.of(chapter(:restart(1), max_walk - 1), scheme)
+  rising = Tree.of(chapter(:next, size - 1), scheme)
+  expect (joined_roster(restarted, rising, 1, scheme) is :too_long) == (size > max_walk)
 }

@@ -30,7 +30,7 @@ fn document(size: Int, head: [Item<Int>], part: fn(Int) -> List<Item<Int>>) -> S
   var sequence = Sequence<Int>.new([
     Counter { name: "clause", levels: 3 },
     Counter { name: "figure", within: Anchor { counter: "clause" } },
-    Counter { name: "step", reset_by: [Anchor { counter: "clause", level: 2 }] },
+    Counter { name: "step", levels: 2, reset_by: [Anchor { counter: "clause", level: 2 }] },
   ])
 
   _ = sequence.splice(0, 0, items)
@@ -98,6 +98,88 @@ fn check_lookups() {
   })
 }
 
+// The first chapter has 30 sections and the next three have 5, so there's no 3.10.
+fn volume(level: Int) -> List<Item<Int>> {
+  var items = [item("clause", level, :restart(1))] + List.filled(30, item("clause", level + 1))
+  for _ in 0..3 {
+    items += [item("clause", level)] + List.filled(5, item("clause", level + 1))
+  }
+
+  items
+}
+
+fn volumes(size: Int) -> Sequence<Int> { document(size, [], _ => volume(1)) }
+
+// The volumes are all in one part, so each label's first number comes from far before it.
+fn volumes_in_a_part(size: Int) -> Sequence<Int> {
+  document(size, [item("clause")], _ => volume(2))
+}
+
+// The restarts are added afterward, one edit at a time.
+fn edited_volumes(size: Int) -> Sequence<Int> {
+  var sequence = document(size, [], _ => [item("clause")] + volume(1)[1..])
+  for position in 0..sequence.size() by 49 {
+    _ = sequence.set(position, item("clause", 1, :restart(1)))
+  }
+
+  sequence
+}
+
+// Each section has steps 10, 20 and 30, and then some clauses.
+fn steps_by_tens(size: Int, clauses: Size) -> Sequence<Int> {
+  steps = List.filled_by(3, index => item("step", 1, :restart(10 * (index + 1))))
+  document(size, [], _ => [item("clause", 2)] + steps + List.filled(clauses, item("clause", 3)))
+}
+
+// Each section has steps 1, 1.1, 1.2, 2 and 2.1, with no restart.
+fn substeps(size: Int) -> Sequence<Int> {
+  steps = List.filled_by(5, index => item("step", if index % 3 == 0 { 1 } else { 2 }))
+  document(size, [], _ => [item("clause", 2)] + steps)
+}
+
+// No item bears these labels, though each of their numbers is in range all through the document.
+fn check_lookups_among_repeats() {
+  check_scaling("find among volumes", volumes, (edit sequence) => {
+    verify_found(sequence, "clause", [3, 10], 0)
+  })
+
+  check_scaling("find among volumes in a part", volumes_in_a_part, (edit sequence) => {
+    verify_found(sequence, "clause", [1, 3, 10], 0)
+  })
+
+  check_scaling("find among edited volumes", edited_volumes, (edit sequence) => {
+    verify_found(sequence, "clause", [3, 10], 0)
+  })
+
+  for clauses in [0, 2000] {
+    name = "find between steps that {clauses} clauses follow"
+    check_scaling(
+      name,
+      size => steps_by_tens(size, clauses),
+      (edit sequence) => { verify_found(sequence, "step", [15], 0) },
+    )
+  }
+
+  check_scaling("find among substeps", substeps, (edit sequence) => {
+    verify_found(sequence, "step", [2, 2], 0)
+  })
+}
+
+// A roster mustn't grow with the document, or be made by walking it.
+fn check_edits_among_restarts() {
+  check_scaling("edit volumes", volumes, (edit sequence) => {
+    insert_and_remove(edit sequence, 1, item("clause"))
+  })
+
+  check_scaling("edit imported chapters", imported_chapters, (edit sequence) => {
+    insert_and_remove(edit sequence, 1, item("clause", 2))
+  })
+
+  check_scaling("restart a long clause", long_clause, (edit sequence) => {
+    insert_and_remove(edit sequence, 1, item("clause", 3, :restart(1)))
+  })
+}
+
 // Edits look forward for the first item that they renumber, and back for the last.
 fn check_edits() {
   for halves, name in ["start", "middle", "end"] {
@@ -120,5 +202,7 @@ fn insert_and_remove(edit sequence: Sequence<Int>, halves: Int, added: Item<Int>
 
 fn main() {
   check_lookups()
+  check_lookups_among_repeats()
   check_edits()
+  check_edits_among_restarts()
 }

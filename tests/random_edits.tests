@@ -131,3 +131,29 @@ test "any edits leave what counting from the beginning finds" (seed: u32) {
     }
   }
 }
+
+// A part that's repeated many times gives rosters at every height, some of them too long to keep.
+test "lookups in a long, repetitive document find what counting finds" (seed: u32) {
+  set_time_limit(120s)
+
+  var rng = random.new(seed)
+  counters = random_counters(edit rng)
+  rarity = 4 << rng.below(8)
+  part =
+    List.filled_by(1 + rng.below(4 << rng.below(9)), _ => random_item(edit rng, counters, rarity))
+  var items = List.filled_by(1500, position => part[position % part.size])
+  var sequence = Sequence<Int>.new(counters)
+  _ = sequence.splice(0, 0, items)
+  for _ in 0..5 {
+    position = rng.below(items.size)
+    items[position] = random_item(edit rng, counters, 4)
+    _ = sequence.set(position, items[position])
+  }
+
+  labels = model.labels(counters, items)
+  for _ in 0..4 {
+    if rng.choice(labels) is some(some(near)) {
+      expect_lookups(sequence, counters, items, labels, near)
+    }
+  }
+}

@@ -1,0 +1,51 @@
+import ./entry { Mark }
+import ./scheme { Counter }
+
+fn outline() -> Scheme { Scheme.new([Counter { name: "clause", levels: 2 }]) }
+
+fn chapter(mark: Mark = :next) -> Entry<Int> { Entry { slot: 0, mark, value: 0 } }
+
+fn section(mark: Mark = :next) -> Entry<Int> { Entry { slot: 1, mark, value: 0 } }
+
+fn roster_of_sections(entries: [Entry<Int>]) -> Roster {
+  scheme = outline()
+  var draft = Draft.new(1, scheme)
+  draft.add_entries(entries, scheme)
+  draft.finish()
+}
+
+fn spans_of(entries: [Entry<Int>]) -> List<Span> {
+  :listed(spans) = roster_of_sections(entries) else panic("the roster is short")
+  spans
+}
+
+test "open numbers go on from those before the run, and pinned ones don't" {
+  spans = spans_of([section(), chapter(), section(), chapter(:restart(1)), section(:restart(4))])
+  var found = List<Text>()
+  for first in 0..10 {
+    for second in 0..10 {
+      if may_have(spans, [5, 7], [first, second]) { found.push("{first}.{second}") }
+    }
+  }
+
+  expect found.join(" ") == "1.4 5.8 6.1"
+}
+
+test "labels that repeat or follow one another share a span" {
+  short: List<Entry<Int>> = [chapter(:restart(1)), section(), section()]
+  other = [chapter(), section()]
+  expect spans_of(short + other + short + [section()] + other + short).size == 2
+}
+
+test "the highest numbers are listed, though their keys wrap" {
+  top = 1 << 62
+  spans = spans_of([chapter(:restart(top)), section(:restart(top)), section()])
+  expect may_have(spans, [0, 0], [top, top + 1])
+  expect not may_have(spans, [0, 0], [top, top + 2])
+}
+
+test "a roster is given up once it has too many spans" {
+  count = each(max_spans, max_spans + 1)
+  entries = List.filled_by(count, index => section(:restart(2 * index)))
+  expect (roster_of_sections(entries) is :too_long) == (count > max_spans)
+}

@@ -1,0 +1,68 @@
+// Keeps a roster for each slot whose labels may repeat within a subtree. A tree that has no such
+// slot has no rosters, and its edits don't pay for them.
+part of tree
+
+// A rising subtree is walked when its parent needs a roster, so a larger one would slow an edit.
+const max_walk = 512
+
+fn leaf_rosters<T: Owned>(entries: [Entry<T>], tallies: [Tally], scheme: Scheme) -> List<Roster> {
+  var rosters = List<Roster>()
+  has_restart = entries.any(entry => entry.mark is :restart(_))
+  for slot, tally in tallies {
+    may_repeat = (tally.has(:pin) and scheme.slots[slot].is_repeated_by_resets)
+      or (has_restart and entries.any(entry => entry.restarts_label(slot, scheme)))
+    if may_repeat {
+      rosters.grow_to(slot, :rising)
+      rosters.push(if tally.has(:item) { roster_of(entries, slot, scheme) } else { :listed([]) })
+    }
+  }
+
+  rosters
+}
+
+fn roster_of<T: Owned>(entries: [Entry<T>], slot: Size, scheme: Scheme) -> Roster {
+  var draft = Draft.new(slot, scheme)
+  draft.add_entries(entries, scheme)
+  draft.finish()
+}
+
+fn branch_rosters<T: Owned>(left: Tree<T>, right: Tree<T>, scheme: Scheme) -> List<Roster> {
+  if left.rosters.is_empty() and right.rosters.is_empty() { return [] }
+  count = max(left.rosters.size, right.rosters.size)
+  List.filled_by(count, slot => joined_roster(left, right, slot, scheme))
+}
+
+fn joined_roster<T: Owned>(left: Tree<T>, right: Tree<T>, slot: Size, scheme: Scheme) -> Roster {
+  if left.is_rising(slot) and right.is_rising(slot) { return :rising }
+  if not left.tallies[slot].has(:item) and not right.tallies[slot].has(:item) { return :listed([]) }
+  if not left.is_quick_to_list(slot) or not right.is_quick_to_list(slot) { return :too_long }
+
+  var draft = Draft.new(slot, scheme)
+  left.add_to(edit draft, scheme)
+  right.add_to(edit draft, scheme)
+  draft.finish()
+}
+
+fn Tree.is_rising(self, slot: Size) -> Bool { @rosters.get(slot) is none | some(:rising) }
+
+fn Tree.is_quick_to_list(self, slot: Size) -> Bool {
+  @spans(slot) is not none or (@is_rising(slot) and @size <= max_walk)
+}
+
+// Returns the spans of a slot's labels, if they're known without a walk.
+fn Tree.spans(self, slot: Size) -> [Span]? {
+  if not @tallies[slot].has(:item) { return [] }
+  if @rosters.get(slot) is some(:listed(spans)) { spans } else { none }
+}
+
+fn Tree.add_to(self, edit draft: Draft, scheme: Scheme) {
+  if @spans(draft.slot) is some(spans) { return draft.add_run(spans, @tallies) }
+
+  match @body {
+    :leaf(entries) => draft.add_entries(entries, scheme)
+    :branch(left, right) => {
+      left.add_to(edit draft, scheme)
+      right.add_to(edit draft, scheme)
+    }
+  }
+}
