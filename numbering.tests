@@ -84,6 +84,13 @@ test "a lookup leaves out other counters, unnumbered items and skipped levels" {
   expect sequence.find_text("figure", "1") == []
 }
 
+test "a lookup of 0 finds a restart at 0, and not a reset" {
+  zero = Item<Text> { counter: "step", mark: :restart(0), value: "a step" }
+  sequence = document([clause(2), plain("step"), clause(2), zero, plain("step")])
+  expect sequence.find_text("step", "0") == [3]
+  expect sequence.find_text("step", "1") == [1, 4]
+}
+
 test "a label that no item could bear finds nothing, but an unknown counter is refused" {
   sequence = document([clause(1)])
   expect sequence.find("clause", Label { numbers: [] }) == []

@@ -62,6 +62,8 @@ fn Lookup.may_match<T: Owned>(self, tree: Tree<T>, scheme: Scheme) -> Bool {
     }
   }
 
+  if @wanted.last() == 0 and not tree.tallies[@slot].has(:zero) { return false }
+
   spans = tree.spans(@slot) else return true
   may_have(spans, @numbers, @wanted)
 }

@@ -43,7 +43,8 @@ pub type Slot {
   pub readonly shown: List<Size>,
   // Says for each earlier slot whether its items reset this one. No later slot's do.
   is_reset_by: List<Bool>,
-  // Whether its labels have several numbers, and are reset by an item that they don't show.
+  // Whether its labels have several numbers, and are reset by an item that they don't show. A
+  // single number counts up without gaps after each reset, so its range is all that a lookup needs.
   pub readonly is_repeated_by_resets: Bool,
 }
 

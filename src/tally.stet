@@ -26,6 +26,8 @@ data Pinned { low: Int, high: Int, last: Int }
 pub type Tally {
   // Whether any of the run's numbered items are in this slot.
   has_item: Bool = false,
+  // Whether any of them restart at 0. A reset brings the number to 0 too, but no item bears that.
+  has_zero: Bool = false,
   // How often the number advances before it's pinned.
   added: Int = 0,
   pinned: Pinned? = none,
@@ -43,7 +45,7 @@ pub fn Tally.of(effect: Effect) -> Tally {
   match effect {
     :keep => Tally {}
     :advance => Tally { has_item: true, added: 1 }
-    :restart(start) => Tally { has_item: true, pinned: pinned_at(start) }
+    :restart(start) => Tally { has_item: true, has_zero: start == 0, pinned: pinned_at(start) }
     :reset => Tally { pinned: pinned_at(0) }
   }
 }
@@ -53,7 +55,9 @@ fn pinned_at(number: Int) -> Pinned { Pinned { low: number, high: number, last: 
 // Returns the tally of this run followed by another.
 pub fn Tally.then(self, next: Tally) -> Tally {
   has_item = @has_item or next.has_item
-  first = @pinned else return Tally { has_item, added: @added + next.added, pinned: next.pinned }
+  has_zero = @has_zero or next.has_zero
+  first = @pinned
+    else return Tally { has_item, has_zero, added: @added + next.added, pinned: next.pinned }
 
   peak = first.last + next.added
   second = next.pinned else pinned_at(peak)
@@ -63,7 +67,7 @@ pub fn Tally.then(self, next: Tally) -> Tally {
     last: second.last,
   }
 
-  Tally { has_item, added: @added, pinned }
+  Tally { has_item, has_zero, added: @added, pinned }
 }
 
 // Returns the number after the run, given the number before it.
@@ -77,12 +81,14 @@ pub fn Tally.may_reach(self, number: Int, wanted: Int) -> Bool {
     or (@pinned is some(pinned) and pinned.low <= wanted <= pinned.high)
 }
 
-// What a search can look for: a numbered item in the slot, or an item that pins its number.
-pub type Event = item | pin
+// What a search can look for: a numbered item in the slot, one whose number is 0, or an item that
+// pins its number.
+pub type Event = item | zero | pin
 
 pub fn Effect.is_a(self, event: Event) -> Bool {
   match event {
     :item => self is :advance | :restart(_)
+    :zero => self is :restart(0)
     :pin => self is :restart(_) | :reset
   }
 }
@@ -90,6 +96,7 @@ pub fn Effect.is_a(self, event: Event) -> Bool {
 pub fn Tally.has(self, event: Event) -> Bool {
   match event {
     :item => @has_item
+    :zero => @has_zero
     :pin => @pinned is not none
   }
 }
@@ -115,6 +122,7 @@ pub spec fn Tally.sums_up(self, effects: [Effect]) -> Bool {
   opaque
 
   @has_item == happens(:item, effects)
+    and @has_zero == happens(:zero, effects)
     and (@pinned is not none) == happens(:pin, effects)
     and counted(effects, 0) == (if @pinned is some(pinned) { pinned.last } else { @added })
     and every count in 0..=effects.size { @bounds(effects[..count]) }

@@ -160,6 +160,10 @@ fn check_lookups_among_repeats() {
     )
   }
 
+  check_scaling("find a step 0", substeps, (edit sequence) => {
+    verify_found(sequence, "step", [0], 0)
+  })
+
   check_scaling("find among substeps", substeps, (edit sequence) => {
     verify_found(sequence, "step", [2, 2], 0)
   })
