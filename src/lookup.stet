@@ -14,6 +14,7 @@ type Lookup {
   found: List<Size> = [],
 }
   claim @wanted.size == @shown.size and @numbers.size == @shown.size
+  claim every number in @numbers { number >= 0 }
 
 // Returns the positions of a slot's numbered entries whose label has these numbers, in order.
 pub fn Tree.find(self, slot: Size, wanted: [Int], scheme: Scheme) -> List<Size> {
@@ -32,6 +33,7 @@ pub fn Tree.find(self, slot: Size, wanted: [Int], scheme: Scheme) -> List<Size> 
 
 fn Lookup.search<T: Owned>(edit self, tree: Tree<T>, scheme: Scheme) {
   proved require tree.is_sound(scheme), is_rising_below(@found, @position)
+  proved require @shown == scheme.shown_by(@slot)
   claim @has_passed(old self, tree.entries(), scheme)
 
   if not @may_match(tree, scheme) { return @skip(tree, scheme) }
@@ -52,7 +54,7 @@ fn Lookup.search<T: Owned>(edit self, tree: Tree<T>, scheme: Scheme) {
 }
 
 fn Lookup.may_match<T: Owned>(self, tree: Tree<T>, scheme: Scheme) -> Bool {
-  proved require tree.is_sound(scheme)
+  proved require tree.is_sound(scheme), @shown == scheme.shown_by(@slot)
   claim result or @matches_none(tree.entries(), scheme)
 
   for index, slot in @shown {
@@ -62,9 +64,13 @@ fn Lookup.may_match<T: Owned>(self, tree: Tree<T>, scheme: Scheme) -> Bool {
     }
   }
 
-  if @wanted.last() == 0 and not tree.tallies[@slot].has(:zero) { return false }
+  if @wanted.last() == 0 and not tree.tallies[@slot].has(:zero) {
+    proof missing_zero_rules_out(self, tree, scheme)
+    return false
+  }
 
   spans = tree.spans(@slot) else return true
+  proof missing_key_rules_out(self, spans, tree.entries(), scheme)
   may_have(spans, @numbers, @wanted)
 }
 

@@ -6,9 +6,13 @@
 // A label is listed by its key, with its numbers counted from the start of the run. Until the run
 // pins a number, that number is open: the true one is higher by whatever came before the run.
 
-import ./entry { Entry }
+part proofs/roster
+
+import ./entry { Entry, effects }
 import ./scheme { Scheme }
-import ./tally { Tally }
+import ./tally {
+  Tally, counted, counts_in_two_parts, happens, offset_lasts_until_pinned, tally_counts,
+}
 
 // An edit merges the rosters on its path, so it would be slowed by longer ones.
 const max_spans = 128
@@ -29,11 +33,15 @@ pub type Span { open: Size, first: u64, extra: u64 }
 
 // Returns whether a run's spans have the key of the wanted numbers, given the numbers before it.
 pub fn may_have(spans: [Span], before: [Int], wanted: [Int]) -> Bool {
+  claim result == have_key(spans, before, wanted)
+
   if spans.is_empty() { return false }
 
   whole = key(wanted, wanted.size)
   var open = 0, target = whole
   for span in spans {
+    invariant target == wrapped(exact_key(wanted, wanted.size) - exact_key(before, open))
+
     if span.open != open {
       open = span.open
       target = whole -% key(before, open)
@@ -46,69 +54,188 @@ pub fn may_have(spans: [Span], before: [Int], wanted: [Int]) -> Bool {
 }
 
 // A roster that's being made, from the start of its run.
-pub type Draft {
+pub type Draft<T: Owned> {
   pub readonly slot: Size,
   shown: [Size],
   numbers: List<Int>,
   open: Size,
   spans: List<Span> = [],
+  pub readonly entries: ProofOnly<List<Entry<T>>> = proof_only([]),
 }
 
-pub fn Draft.new(slot: Size, scheme: Scheme) -> Draft {
+pub fn Draft.new(slot: Size, scheme: Scheme) -> Draft<T> {
+  claim result.is_sound(scheme) and result.slot == slot and result.entries.size == 0
+
   shown = scheme.slots[slot].shown
   Draft { slot, shown, numbers: List.filled(shown.size, 0), open: shown.size }
 }
 
-pub fn Draft.add_entries<T: Owned>(edit self, entries: [Entry<T>], scheme: Scheme) {
-  for entry in entries { @add_entry(entry, scheme) }
+pub fn Draft.add_entries(edit self, entries: [Entry<T>], scheme: Scheme) {
+  proved require @is_sound(scheme)
+  claim @has_added(old self, entries, scheme)
+
+  for done, entry in entries {
+    invariant @has_added(old self, entries[..done], scheme)
+
+    @add_entry(entry, scheme)
+  }
 }
 
-fn Draft.add_entry<T: Owned>(edit self, entry: Entry<T>, scheme: Scheme) {
+fn Draft.add_entry(edit self, entry: Entry<T>, scheme: Scheme) {
+  proved require @is_sound(scheme)
+  claim @has_added(old self, [entry], scheme)
+
+  spec before = self
+  @entries = proof_only(@entries + [entry])
+  prove every index, slot in @shown {
+    effect = entry.effect(slot, scheme)
+    counted(effects(@entries, slot, scheme), 0) == counted([effect], before.numbers[index])
+      and happens(:pin, effects(@entries, slot, scheme))
+        == (index >= before.open or effect.is_a(:pin))
+  } by {
+    runs_join(before.entries, [entry], slot, scheme)
+  }
+
+  proof change_resets_the_rest(entry, @shown, scheme)
+
   // Whatever changes a label's earlier numbers resets its last one.
-  if entry.effect_on(@slot, scheme) is :keep { return }
+  if entry.effect_on(@slot, scheme) is :keep {
+    prove every slot in @shown { entry.effect(slot, scheme) is :keep }
+    prove @numbers == own_numbers(@entries, @shown, scheme)
+    prove leaves_open(@entries, @shown, @open, scheme)
+    proof one_more_is_listed(@spans, before.entries, entry, @slot, scheme)
+    return
+  }
 
   for index, slot in @shown {
+    invariant @numbers.size == @shown.size and @open <= @shown.size
+    invariant every other, number in @numbers {
+      number
+        == if other < index {
+          counted(effects(@entries, @shown[other], scheme), 0)
+        } else {
+          before.numbers[other]
+        }
+    }
+
+    invariant @open <= before.open
+    invariant every other in 0..index {
+      if other < @open { not entry.effect(@shown[other], scheme).is_a(:pin) }
+    }
+
+    invariant @open == before.open or entry.effect(@shown[@open], scheme).is_a(:pin)
+
     effect = entry.effect_on(slot, scheme)
     @numbers[index] = effect.applied_to(@numbers[index])
     if effect.is_a(:pin) { @open = min(@open, index) }
   }
 
+  prove @numbers == own_numbers(@entries, @shown, scheme)
+  prove leaves_open(@entries, @shown, @open, scheme)
   if entry.slot == @slot and entry.mark is not :unnumbered {
     push_span(edit @spans, Span { open: @open, first: key(@numbers, @numbers.size), extra: 0 })
+    proof wider_spans_list(before.spans, @spans, before.entries, @slot, scheme)
   }
+
+  proof one_more_is_listed(@spans, before.entries, entry, @slot, scheme)
 }
 
 // Adds a run whose spans are known, given its tally for each slot.
-pub fn Draft.add_run(edit self, spans: [Span], tallies: [Tally]) {
-  @spans.reserve(spans.size)
-  var open = 0, shift: u64 = 0
-  for span in spans {
-    if span.open != open {
-      open = span.open
-      shift = key(@numbers, open)
+pub fn Draft.add_run(
+  edit self,
+  spans: [Span],
+  tallies: [Tally],
+  entries: ProofOnly<[Entry<T>]>,
+  scheme: ProofOnly<Scheme>,
+) {
+  proved require @is_sound(scheme), lists(spans, entries, @slot, scheme)
+  proved require every slot, tally in tallies { tally.sums_up(effects(entries, slot, scheme)) }
+  claim @has_added(old self, entries, scheme)
+
+  spec before = self
+  push_shifted(edit @spans, spans, @numbers, @open)
+  proof wider_spans_list(before.spans, @spans, @entries, @slot, scheme)
+  proof joined_spans_list(@spans, spans, @entries, entries, @slot, @open, scheme)
+
+  @entries = proof_only(@entries + entries)
+  for index, slot in @shown {
+    invariant @numbers.size == @shown.size and @open <= @shown.size
+    invariant every other, number in @numbers {
+      number
+        == if other < index {
+          counted(effects(@entries, @shown[other], scheme), 0)
+        } else {
+          before.numbers[other]
+        }
     }
 
-    first = span.first +% shift
-    push_span(edit @spans, Span { open: min(@open, span.open), first, extra: span.extra })
+    invariant @open <= before.open
+    invariant every other in 0..index {
+      if other < @open { not happens(:pin, effects(entries, @shown[other], scheme)) }
+    }
+
+    invariant @open == before.open or happens(:pin, effects(entries, @shown[@open], scheme))
+
+    proof runs_join(before.entries, entries, slot, scheme)
+    tally = tallies[slot]
+    proof tally_counts(tally, effects(entries, slot, scheme), @numbers[index])
+    @numbers[index] = tally.applied_to(@numbers[index])
+    if tally.has(:pin) { @open = min(@open, index) }
   }
 
-  for index, slot in @shown {
-    @numbers[index] = tallies[slot].applied_to(@numbers[index])
-    if tallies[slot].has(:pin) { @open = min(@open, index) }
-  }
+  prove @numbers == own_numbers(@entries, @shown, scheme)
+  proof open_carries_on(before.entries, entries, @shown, before.open, @open, scheme)
 }
 
-pub fn Draft.finish(take self) -> Roster {
+pub fn Draft.finish(take self, scheme: ProofOnly<Scheme>) -> Roster {
+  proved require @is_sound(scheme)
+  claim result.is_true_of(old @entries, old @slot, scheme)
+
+  spec before = self
   var sorted = take @spans
   sorted.sort_with((a, b) => a.open > b.open or (a.open == b.open and a.first < b.first))
   var spans = List<Span>()
   spans.reserve(sorted.size)
-  for span in sorted { push_span(edit spans, span) }
+  for done, span in sorted {
+    invariant only_grew(sorted[..done], spans)
+
+    spec so_far = spans
+    push_span(edit spans, span)
+    proof growth_carries_on(sorted[..done], so_far, spans)
+  }
+
+  proof wider_spans_list(before.spans, spans, before.entries, before.slot, scheme)
   if spans.size > max_spans { :too_long } else { :listed(spans) }
+}
+
+// Adds a later run's spans, given the numbers before that run and how many of them are open.
+fn push_shifted(edit spans: List<Span>, later: [Span], before: [Int], open: Size) {
+  claim only_grew(old spans, spans) and are_shifted_into(later, spans, before, open)
+
+  spans.reserve(later.size)
+
+  // Spans with the same open numbers are together, so the shift seldom changes.
+  var shifted = 0, shift: u64 = 0
+  for done, span in later {
+    invariant shift == wrapped(exact_key(before, shifted))
+    invariant only_grew(old spans, spans) and are_shifted_into(later[..done], spans, before, open)
+
+    if span.open != shifted {
+      shifted = span.open
+      shift = key(before, shifted)
+    }
+
+    spec so_far = spans
+    push_span(edit spans, Span { ..span, open: min(open, span.open), first: span.first +% shift })
+    proof growth_carries_on(old spans, so_far, spans)
+    proof shifted_spans_stay(later[..done], so_far, spans, before, open)
+  }
 }
 
 // Adds a span, or widens the last one if they touch.
 fn push_span(edit spans: List<Span>, span: Span) {
+  claim only_grew(old spans, spans) and span.is_within(spans)
+
   if not spans.is_empty() {
     edit last = spans[spans.size - 1]
     gap = span.first -% last.first
@@ -123,10 +250,88 @@ fn push_span(edit spans: List<Span>, span: Span) {
 
 // Returns the key of the first `count` numbers, with 0 for each of the others.
 fn key(numbers: [Int], count: Size) -> u64 {
+  claim result == wrapped(exact_key(numbers, count))
+
   var total: u64 = 0
   for index, number in numbers {
+    invariant total == wrapped(exact_key(numbers[..index], count))
+
     total = total *% radix +% u64.wrap(if index < count { number } else { 0 })
   }
 
   total
+}
+
+pub spec fn Roster.is_true_of<T: Owned>(
+  self,
+  entries: [Entry<T>],
+  slot: Int,
+  scheme: Scheme,
+) -> Bool {
+  if self is :listed(spans) { lists(spans, entries, slot, scheme) } else { true }
+}
+
+// Whether a span holds the label of each numbered entry in the slot.
+pub spec fn lists<T: Owned>(spans: [Span], entries: [Entry<T>], slot: Int, scheme: Scheme) -> Bool {
+  opaque
+
+  every position, entry in entries {
+    if entry.effect(slot, scheme).is_a(:item) {
+      any span in spans {
+        span.holds(entries[..position + 1], scheme.shown_by(slot), scheme)
+      }
+    }
+  }
+}
+
+// Whether the span holds the label that the entries end at.
+spec fn Span.holds<T: Owned>(self, entries: [Entry<T>], shown: [Size], scheme: Scheme) -> Bool {
+  leaves_open(entries, shown, @open, scheme)
+    and @has(exact_key(own_numbers(entries, shown, scheme), shown.size))
+}
+
+// Whether the entries pin all but the first `open` of the slots.
+spec fn leaves_open<T: Owned>(
+  entries: [Entry<T>],
+  shown: [Size],
+  open: Int,
+  scheme: Scheme,
+) -> Bool {
+  0 <= open <= shown.size and every index, slot in shown {
+    happens(:pin, effects(entries, slot, scheme)) == (index >= open)
+  }
+}
+
+spec fn own_numbers<T: Owned>(entries: [Entry<T>], shown: [Size], scheme: Scheme) -> [Int] {
+  shown.map(slot => counted(effects(entries, slot, scheme), 0))
+}
+
+pub spec fn have_key(spans: [Span], before: [Int], wanted: [Int]) -> Bool {
+  any span in spans {
+    span.has(exact_key(wanted, wanted.size) - exact_key(before, span.open))
+  }
+}
+
+spec fn Span.has(self, wanted: Int) -> Bool { wrapped(wanted - @first) <= @extra }
+
+spec fn exact_key(numbers: [Int], count: Int) -> Int {
+  claim if count <= 0 { result == 0 }
+
+  last = numbers.last() else return 0
+  exact_key(numbers[..numbers.size - 1], count) * radix
+    + if numbers.size <= count { last } else { 0 }
+}
+
+spec fn wrapped(number: Int) -> Int { number.floor_mod(1 << 64) }
+
+pub spec fn Draft.is_sound(self, scheme: Scheme) -> Bool {
+  @slot < scheme.slots.size
+    and @shown == scheme.shown_by(@slot)
+    and @numbers == own_numbers(@entries, @shown, scheme)
+    and leaves_open(@entries, @shown, @open, scheme)
+    and lists(@spans, @entries, @slot, scheme)
+}
+
+pub spec fn Draft.has_added(self, before: Draft<T>, entries: [Entry<T>], scheme: Scheme) -> Bool {
+  @is_sound(scheme) and @slot == before.slot and identical(@entries, before.entries + entries)
 }

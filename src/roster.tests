@@ -9,9 +9,9 @@ fn section(mark: Mark = :next) -> Entry<Int> { Entry { slot: 1, mark, value: 0 }
 
 fn roster_of_sections(entries: [Entry<Int>]) -> Roster {
   scheme = outline()
-  var draft = Draft.new(1, scheme)
+  var draft = Draft<Int>.new(1, scheme)
   draft.add_entries(entries, scheme)
-  draft.finish()
+  draft.finish(proof_only(scheme))
 }
 
 fn spans_of(entries: [Entry<Int>]) -> List<Span> {

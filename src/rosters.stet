@@ -6,9 +6,14 @@ part of tree
 const max_walk = 512
 
 fn leaf_rosters<T: Owned>(entries: [Entry<T>], tallies: [Tally], scheme: Scheme) -> List<Roster> {
+  proved require every slot, tally in tallies { tally.sums_up(effects(entries, slot, scheme)) }
+  claim are_true_of(result, entries, scheme)
+
   var rosters = List<Roster>()
   has_restart = entries.any(entry => entry.mark is :restart(_))
   for slot, tally in tallies {
+    invariant rosters.size <= slot and are_true_of(rosters, entries, scheme)
+
     may_repeat = (tally.has(:pin) and scheme.slots[slot].is_repeated_by_resets)
       or (has_restart and entries.any(entry => entry.restarts_label(slot, scheme)))
     if may_repeat {
@@ -21,26 +26,34 @@ fn leaf_rosters<T: Owned>(entries: [Entry<T>], tallies: [Tally], scheme: Scheme)
 }
 
 fn roster_of<T: Owned>(entries: [Entry<T>], slot: Size, scheme: Scheme) -> Roster {
-  var draft = Draft.new(slot, scheme)
+  claim result.is_true_of(entries, slot, scheme)
+
+  var draft = Draft<T>.new(slot, scheme)
   draft.add_entries(entries, scheme)
-  draft.finish()
+  draft.finish(proof_only(scheme))
 }
 
 fn branch_rosters<T: Owned>(left: Tree<T>, right: Tree<T>, scheme: Scheme) -> List<Roster> {
+  proved require left.is_sound(scheme), right.is_sound(scheme)
+  claim are_true_of(result, left.entries() + right.entries(), scheme)
+
   if left.rosters.is_empty() and right.rosters.is_empty() { return [] }
   count = max(left.rosters.size, right.rosters.size)
   List.filled_by(count, slot => joined_roster(left, right, slot, scheme))
 }
 
 fn joined_roster<T: Owned>(left: Tree<T>, right: Tree<T>, slot: Size, scheme: Scheme) -> Roster {
+  proved require left.is_sound(scheme), right.is_sound(scheme)
+  claim result.is_true_of(left.entries() + right.entries(), slot, scheme)
+
   if left.is_rising(slot) and right.is_rising(slot) { return :rising }
   if not left.tallies[slot].has(:item) and not right.tallies[slot].has(:item) { return :listed([]) }
   if not left.is_quick_to_list(slot) or not right.is_quick_to_list(slot) { return :too_long }
 
-  var draft = Draft.new(slot, scheme)
+  var draft = Draft<T>.new(slot, scheme)
   left.add_to(edit draft, scheme)
   right.add_to(edit draft, scheme)
-  draft.finish()
+  draft.finish(proof_only(scheme))
 }
 
 fn Tree.is_rising(self, slot: Size) -> Bool { @rosters.get(slot) is none | some(:rising) }
@@ -55,8 +68,13 @@ fn Tree.spans(self, slot: Size) -> [Span]? {
   if @rosters.get(slot) is some(:listed(spans)) { spans } else { none }
 }
 
-fn Tree.add_to(self, edit draft: Draft, scheme: Scheme) {
-  if @spans(draft.slot) is some(spans) { return draft.add_run(spans, @tallies) }
+fn Tree.add_to(self, edit draft: Draft<T>, scheme: Scheme) {
+  proved require @is_sound(scheme), draft.is_sound(scheme)
+  claim draft.has_added(old draft, @entries(), scheme)
+
+  if @spans(draft.slot) is some(spans) {
+    return draft.add_run(spans, @tallies, proof_only(@entries()), proof_only(scheme))
+  }
 
   match @body {
     :leaf(entries) => draft.add_entries(entries, scheme)
@@ -65,4 +83,8 @@ fn Tree.add_to(self, edit draft: Draft, scheme: Scheme) {
       right.add_to(edit draft, scheme)
     }
   }
+}
+
+spec fn are_true_of<T: Owned>(rosters: [Roster], entries: [Entry<T>], scheme: Scheme) -> Bool {
+  every slot, roster in rosters { roster.is_true_of(entries, slot, scheme) }
 }

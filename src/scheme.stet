@@ -66,6 +66,9 @@ pub type Scheme { pub readonly slots: List<Slot> }
       }
     }
   }
+  // A label ends with its own slot's number, and whatever changes one of its numbers resets the
+  // rest.
+  claim every index, slot in @slots { slot.shown.last() == index and @is_nested(slot.shown) }
 
 pub fn Scheme.new(counters: [Counter]) -> Scheme fails CounterError {
   claim succeeds == are_well_declared(counters)
@@ -183,6 +186,16 @@ pub fn Scheme.resets(self, source: Size, target: Size) -> Bool {
 
 pub spec fn Scheme.is_reset(self, target: Int, source: Int) -> Bool {
   0 <= source < target and @slots.get(target) is some(slot) and slot.is_reset_by.get(source) == true
+}
+
+pub spec fn Scheme.is_nested(self, shown: [Size]) -> Bool {
+  every later in 0..shown.size {
+    every earlier in 0..later {
+      @is_reset(shown[later], shown[earlier]) and every source in 0..shown[earlier] {
+        if @is_reset(shown[earlier], source) { @is_reset(shown[later], source) }
+      }
+    }
+  }
 }
 
 pub spec fn Scheme.has_level(self, counter: Str, level: Int) -> Bool {

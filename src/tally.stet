@@ -103,6 +103,8 @@ pub fn Tally.has(self, event: Event) -> Bool {
 
 // The number after a run, found by stepping through it.
 pub spec fn counted(effects: [Effect], before: Int) -> Int {
+  claim if before >= 0 { result >= 0 }
+
   last = effects.last() else return before
   number = counted(effects[..effects.size - 1], before)
   match last {

@@ -6,9 +6,12 @@ part events, lookup, rosters, proofs/lookup, proofs/tree
 
 import cost
 import ./entry { Entry, counted_label, effects }
-import ./roster { Draft, Roster, Span, may_have }
+import ./roster { Draft, Roster, Span, have_key, listed_label_is_had, lists, may_have }
 import ./scheme { Scheme }
-import ./tally { Event, Tally, counted, joined_tally_sums_up, tally_counts, tally_misses_no_number }
+import ./tally {
+  Event, Tally, counted, happens, only_a_restart_gives_zero, joined_tally_sums_up, tally_counts,
+  tally_misses_no_number,
+}
 
 const leaf_capacity = 32
 
@@ -252,10 +255,11 @@ pub spec fn Tree.entries(self) -> [Entry<T>] {
 // The most steps that it takes to go from the root to an entry, with a look at each sibling.
 pub spec fn Tree.descent_steps(self) -> Int { 2 * @height + leaf_capacity }
 
-// Whether every subtree has a true tally for each of the scheme's slots.
+// Whether every subtree has a true tally for each of the scheme's slots, and only true rosters.
 pub spec fn Tree.is_sound(self, scheme: Scheme) -> Bool {
   @tallies.size == scheme.slots.size
     and (every slot, tally in @tallies { tally.sums_up(effects(@entries(), slot, scheme)) })
+    and are_true_of(@rosters, @entries(), scheme)
     and if @body is :branch(left, right) { left.is_sound(scheme) and right.is_sound(scheme) }
 }
 

@@ -111,3 +111,38 @@ proof fn unreached_number_rules_out<T: Owned>(
     )
   }
 }
+
+proof fn missing_zero_rules_out<T: Owned>(lookup: Lookup, tree: Tree<T>, scheme: Scheme) {
+  require lookup.shown == scheme.shown_by(lookup.slot), lookup.wanted.last() == 0
+  require not happens(:zero, effects(tree.entries(), lookup.slot, scheme))
+  claim lookup.matches_none(tree.entries(), scheme)
+
+  entries = tree.entries()
+  last = lookup.shown.size - 1
+  prove every offset in 0..entries.size { not lookup.matches(entries, offset, scheme) } by {
+    prove not effects(entries, lookup.slot, scheme)[offset].is_a(:zero)
+    only_a_restart_gives_zero(
+      effects(entries[..offset + 1], lookup.slot, scheme),
+      lookup.numbers[last],
+    )
+    prove if entries[offset].effect(lookup.slot, scheme).is_a(:item) {
+      lookup.number_after(last, entries[..offset + 1], scheme) != 0
+    }
+  }
+}
+
+proof fn missing_key_rules_out<T: Owned>(
+  lookup: Lookup,
+  spans: [Span],
+  entries: [Entry<T>],
+  scheme: Scheme,
+) {
+  require lookup.shown == scheme.shown_by(lookup.slot), lists(spans, entries, lookup.slot, scheme)
+  claim have_key(spans, lookup.numbers, lookup.wanted) or lookup.matches_none(entries, scheme)
+
+  prove every offset in 0..entries.size {
+    if lookup.matches(entries, offset, scheme) { have_key(spans, lookup.numbers, lookup.wanted) }
+  } by {
+    listed_label_is_had(spans, entries, lookup.slot, offset, lookup.numbers, lookup.wanted, scheme)
+  }
+}

@@ -78,3 +78,10 @@ pub proof fn tally_misses_no_number(
 
   offset_lasts_until_pinned(effects[..count], before)
 }
+
+pub proof fn only_a_restart_gives_zero(effects: [Effect], before: Int) {
+  require before >= 0
+  claim if effects.last() is some(last) and last.is_a(:item) and not last.is_a(:zero) {
+    counted(effects, before) > 0
+  }
+}

@@ -1,0 +1,253 @@
+part of roster
+
+proof fn keys_add_up(total: [Int], own: [Int], before: [Int], open: Int, count: Int) {
+  require own.size == total.size, before.size == total.size, count >= total.size
+  require every index, number in total {
+    number == own[index] + if index < open { before[index] } else { 0 }
+  }
+
+  claim exact_key(total, count) == exact_key(own, count) + exact_key(before, open)
+
+  if total.size > 0 {
+    last = total.size - 1
+    keys_add_up(total[..last], own[..last], before[..last], open, count)
+  }
+}
+
+// A label's true key is its key within the run, plus that of the open numbers before the run.
+proof fn key_carries_on<T: Owned>(
+  entries: [Entry<T>],
+  shown: [Size],
+  open: Int,
+  before: [Int],
+  after: [Int],
+  scheme: Scheme,
+) {
+  require leaves_open(entries, shown, open, scheme),
+    before.size == shown.size,
+    after.size == shown.size
+  require every index, slot in shown {
+    after[index] == counted(effects(entries, slot, scheme), before[index])
+  }
+
+  claim exact_key(after, shown.size)
+    == exact_key(own_numbers(entries, shown, scheme), shown.size) + exact_key(before, open)
+
+  own = own_numbers(entries, shown, scheme)
+  prove every index, number in after {
+    number == own[index] + if index < open { before[index] } else { 0 }
+  } by {
+    offset_lasts_until_pinned(effects(entries, shown[index], scheme), before[index])
+  }
+
+  keys_add_up(after, own, before, open, shown.size)
+}
+
+proof fn runs_join<T: Owned>(first: [Entry<T>], second: [Entry<T>], slot: Int, scheme: Scheme) {
+  spec both = effects(first + second, slot, scheme)
+  spec early = effects(first, slot, scheme)
+  spec late = effects(second, slot, scheme)
+  claim counted(both, 0) == counted(late, counted(early, 0))
+  claim happens(:pin, both) == (happens(:pin, early) or happens(:pin, late))
+
+  prove both == early + late
+  counts_in_two_parts(early, late, 0)
+}
+
+// A span of a later run holds the same labels once it's shifted past an earlier one.
+proof fn shifted_span_holds<T: Owned>(
+  span: Span,
+  first: [Entry<T>],
+  second: [Entry<T>],
+  shown: [Size],
+  open: Int,
+  scheme: Scheme,
+) {
+  require span.holds(second, shown, scheme), leaves_open(first, shown, open, scheme)
+
+  spec before = own_numbers(first, shown, scheme)
+  spec after = own_numbers(first + second, shown, scheme)
+  claim leaves_open(first + second, shown, min(open, span.open), scheme)
+  claim span.has(exact_key(after, shown.size) - exact_key(before, span.open))
+
+  prove every index, slot in shown {
+    after[index] == counted(effects(second, slot, scheme), before[index])
+      and happens(:pin, effects(first + second, slot, scheme)) == (index >= min(open, span.open))
+  } by {
+    runs_join(first, second, slot, scheme)
+  }
+
+  key_carries_on(second, shown, span.open, before, after, scheme)
+}
+
+// Whether one of the spans has all of this one's keys.
+spec fn Span.is_within(self, spans: [Span]) -> Bool {
+  any wider in spans { wider.contains(self) }
+}
+
+spec fn Span.contains(self, other: Span) -> Bool {
+  @open == other.open and wrapped(other.first - @first) + other.extra <= @extra
+}
+
+spec fn only_grew(before: [Span], after: [Span]) -> Bool {
+  every span in before { span.is_within(after) }
+}
+
+proof fn growth_carries_on(first: [Span], second: [Span], third: [Span]) {
+  require only_grew(first, second), only_grew(second, third)
+  claim only_grew(first, third)
+}
+
+proof fn wider_spans_list<T: Owned>(
+  before: [Span],
+  after: [Span],
+  entries: [Entry<T>],
+  slot: Int,
+  scheme: Scheme,
+) {
+  require only_grew(before, after), lists(before, entries, slot, scheme)
+  claim lists(after, entries, slot, scheme)
+}
+
+// Whether each of a later run's spans is among the wider ones, once it's shifted.
+spec fn are_shifted_into(spans: [Span], wider: [Span], before: [Int], open: Int) -> Bool {
+  every span in spans {
+    any other in wider {
+      other.open == min(open, span.open)
+        and wrapped(span.first + exact_key(before, span.open) - other.first) + span.extra
+          <= other.extra
+    }
+  }
+}
+
+proof fn joined_spans_list<T: Owned>(
+  joined: [Span],
+  later: [Span],
+  first: [Entry<T>],
+  second: [Entry<T>],
+  slot: Int,
+  open: Size,
+  scheme: Scheme,
+) {
+  spec shown = scheme.shown_by(slot)
+
+  require lists(joined, first, slot, scheme), lists(later, second, slot, scheme)
+  require leaves_open(first, shown, open, scheme)
+  require are_shifted_into(later, joined, own_numbers(first, shown, scheme), open)
+
+  claim lists(joined, first + second, slot, scheme)
+
+  both = first + second
+  prove every position, entry in both {
+    if entry.effect(slot, scheme).is_a(:item) {
+      any span in joined { span.holds(both[..position + 1], shown, scheme) }
+    }
+  } by {
+    if position < first.size {
+      prove identical(both[..position + 1], first[..position + 1])
+    } else {
+      more = second[..position - first.size + 1]
+      prove identical(both[..position + 1], first + more)
+      if later.first_where(span => span.holds(more, shown, scheme)) is some(span) {
+        shifted_span_holds(span, first, more, shown, open, scheme)
+      }
+    }
+  }
+}
+
+pub proof fn listed_label_is_had<T: Owned>(
+  spans: [Span],
+  entries: [Entry<T>],
+  slot: Int,
+  position: Int,
+  before: [Int],
+  wanted: [Int],
+  scheme: Scheme,
+) {
+  spec shown = scheme.shown_by(slot)
+
+  require lists(spans, entries, slot, scheme), 0 <= position < entries.size
+  require entries[position].effect(slot, scheme).is_a(:item)
+  require before.size == shown.size, wanted.size == shown.size
+  require every index, shown_slot in shown {
+    wanted[index] == counted(effects(entries[..position + 1], shown_slot, scheme), before[index])
+  }
+
+  claim have_key(spans, before, wanted)
+
+  run = entries[..position + 1]
+  if spans.first_where(span => span.holds(run, shown, scheme)) is some(span) {
+    key_carries_on(run, shown, span.open, before, wanted, scheme)
+  }
+}
+
+proof fn shifted_spans_stay(
+  later: [Span],
+  first: [Span],
+  second: [Span],
+  before: [Int],
+  open: Int,
+) {
+  require are_shifted_into(later, first, before, open), only_grew(first, second)
+  claim are_shifted_into(later, second, before, open)
+}
+
+proof fn change_resets_the_rest<T: Owned>(entry: Entry<T>, shown: [Size], scheme: Scheme) {
+  require scheme.is_nested(shown)
+  claim every later in 0..shown.size {
+    every earlier in 0..later {
+      entry.effect(shown[earlier], scheme) is :keep or entry.effect(shown[later], scheme) is :reset
+    }
+  }
+}
+
+proof fn one_more_is_listed<T: Owned>(
+  spans: [Span],
+  entries: [Entry<T>],
+  entry: Entry<T>,
+  slot: Int,
+  scheme: Scheme,
+) {
+  require lists(spans, entries, slot, scheme)
+  require if entry.effect(slot, scheme).is_a(:item) {
+    any span in spans { span.holds(entries + [entry], scheme.shown_by(slot), scheme) }
+  }
+
+  claim lists(spans, entries + [entry], slot, scheme)
+
+  all = entries + [entry]
+  prove every position in 0..entries.size {
+    identical(all[..position + 1], entries[..position + 1])
+  }
+
+  prove identical(all[..entries.size + 1], all)
+}
+
+// The first number that a later run pins is followed only by pinned ones.
+proof fn open_carries_on<T: Owned>(
+  first: [Entry<T>],
+  second: [Entry<T>],
+  shown: [Size],
+  was_open: Int,
+  open: Int,
+  scheme: Scheme,
+) {
+  require scheme.is_nested(shown),
+    leaves_open(first, shown, was_open, scheme),
+    0 <= open <= was_open
+  require every slot in shown[..open] { not happens(:pin, effects(second, slot, scheme)) }
+  require open == was_open or happens(:pin, effects(second, shown[open], scheme))
+  claim leaves_open(first + second, shown, open, scheme)
+
+  prove every index, slot in shown {
+    happens(:pin, effects(first + second, slot, scheme)) == (index >= open)
+  } by {
+    runs_join(first, second, slot, scheme)
+    if open < index < was_open
+        and second.find_where(entry => entry.effect(shown[open], scheme).is_a(:pin))
+          is some(position) {
+      change_resets_the_rest(second[position], shown, scheme)
+      prove effects(second, slot, scheme)[position] is :reset
+    }
+  }
+}
