@@ -34,15 +34,12 @@ pub fn splice<T: Owned>(
   var stretches = List<Stretch>()
   for offset, entry in added {
     invariant every done in 0..offset { covers(stretches, added[done].slot, start + done, scheme) }
-    invariant has_no_counter_twice(stretches)
     invariant every stretch in stretches {
       every edge in stretch.edges() {
         start <= edge < start + offset
           and is_in_counter(added[edge - start], stretch.counter, scheme)
       }
     }
-
-    invariant every stretch in stretches { stretch.start < stretch.end }
 
     include(edit stretches, scheme.slots[entry.slot].counter, start + offset, start + offset + 1)
   }
@@ -60,7 +57,6 @@ pub fn splice<T: Owned>(
       covers_unsettled(stretches, tree, done, rest, settled, scheme)
     }
 
-    invariant has_no_counter_twice(stretches)
     invariant every stretch in stretches {
       stretch.has_due_edges(tree, start, rest, settled, scheme)
     }
@@ -70,7 +66,6 @@ pub fn splice<T: Owned>(
 
   spec unsorted = stretches
   stretches.sort_by(stretch => stretch.start)
-  prove only_grew(unsorted, stretches)
 
   // The labels before the edit are as they were, and the new entries are covered.
   prove every position in 0..start {

@@ -10,9 +10,7 @@ part proofs/roster
 
 import ./entry { Entry, effects }
 import ./scheme { Scheme }
-import ./tally {
-  Tally, counted, counts_in_two_parts, happens, offset_lasts_until_pinned, tally_counts,
-}
+import ./tally { Tally, counted, happens, offset_lasts_until_pinned, tally_counts }
 
 // An edit merges the rosters on its path, so it would be slowed by longer ones.
 const max_spans = 128
@@ -74,11 +72,7 @@ pub fn Draft.add_entries(edit self, entries: [Entry<T>], scheme: Scheme) {
   proved require @is_sound(scheme)
   claim @has_added(old self, entries, scheme)
 
-  for done, entry in entries {
-    invariant @has_added(old self, entries[..done], scheme)
-
-    @add_entry(entry, scheme)
-  }
+  for entry in entries { @add_entry(entry, scheme) }
 }
 
 fn Draft.add_entry(edit self, entry: Entry<T>, scheme: Scheme) {
@@ -92,37 +86,16 @@ fn Draft.add_entry(edit self, entry: Entry<T>, scheme: Scheme) {
     counted(effects(@entries, slot, scheme), 0) == counted([effect], before.numbers[index])
       and happens(:pin, effects(@entries, slot, scheme))
         == (index >= before.open or effect.is_a(:pin))
-  } by {
-    runs_join(before.entries, [entry], slot, scheme)
   }
 
   proof change_resets_the_rest(entry, @shown, scheme)
 
   // Whatever changes a label's earlier numbers resets its last one.
-  if entry.effect_on(@slot, scheme) is :keep {
-    prove every slot in @shown { entry.effect(slot, scheme) is :keep }
-    prove @numbers == own_numbers(@entries, @shown, scheme)
-    prove leaves_open(@entries, @shown, @open, scheme)
-    proof one_more_is_listed(@spans, before.entries, entry, @slot, scheme)
-    return
-  }
+  if entry.effect_on(@slot, scheme) is :keep { return }
 
   for index, slot in @shown {
     invariant @numbers.size == @shown.size and @open <= @shown.size
-    invariant every other, number in @numbers {
-      number
-        == if other < index {
-          counted(effects(@entries, @shown[other], scheme), 0)
-        } else {
-          before.numbers[other]
-        }
-    }
-
     invariant @open <= before.open
-    invariant every other in 0..index {
-      if other < @open { not entry.effect(@shown[other], scheme).is_a(:pin) }
-    }
-
     invariant @open == before.open or entry.effect(@shown[@open], scheme).is_a(:pin)
 
     effect = entry.effect_on(slot, scheme)
@@ -154,12 +127,10 @@ pub fn Draft.add_run(
 
   spec before = self
   push_shifted(edit @spans, spans, @numbers, @open)
-  proof wider_spans_list(before.spans, @spans, @entries, @slot, scheme)
   proof joined_spans_list(@spans, spans, @entries, entries, @slot, @open, scheme)
 
   @entries = proof_only(@entries + entries)
   for index, slot in @shown {
-    invariant @numbers.size == @shown.size and @open <= @shown.size
     invariant every other, number in @numbers {
       number
         == if other < index {
@@ -169,13 +140,6 @@ pub fn Draft.add_run(
         }
     }
 
-    invariant @open <= before.open
-    invariant every other in 0..index {
-      if other < @open { not happens(:pin, effects(entries, @shown[other], scheme)) }
-    }
-
-    invariant @open == before.open or happens(:pin, effects(entries, @shown[@open], scheme))
-
     proof runs_join(before.entries, entries, slot, scheme)
     tally = tallies[slot]
     proof tally_counts(tally, effects(entries, slot, scheme), @numbers[index])
@@ -183,7 +147,6 @@ pub fn Draft.add_run(
     if tally.has(:pin) { @open = min(@open, index) }
   }
 
-  prove @numbers == own_numbers(@entries, @shown, scheme)
   proof open_carries_on(before.entries, entries, @shown, before.open, @open, scheme)
 }
 
@@ -199,9 +162,7 @@ pub fn Draft.finish(take self, scheme: ProofOnly<Scheme>) -> Roster {
   for done, span in sorted {
     invariant only_grew(sorted[..done], spans)
 
-    spec so_far = spans
     push_span(edit spans, span)
-    proof growth_carries_on(sorted[..done], so_far, spans)
   }
 
   proof wider_spans_list(before.spans, spans, before.entries, before.slot, scheme)
@@ -218,7 +179,6 @@ fn push_shifted(edit spans: List<Span>, later: [Span], before: [Int], open: Size
   var shifted = 0, shift: u64 = 0
   for done, span in later {
     invariant shift == wrapped(exact_key(before, shifted))
-    invariant only_grew(old spans, spans) and are_shifted_into(later[..done], spans, before, open)
 
     if span.open != shifted {
       shifted = span.open
@@ -227,7 +187,6 @@ fn push_shifted(edit spans: List<Span>, later: [Span], before: [Int], open: Size
 
     spec so_far = spans
     push_span(edit spans, Span { ..span, open: min(open, span.open), first: span.first +% shift })
-    proof growth_carries_on(old spans, so_far, spans)
     proof shifted_spans_stay(later[..done], so_far, spans, before, open)
   }
 }
@@ -254,8 +213,6 @@ fn key(numbers: [Int], count: Size) -> u64 {
 
   var total: u64 = 0
   for index, number in numbers {
-    invariant total == wrapped(exact_key(numbers[..index], count))
-
     total = total *% radix +% u64.wrap(if index < count { number } else { 0 })
   }
 

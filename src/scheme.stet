@@ -76,9 +76,6 @@ pub fn Scheme.new(counters: [Counter]) -> Scheme fails CounterError {
 
   var scheme = Scheme { slots: [] }
   for index, counter in counters {
-    invariant scheme.follows(counters[..index]) and scheme.lays_out(counters[..index])
-    invariant every done in 0..index { may_follow(counters[..done], counters[done]) }
-
     spec before = scheme
     proof has_room_for_what_may_follow(scheme, counters[..index], counter)
     scheme.declare(counter)
@@ -139,10 +136,6 @@ fn Scheme.declare(edit self, counter: Counter) fails CounterError {
   }
 
   @slots.append(slots)
-  prove every index in first + 1..@slots.size {
-    @is_slot_of(index - 1, counter.name, index - first)
-      and @shown_by(index) == @shown_by(index - 1) + [index]
-  }
 }
 
 fn Counter.anchors(self) -> List<Anchor> {

@@ -9,8 +9,7 @@ import ./entry { Entry, counted_label, effects }
 import ./roster { Draft, Roster, Span, have_key, listed_label_is_had, lists, may_have }
 import ./scheme { Scheme }
 import ./tally {
-  Event, Tally, counted, happens, only_a_restart_gives_zero, joined_tally_sums_up, tally_counts,
-  tally_misses_no_number,
+  Event, Tally, counted, happens, joined_tally_sums_up, tally_counts, tally_misses_no_number,
 }
 
 const leaf_capacity = 32

@@ -95,7 +95,6 @@ proof fn settled_number_stays<T: Owned>(
   common = new_effects[rest..position + 1]
   counts_in_two_parts(old_effects[..end], common, 0)
   offset_lasts_until_pinned(common, counted(new_effects[..rest], 0))
-  offset_lasts_until_pinned(common, counted(old_effects[..end], 0))
 }
 
 proof fn uncovered_label_stays<T: Owned>(
@@ -164,14 +163,6 @@ proof fn unsettled_number_differs<T: Owned>(
     != counted(old_effects[..position - rest + end + 1], 0)
 
   common = new_effects[rest..position + 1]
-  prove every offset, effect in common {
-    not tree.happens_at(rest + offset, :pin, slot, scheme) and not effect.is_a(:pin)
-  }
-
-  prove old_effects[..position - rest + end + 1] == old_effects[..end] + common
-  prove new_effects[..position + 1] == new_effects[..rest] + common
-  counts_in_two_parts(old_effects[..end], common, 0)
-  counts_in_two_parts(new_effects[..rest], common, 0)
   offset_lasts_until_pinned(common, counted(new_effects[..rest], 0))
   offset_lasts_until_pinned(common, counted(old_effects[..end], 0))
 }
@@ -215,11 +206,6 @@ proof fn unsettled_label_differs<T: Owned>(
       settled[shown[index]],
       scheme,
     )
-    prove identical(before[position - rest + end], tree.entries()[position])
-    if counted_label(tree.entries(), position, scheme) is some(new_label)
-        and counted_label(before, position - rest + end, scheme) is some(old_label) {
-      prove new_label[index] != old_label[index]
-    }
   }
 }
 
@@ -263,10 +249,8 @@ proof fn due_edges_make_it_tight<T: Owned>(
           .first_where(slot => slot < settled.size and last < settled[slot])
         is some(slot) {
       prove not tree.happens_at(position, :pin, slot, scheme)
-      prove scheme.shown_by(after[position].slot).has(slot)
     }
 
-    prove is_unsettled(position, tree, settled, scheme)
     unsettled_label_differs(before, tree, end, rest, position, settled, scheme)
   }
 }

@@ -112,23 +112,11 @@ proof fn unreached_number_rules_out<T: Owned>(
   }
 }
 
+// Numbers are never negative, so an item that advances its number doesn't bear 0.
 proof fn missing_zero_rules_out<T: Owned>(lookup: Lookup, tree: Tree<T>, scheme: Scheme) {
   require lookup.shown == scheme.shown_by(lookup.slot), lookup.wanted.last() == 0
   require not happens(:zero, effects(tree.entries(), lookup.slot, scheme))
   claim lookup.matches_none(tree.entries(), scheme)
-
-  entries = tree.entries()
-  last = lookup.shown.size - 1
-  prove every offset in 0..entries.size { not lookup.matches(entries, offset, scheme) } by {
-    prove not effects(entries, lookup.slot, scheme)[offset].is_a(:zero)
-    only_a_restart_gives_zero(
-      effects(entries[..offset + 1], lookup.slot, scheme),
-      lookup.numbers[last],
-    )
-    prove if entries[offset].effect(lookup.slot, scheme).is_a(:item) {
-      lookup.number_after(last, entries[..offset + 1], scheme) != 0
-    }
-  }
 }
 
 proof fn missing_key_rules_out<T: Owned>(

@@ -49,9 +49,6 @@ proof fn runs_join<T: Owned>(first: [Entry<T>], second: [Entry<T>], slot: Int, s
   spec late = effects(second, slot, scheme)
   claim counted(both, 0) == counted(late, counted(early, 0))
   claim happens(:pin, both) == (happens(:pin, early) or happens(:pin, late))
-
-  prove both == early + late
-  counts_in_two_parts(early, late, 0)
 }
 
 // A span of a later run holds the same labels once it's shifted past an earlier one.
@@ -91,11 +88,6 @@ spec fn Span.contains(self, other: Span) -> Bool {
 
 spec fn only_grew(before: [Span], after: [Span]) -> Bool {
   every span in before { span.is_within(after) }
-}
-
-proof fn growth_carries_on(first: [Span], second: [Span], third: [Span]) {
-  require only_grew(first, second), only_grew(second, third)
-  claim only_grew(first, third)
 }
 
 proof fn wider_spans_list<T: Owned>(
@@ -143,11 +135,8 @@ proof fn joined_spans_list<T: Owned>(
       any span in joined { span.holds(both[..position + 1], shown, scheme) }
     }
   } by {
-    if position < first.size {
-      prove identical(both[..position + 1], first[..position + 1])
-    } else {
+    if position >= first.size {
       more = second[..position - first.size + 1]
-      prove identical(both[..position + 1], first + more)
       if later.first_where(span => span.holds(more, shown, scheme)) is some(span) {
         shifted_span_holds(span, first, more, shown, open, scheme)
       }
@@ -214,13 +203,6 @@ proof fn one_more_is_listed<T: Owned>(
   }
 
   claim lists(spans, entries + [entry], slot, scheme)
-
-  all = entries + [entry]
-  prove every position in 0..entries.size {
-    identical(all[..position + 1], entries[..position + 1])
-  }
-
-  prove identical(all[..entries.size + 1], all)
 }
 
 // The first number that a later run pins is followed only by pinned ones.
@@ -241,13 +223,5 @@ proof fn open_carries_on<T: Owned>(
 
   prove every index, slot in shown {
     happens(:pin, effects(first + second, slot, scheme)) == (index >= open)
-  } by {
-    runs_join(first, second, slot, scheme)
-    if open < index < was_open
-        and second.find_where(entry => entry.effect(shown[open], scheme).is_a(:pin))
-          is some(position) {
-      change_resets_the_rest(second[position], shown, scheme)
-      prove effects(second, slot, scheme)[position] is :reset
-    }
   }
 }

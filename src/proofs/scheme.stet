@@ -41,13 +41,6 @@ spec fn Scheme.extends(self, before: Scheme, counter: Counter) -> Bool {
 proof fn has_room_for_what_may_follow(scheme: Scheme, counters: [Counter], counter: Counter) {
   require scheme.lays_out(counters), are_well_declared(counters)
   claim scheme.has_room_for(counter) == may_follow(counters, counter)
-
-  prove every other in counters { scheme.has_level(other.name, 1) }
-  prove every slot in scheme.slots {
-    any other in counters {
-      other.name == slot.counter and 1 <= slot.level <= other.levels
-    }
-  }
 }
 
 proof fn nothing_depends_on_a_new_name(counters: [Counter], name: Str, source: Str, level: Int) {

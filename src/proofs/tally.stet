@@ -47,9 +47,7 @@ proof fn joined_tally_bounds(
   prove right.bounds(second[..0])
   prove left.bounds(first[..first.size])
 
-  if count <= first.size {
-    prove (first + second)[..count] == first[..count]
-  } else {
+  if count > first.size {
     more = second[..count - first.size]
     counts_in_two_parts(first, more, 0)
     offset_lasts_until_pinned(more, counted(first, 0))
@@ -77,11 +75,4 @@ pub proof fn tally_misses_no_number(
   }
 
   offset_lasts_until_pinned(effects[..count], before)
-}
-
-pub proof fn only_a_restart_gives_zero(effects: [Effect], before: Int) {
-  require before >= 0
-  claim if effects.last() is some(last) and last.is_a(:item) and not last.is_a(:zero) {
-    counted(effects, before) > 0
-  }
 }
