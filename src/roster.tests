@@ -37,6 +37,13 @@ test "labels that repeat or follow one another share a span" {
   expect spans_of(short + other + short + [section()] + other + short).size == 2
 }
 
+test "an open label doesn't keep the pinned ones around its key apart" {
+  restart = chapter(:restart(1))
+  open: List<Entry<Int>> = [chapter(), section(:restart(2))]
+  pinned = [restart, section(:restart(3)), restart, section(), section()]
+  expect spans_of(open + pinned).size == 2
+}
+
 test "the highest numbers are listed, though their keys wrap" {
   top = 1 << 62
   spans = spans_of([chapter(:restart(top)), section(:restart(top)), section()])

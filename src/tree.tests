@@ -115,6 +115,12 @@ test "a roster rules out every label that its subtree lacks, after any edits" {
   }
 }
 
+test "a restart gives a roster to the labels that show it, even if they're leaves away" {
+  empty_chapters = List.filled(4 * leaf_capacity, 0).flat_map(_ => chapter(:next, 0))
+  volume = chapter(:restart(1), 0) + empty_chapters + chapter(:next, 3)
+  expect Tree.of(volume + volume, outline()).spans(1)?.size == 1
+}
+
 test "a tree whose labels only rise has no rosters" {
   expect Tree.of(entries_from(0, 1000), outline()).rosters.is_empty()
 }
