@@ -53,7 +53,9 @@ A bad position fails with `NoItem` or `OutOfRange`, and a bad counter or level w
 ## Speed
 A label takes logarithmic time, and so does an edit of one item, however many labels it changes. On a million items, test/million.stet measured about 1 µs for a label, 2 µs for a lookup and 2 to 6 µs for an edit, in under 100 MB. Edits and memory grow with the total number of levels that you declare.
 
-A lookup skips each part of the sequence whose range of numbers rules the label out. It takes logarithmic time if the labels only rise. Each restart, or reset by `reset_by`, can add one more part to search. So at worst, when nearly every item restarts at an unrelated number, a lookup visits them all, which took 14 ms for a million.
+A lookup skips each part of the sequence whose range of numbers rules the label out, which is enough while labels only rise. Where restarts or `reset_by` repeat them, each part also lists its labels, in runs such as 3.1 to 3.30. So a lookup takes logarithmic time for each item that it finds, even among 20,000 volumes that each restart at 1. Keeping those lists makes an edit among restarts take 10 to 35 µs, and a million restarts took up to 230 MB.
+
+A part isn't listed if it has more than 128 runs, or several hundred items in a row with no restart, since that would slow edits further. If a document repeats such a part, a lookup may have to look into each repeat, so its time grows with the document. On a million items, that took 0.3 ms for volumes of 300 chapters, up to 3 ms for sections of 300 steps that go up by tens, and 7 ms when every item restarted at a random number.
 
 ## What's proved
 - `Sequence.new` accepts counters just when each has a name of its own and at least one level, and its anchors name levels of earlier counters.
@@ -63,8 +65,13 @@ A lookup skips each part of the sequence whose range of numbers rules the label 
 - An edit's stretches cover its new items and every item whose label changed, and no other numbered item of their counters. Each lies within the sequence, and begins and ends at a new or changed item. They're in order, with at most one for each counter.
 - An edit changes only the items that it names. It's refused just when a position, a counter or a level doesn't exist, and then it changes nothing.
 - The tree that holds the items stays balanced, with a height of at most 2 log2(size) + 1.
-- A label takes steps in proportion to that height, for each of its numbers. So does each search that an edit makes for the ends of its stretches.
+- Each number of a label takes one descent of that tree, and a pass through at most 32 items. Each search that an edit makes for an end of a stretch takes at most two. Steps are counted by Stet's model of them.
 
 The proofs are checked for sequences whose values are Ints, and the code never looks at a value. They cover the calls that return: indexes and sums that aren't proved safe are checked at run time.
 
-These are only tested: which error a refusal gives, printing and parsing labels, and the speed of lookups and of whole edits. Random edits under random declarations are also compared with a plain model.
+## What's only tested
+- The speed of lookups and of whole edits. test/scaling.stet times them on a thousand items and on a million, in a document for each way of skipping items, and fails if the larger is over 20 times slower. The slow lookups under Speed were only measured by hand, as was memory.
+- Which error a refusal gives.
+- Printing and parsing labels.
+
+Random edits under random declarations, and lookups in long repetitive documents, are also compared with a plain model.
