@@ -65,12 +65,11 @@ A part isn't listed if it has more than 128 runs, or several hundred items in a 
 - An edit's stretches cover its new items and every item whose label changed, and no other numbered item of their counters. Each lies within the sequence, and begins and ends at a new or changed item. They're in order, with at most one for each counter.
 - An edit changes only the items that it names. It's refused just when a position, a counter or a level doesn't exist, and then it changes nothing.
 - The tree that holds the items stays balanced, with a height of at most 2 log2(size) + 1.
-- Each number of a label takes one descent of that tree, and a pass through at most 32 items. Each search that an edit makes for an end of a stretch takes at most two. Steps are counted by Stet's model of them.
 
 The proofs are checked for sequences whose values are Ints, and the code never looks at a value. They cover the calls that return: indexes and sums that aren't proved safe are checked at run time.
 
 ## What's only tested
-- The speed of lookups and of whole edits. test/scaling.stet times them on a thousand items and on a million, in a document for each way of skipping items, and fails if the larger is over 20 times slower. The slow lookups under Speed were only measured by hand, as was memory.
+- The speed of labels, lookups and edits. test/scaling.stet times them on a thousand items and on a million, in a document for each way of skipping items, and fails if the larger is over 20 times slower. The slow lookups under Speed were only measured by hand, as was memory.
 - Which error a refusal gives.
 - Printing and parsing labels.
 

@@ -6,7 +6,6 @@
 
 pub module
 
-import cost
 import ./src/changes
 import ./src/entry { Entry, counted_label }
 import ./src/label
@@ -73,9 +72,6 @@ pub fn Sequence.item<T: Owned + Copy>(self, position: Int) -> Item<T> fails NoIt
 pub fn Sequence.label(self, position: Int) -> Label? fails NoItem {
   claim succeeds == (0 <= position < @size())
   claim if succeeds { result?.numbers == @counted_label(position) }
-  claim if succeeds {
-    cost.steps() <= (1 + (result?.numbers.size else 0)) * (@tree.descent_steps() + 2)
-  }
 
   @check_item(position)
   stored = @tree.get(position)

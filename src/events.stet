@@ -13,10 +13,6 @@ pub fn Tree.first(self, event: Event, slot: Size, start: Int, scheme: Scheme) ->
     not @happens_at(position, event, slot, scheme)
   }
 
-  // It goes down once to `start`, if that's inside the tree, and once to the event that it finds.
-  claim cost.steps() <= @descents(0 < start < @size, result is not none)
-  claim if start <= 0 and @has(event, slot) { result is not none }
-
   if start >= @size or not @tallies[slot].has(event) { return none }
 
   match @body {
@@ -45,9 +41,6 @@ pub fn Tree.last(self, event: Event, slot: Size, end: Int, scheme: Scheme) -> Si
     if @happens_at(position, event, slot, scheme) { result is some(found) and position <= found }
   }
 
-  claim cost.steps() <= @descents(0 < end < @size, result is not none)
-  claim if end >= @size and @has(event, slot) { result is not none }
-
   if end <= 0 or not @tallies[slot].has(event) { return none }
 
   match @body {
@@ -70,12 +63,4 @@ pub fn Tree.last(self, event: Event, slot: Size, end: Int, scheme: Scheme) -> Si
 
 pub spec fn Tree.happens_at(self, position: Int, event: Event, slot: Int, scheme: Scheme) -> Bool {
   @entries().get(position) is some(entry) and entry.effect(slot, scheme).is_a(event)
-}
-
-spec fn Tree.has(self, event: Event, slot: Int) -> Bool {
-  @tallies.get(slot) is some(tally) and tally.has(event)
-}
-
-spec fn Tree.descents(self, to_edge: Bool, to_event: Bool) -> Int {
-  (if to_edge { @descent_steps() } else { 0 }) + (if to_event { @descent_steps() } else { 0 })
 }

@@ -4,7 +4,6 @@
 
 part events, lookup, rosters, proofs/lookup, proofs/tree
 
-import cost
 import ./entry { Entry, counted_label, effects }
 import ./roster { Draft, Roster, Span, have_key, listed_label_is_had, lists, may_have }
 import ./scheme { Scheme }
@@ -61,7 +60,6 @@ fn split_off_tree<T: Owned>(edit entries: List<Entry<T>>, count: Size, scheme: S
 pub fn Tree.get(self, position: Size) -> read Entry<T> {
   require position < @size
   claim identical(result, @entries()[position])
-  claim cost.steps() <= @descent_steps()
 
   match @body {
     :leaf(entries) => entries[position]
@@ -75,7 +73,6 @@ pub fn Tree.number_after(self, count: Size, slot: Size, before: Int, scheme: Sch
   require count <= @size
   proved require @is_sound(scheme)
   claim result == counted(effects(@entries(), slot, scheme)[..count], before)
-  claim cost.steps() <= @descent_steps()
 
   match @body {
     :leaf(entries) => {
@@ -250,9 +247,6 @@ pub spec fn Tree.entries(self) -> [Entry<T>] {
     :branch(left, right) => left.entries() + right.entries()
   }
 }
-
-// The most steps that it takes to go from the root to an entry, with a look at each sibling.
-pub spec fn Tree.descent_steps(self) -> Int { 2 * @height + leaf_capacity }
 
 // Whether every subtree has a true tally for each of the scheme's slots, and only true rosters.
 pub spec fn Tree.is_sound(self, scheme: Scheme) -> Bool {

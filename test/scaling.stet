@@ -80,6 +80,14 @@ fn imported_chapters(size: Int) -> Sequence<Int> {
   document(size, [], index => [item("clause", 1, :restart(2 * index)), item("clause", 2)])
 }
 
+fn check_labels() {
+  check_scaling("label the last item", short_chapters, (edit sequence) => {
+    last = sequence.size() - 1
+    verify(sequence.label(last) == Label { numbers: [sequence.size() / 2, 1] }, "the last label")
+    verify(sequence.item(last).level == 2, "the last item")
+  })
+}
+
 fn check_lookups() {
   check_scaling("find the only step", long_clause, (edit sequence) => {
     verify_found(sequence, "step", [1], 1)
@@ -205,6 +213,7 @@ fn insert_and_remove(edit sequence: Sequence<Int>, halves: Int, added: Item<Int>
 }
 
 fn main() {
+  check_labels()
   check_lookups()
   check_lookups_among_repeats()
   check_edits()
