@@ -133,6 +133,21 @@ fn edited_volumes(size: Int) -> Sequence<Int> {
   sequence
 }
 
+// A manual has 10 chapters of 8 sections, and so 80 runs of subsections. Only a chapter's first
+// section has more than three, so there's no 2.2.5.
+fn manuals(size: Int) -> Sequence<Int> {
+  var items = List<Item<Int>>()
+  for chapter in 0..10 {
+    items.push(item("clause", 1, if chapter == 0 { :restart(1) } else { :next }))
+    for section in 0..8 {
+      items.push(item("clause", 2))
+      items.grow_by(if section == 0 { 9 } else { 3 }, item("clause", 3))
+    }
+  }
+
+  document(size, [], _ => items)
+}
+
 // Each section has steps 10, 20 and 30, and then some clauses.
 fn steps_by_tens(size: Int, clauses: Size) -> Sequence<Int> {
   steps = List.filled_by(3, index => item("step", 1, :restart(10 * (index + 1))))
@@ -157,6 +172,10 @@ fn check_lookups_among_repeats() {
 
   check_scaling("find among edited volumes", edited_volumes, (edit sequence) => {
     verify_found(sequence, "clause", [3, 10], 0)
+  })
+
+  check_scaling("find among manuals", manuals, (edit sequence) => {
+    verify_found(sequence, "clause", [2, 2, 5], 0)
   })
 
   for clauses in [0, 2000] {
