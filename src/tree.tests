@@ -1,6 +1,6 @@
 import random
 import ./entry { Mark }
-import ./scheme { Counter }
+import ./scheme { Anchor, Counter }
 
 fn outline() -> Scheme { Scheme.new([Counter { name: "clause", levels: 2 }]) }
 
@@ -131,4 +131,56 @@ test "a rising subtree is listed with its sibling only if it's quick to walk" {
   restarted = Tree.of(chapter(:restart(1), max_walk - 1), scheme)
   rising = Tree.of(chapter(:next, size - 1), scheme)
   expect (joined_roster(restarted, rising, 1, scheme) is :too_long) == (size > max_walk)
+}
+
+// What makes a part's labels repeat.
+type Repeat = restart | restart_within_a_volume | reset_by_a_volume
+
+// README.md promises this many.
+type RunCount = Int where 1 <= it <= 128
+
+// The slots are a volume, a chapter and a section.
+fn Repeat.scheme(self) -> Scheme {
+  volume = Anchor { counter: "volume" }
+  Scheme.new([
+    Counter { name: "volume" },
+    match self {
+      :restart => Counter { name: "clause", levels: 2 }
+      :restart_within_a_volume => Counter { name: "clause", levels: 2, within: volume }
+      :reset_by_a_volume => Counter { name: "clause", levels: 2, reset_by: [volume] }
+    },
+  ])
+}
+
+fn entry_in(slot: Size, mark: Mark = :next) -> Entry<Int> { Entry { slot, mark, value: 0 } }
+
+// Returns a part whose sections are in this many runs. Each begins at a new chapter or a restart.
+fn Repeat.part(self, runs: RunCount, edit rng: random.Rng) -> List<Entry<Int>> {
+  var entries = List<Entry<Int>>()
+  entries.push(if self is :reset_by_a_volume { entry_in(0) } else { entry_in(1, :restart(1)) })
+  rarity = 1 << rng.below(8)
+  for run in 0..runs {
+    entries.push(if rng.below(rarity) == 1 { entry_in(2, :restart(10 * run)) } else { entry_in(1) })
+    entries.grow_by(1 + rng.below(2), entry_in(2))
+  }
+
+  entries
+}
+
+test "a part that's short enough to list stays listed, however its repeats fall in the tree" (
+  repeat: Repeat,
+  runs: RunCount,
+  seed: u32,
+) {
+  var rng = random.new(seed)
+  scheme = repeat.scheme()
+  part = repeat.part(runs, edit rng)
+  offset = rng.below(part.size)
+  var tree = Tree.of(List.filled_by(2000, index => part[(offset + index) % part.size]), scheme)
+  expect tree.spans(2) is not none
+
+  // Another repeat, at the start of one that's there, moves the boundaries of the subtrees.
+  position = part.size - offset
+  tree.splice(position, position, part, scheme)
+  expect tree.spans(2) is not none
 }
