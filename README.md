@@ -53,7 +53,7 @@ A bad position fails with `NoItem` or `OutOfRange`, and a bad counter or level w
 ## Speed
 A label takes logarithmic time, and so does an edit of one item, however many labels it changes. On a million items, test/million.stet measured about 1 µs for a label, 2 µs for a lookup and 2 to 6 µs for an edit, in under 100 MB. Edits and memory grow with the total number of levels that you declare.
 
-A lookup skips each part of the sequence whose range of numbers rules the label out, which is enough while labels only rise. Where restarts or `reset_by` repeat them, each part also lists its labels, in runs such as 3.1 to 3.30. So a lookup takes logarithmic time for each item that it finds, even among 20,000 volumes that each restart at 1. Keeping those lists makes an edit among restarts take 10 to 35 µs, and a million restarts took up to 230 MB.
+A lookup skips each part of the sequence whose range of numbers rules the label out, which is enough while labels only rise. Where restarts or `reset_by` repeat them, each part also lists its labels, in runs such as 3.1 to 3.30. So a lookup takes logarithmic time for each item that it finds, even among 20,000 volumes that each restart at 1. Keeping those lists makes an edit among restarts take 10 to 70 µs with three levels, and up to 120 µs with nine. A million restarts took up to 280 MB.
 
 A part isn't listed if it has more than 128 runs, or several hundred items in a row with no restart, since that would slow edits further. If a document repeats such a part, a lookup may have to look into each repeat, so its time grows with the document. On a million items, that took 0.3 ms for volumes of 300 chapters, up to 3 ms for sections of 300 steps that go up by tens, and 7 ms when every item restarted at a random number.
 

@@ -12,7 +12,9 @@ import ./entry { Entry, effects }
 import ./scheme { Scheme }
 import ./tally { Tally, counted, happens, offset_lasts_until_pinned, tally_counts }
 
-// An edit merges the rosters on its path, so it would be slowed by longer ones.
+// An edit merges the rosters on its path, so it would be slowed by longer ones. The limit is on the
+// spans with the same open numbers, since a run that begins inside a repeated part lists that
+// part's labels twice: open until the next repeat, and pinned from there.
 const max_spans = 128
 
 // Two labels may share a key, which can only make a lookup search a run that it could have skipped.
@@ -166,7 +168,16 @@ pub fn Draft.finish(take self, scheme: ProofOnly<Scheme>) -> Roster {
   }
 
   proof wider_spans_list(before.spans, spans, before.entries, before.slot, scheme)
-  if spans.size > max_spans { :too_long } else { :listed(spans) }
+  if are_too_many(spans) { :too_long } else { :listed(spans) }
+}
+
+// The spans are sorted, so those with the same open numbers are together.
+fn are_too_many(spans: [Span]) -> Bool {
+  for index in max_spans..spans.size {
+    if spans[index].open == spans[index - max_spans].open { return true }
+  }
+
+  false
 }
 
 // Adds a later run's spans, given the numbers before that run and how many of them are open.
