@@ -140,6 +140,11 @@ test "a sequence may have no counters, and then refuses every item" {
   expect sequence.splice(0, 0, []) == [] and sequence.size() == 0
 }
 
+test "a counter with more levels than memory could hold is refused" {
+  levels = each(Int.max_value(), 1_000_000)
+  expect Sequence<Text>.new([Counter { name: "clause", levels }]) fails _
+}
+
 test "a position that has no item is refused" {
   position = each(-1, 2, Int.max_value(), Int.min_value())
   var sequence = document([clause(1), clause(2)])
