@@ -211,6 +211,8 @@ pub spec fn are_well_declared(counters: [Counter]) -> Bool {
   every index, counter in counters { may_follow(counters[..index], counter) }
 }
 
+pub spec fn total_levels(counters: [Counter]) -> Int { counters.sum(counter => counter.levels) }
+
 // Whether a counter has a level, a new name, and anchors only at the levels of earlier counters.
 spec fn may_follow(earlier: [Counter], counter: Counter) -> Bool {
   counter.levels >= 1
