@@ -33,6 +33,8 @@ A `Counter` has a `name` and some `levels` (1 by default). It's independent unle
 - `within: anchor` resets it at each item of that level or a shallower one, and begins its labels with that level's numbers, as in Figure 3.1.
 - `reset_by: [anchors]` resets it in the same way, and adds nothing to its labels.
 
+The counters may have 10,000 levels in all, unless you pass `Sequence.new` another `max_levels`. Declare no more than you need, since unused levels cost time and memory too.
+
 An `Item` has a `counter`, a `level` (1 by default), a `value` of your own, and a `mark`: `:next` (the default), `:restart(n)` to take the number n, or `:unnumbered`.
 
 ## Calls
@@ -58,7 +60,7 @@ A lookup skips each part of the sequence whose range of numbers rules the label 
 A part isn't listed if it has more than 128 runs, or several hundred items in a row with no restart, since that would slow edits further. If a document repeats such a part, a lookup may have to look into each repeat, so its time grows with the document. On a million items, that took 0.3 ms for volumes of 300 chapters, up to 3 ms for sections of 300 steps that go up by tens, and 7 ms when every item restarted at a random number.
 
 ## What's proved
-- `Sequence.new` accepts counters just when each has a name of its own and at least one level, and its anchors name levels of earlier counters.
+- `Sequence.new` accepts counters just when each has a name of its own and at least one level, its anchors name levels of earlier counters, and all their levels fit in `max_levels`.
 - Every label is the one that's found by counting from the beginning, and has the levels that its counter declares.
 - An item resets just its counter's deeper levels, and the counters that depend on it, directly or through others.
 - A lookup returns every item that bears the label and no other, in order and once each.

@@ -44,10 +44,11 @@ pub type Sequence<T: Owned> { scheme: Scheme, tree: Tree<T> }
   claim @tree.is_sound(@scheme)
 
 // Returns an empty sequence whose items may name these counters. They may have `max_levels` levels
-// in all, since the memory that they need grows with the square of that number. The default allows
-// up to 450 MB.
-pub fn Sequence.new(counters: [Counter], max_levels: Size = 10_000) -> Sequence<T>
-    fails CounterError {
+// in all (10,000 by default), since the memory that they need grows with the square of that number.
+pub fn Sequence.new(
+  counters: [Counter],
+  max_levels: Size = scheme.default_max_levels,
+) -> Sequence<T> fails CounterError {
   claim succeeds
     == (scheme.are_well_declared(counters) and scheme.total_levels(counters) <= max_levels)
   claim if succeeds { result.scheme.slots.size <= max_levels }
@@ -56,7 +57,7 @@ pub fn Sequence.new(counters: [Counter], max_levels: Size = 10_000) -> Sequence<
     result.scheme.follows(counters) and result.scheme.lays_out(counters)
   }
 
-  declared = Scheme.new(counters)
+  declared = Scheme.new(counters, max_levels)
   Sequence { tree: Tree.of([], declared), scheme: declared }
 }
 

@@ -142,7 +142,18 @@ test "a sequence may have no counters, and then refuses every item" {
 
 test "a counter with more levels than memory could hold is refused" {
   levels = each(Int.max_value(), 1_000_000)
-  expect Sequence<Text>.new([Counter { name: "clause", levels }]) fails _
+  clause = Counter { name: "clause", levels }
+  expect Sequence<Text>.new([clause]) fails :too_many_levels("clause", 10_000)
+
+  // The levels of these two add up to 0.
+  offsetting = Counter { name: "step", levels: -levels }
+  expect Sequence<Text>.new([clause, offsetting]) fails :too_many_levels("clause", 10_000)
+}
+
+test "the limit is on the levels of all the counters, and the caller can set it" {
+  counters = [Counter { name: "clause", levels: 3 }, Counter { name: "step", levels: 2 }]
+  expect Sequence<Text>.new(counters, max_levels: 5) succeeds
+  expect Sequence<Text>.new(counters, max_levels: 4) fails :too_many_levels("step", 4)
 }
 
 test "a position that has no item is refused" {

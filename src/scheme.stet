@@ -3,6 +3,9 @@
 
 part proofs/scheme
 
+// Each slot has a list as long as the slots before it, so this many can take 450 MB.
+pub const default_max_levels = 10_000
+
 // Names a level of a counter. The items at that level and at shallower ones are what another
 // counter depends on.
 pub data Anchor { counter: Text, level: Int = 1 }
@@ -22,6 +25,8 @@ pub data Counter {
 pub type CounterError =
   | declared_twice(Text)
   | no_levels(Text)
+  // With this counter, the levels of all the counters would pass this limit.
+  | too_many_levels(Text, Size)
   | unknown_counter(Text)
   | unknown_level(Text, Int)
 
@@ -30,6 +35,8 @@ CounterError is Shown {
     match self {
       :declared_twice(name) => "the counter \"{name}\" is declared twice"
       :no_levels(name) => "the counter \"{name}\" needs at least one level"
+      :too_many_levels(name, limit) =>
+        "the counter \"{name}\" brings the levels in all to more than max_levels, which is {limit}"
       :unknown_counter(name) => "the counter \"{name}\" hasn't been declared"
       :unknown_level(name, level) => "the counter \"{name}\" has no level {level}"
     }
@@ -70,12 +77,21 @@ pub type Scheme { pub readonly slots: List<Slot> }
   // rest.
   claim every index, slot in @slots { slot.shown.last() == index and @is_nested(slot.shown) }
 
-pub fn Scheme.new(counters: [Counter]) -> Scheme fails CounterError {
-  claim succeeds == are_well_declared(counters)
+pub fn Scheme.new(counters: [Counter], max_levels: Size = default_max_levels) -> Scheme
+    fails CounterError {
+  claim succeeds == (are_well_declared(counters) and total_levels(counters) <= max_levels)
+  claim if succeeds { result.slots.size <= max_levels }
   claim if succeeds { result.follows(counters) and result.lays_out(counters) }
 
   var scheme = Scheme { slots: [] }
   for index, counter in counters {
+    // The limit holds on the way too, even if a later counter is refused.
+    invariant scheme.slots.size == total_levels(counters[..index]) <= max_levels
+
+    if counter.levels > max_levels - scheme.slots.size {
+      fail :too_many_levels(counter.name, max_levels)
+    }
+
     spec before = scheme
     proof has_room_for_what_may_follow(scheme, counters[..index], counter)
     scheme.declare(counter)

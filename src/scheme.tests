@@ -70,5 +70,9 @@ test "a counter can't depend on itself, on a later one or on a level that isn't 
 
 expect "{CounterError.declared_twice("a")}" == `the counter "a" is declared twice`
 expect "{CounterError.no_levels("a")}" == `the counter "a" needs at least one level`
+
+expect "{CounterError.too_many_levels("a", 9)}"
+  == `the counter "a" brings the levels in all to more than max_levels, which is 9`
+
 expect "{CounterError.unknown_counter("a")}" == `the counter "a" hasn't been declared`
 expect "{CounterError.unknown_level("a", 4)}" == `the counter "a" has no level 4`

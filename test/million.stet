@@ -52,7 +52,17 @@ fn time_rounds<E>(name: Str, round: fn(Int, Label) fails E) {
   Console.print("{name}: {(Clock.monotonic() - start) / rounds}")
 }
 
+// A word processor may have a counter of nine levels for each of a document's lists.
+fn check_many_counters() {
+  counters = List.filled_by(1000, index => Counter { name: "list {index}", levels: 9 })
+  var sequence = Sequence<Int>.new(counters)
+  _ = sequence.splice(0, 0, counters.map(counter => Item { counter: counter.name, value: 0 }))
+  verify(sequence.find("list 999", Label { numbers: [1] }) == [999], "find among many counters")
+}
+
 fn main() {
+  check_many_counters()
+
   start = Clock.monotonic()
   var sequence = book()
   size = sequence.size()
