@@ -1,5 +1,5 @@
 // Makes random edits under random declarations, and compares the package with the model.
-import numbering { Anchor, Counter, Item, Label, Mark, Sequence, Stretch }
+import numbering { Anchor, Counter, Item, Label, Mark, Sequence, Start, Stretch }
 import random { Rng }
 import ./model
 
@@ -23,6 +23,17 @@ fn random_counters(edit rng: Rng) -> List<Counter> {
   counters
 }
 
+// Usually low, so that labels repeat. The others are at the radix of src/roster.stet, where two
+// labels can share a key, and at the top, where sums come nearest to overflowing.
+fn random_start(edit rng: Rng) -> Start {
+  offset = rng.below(5)
+  match rng.below(8) {
+    0 => 2_654_435 + offset
+    1 => (1 << 62) - offset
+    else => offset
+  }
+}
+
 // One item in `rarity` is a restart, and as many are unnumbered. A high rarity also favors the last
 // counter's deepest level, which gives long runs that nothing resets.
 fn random_item(edit rng: Rng, counters: [Counter], rarity: Int) -> Item<Int> {
@@ -34,7 +45,7 @@ fn random_item(edit rng: Rng, counters: [Counter], rarity: Int) -> Item<Int> {
   }
 
   mark: Mark = match rng.below(rarity) {
-    0 => :restart(rng.below(5))
+    0 => :restart(random_start(edit rng))
     1 => :unnumbered
     else => :next
   }
