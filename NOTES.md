@@ -1,7 +1,8 @@
 # Notes
 
 ## Open questions about the spec
-- **Rule 6 isn't fully met. Should edits be slowed to meet it?** Taken as no, for now. If a document repeats a part whose labels are too many to list (README.md, Speed), a lookup may look into each repeat, which took up to 3 ms for a million items. Raising `max_spans` and `max_walk` shortens those lookups and lengthens edits in proportion. Probably no index keeps both logarithmic: with a volume for each row of a matrix, restarts that move volumes in and out of range and then lookups would multiply it by a vector faster than any known method.
+- **Rule 6 isn't fully met. Should edits be slowed to meet it?** Taken as no, for now. If a document repeats a part whose labels are too many to list (README.md, Speed), a lookup may look into each repeat, which took up to 5 ms for a million items, nearly as long as a scan. Raising `max_spans` and `max_walk` shortens those lookups and lengthens edits in proportion. Probably no index keeps both logarithmic: with a volume for each row of a matrix, restarts that move volumes in and out of range and then lookups would multiply it by a vector faster than any known method. That argument doesn't cover labels of one number, such as steps that go up by tens. A second index could make those quick, at the price of more code, memory and time for each edit.
+- **Does a document need hundreds of counters, or levels without limit?** Taken as no. Every part of the tree keeps a tally for every declared level, so a counter for each list makes memory grow with the square of the document (README.md, Speed). Keeping tallies only for the levels that a part uses would mend that. The default of 10,000 levels in all isn't from the spec.
 - **Does a dependency carry through a chain?** Taken as yes. If panels depend on figures and figures on chapters, a chapter resets both. Otherwise a chapter's first panel could be 4.0.3.
 - **Does an unnumbered item reset anything?** Taken as no. It has no label, and the items after it are numbered as if it weren't there.
 - **What does a skipped level show?** Taken as 0, so a third-level item straight after 2 is 2.0.1. Showing 2.1.1 would make duplicates that no restart asked for.

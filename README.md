@@ -42,7 +42,7 @@ Items are named by their positions, from 0.
 
 | Call | What it does |
 |-|-|
-| `size()`, `item(position)` | Return the number of items, and a copy of one. |
+| `size()`, `item(position)` | Return the number of items, and a copy of one. A value that can't be copied can't be read back. |
 | `label(position)` | Returns an item's `Label`, or none if it's unnumbered. A label prints as 3.2.1, and has its `numbers` if you want letters or Roman numerals. |
 | `find(counter, label)` | Returns the positions of all the items that bear a label, in order. `Label.parse("3.2.1")` reads one from text. |
 | `push(item)`, `insert(position, item)`, `set(position, item)`, `remove(position)` | Edit one item. |
@@ -53,11 +53,13 @@ Each edit returns a list of `Stretch { counter, start, end }`, in order of their
 A bad position fails with `NoItem` or `OutOfRange`, and a bad counter or level with `CounterError`.
 
 ## Speed
-A label takes logarithmic time, and so does an edit of one item, however many labels it changes. On a million items, test/million.stet measured about 1 µs for a label, 2 µs for a lookup and 2 to 6 µs for an edit, in under 100 MB. Edits and memory grow with the total number of levels that you declare.
+A label takes logarithmic time, and so does an edit of one item, however many labels it changes. On a million items, test/million.stet measured about 1 µs for a label, 2 µs for a lookup and 2 to 6 µs for an edit, in under 100 MB.
+
+Those figures are for 8 levels in all. The time of an edit and the memory for each item grow with that total, whether or not the levels are used: 40,000 items under a thousand counters of nine levels took 1.5 GB, and 1 ms an edit. So restart one counter for each list, and don't give each its own. An edit's time also grows with the square of a label's length, and was 0.5 ms for a counter of a thousand levels.
 
 A lookup skips each part of the sequence whose range of numbers rules the label out, which is enough while labels only rise. Where restarts or `reset_by` repeat them, each part also lists its labels, in runs such as 3.1 to 3.30. So a lookup takes logarithmic time for each item that it finds, even among 20,000 volumes that each restart at 1. Keeping those lists makes an edit among restarts take 10 to 70 µs with three levels, and up to 120 µs with nine. A million restarts took up to 280 MB.
 
-A part isn't listed if it has more than 128 runs, or several hundred items in a row with no restart, since that would slow edits further. If a document repeats such a part, a lookup may have to look into each repeat, so its time grows with the document. On a million items, that took 0.3 ms for volumes of 300 chapters, up to 3 ms for sections of 300 steps that go up by tens, and 7 ms when every item restarted at a random number.
+A part isn't listed if it has more than 128 runs, or several hundred items in a row with no restart, since that would slow edits further. If a document repeats such a part, a lookup may have to look into each repeat, so its time grows with the document. On a million items, that took up to 1 ms for volumes of 130 to 300 chapters, and 5 ms for sections of 130 steps that go up by tens. When every item restarted at a random number it took 7 ms, which is a scan of the whole sequence.
 
 ## What's proved
 - `Sequence.new` accepts counters just when each has a name of its own and at least one level, its anchors name levels of earlier counters, and all their levels fit in `max_levels`.
@@ -72,6 +74,7 @@ The proofs are checked for sequences whose values are Ints, and the code never l
 
 ## What's only tested
 - The speed of labels, lookups and edits. test/scaling.stet times them on a thousand items and on a million, in a document for each way of skipping items, and fails if the larger is over 20 times slower. The slow lookups under Speed were only measured by hand, as was memory.
+- That a repeated part of up to 128 runs is listed. The proofs only say that a list hides no item.
 - Which error a refusal gives.
 - Printing and parsing labels.
 
