@@ -55,7 +55,7 @@ A bad position fails with `NoItem` or `OutOfRange`, and a bad counter or level w
 ## Speed
 A label takes logarithmic time, and so does an edit of one item, however many labels it changes. On a million items, test/million.stet measured about 1 µs for a label, 2 µs for a lookup and 2 to 6 µs for an edit, in under 100 MB.
 
-Those figures are for 8 levels in all. The time of an edit and the memory for each item grow with that total, whether or not the levels are used: 40,000 items under a thousand counters of nine levels took 1.5 GB, and 1 ms an edit. So restart one counter for each list, and don't give each its own. An edit's time also grows with the square of a label's length, and was 0.5 ms for a counter of a thousand levels.
+Those figures are for 8 levels in all. The time of an edit and the memory for each item grow with that total, whether or not the levels are used: 40,000 items under a thousand counters of nine levels took 1.5 GB, and 1 ms an edit. So restart one counter for each list, and don't give each its own. An edit's time also grows with the square of one counter's levels, and was 0.5 ms for a thousand.
 
 A lookup skips each part of the sequence whose range of numbers rules the label out, which is enough while labels only rise. Where restarts or `reset_by` repeat them, each part also lists its labels, in runs such as 3.1 to 3.30. So a lookup takes logarithmic time for each item that it finds, even among 20,000 volumes that each restart at 1. Keeping those lists makes an edit among restarts take 10 to 70 µs with three levels, and up to 120 µs with nine. A million restarts took up to 280 MB.
 
