@@ -1,25 +1,32 @@
 # Notes
 
 ## Open questions about the spec
-- **Rule 6 isn't fully met. Should edits be slowed to meet it?** Taken as no, for now. If a document repeats a part whose labels are too many to list (README.md, Speed), a lookup may look into each repeat, which took up to 5 ms for a million items, nearly as long as a scan. Raising `max_spans` and `max_walk` shortens those lookups and lengthens edits in proportion. Probably no index keeps both logarithmic: with a volume for each row of a matrix, restarts that move volumes in and out of range and then lookups would multiply it by a vector faster than any known method. That argument doesn't cover labels of one number, such as steps that go up by tens. A second index could make those quick, at the price of more code, memory and time for each edit.
-- **Does a document need hundreds of counters, or levels without limit?** Taken as no. Every part of the tree keeps a tally for every declared level, so a counter for each list makes memory grow with the square of the document (README.md, Speed). Keeping tallies only for the levels that a part uses would mend that. The default of 10,000 levels in all isn't from the spec.
-- **Does a dependency carry through a chain?** Taken as yes. If panels depend on figures and figures on chapters, a chapter resets both. Otherwise a chapter's first panel could be 4.0.3.
-- **Does an unnumbered item reset anything?** Taken as no. It has no label, and the items after it are numbered as if it weren't there.
-- **What does a skipped level show?** Taken as 0, so a third-level item straight after 2 is 2.0.1. Showing 2.1.1 would make duplicates that no restart asked for.
-- **Are clause 1.2 and figure 1.2 the same label?** Taken as no. A lookup names a counter.
-- **Does a lookup have to stay quick when most items restart at unrelated numbers?** Taken as no. It's still right, but may then visit every item. No index was found that avoids this for labels of several levels and keeps edits logarithmic.
+None.
 
 ## Rules that must always hold
 1. Every label is the one that I'd get by counting from the beginning.
 2. An item resets only its counter's deeper levels, and the counters declared to depend on it.
-3. If I refresh just the reported stretches after an edit, no stale label is left on my display.
+3. If I redraw just the reported stretches and citing items after each edit, no stale label or reference is left on my display.
 4. Looking up a label gives me every item that bears it, duplicates included, and no other.
-5. An edit changes only the items that I named, and a refused edit changes nothing.
-6. A long document stays quick: labels, lookups and edits don't scan from the start, apart from the lookups in the last question above.
+5. An edit changes only the items that I named, a move changes only their order, and a refused call changes nothing.
+6. A long document stays quick: no call scans it. An edit may take time for each item that it adds, removes or moves and each reference that it affects, but not for the labels that it changes, the distance moved or other references. A document that uses no handles pays next to nothing for them. The exceptions are these lookups of a label, which may look into every repeat or every item, and which get no second index and no help from slower edits:
+   - among repeats of a part that has more than 128 runs of labels, such as volumes of 130 chapters, or sections of 130 steps that go up by tens;
+   - among repeats of a part that has several hundred items in a row with no restart;
+   - where most items restart at unrelated numbers.
+7. A handle always leads to its own item, or is gone because that item was removed. It never leads to another.
 
 ## Other rules
+- A dependency carries through a chain. If panels depend on figures and figures on chapters, a chapter resets both.
+- An unnumbered item resets nothing. The items after it are numbered as if it weren't there.
+- A skipped level shows 0, so a third-level item straight after 2 is 2.0.1. It isn't an item, so 2.0 isn't found just because 2.0.1 exists.
+- Clause 1.2 and figure 1.2 are different labels.
 - A restart's number is from 0 to 2^62, so that counting on from it can't overflow. It sets only the item's own level, and resets what any item at that level does.
-- An item that's put in by `set` or `splice` counts as new, and is reported even if it has its predecessor's label. A removed item isn't reported, and nor is one whose position shifted but whose label stayed.
+- An item that's put in by `set` or `splice`, or is moved, counts as new for stretches, and is reported even if its label is the same. A removed item isn't reported, and nor is one whose position shifted but whose label stayed.
+- A move reports two stretches for a counter only if an unchanged label of that counter lies between them.
+- A move of no items is still refused if its range or its destination doesn't fit.
+- `set` keeps an item's handle and references. `splice` never does, even if it replaces one item with one.
+- The citing items to redraw are those of the latest edit that wasn't refused, even if that edit did nothing. Getting a handle, citing and withdrawing aren't edits, and leave that list alone.
+- An unnumbered item that changes its counter has changed for the items that cite it.
+- A gone item cites nothing, and the items that still cite it can be listed by its handle.
 - A lookup of a label with too many or too few numbers finds nothing. A lookup under an undeclared counter is refused.
-- A skipped level isn't an item, so 2.0 isn't found just because 2.0.1 exists.
 - `Label.parse` takes only digits with single dots between them, and ignores leading zeros.
