@@ -31,73 +31,106 @@ pub fn splice<T: Owned>(
   claim identical(tree.entries(), before[..start] + old added + before[end..])
   claim reports_changes(result, before, tree.entries(), start, start + old added.size, scheme)
 
-  var stretches = List<Stretch>()
-  for offset, entry in added {
-    invariant every done in 0..offset { covers(stretches, added[done].slot, start + done, scheme) }
-    invariant every stretch in stretches {
-      every edge in stretch.edges() {
-        start <= edge < start + offset
-          and is_in_counter(added[edge - start], stretch.counter, scheme)
-      }
-    }
-
-    include(edit stretches, scheme.slots[entry.slot].counter, start + offset, start + offset + 1)
-  }
-
+  var stretches = cover(added, start, scheme)
   rest = start + added.size
-  old_numbers = List.filled_by(scheme.slots.size, slot => tree.number_after(end, slot, 0, scheme))
+  old_numbers = numbers_after(tree, end, scheme)
   tree.splice(start, end, added, scheme)
-  settled = List.filled_by(
-    scheme.slots.size,
-    slot => settled_at(tree, slot, rest, old_numbers[slot], scheme),
-  )
 
-  for slot in 0..scheme.slots.size {
-    invariant every done in 0..slot {
-      covers_unsettled(stretches, tree, done, rest, settled, scheme)
-    }
+  spec stale = stale_flags(before, tree.entries(), start, rest, scheme)
+  spec history = History { before, start, end, stale }
+  include_run(edit stretches, tree, rest, tree.size, old_numbers, proof_only(history), scheme)
 
-    invariant every stretch in stretches {
-      stretch.has_due_edges(tree, start, rest, settled, scheme)
-    }
-
-    include_changed(edit stretches, tree, slot, rest, settled, scheme)
-  }
-
-  spec unsorted = stretches
-  stretches.sort_by(stretch => stretch.start)
-
-  // The labels before the edit are as they were, and the new entries are covered.
+  // The labels before the edit are as they were.
   prove every position in 0..start {
     counted_label(tree.entries(), position, scheme) == counted_label(before, position, scheme)
-  }
-
-  prove every position in start..rest {
-    covers(stretches, tree.entries()[position].slot, position, scheme)
-  }
-
-  // Each later entry is covered too, unless all the numbers that it shows have settled.
-  prove every position in rest..tree.size {
-    covers(stretches, tree.entries()[position].slot, position, scheme)
-      or counted_label(tree.entries(), position, scheme)
-        == counted_label(before, position - rest + end, scheme)
-  } by {
-    uncovered_label_stays(unsorted, before, tree, end, rest, position, settled, scheme)
-  }
-
-  prove has_no_counter_twice(stretches)
-  prove every stretch in stretches {
-    stretch.is_tight(before, tree.entries(), start, rest, scheme)
-  } by {
-    due_edges_make_it_tight(stretch, before, tree, start, end, rest, settled, scheme)
   }
 
   stretches
 }
 
+// Returns the stretches that cover some new entries, which begin at `start`.
+fn cover<T: Owned>(added: [Entry<T>], start: Size, scheme: Scheme) -> List<Stretch> {
+  claim cover_just(result, added, start, scheme)
+
+  var stretches = List<Stretch>()
+  for offset, entry in added {
+    invariant cover_just(stretches, added[..offset], start, scheme)
+
+    include(edit stretches, scheme.slots[entry.slot].counter, start + offset, start + offset + 1)
+  }
+
+  stretches
+}
+
+// Returns each slot's number after the first `count` entries.
+fn numbers_after<T: Owned>(tree: Tree<T>, count: Size, scheme: Scheme) -> List<Int> {
+  proved require tree.is_sound(scheme)
+  require count <= tree.size
+  claim are_numbers_after(result, tree.entries(), count, scheme)
+
+  List.filled_by(scheme.slots.size, slot => tree.number_after(count, slot, 0, scheme))
+}
+
+// Covers the changed labels in rest..limit, a run of entries that the edit kept together, and sorts
+// the stretches. They already cover any new entries that are just before the run. `old_numbers` are
+// what the slots used to hold at its start.
+fn include_run<T: Owned>(
+  edit stretches: List<Stretch>,
+  tree: Tree<T>,
+  rest: Size,
+  limit: Size,
+  old_numbers: [Int],
+  history: ProofOnly<History<T>>,
+  scheme: Scheme,
+) {
+  proved require tree.is_sound(scheme), history.led_to(tree.entries(), rest, limit, scheme)
+  proved require are_numbers_after(old_numbers, history.before, history.end, scheme)
+  proved require cover_just(stretches, tree.entries()[history.start..rest], history.start, scheme)
+  claim has_no_counter_twice(stretches) and are_in_order(stretches)
+  claim reports_part(stretches, tree.entries(), history.stale, history.start, limit, scheme)
+
+  settled = List.filled_by(
+    scheme.slots.size,
+    slot => settled_at(tree, slot, rest, old_numbers[slot], scheme),
+  )
+
+  spec start = history.start
+  for slot in 0..scheme.slots.size {
+    invariant every done in 0..slot {
+      covers_unsettled(stretches, tree, done, rest, limit, settled, scheme)
+    }
+
+    invariant every stretch in stretches {
+      stretch.has_due_edges(tree, start, rest, limit, settled, scheme)
+    }
+
+    include_changed(edit stretches, tree, slot, rest, limit, settled, scheme)
+  }
+
+  spec unsorted = stretches
+  stretches.sort_by(stretch => stretch.start)
+
+  // The new entries are covered.
+  prove every position in start..rest {
+    covers(stretches, tree.entries()[position].slot, position, scheme)
+  }
+
+  // Each entry of the run is covered too, unless all the numbers that it shows have settled.
+  prove every position in rest..limit {
+    covers(stretches, tree.entries()[position].slot, position, scheme)
+      or not history.stale[position]
+  } by {
+    uncovered_label_stays(unsorted, history, tree, rest, limit, position, settled, scheme)
+  }
+
+  prove has_no_counter_twice(stretches)
+  prove every stretch in stretches { stretch.is_tight(tree.entries(), history.stale, scheme) } by {
+    due_edges_make_it_tight(stretch, history, tree, rest, limit, settled, scheme)
+  }
+}
+
 // Returns the position from which a slot has the numbers that it had before the edit. `rest` is
-// where the items after the edit begin, and `old_number` is what the slot used to hold just before
-// them.
+// where a run that the edit kept begins, and `old_number` is what the slot used to hold there.
 fn settled_at<T: Owned>(
   tree: Tree<T>,
   slot: Size,
@@ -112,24 +145,27 @@ fn settled_at<T: Owned>(
   tree.first(:pin, slot, rest, scheme) else tree.size
 }
 
-// Covers a slot's numbered items, from `rest` until all the numbers that they show have settled.
+// Covers a slot's numbered items in rest..limit, until all the numbers that they show have settled.
 fn include_changed<T: Owned>(
   edit stretches: List<Stretch>,
   tree: Tree<T>,
   slot: Size,
   rest: Size,
+  limit: Size,
   settled: [Size],
   scheme: Scheme,
 ) {
   proved require tree.is_sound(scheme)
   claim only_grew(old stretches, stretches)
-  claim covers_unsettled(stretches, tree, slot, rest, settled, scheme)
+  claim covers_unsettled(stretches, tree, slot, rest, limit, settled, scheme)
   claim if has_no_counter_twice(old stretches) { has_no_counter_twice(stretches) }
   claim every start in 0..=rest {
     if every stretch in old stretches {
-      stretch.has_due_edges(tree, start, rest, settled, scheme)
+      stretch.has_due_edges(tree, start, rest, limit, settled, scheme)
     } {
-      every stretch in stretches { stretch.has_due_edges(tree, start, rest, settled, scheme) }
+      every stretch in stretches {
+        stretch.has_due_edges(tree, start, rest, limit, settled, scheme)
+      }
     }
   }
 
@@ -144,7 +180,8 @@ fn include_changed<T: Owned>(
     end = max(end, settled[shown_slot])
   }
 
-  if end == rest { return }
+  end = min(end, limit)
+  if end <= rest { return }
 
   first = tree.first(:item, slot, rest, scheme) else return
   if first >= end { return }
@@ -176,51 +213,67 @@ pub spec fn reports_changes<T: Owned>(
   rest: Int,
   scheme: Scheme,
 ) -> Bool {
+  stale = stale_flags(before, after, start, rest, scheme)
   has_no_counter_twice(stretches)
-    and (every index in 1..stretches.size { stretches[index - 1].start <= stretches[index].start })
-    and (every stretch in stretches { stretch.is_tight(before, after, start, rest, scheme) })
-    and every position, entry in after {
-      if is_stale(position, before, after, start, rest, scheme) {
-        covers(stretches, entry.slot, position, scheme)
-      }
+    and are_in_order(stretches)
+    and reports_part(stretches, after, stale, 0, after.size, scheme)
+}
+
+// Whether the stretches lie within start..end, and cover every stale entry there and no other
+// label.
+spec fn reports_part<T: Owned>(
+  stretches: [Stretch],
+  entries: [Entry<T>],
+  stale: [Bool],
+  start: Int,
+  end: Int,
+  scheme: Scheme,
+) -> Bool {
+  0 <= start <= end <= entries.size
+    and stale.size == entries.size
+    and (every stretch in stretches {
+      start <= stretch.start and stretch.end <= end and stretch.is_tight(entries, stale, scheme)
+    })
+    and every position in start..end {
+      if stale[position] { covers(stretches, entries[position].slot, position, scheme) }
     }
 }
 
-// Whether the entry at a position is new, or its label isn't what it was.
-spec fn is_stale<T: Owned>(
-  position: Int,
+// Says for each entry whether it's new, or its label isn't what it was.
+spec fn stale_flags<T: Owned>(
   before: [Entry<T>],
   after: [Entry<T>],
   start: Int,
   rest: Int,
   scheme: Scheme,
-) -> Bool {
-  old_position = if position < start { position } else { position + before.size - after.size }
-  start <= position < rest
-    or counted_label(after, position, scheme) != counted_label(before, old_position, scheme)
+) -> [Bool] {
+  range_list(0, after.size).map(position => {
+    old_position = if position < start { position } else { position + before.size - after.size }
+    start <= position < rest
+      or counted_label(after, position, scheme) != counted_label(before, old_position, scheme)
+  })
 }
 
 // Whether a stretch lies within the entries, begins and ends at stale ones of its counter, and has
 // no numbered one between them that isn't stale.
 spec fn Stretch.is_tight<T: Owned>(
   self,
-  before: [Entry<T>],
-  after: [Entry<T>],
-  start: Int,
-  rest: Int,
+  entries: [Entry<T>],
+  stale: [Bool],
   scheme: Scheme,
 ) -> Bool {
-  @start < @end <= after.size
+  @start < @end <= entries.size
+    and stale.size == entries.size
     and (every edge in @edges() {
-      is_in_counter(after[edge], @counter, scheme)
-        and is_stale(edge, before, after, start, rest, scheme)
+      is_in_counter(entries[edge], @counter, scheme) and stale[edge]
     })
     and every position in @start..@end {
-      if is_in_counter(after[position], @counter, scheme)
-          and after[position].mark is not :unnumbered {
-        is_stale(position, before, after, start, rest, scheme)
-      }
+      if is_labeled_by(entries[position], @counter, scheme) { stale[position] }
     }
+}
+
+spec fn are_in_order(stretches: [Stretch]) -> Bool {
+  every index in 1..stretches.size { stretches[index - 1].start <= stretches[index].start }
 }
 
 spec fn Stretch.edges(self) -> [Int] { [Int(@start), @end - 1] }
@@ -233,6 +286,10 @@ spec fn has_no_counter_twice(stretches: [Stretch]) -> Bool {
 
 spec fn is_in_counter<T: Owned>(entry: Entry<T>, counter: Str, scheme: Scheme) -> Bool {
   scheme.slots.get(entry.slot) is some(slot) and slot.counter == counter
+}
+
+spec fn is_labeled_by<T: Owned>(entry: Entry<T>, counter: Str, scheme: Scheme) -> Bool {
+  is_in_counter(entry, counter, scheme) and entry.mark is not :unnumbered
 }
 
 spec fn covers(stretches: [Stretch], slot: Int, position: Int, scheme: Scheme) -> Bool {

@@ -1,5 +1,53 @@
 part of changes
 
+// What a proof knows of a run of entries that an edit kept together. It began at `end` in `before`,
+// and now follows any new entries that begin at `start`.
+spec data History<T: Owned> { before: [Entry<T>], start: Int, end: Int, stale: [Bool] }
+
+// Whether the run is now at rest..limit, and the flags say which entries up to there are stale.
+spec fn History.led_to(self, after: [Entry<T>], rest: Int, limit: Int, scheme: Scheme) -> Bool {
+  0 <= @start <= rest <= limit <= after.size
+    and 0 <= @end <= @before.size - (limit - rest)
+    and identical(@before[@end..@end + limit - rest], after[rest..limit])
+    and @stale.size == after.size
+    and every position in @start..limit {
+      @stale[position]
+        == (position < rest
+          or counted_label(after, position, scheme)
+            != counted_label(@before, position - rest + @end, scheme))
+    }
+}
+
+spec fn are_numbers_after<T: Owned>(
+  numbers: [Int],
+  entries: [Entry<T>],
+  count: Int,
+  scheme: Scheme,
+) -> Bool {
+  0 <= count <= entries.size
+    and numbers.size == scheme.slots.size
+    and every slot, number in numbers {
+      number == counted(effects(entries, slot, scheme)[..count], 0)
+    }
+}
+
+// Whether the stretches cover some entries that begin at `start`, and begin and end at those.
+spec fn cover_just<T: Owned>(
+  stretches: [Stretch],
+  added: [Entry<T>],
+  start: Int,
+  scheme: Scheme,
+) -> Bool {
+  has_no_counter_twice(stretches)
+    and (every offset, entry in added { covers(stretches, entry.slot, start + offset, scheme) })
+    and every stretch in stretches {
+      stretch.start < stretch.end and every edge in stretch.edges() {
+        start <= edge < start + added.size
+          and is_in_counter(added[edge - start], stretch.counter, scheme)
+      }
+    }
+}
+
 spec fn only_grew(before: [Stretch], after: [Stretch]) -> Bool {
   every stretch in before { spans(after, stretch.counter, stretch.start, stretch.end) }
 }
@@ -24,16 +72,17 @@ spec fn is_settled_at<T: Owned>(
     }
 }
 
-// Whether each numbered item of a slot, from `rest` on, is covered unless its numbers have settled.
+// Whether each numbered item of a slot in rest..limit is covered unless its numbers have settled.
 spec fn covers_unsettled<T: Owned>(
   stretches: [Stretch],
   tree: Tree<T>,
   slot: Int,
   rest: Int,
+  limit: Int,
   settled: [Size],
   scheme: Scheme,
 ) -> Bool {
-  every position in rest..tree.size {
+  every position in rest..limit {
     if tree.happens_at(position, :item, slot, scheme) {
       covers(stretches, slot, position, scheme) or every shown in scheme.shown_by(slot) {
         shown < settled.size and settled[shown] <= position
@@ -62,148 +111,116 @@ spec fn Stretch.has_due_edges<T: Owned>(
   tree: Tree<T>,
   start: Int,
   rest: Int,
+  limit: Int,
   settled: [Size],
   scheme: Scheme,
 ) -> Bool {
-  start <= @start < @end <= tree.size and every edge in @edges() {
+  start <= @start < @end <= min(limit, tree.size) and every edge in @edges() {
     is_in_counter(tree.entries()[edge], @counter, scheme)
       and (edge < rest or is_unsettled(edge, tree, settled, scheme))
   }
 }
 
-proof fn settled_number_stays<T: Owned>(
-  before: [Entry<T>],
+// Whether `settled` has the position at which each slot's number is again what it used to be.
+spec fn History.settles_at(
+  self,
+  settled: [Size],
   tree: Tree<T>,
-  end: Int,
   rest: Int,
+  scheme: Scheme,
+) -> Bool {
+  0 <= @end <= @before.size and every slot, settles in settled {
+    old_number = counted(effects(@before, slot, scheme)[..@end], 0)
+    is_settled_at(settles, tree, slot, rest, old_number, scheme)
+  }
+}
+
+proof fn number_differs_until_settled<T: Owned>(
+  history: History<T>,
+  tree: Tree<T>,
+  rest: Int,
+  limit: Int,
   position: Int,
   slot: Int,
-  settled: Int,
+  settled: [Size],
   scheme: Scheme,
 ) {
-  require 0 <= end <= before.size, 0 <= rest <= settled <= position < tree.size
-  require identical(before[end..], tree.entries()[rest..])
+  require history.led_to(tree.entries(), rest, limit, scheme), rest <= position < limit
+  require history.settles_at(settled, tree, rest, scheme), 0 <= slot < settled.size
 
-  spec old_effects = effects(before, slot, scheme)
+  spec old_effects = effects(history.before, slot, scheme)
   spec new_effects = effects(tree.entries(), slot, scheme)
+  spec old_position = position - rest + history.end
 
-  require is_settled_at(settled, tree, slot, rest, counted(old_effects[..end], 0), scheme)
-
-  claim counted(new_effects[..position + 1], 0)
-    == counted(old_effects[..position - rest + end + 1], 0)
+  claim (counted(new_effects[..position + 1], 0) != counted(old_effects[..old_position + 1], 0))
+    == (position < settled[slot])
 
   common = new_effects[rest..position + 1]
-  counts_in_two_parts(old_effects[..end], common, 0)
+  prove old_effects[..old_position + 1] == old_effects[..history.end] + common
+  counts_in_two_parts(old_effects[..history.end], common, 0)
+  counts_in_two_parts(new_effects[..rest], common, 0)
   offset_lasts_until_pinned(common, counted(new_effects[..rest], 0))
+  offset_lasts_until_pinned(common, counted(old_effects[..history.end], 0))
 }
 
 proof fn uncovered_label_stays<T: Owned>(
   stretches: [Stretch],
-  before: [Entry<T>],
+  history: History<T>,
   tree: Tree<T>,
-  end: Int,
   rest: Int,
+  limit: Int,
   position: Int,
   settled: [Size],
   scheme: Scheme,
 ) {
-  require 0 <= end <= before.size, 0 <= rest <= position < tree.size
-  require identical(before[end..], tree.entries()[rest..])
+  require history.led_to(tree.entries(), rest, limit, scheme), rest <= position < limit
+  require history.settles_at(settled, tree, rest, scheme)
   require every slot in 0..scheme.slots.size {
-    covers_unsettled(stretches, tree, slot, rest, settled, scheme)
-  }
-
-  require every slot, settles in settled {
-    is_settled_at(
-      settles,
-      tree,
-      slot,
-      rest,
-      counted(effects(before, slot, scheme)[..end], 0),
-      scheme,
-    )
+    covers_unsettled(stretches, tree, slot, rest, limit, settled, scheme)
   }
 
   spec entry = tree.entries()[position]
-  claim covers(stretches, entry.slot, position, scheme)
-    or counted_label(tree.entries(), position, scheme)
-      == counted_label(before, position - rest + end, scheme)
+  claim covers(stretches, entry.slot, position, scheme) or not history.stale[position]
 
+  old_position = position - rest + history.end
+  prove identical(history.before[old_position], entry)
   if entry.mark is not :unnumbered
       and entry.slot < scheme.slots.size
       and not covers(stretches, entry.slot, position, scheme) {
     prove every slot in scheme.shown_by(entry.slot) {
       counted(effects(tree.entries(), slot, scheme)[..position + 1], 0)
-        == counted(effects(before, slot, scheme)[..position - rest + end + 1], 0)
+        == counted(effects(history.before, slot, scheme)[..old_position + 1], 0)
     } by {
-      settled_number_stays(before, tree, end, rest, position, slot, settled[slot], scheme)
+      number_differs_until_settled(history, tree, rest, limit, position, slot, settled, scheme)
     }
   }
 }
 
-proof fn unsettled_number_differs<T: Owned>(
-  before: [Entry<T>],
-  tree: Tree<T>,
-  end: Int,
-  rest: Int,
-  position: Int,
-  slot: Int,
-  settled: Int,
-  scheme: Scheme,
-) {
-  require 0 <= end <= before.size, 0 <= rest <= position < settled <= tree.size
-  require identical(before[end..], tree.entries()[rest..])
-
-  spec old_effects = effects(before, slot, scheme)
-  spec new_effects = effects(tree.entries(), slot, scheme)
-
-  require is_settled_at(settled, tree, slot, rest, counted(old_effects[..end], 0), scheme)
-
-  claim counted(new_effects[..position + 1], 0)
-    != counted(old_effects[..position - rest + end + 1], 0)
-
-  common = new_effects[rest..position + 1]
-  offset_lasts_until_pinned(common, counted(new_effects[..rest], 0))
-  offset_lasts_until_pinned(common, counted(old_effects[..end], 0))
-}
-
 proof fn unsettled_label_differs<T: Owned>(
-  before: [Entry<T>],
+  history: History<T>,
   tree: Tree<T>,
-  end: Int,
   rest: Int,
+  limit: Int,
   position: Int,
   settled: [Size],
   scheme: Scheme,
 ) {
-  require 0 <= end <= before.size, 0 <= rest <= position < tree.size
-  require identical(before[end..], tree.entries()[rest..])
-  require every slot, settles in settled {
-    is_settled_at(
-      settles,
-      tree,
-      slot,
-      rest,
-      counted(effects(before, slot, scheme)[..end], 0),
-      scheme,
-    )
-  }
+  require history.led_to(tree.entries(), rest, limit, scheme), rest <= position < limit
+  require history.settles_at(settled, tree, rest, scheme)
+  claim if is_unsettled(position, tree, settled, scheme) { history.stale[position] }
 
-  claim if is_unsettled(position, tree, settled, scheme) {
-    counted_label(tree.entries(), position, scheme)
-      != counted_label(before, position - rest + end, scheme)
-  }
+  prove identical(history.before[position - rest + history.end], tree.entries()[position])
 
   shown = scheme.shown_by(tree.entries()[position].slot)
   if shown.find_where(slot => slot < settled.size and position < settled[slot]) is some(index) {
-    unsettled_number_differs(
-      before,
+    number_differs_until_settled(
+      history,
       tree,
-      end,
       rest,
+      limit,
       position,
       shown[index],
-      settled[shown[index]],
+      settled,
       scheme,
     )
   }
@@ -213,37 +230,22 @@ proof fn unsettled_label_differs<T: Owned>(
 // have pinned it.
 proof fn due_edges_make_it_tight<T: Owned>(
   stretch: Stretch,
-  before: [Entry<T>],
+  history: History<T>,
   tree: Tree<T>,
-  start: Int,
-  end: Int,
   rest: Int,
+  limit: Int,
   settled: [Size],
   scheme: Scheme,
 ) {
-  require 0 <= end <= before.size, 0 <= start <= rest <= tree.size
-  require identical(before[end..], tree.entries()[rest..])
-  require every slot, settles in settled {
-    is_settled_at(
-      settles,
-      tree,
-      slot,
-      rest,
-      counted(effects(before, slot, scheme)[..end], 0),
-      scheme,
-    )
-  }
-
-  require stretch.has_due_edges(tree, start, rest, settled, scheme)
-  claim stretch.is_tight(before, tree.entries(), start, rest, scheme)
+  require history.led_to(tree.entries(), rest, limit, scheme)
+  require history.settles_at(settled, tree, rest, scheme)
+  require stretch.has_due_edges(tree, history.start, rest, limit, settled, scheme)
+  claim stretch.is_tight(tree.entries(), history.stale, scheme)
 
   after = tree.entries()
   last = stretch.end - 1
   prove every position in max(rest, stretch.start)..stretch.end {
-    if is_in_counter(after[position], stretch.counter, scheme)
-        and after[position].mark is not :unnumbered {
-      is_stale(position, before, after, start, rest, scheme)
-    }
+    if is_labeled_by(after[position], stretch.counter, scheme) { history.stale[position] }
   } by {
     if scheme.shown_by(after[last].slot)
           .first_where(slot => slot < settled.size and last < settled[slot])
@@ -251,6 +253,6 @@ proof fn due_edges_make_it_tight<T: Owned>(
       prove not tree.happens_at(position, :pin, slot, scheme)
     }
 
-    unsettled_label_differs(before, tree, end, rest, position, settled, scheme)
+    unsettled_label_differs(history, tree, rest, limit, position, settled, scheme)
   }
 }
