@@ -40,6 +40,17 @@ NoItem is Shown {
   }
 }
 
+// A move asked for `count` items to begin at this position, and they wouldn't lie within a sequence
+// of this size.
+pub data NoRoom { position: Int, count: Int, size: Int }
+
+NoRoom is Shown {
+  fn text(self) -> Text {
+    items = @count.with_noun("item", "items")
+    "a sequence of size {@size} has no room for {items} at position {@position}"
+  }
+}
+
 pub type Sequence<T: Owned> { scheme: Scheme, tree: Tree<T> }
   claim @tree.is_sound(@scheme)
 
@@ -161,8 +172,23 @@ pub fn Sequence.splice(edit self, start: Int, end: Int, take items: List<Item<T>
   claim if succeeds { @follows_edit(old self, start, end, old items, result) }
   claim if fails { identical(self, old self) }
 
-  if not 0 <= start <= end <= @size() { fail OutOfRange { start, end, size: @size() } }
+  @check_range(start, end)
   @replace_entries(start, end, to_entries(items, @scheme))
+}
+
+// Moves the items in start..end, so that the first of them then has the position `to`. They count
+// as new in the stretches, and a counter has two of those if an unchanged label lies between them.
+pub fn Sequence.move(edit self, start: Int, end: Int, to: Int) -> List<Stretch>
+    fails OutOfRange | NoRoom {
+  claim succeeds
+    == (0 <= start <= end <= (old self).size() and 0 <= to <= (old self).size() - (end - start))
+  claim if fails { identical(self, old self) }
+
+  @check_range(start, end)
+  count = end - start
+  if not 0 <= to <= @size() - count { fail NoRoom { position: to, count, size: @size() } }
+  if count == 0 or to == start { return [] }
+  changes.move(edit @tree, start, end, to, @scheme)
 }
 
 fn Sequence.replace_entries(
@@ -176,6 +202,10 @@ fn Sequence.replace_entries(
 
 fn Sequence.check_item(self, position: Int) fails NoItem {
   if not 0 <= position < @size() { fail NoItem { position, size: @size() } }
+}
+
+fn Sequence.check_range(self, start: Int, end: Int) fails OutOfRange {
+  if not 0 <= start <= end <= @size() { fail OutOfRange { start, end, size: @size() } }
 }
 
 fn to_entries<T: Owned>(take items: List<Item<T>>, declared: Scheme) -> List<Entry<T>> {

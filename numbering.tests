@@ -134,6 +134,54 @@ test "an item that loses its label is reported" {
   expect sequence.set(1, clause(1, :unnumbered)) == [stretch("clause", 1, 2)]
 }
 
+test "a move compares the labels before all of it with those after" {
+  var sequence = document([clause(1), clause(1), clause(1), clause(1)])
+  expect sequence.move(0, 1, 1) == [stretch("clause", 0, 2)]
+  expect sequence.move(2, 3, 1) == [stretch("clause", 1, 3)]
+}
+
+test "a move reports two stretches only if the counter has an unchanged label between them" {
+  var restarted = document([clause(1), clause(1), clause(1, :restart(7)), clause(1)])
+  expect restarted.move(0, 1, 3) == [stretch("clause", 0, 1), stretch("clause", 3, 4)]
+
+  var interrupted = document([clause(1), clause(1), plain("table"), clause(1, :unnumbered)])
+  expect interrupted.move(0, 1, 3) == [stretch("clause", 0, 4)]
+}
+
+test "a move back reports the labels that it changed beyond its old place" {
+  var sequence = document([clause(1), clause(2), clause(1), clause(2), clause(2)])
+  expect sequence.move(3, 4, 1) == [stretch("clause", 1, 3), stretch("clause", 4, 5)]
+  expect sequence.labels_text() == "1 1.1 1.2 2 2.1"
+}
+
+test "moving nothing, or to where it is, reports nothing" {
+  var sequence = document([clause(1), clause(2)])
+  expect sequence.move(1, 1, each(0..3)) == [] and sequence.move(0, 2, 0) == []
+  expect sequence.labels_text() == "1 1.1"
+}
+
+test "a move is refused if its range or its destination doesn't fit" {
+  var sequence = document([clause(1), clause(2)])
+  (start, end) = each((-1, 1), (2, 1), (1, 3), (3, 3), (Int.min_value(), Int.max_value()))
+  expect sequence.move(start, end, 0) fails OutOfRange { start, end, size: 2 }
+  position = each(-1, 2, Int.max_value(), Int.min_value())
+  expect sequence.move(0, 1, position) fails NoRoom { position, count: 1, size: 2 }
+  expect sequence.move(1, 1, 3) fails NoRoom { .. }
+  expect sequence.labels_text() == "1 1.1"
+}
+
+unique type Token {}
+
+test "items whose values can't be copied can be moved" {
+  var sequence = Sequence<Token>.new([Counter { name: "clause", levels: 2 }])
+  for level in [1, 2] {
+    _ = sequence.push(Item { counter: "clause", level, value: Token {} })
+  }
+
+  _ = sequence.move(0, 1, 1)
+  expect sequence.labels_text() == "0.1 1"
+}
+
 test "a sequence may have no counters, and then refuses every item" {
   var sequence = Sequence<Text>.new([])
   expect sequence.push(clause(1)) fails :unknown_counter("clause")
@@ -179,3 +227,6 @@ test "a refused splice changes nothing" {
 
 expect "{OutOfRange { start: 1, end: 3, size: 2 }}" == "1..3 isn't within a sequence of size 2"
 expect "{NoItem { position: 2, size: 2 }}" == "a sequence of size 2 has no item at position 2"
+
+expect "{NoRoom { position: 7, count: 2, size: 8 }}"
+  == "a sequence of size 8 has no room for 2 items at position 7"

@@ -95,8 +95,13 @@ pub fn Tree.splice(edit self, start: Size, end: Size, take added: List<Entry<T>>
   spec before = (old self).entries()
   claim @is_sound(scheme) and identical(@entries(), before[..start] + old added + before[end..])
 
-  whole = replace(edit self, Tree { size: 0, height: 0, tallies: [], rosters: [], body: :leaf([]) })
+  whole = replace(edit self, placeholder())
   self = whole.spliced(start, end, added, scheme)
+}
+
+// Stands in for a tree while an edit takes that apart.
+fn placeholder<T: Owned>() -> Tree<T> {
+  Tree { size: 0, height: 0, tallies: [], rosters: [], body: :leaf([]) }
 }
 
 fn Tree.spliced(
@@ -133,6 +138,52 @@ fn Tree.spliced(
         head = left.spliced(start, middle, added, scheme)
         join(head, right.spliced(0, end - middle, [], scheme), scheme)
       }
+    }
+  }
+}
+
+// Removes the entries in start..end, and returns them.
+pub fn Tree.cut(edit self, start: Size, end: Size, scheme: Scheme) -> List<Entry<T>> {
+  require start <= end <= @size
+  proved require @is_sound(scheme)
+  spec before = (old self).entries()
+  claim @is_sound(scheme) and identical(@entries(), before[..start] + before[end..])
+  claim identical(result, before[start..end])
+
+  var removed = List<Entry<T>>()
+  whole = replace(edit self, placeholder())
+  self = whole.without(start, end, edit removed, scheme)
+  removed
+}
+
+fn Tree.without(
+  take self,
+  start: Size,
+  end: Size,
+  edit removed: List<Entry<T>>,
+  scheme: Scheme,
+) -> Tree<T> {
+  require start <= end <= @size
+  proved require @is_sound(scheme)
+  spec before = (old self).entries()
+  claim result.is_sound(scheme) and identical(result.entries(), before[..start] + before[end..])
+  claim identical(removed, old removed + before[start..end])
+
+  if start == end { return self }
+
+  match take @body {
+    :leaf(stored) => {
+      var entries = stored
+      rest = entries.split_off(end)
+      removed.append(entries.split_off(start))
+      entries.append(rest)
+      leaf(entries, scheme)
+    }
+    :branch(left, right) => {
+      middle = left.size
+      head = left.without(min(start, middle), min(end, middle), edit removed, scheme)
+      tail = right.without(max(start - middle, 0), max(end - middle, 0), edit removed, scheme)
+      join(head, tail, scheme)
     }
   }
 }

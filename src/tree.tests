@@ -71,6 +71,20 @@ test "leaves are merged as their entries are removed" {
   expect tree.size == 64 and tree.leaf_count() <= 8
 }
 
+test "cutting and pasting keeps the balance, and doesn't leave a leaf for every few entries" {
+  var rng = random.new(1)
+  scheme = outline()
+  var tree = Tree.of(entries_from(0, 64 * leaf_capacity), scheme)
+  for _ in 0..3000 {
+    start = rng.below(tree.size)
+    moved = tree.cut(start, min(start + rng.below(1 << rng.below(8)), tree.size), scheme)
+    to = rng.below(tree.size + 1)
+    tree.splice(to, to, moved, scheme)
+  }
+
+  expect tree.size == 64 * leaf_capacity and tree.is_in_shape() and tree.leaf_count() <= 160
+}
+
 fn chapter(mark: Mark, sections: Size) -> List<Entry<Int>> {
   [Entry { slot: 0, mark, value: 0 }]
     + List.filled(sections, Entry { slot: 1, mark: :next, value: 0 })

@@ -46,3 +46,9 @@ fn numbers(counters: [Counter], counts: Map<Text, List<Int>>, name: Str, level: 
   anchor = named(counters, name).within else return own
   numbers(counters, counts, anchor.counter, anchor.level) + own
 }
+
+// Returns a list with start..end moved, so that it begins at `to`.
+pub fn moved<T: Copy + Owned>(rows: [T], start: Int, end: Int, to: Int) -> List<T> {
+  others = rows[..start] + rows[end..]
+  others[..to] + rows[start..end] + others[to..]
+}

@@ -94,8 +94,8 @@ fn expect_lookups(
 }
 
 // The stretches have to cover each stale item, begin and end at one, and cover no other numbered
-// item.
-fn expect_report(stretches: [Stretch], items: [Item<Int>], is_stale: [Bool]) {
+// item. A counter may have `most` of them, with one of its labels between any two.
+fn expect_report(stretches: [Stretch], items: [Item<Int>], is_stale: [Bool], most: Int = 1) {
   for position, item in items {
     is_covered = stretches.any(
       stretch => stretch.counter == item.counter and stretch.start <= position < stretch.end
@@ -105,8 +105,15 @@ fn expect_report(stretches: [Stretch], items: [Item<Int>], is_stale: [Bool]) {
     }
   }
 
-  for stretch in stretches {
-    expect stretches.count(other => other.counter == stretch.counter) == 1
+  for index, stretch in stretches {
+    expect stretches.count(other => other.counter == stretch.counter) <= most
+    if stretches[..index].last_where(other => other.counter == stretch.counter) is some(earlier) {
+      expect earlier.end < stretch.start
+      expect items[earlier.end..stretch.start].any(
+        item => item.counter == stretch.counter and item.mark is not :unnumbered
+      )
+    }
+
     for edge in [Int(stretch.start), stretch.end - 1] {
       expect is_stale[edge] and items[edge].counter == stretch.counter
     }
@@ -136,6 +143,36 @@ test "any edits leave what counting from the beginning finds" (seed: u32) {
     })
 
     expect_report(stretches, items, is_stale)
+    expect_items(sequence, items, labels)
+    if rng.choice(labels) is some(some(near)) {
+      expect_lookups(sequence, counters, items, labels, near)
+    }
+  }
+}
+
+test "any moves change only the order, and report just the labels that they changed" (seed: u32) {
+  var rng = random.new(seed)
+  counters = random_counters(edit rng)
+  rarity = 4 << rng.below(6)
+  var items =
+    List.filled_by(2 + rng.below(4 << rng.below(7)), _ => random_item(edit rng, counters, rarity))
+  var sequence = Sequence<Int>.new(counters), labels = model.labels(counters, items)
+  _ = sequence.splice(0, 0, items)
+  for _ in 0..12 {
+    start = rng.below(items.size)
+    end = min(start + 1 + random_count(edit rng), items.size)
+    to = rng.below(items.size - (end - start) + 1)
+
+    stretches = sequence.move(start, end, to)
+    items = model.moved(items, start, end, to)
+    old_labels = model.moved(labels, start, end, to)
+    labels = model.labels(counters, items)
+    is_stale = List.filled_by(items.size, position => {
+      (to != start and to <= position < to + end - start)
+        or labels[position] != old_labels[position]
+    })
+
+    expect_report(stretches, items, is_stale, most: 2)
     expect_items(sequence, items, labels)
     if rng.choice(labels) is some(some(near)) {
       expect_lookups(sequence, counters, items, labels, near)
