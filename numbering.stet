@@ -8,14 +8,17 @@ pub module
 
 import ./src/changes
 import ./src/entry { Entry, counted_label }
+import ./src/handle
 import ./src/label
 import ./src/scheme { Scheme }
+import ./src/sparse { Handles }
 import ./src/tally
 import ./src/tree { Tree, is_rising_below }
 
 pub type Anchor = scheme.Anchor
 pub type Counter = scheme.Counter
 pub type CounterError = scheme.CounterError
+pub type Handle = handle.Handle
 pub type Label = label.Label
 pub type Mark = entry.Mark
 pub type Start = tally.Start
@@ -51,7 +54,7 @@ NoRoom is Shown {
   }
 }
 
-pub type Sequence<T: Owned> { scheme: Scheme, tree: Tree<T> }
+pub type Sequence<T: Owned> { scheme: Scheme, tree: Tree<T>, handles: Handles = Handles.new() }
   claim @tree.is_sound(@scheme)
 
 // Returns an empty sequence whose items may name these counters. They may have `max_levels` levels
@@ -114,6 +117,19 @@ pub fn Sequence.find(self, counter: Str, wanted: Label) -> List<Size> fails Coun
   @tree.find(slot, wanted.numbers, @scheme)
 }
 
+// Returns the handle of the item at a position, which is the same each time that it's asked for.
+// It means something only in this sequence. An item has none until then, so this takes `edit self`.
+pub fn Sequence.handle(edit self, position: Int) -> Handle fails NoItem {
+  claim succeeds == (0 <= position < (old self).size())
+  claim if fails { identical(self, old self) }
+
+  @check_item(position)
+  @handles.give(position)
+}
+
+// Returns the position that a handle's item has now, or none if it's gone.
+pub fn Sequence.position(self, handle: Handle) -> Size? { @handles.position_of(handle) }
+
 // Adds an item at the end.
 pub fn Sequence.push(edit self, take item: Item<T>) -> List<Stretch> fails CounterError {
   claim succeeds == is_declared(old item, old @scheme)
@@ -139,7 +155,7 @@ pub fn Sequence.insert(edit self, position: Int, take item: Item<T>) -> List<Str
   @splice(position, position, [item])
 }
 
-// Replaces an item, as when its level or its mark changes.
+// Replaces an item, as when its words, its level or its mark change. It keeps its handle.
 pub fn Sequence.set(edit self, position: Int, take item: Item<T>) -> List<Stretch>
     fails NoItem | CounterError {
   claim succeeds == (0 <= position < (old self).size() and is_declared(old item, old @scheme))
@@ -150,7 +166,7 @@ pub fn Sequence.set(edit self, position: Int, take item: Item<T>) -> List<Stretc
   claim if fails { identical(self, old self) }
 
   @check_item(position)
-  @replace_entries(position, position + 1, to_entries([item], @scheme))
+  changes.splice(edit @tree, position, position + 1, to_entries([item], @scheme), @scheme)
 }
 
 pub fn Sequence.remove(edit self, position: Int) -> List<Stretch> fails NoItem {
@@ -163,7 +179,7 @@ pub fn Sequence.remove(edit self, position: Int) -> List<Stretch> fails NoItem {
 }
 
 // Replaces the items in start..end with any number of others. This is the quick way to load, paste
-// or cut many items.
+// or cut many items. The handles of the old ones are gone for good.
 pub fn Sequence.splice(edit self, start: Int, end: Int, take items: List<Item<T>>) -> List<Stretch>
     fails OutOfRange | CounterError {
   claim succeeds
@@ -188,6 +204,7 @@ pub fn Sequence.move(edit self, start: Int, end: Int, to: Int) -> List<Stretch>
   count = end - start
   if not 0 <= to <= @size() - count { fail NoRoom { position: to, count, size: @size() } }
   if count == 0 or to == start { return [] }
+  @handles.move(start, end, to)
   changes.move(edit @tree, start, end, to, @scheme)
 }
 
@@ -197,6 +214,7 @@ fn Sequence.replace_entries(
   end: Size,
   take added: List<Entry<T>>,
 ) -> List<Stretch> {
+  @handles.splice(start, end, added.size)
   changes.splice(edit @tree, start, end, added, @scheme)
 }
 

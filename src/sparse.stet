@@ -3,9 +3,17 @@
 // It's an AVL tree with a node for each handle. A gap between handles is stored as just its size,
 // so time and memory go by the number of handles, and an edit doesn't visit those that it shifts.
 
-import ./handle { Handle }
+part handles
 
-pub type Sparse { pub readonly size: Size, height: Size, body: Body }
+import ./handle { Handle, numbered }
+
+pub type Sparse {
+  pub readonly size: Size,
+  height: Size,
+  // Whether `relink` has recorded where this node's children hang, since the node was built.
+  is_linked: Bool = false,
+  body: Body,
+}
   claim match @body {
     :gap => @height == 0
     :node(left, _, right) => @size == left.size + 1 + right.size
@@ -34,8 +42,14 @@ pub fn Sparse.get(self, position: Size) -> Handle? {
   }
 }
 
-// Adds the handles in start..end to a list, in order. The range may reach past either end.
-pub fn Sparse.collect(self, start: Int, end: Int, edit found: List<Handle>) {
+// Returns the handles in start..end, in order.
+pub fn Sparse.within(self, start: Size, end: Size) -> List<Handle> {
+  var found = List<Handle>()
+  @collect(start, end, edit found)
+  found
+}
+
+fn Sparse.collect(self, start: Int, end: Int, edit found: List<Handle>) {
   :node(left, handle, right) = @body else return
   if start < left.size { left.collect(start, end, edit found) }
   if start <= left.size < end { found.push(handle) }

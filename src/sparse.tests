@@ -1,5 +1,4 @@
 import random
-import ./handle { numbered }
 
 fn Sparse.is_in_shape(self) -> Bool {
   :node(left, _, right) = @body else return @height == 0
@@ -27,11 +26,7 @@ test "any edits keep the order and the balance" (seed: u32) {
         sparse.move(start, end, to)
         plain = others[..to] + plain[start..end] + others[to..]
       }
-      2 => {
-        var found = List<Handle>()
-        sparse.collect(start, end, edit found)
-        expect found == plain[start..end].filter_map(place => place)
-      }
+      2 => expect sparse.within(start, end) == plain[start..end].filter_map(place => place)
       else => if start < plain.size {
         plain[start] = if rng.below(5) == 0 { none } else { numbered(step) }
         sparse.set(start, plain[start])

@@ -52,3 +52,22 @@ pub fn moved<T: Copy + Owned>(rows: [T], start: Int, end: Int, to: Int) -> List<
   others = rows[..start] + rows[end..]
   others[..to] + rows[start..end] + others[to..]
 }
+
+// Every item has an id from the start, which is kept beside it.
+pub data Document {
+  counters: List<Counter>,
+  items: List<Item<Int>> = [],
+  ids: List<Int> = [],
+  next_id: Int = 0,
+}
+
+pub fn Document.splice(edit self, start: Int, end: Int, added: [Item<Int>]) {
+  @items = @items[..start] + added + @items[end..]
+  @ids = @ids[..start] + List.filled_by(added.size, offset => @next_id + offset) + @ids[end..]
+  @next_id += added.size
+}
+
+pub fn Document.move(edit self, start: Int, end: Int, to: Int) {
+  @items = moved(@items, start, end, to)
+  @ids = moved(@ids, start, end, to)
+}

@@ -1,7 +1,7 @@
 // Makes random edits under random declarations, and compares the package with the model.
-import numbering { Anchor, Counter, Item, Label, Mark, Sequence, Start, Stretch }
+import numbering { Anchor, Counter, Handle, Item, Label, Mark, Sequence, Start, Stretch }
 import random { Rng }
-import ./model
+import ./model { Document }
 
 fn random_anchor(edit rng: Rng, counters: [Counter]) -> Anchor {
   counter = counters[rng.below(counters.size)]
@@ -176,6 +176,71 @@ test "any moves change only the order, and report just the labels that they chan
     expect_items(sequence, items, labels)
     if rng.choice(labels) is some(some(near)) {
       expect_lookups(sequence, counters, items, labels, near)
+    }
+  }
+}
+
+// A sequence, its model, and the handles that it has given, by the model's ids.
+type Trial { sequence: Sequence<Int>, document: Document, handles: Map<Int, Handle> = Map() }
+
+// Asks for a random item's handle, and returns its id.
+fn Trial.pick(edit self, edit rng: Rng) -> Int {
+  position = rng.below(@document.ids.size)
+  id = @document.ids[position]
+  handle = @sequence.handle(position)
+  expect @handles.all((other, given) => (given == handle) == (other == id))
+  @handles[id] = handle
+  id
+}
+
+// Makes a random edit in both, which leaves at least one item.
+fn Trial.change(edit self, edit rng: Rng, rarity: Int) {
+  size = @document.ids.size
+  start = rng.below(size)
+  end = min(start + rng.below(2 << rng.below(5)), size)
+  item = random_item(edit rng, @document.counters, rarity)
+  match rng.below(6) {
+    0 => {
+      _ = @sequence.set(start, item)
+      @document.items[start] = item
+    }
+    1 if size > 1 => {
+      _ = @sequence.remove(start)
+      @document.splice(start, start + 1, [])
+    }
+    2 => {
+      _ = @sequence.insert(start, item)
+      @document.splice(start, start, [item])
+    }
+    3 => {
+      added = List.filled(1 + rng.below(8), item)
+      _ = @sequence.splice(start, end, added)
+      @document.splice(start, end, added)
+    }
+    else => {
+      to = rng.below(size - (end - start) + 1)
+      _ = @sequence.move(start, end, to)
+      @document.move(start, end, to)
+    }
+  }
+}
+
+test "handles follow any edits" (seed: u32) {
+  set_time_limit(120s)
+
+  var rng = random.new(seed)
+  counters = random_counters(edit rng)
+  rarity = 4 << rng.below(4)
+  items =
+    List.filled_by(1 + rng.below(4 << rng.below(6)), _ => random_item(edit rng, counters, rarity))
+  var trial = Trial { sequence: Sequence.new(counters), document: Document { counters } }
+  _ = trial.sequence.splice(0, 0, items)
+  trial.document.splice(0, 0, items)
+  for _ in 0..30 {
+    for _ in 0..rng.below(8) { _ = trial.pick(edit rng) }
+    trial.change(edit rng, rarity)
+    for id, handle in trial.handles {
+      expect trial.sequence.position(handle) == trial.document.ids.find(id)
     }
   }
 }
