@@ -7,11 +7,11 @@
 pub module
 
 import ./src/changes
+import ./src/citations { Citations }
 import ./src/entry { Entry, counted_label }
 import ./src/handle
 import ./src/label
 import ./src/scheme { Scheme }
-import ./src/sparse { Handles }
 import ./src/tally
 import ./src/tree { Tree, is_rising_below }
 
@@ -54,7 +54,18 @@ NoRoom is Shown {
   }
 }
 
-pub type Sequence<T: Owned> { scheme: Scheme, tree: Tree<T>, handles: Handles = Handles.new() }
+// A reference was to be made from or to an item that's gone.
+pub data Gone { handle: Handle }
+
+Gone is Shown {
+  fn text(self) -> Text { "an item that's gone can't cite or be cited" }
+}
+
+pub type Sequence<T: Owned> {
+  scheme: Scheme,
+  tree: Tree<T>,
+  citations: Citations = Citations.new(),
+}
   claim @tree.is_sound(@scheme)
 
 // Returns an empty sequence whose items may name these counters. They may have `max_levels` levels
@@ -124,11 +135,40 @@ pub fn Sequence.handle(edit self, position: Int) -> Handle fails NoItem {
   claim if fails { identical(self, old self) }
 
   @check_item(position)
-  @handles.give(position)
+  @citations.give_handle(position)
 }
 
 // Returns the position that a handle's item has now, or none if it's gone.
-pub fn Sequence.position(self, handle: Handle) -> Size? { @handles.position_of(handle) }
+pub fn Sequence.position(self, handle: Handle) -> Size? { @citations.handles.position_of(handle) }
+
+// Makes one item cite another, or itself. Citing it again changes nothing.
+pub fn Sequence.cite(edit self, citer: Handle, target: Handle) fails Gone {
+  claim if fails { identical(self, old self) }
+
+  if @position(citer) is none { fail Gone { handle: citer } }
+  if @position(target) is none { fail Gone { handle: target } }
+  @citations.cite(citer, target)
+}
+
+// Withdraws a reference, if there is one. It may be broken.
+pub fn Sequence.withdraw(edit self, citer: Handle, target: Handle) {
+  @citations.withdraw(citer, target)
+}
+
+// Returns what an item cites, gone items included. Their order changes only when it cites or
+// withdraws.
+pub fn Sequence.targets(self, citer: Handle) -> List<Handle> {
+  @citations.references.targets(citer)
+}
+
+// Returns the positions of the items that cite one, in order. It may be gone.
+pub fn Sequence.citers(self, target: Handle) -> List<Size> { @citations.citers([target]) }
+
+// Returns the positions of the items that have a broken reference, to an item that's gone, in
+// order.
+pub fn Sequence.broken_citers(self) -> List<Size> {
+  @citations.citers(@citations.references.broken.keys())
+}
 
 // Adds an item at the end.
 pub fn Sequence.push(edit self, take item: Item<T>) -> List<Stretch> fails CounterError {
@@ -155,7 +195,8 @@ pub fn Sequence.insert(edit self, position: Int, take item: Item<T>) -> List<Str
   @splice(position, position, [item])
 }
 
-// Replaces an item, as when its words, its level or its mark change. It keeps its handle.
+// Replaces an item, as when its words, its level or its mark change. It keeps its handle and its
+// references.
 pub fn Sequence.set(edit self, position: Int, take item: Item<T>) -> List<Stretch>
     fails NoItem | CounterError {
   claim succeeds == (0 <= position < (old self).size() and is_declared(old item, old @scheme))
@@ -204,7 +245,7 @@ pub fn Sequence.move(edit self, start: Int, end: Int, to: Int) -> List<Stretch>
   count = end - start
   if not 0 <= to <= @size() - count { fail NoRoom { position: to, count, size: @size() } }
   if count == 0 or to == start { return [] }
-  @handles.move(start, end, to)
+  @citations.follow_move(start, end, to)
   changes.move(edit @tree, start, end, to, @scheme)
 }
 
@@ -214,7 +255,7 @@ fn Sequence.replace_entries(
   end: Size,
   take added: List<Entry<T>>,
 ) -> List<Stretch> {
-  @handles.splice(start, end, added.size)
+  @citations.follow_splice(start, end, added.size)
   changes.splice(edit @tree, start, end, added, @scheme)
 }
 

@@ -40,11 +40,13 @@ pub fn Handles.position_of(self, handle: Handle) -> Size? {
   position + link.offset
 }
 
-// Follows an edit that put `count` new items in place of start..end.
-pub fn Handles.splice(edit self, start: Size, end: Size, count: Size) {
+// Follows an edit that put `count` new items in place of start..end, and returns the handles that
+// are now gone.
+pub fn Handles.splice(edit self, start: Size, end: Size, count: Size) -> List<Handle> {
   gone = @row.splice(start, end, Sparse.gap(count)).within(0, end - start)
   for handle in gone { @links.swap_remove(handle) }
   @row.relink(none, 0, edit @links)
+  gone
 }
 
 pub fn Handles.move(edit self, start: Size, end: Size, to: Size) {

@@ -1,4 +1,4 @@
-import numbering { Counter, Handle, Item, NoItem, Sequence }
+import numbering { Counter, Gone, Handle, Item, NoItem, Sequence }
 import sorted { SortedSet }
 
 fn clause(value: Int) -> Item<Int> { Item { counter: "clause", value } }
@@ -47,4 +47,64 @@ test "another sequence's handle is taken for a gone item, or for one of this seq
   strangers = List.filled_by(9, position => other.handle(position))
   _ = sequence.handle(1)
   expect strangers.filter_map(stranger => sequence.position(stranger)) == [1]
+}
+
+// Returns the handles of all the items, by position.
+fn handles_of(edit sequence: Sequence<Int>) -> List<Handle> {
+  List.filled_by(sequence.size(), position => sequence.handle(position))
+}
+
+test "an item may cite any others and itself, and citing twice is the same as once" {
+  var sequence = clauses(3)
+  handles = handles_of(edit sequence)
+  for target in [2, 1, 0, 2] { sequence.cite(handles[1], handles[target]) }
+  sequence.cite(handles[0], handles[2])
+  expect sequence.targets(handles[1]).sorted() == handles and sequence.citers(handles[2]) == [0, 1]
+
+  for _ in 0..2 { sequence.withdraw(handles[1], handles[2]) }
+  expect sequence.targets(handles[1]).sorted() == handles[..2]
+  expect sequence.citers(handles[2]) == [0]
+}
+
+test "removing an item drops the references that it makes, and breaks those to it" {
+  var sequence = clauses(4)
+  handles = handles_of(edit sequence)
+  for (citer, target) in [(1, 0), (1, 1), (1, 2), (2, 1), (3, 1), (3, 2)] {
+    sequence.cite(handles[citer], handles[target])
+  }
+
+  _ = sequence.splice(1, 3, [])
+  expect sequence.citers(handles[0]) == [] and sequence.targets(handles[1]) == []
+  expect sequence.citers(handles[1]) == [1] and sequence.targets(handles[3]) == handles[1..3]
+  expect sequence.broken_citers() == [1]
+
+  sequence.withdraw(handles[3], handles[1])
+  expect sequence.broken_citers() == [1]
+  _ = sequence.remove(1)
+  expect sequence.broken_citers() == []
+}
+
+test "citing is refused if either item is gone" {
+  var sequence = clauses(2)
+  gone = sequence.handle(0)
+  kept = sequence.handle(1)
+  _ = sequence.remove(0)
+  expect sequence.cite(gone, kept) fails Gone { handle: gone }
+  expect sequence.cite(kept, gone) fails Gone { handle: gone }
+  expect sequence.targets(kept) == [] and sequence.citers(kept) == []
+  expect "{Gone { handle: gone }}" == "an item that's gone can't cite or be cited"
+}
+
+test "no call crashes on another sequence's handle" {
+  var other = clauses(9), sequence = clauses(each(0, 2))
+  own = handles_of(edit sequence)
+  stranger = handles_of(edit other)[8]
+  for handle in own + [stranger] {
+    expect sequence.cite(handle, stranger) fails Gone { .. }
+    sequence.withdraw(handle, stranger)
+    sequence.withdraw(stranger, handle)
+  }
+
+  expect sequence.targets(stranger) == [] and sequence.citers(stranger) == []
+  expect sequence.broken_citers() == []
 }

@@ -59,15 +59,29 @@ pub data Document {
   items: List<Item<Int>> = [],
   ids: List<Int> = [],
   next_id: Int = 0,
+  // Each is a citer's id and its target's.
+  references: List<(Int, Int)> = [],
 }
 
 pub fn Document.splice(edit self, start: Int, end: Int, added: [Item<Int>]) {
   @items = @items[..start] + added + @items[end..]
   @ids = @ids[..start] + List.filled_by(added.size, offset => @next_id + offset) + @ids[end..]
   @next_id += added.size
+  @references = @references.filter(((citer, _)) => @ids.has(citer))
 }
 
 pub fn Document.move(edit self, start: Int, end: Int, to: Int) {
   @items = moved(@items, start, end, to)
   @ids = moved(@ids, start, end, to)
+}
+
+// Returns the positions of the items that cite one whose id passes a test.
+pub fn Document.citers(self, is_wanted: fn(Int) -> Bool) -> List<Size> {
+  citing = @references.filter(((_, target)) => is_wanted(target)).map(((citer, _)) => citer)
+  var positions = List<Size>()
+  for position, id in @ids {
+    if citing.has(id) { positions.push(position) }
+  }
+
+  positions
 }

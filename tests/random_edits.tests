@@ -1,5 +1,5 @@
 // Makes random edits under random declarations, and compares the package with the model.
-import numbering { Anchor, Counter, Handle, Item, Label, Mark, Sequence, Start, Stretch }
+import numbering { Anchor, Counter, Gone, Handle, Item, Label, Mark, Sequence, Start, Stretch }
 import random { Rng }
 import ./model { Document }
 
@@ -183,14 +183,53 @@ test "any moves change only the order, and report just the labels that they chan
 // A sequence, its model, and the handles that it has given, by the model's ids.
 type Trial { sequence: Sequence<Int>, document: Document, handles: Map<Int, Handle> = Map() }
 
-// Asks for a random item's handle, and returns its id.
+// Asks for a random item's handle, and returns its id. Sometimes it's an earlier one, which may be
+// gone.
 fn Trial.pick(edit self, edit rng: Rng) -> Int {
+  if not @handles.is_empty() and rng.below(4) == 0 {
+    return @handles.key_at(rng.below(@handles.size))
+  }
+
   position = rng.below(@document.ids.size)
   id = @document.ids[position]
   handle = @sequence.handle(position)
   expect @handles.all((other, given) => (given == handle) == (other == id))
   @handles[id] = handle
   id
+}
+
+// Makes or withdraws a random reference. Some name an item that's gone, or a reference that isn't
+// there.
+fn Trial.refer(edit self, edit rng: Rng) {
+  citer = @pick(edit rng)
+  target = @pick(edit rng)
+  match rng.below(6) {
+    0 => @withdraw(citer, target)
+    1 => if rng.choice(@document.references) is some((from, to)) { @withdraw(from, to) }
+    else => if @document.ids.has(citer) and @document.ids.has(target) {
+      @sequence.cite(@handles[citer], @handles[target])
+      @document.references.push_unique((citer, target))
+    } else {
+      expect @sequence.cite(@handles[citer], @handles[target]) fails Gone { .. }
+    }
+  }
+}
+
+fn Trial.withdraw(edit self, citer: Int, target: Int) {
+  @sequence.withdraw(@handles[citer], @handles[target])
+  @document.references.retain(reference => reference != (citer, target))
+}
+
+fn Trial.expect_agreement(self) {
+  for id, handle in @handles {
+    expect @sequence.position(handle) == @document.ids.find(id)
+    expect @sequence.citers(handle) == @document.citers(target => target == id)
+    made = @document.references.filter(((citer, _)) => citer == id)
+    expect @sequence.targets(handle).sorted()
+      == made.map(((_, target)) => @handles[target]).sorted()
+  }
+
+  expect @sequence.broken_citers() == @document.citers(target => not @document.ids.has(target))
 }
 
 // Makes a random edit in both, which leaves at least one item.
@@ -225,7 +264,7 @@ fn Trial.change(edit self, edit rng: Rng, rarity: Int) {
   }
 }
 
-test "handles follow any edits" (seed: u32) {
+test "handles and references follow any edits" (seed: u32) {
   set_time_limit(120s)
 
   var rng = random.new(seed)
@@ -237,11 +276,9 @@ test "handles follow any edits" (seed: u32) {
   _ = trial.sequence.splice(0, 0, items)
   trial.document.splice(0, 0, items)
   for _ in 0..30 {
-    for _ in 0..rng.below(8) { _ = trial.pick(edit rng) }
+    for _ in 0..rng.below(6) { trial.refer(edit rng) }
     trial.change(edit rng, rarity)
-    for id, handle in trial.handles {
-      expect trial.sequence.position(handle) == trial.document.ids.find(id)
-    }
+    trial.expect_agreement()
   }
 }
 
