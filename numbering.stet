@@ -2,7 +2,8 @@
 // such as 3.2.1 on demand.
 //
 // Positions start at 0, and levels at 1. A call that's refused changes nothing. Each edit returns
-// the stretches that hold its new items and all the items whose labels it changed.
+// the stretches that hold its new items and all the items whose labels it changed. After it,
+// `citers_to_redraw` lists the items whose cross-references it changed.
 
 pub module
 
@@ -105,11 +106,7 @@ pub fn Sequence.label(self, position: Int) -> Label? fails NoItem {
   claim if succeeds { result?.numbers == @counted_label(position) }
 
   @check_item(position)
-  stored = @tree.get(position)
-  if stored.mark is :unnumbered { return none }
-
-  shown = @scheme.slots[stored.slot].shown
-  Label { numbers: shown.map(slot => @tree.number_after(position + 1, slot, 0, @scheme)) }
+  Label { numbers: try @tree.label(position, @scheme) }
 }
 
 // Returns the positions of all of a counter's items that bear a label, in order. Restarts and
@@ -147,7 +144,7 @@ pub fn Sequence.cite(edit self, citer: Handle, target: Handle) fails Gone {
 
   if @position(citer) is none { fail Gone { handle: citer } }
   if @position(target) is none { fail Gone { handle: target } }
-  @citations.cite(citer, target)
+  @citations.cite(citer, target, @tree, @scheme)
 }
 
 // Withdraws a reference, if there is one. It may be broken.
@@ -169,6 +166,11 @@ pub fn Sequence.citers(self, target: Handle) -> List<Size> { @citations.citers([
 pub fn Sequence.broken_citers(self) -> List<Size> {
   @citations.citers(@citations.references.broken.keys())
 }
+
+// Returns the positions of the items that cite something that the latest edit changed, in order.
+// The edit removed it, or gave it another label or counter. Ask after each edit, since the next one
+// replaces the answer.
+pub fn Sequence.citers_to_redraw(self) -> List<Size> { @citations.to_redraw }
 
 // Adds an item at the end.
 pub fn Sequence.push(edit self, take item: Item<T>) -> List<Stretch> fails CounterError {
@@ -207,7 +209,11 @@ pub fn Sequence.set(edit self, position: Int, take item: Item<T>) -> List<Stretc
   claim if fails { identical(self, old self) }
 
   @check_item(position)
-  changes.splice(edit @tree, position, position + 1, to_entries([item], @scheme), @scheme)
+  added = to_entries([item], @scheme)
+  old_names = @citations.names(position, position + 1, @tree, @scheme)
+  stretches = changes.splice(edit @tree, position, position + 1, added, @scheme)
+  @citations.follow_set(old_names, stretches, @tree, @scheme)
+  stretches
 }
 
 pub fn Sequence.remove(edit self, position: Int) -> List<Stretch> fails NoItem {
@@ -244,9 +250,15 @@ pub fn Sequence.move(edit self, start: Int, end: Int, to: Int) -> List<Stretch>
   @check_range(start, end)
   count = end - start
   if not 0 <= to <= @size() - count { fail NoRoom { position: to, count, size: @size() } }
-  if count == 0 or to == start { return [] }
-  @citations.follow_move(start, end, to)
-  changes.move(edit @tree, start, end, to, @scheme)
+  if count == 0 or to == start {
+    @citations.follow_nothing()
+    return []
+  }
+
+  old_names = @citations.names(start, end, @tree, @scheme)
+  stretches = changes.move(edit @tree, start, end, to, @scheme)
+  @citations.follow_move(start, end, to, old_names, stretches, @tree, @scheme)
+  stretches
 }
 
 fn Sequence.replace_entries(
@@ -255,8 +267,10 @@ fn Sequence.replace_entries(
   end: Size,
   take added: List<Entry<T>>,
 ) -> List<Stretch> {
-  @citations.follow_splice(start, end, added.size)
-  changes.splice(edit @tree, start, end, added, @scheme)
+  count = added.size
+  stretches = changes.splice(edit @tree, start, end, added, @scheme)
+  @citations.follow_splice(start, end, count, stretches)
+  stretches
 }
 
 fn Sequence.check_item(self, position: Int) fails NoItem {

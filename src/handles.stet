@@ -40,6 +40,9 @@ pub fn Handles.position_of(self, handle: Handle) -> Size? {
   position + link.offset
 }
 
+// Returns the handles that have been given to the items in start..end.
+pub fn Handles.within(self, start: Size, end: Size) -> List<Handle> { @row.within(start, end) }
+
 // Follows an edit that put `count` new items in place of start..end, and returns the handles that
 // are now gone.
 pub fn Handles.splice(edit self, start: Size, end: Size, count: Size) -> List<Handle> {

@@ -68,6 +68,17 @@ pub fn Tree.get(self, position: Size) -> read Entry<T> {
   }
 }
 
+// Returns the numbers in an entry's label, or none if it's unnumbered.
+pub fn Tree.label(self, position: Size, scheme: Scheme) -> List<Int>? {
+  require position < @size
+  proved require @is_sound(scheme)
+  claim result == counted_label(@entries(), position, scheme)
+
+  entry = @get(position)
+  if entry.mark is :unnumbered { return none }
+  scheme.slots[entry.slot].shown.map(slot => @number_after(position + 1, slot, 0, scheme))
+}
+
 // Returns the number in a slot after the first `count` entries, given the number before them.
 pub fn Tree.number_after(self, count: Size, slot: Size, before: Int, scheme: Scheme) -> Int {
   require count <= @size

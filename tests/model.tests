@@ -85,3 +85,13 @@ pub fn Document.citers(self, is_wanted: fn(Int) -> Bool) -> List<Size> {
 
   positions
 }
+
+// Returns what a reference to each item shows, by its id: its counter and its numbers.
+pub fn Document.names(self) -> Map<Int, (Text, List<Int>?)> {
+  var names = Map<Int, (Text, List<Int>?)>()
+  for position, label in labels(@counters, @items) {
+    names[@ids[position]] = (@items[position].counter, label)
+  }
+
+  names
+}

@@ -264,7 +264,7 @@ fn Trial.change(edit self, edit rng: Rng, rarity: Int) {
   }
 }
 
-test "handles and references follow any edits" (seed: u32) {
+test "handles and references follow any edits, which list just the stale citers" (seed: u32) {
   set_time_limit(120s)
 
   var rng = random.new(seed)
@@ -277,7 +277,11 @@ test "handles and references follow any edits" (seed: u32) {
   trial.document.splice(0, 0, items)
   for _ in 0..30 {
     for _ in 0..rng.below(6) { trial.refer(edit rng) }
+    old_names = trial.document.names()
     trial.change(edit rng, rarity)
+    names = trial.document.names()
+    expect trial.sequence.citers_to_redraw()
+      == trial.document.citers(target => names.get(target) != old_names.get(target))
     trial.expect_agreement()
   }
 }
