@@ -170,7 +170,7 @@ pub fn Sequence.broken_citers(self) -> List<Size> {
 // Returns the positions of the items that cite something that the latest edit changed, in order.
 // The edit removed it, or gave it another label or counter. Ask after each edit, since the next one
 // replaces the answer.
-pub fn Sequence.citers_to_redraw(self) -> List<Size> { @citations.to_redraw }
+pub fn Sequence.citers_to_redraw(self) -> List<Size> { copy @citations.to_redraw }
 
 // Adds an item at the end.
 pub fn Sequence.push(edit self, take item: Item<T>) -> List<Stretch> fails CounterError {

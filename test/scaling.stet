@@ -1,19 +1,6 @@
 // Checks that calls don't scan, on documents whose shapes each depend on one way to skip items.
-//
-// Each call is timed on a thousand items and on a million. A scan would be a thousand times slower
-// on the second, so the limit is a ratio, which doesn't depend on the machine's speed.
 import numbering { Anchor, Counter, Item, Label, Mark, Sequence }
-
-const small_size = 1000
-const large_size = 1_000_000
-const max_slowdown = 20
-const batch_size = 500
-
-data Failed { check: Text }
-
-fn verify(holds: Bool, check: Str) {
-  if not holds { fail Failed { check } }
-}
+import ./timing { Pair, verify }
 
 fn item(counter: Str, level: Int = 1, mark: Mark = :next) -> Item<Int> {
   Item { counter, level, mark, value: 0 }
@@ -37,30 +24,13 @@ fn document(size: Int, head: [Item<Int>], part: fn(Int) -> List<Item<Int>>) -> S
   sequence
 }
 
-// Returns the time of the quickest of several batches, since other programs can only add to it.
-fn batch_time<E>(edit sequence: Sequence<Int>, call: fn(edit Sequence<Int>) fails E) -> Duration {
-  var best = Duration.from_seconds(3600)
-  began = Clock.monotonic()
-  for _ in 0..20 {
-    start = Clock.monotonic()
-    for _ in 0..batch_size { call(edit sequence) }
-    best = min(best, Clock.monotonic() - start)
-    if Clock.monotonic() - began > 5s { break }
-  }
-
-  best
-}
-
 fn check_scaling<E>(
   name: Str,
   build: fn(Int) -> Sequence<Int> fails E,
   call: fn(edit Sequence<Int>) fails E,
 ) {
-  var small = build(small_size), large = build(large_size)
-  small_time = batch_time(edit small, call)
-  large_time = batch_time(edit large, call)
-  Console.print("{name}: {batch_size} calls take {small_time} and then {large_time}")
-  verify(large_time <= small_time * max_slowdown, "{name} doesn't scan")
+  var pair = Pair.of(build)
+  pair.check(name, call)
 }
 
 fn verify_found(sequence: Sequence<Int>, counter: Str, take numbers: List<Int>, count: Int) {
