@@ -1,19 +1,35 @@
-// Numbers a short manual, edits it, and draws again only the rows that each edit reports.
-import numbering { Anchor, Counter, Item, Label, Sequence, Stretch }
+// Numbers a short manual that has a cross-reference, edits it, and draws again only the rows that
+// each edit reports.
+import numbering { Anchor, Counter, Handle, Item, Label, Sequence, Stretch }
 
-fn print_row(manual: Sequence<Text>, position: Int) {
-  item = manual.item(position)
-  label = manual.label(position).map(found => "{item.counter} {found}") else ""
-  Console.print("  {position}  {label.pad_end(12)}{item.value}")
+fn label_text(manual: Sequence<Text>, position: Int) -> Text? {
+  "{manual.item(position).counter} {try manual.label(position)}"
+}
+
+fn reference_text(manual: Sequence<Text>, target: Handle) -> Text {
+  position = manual.position(target) else return "???"
+  label_text(manual, position) else manual.item(position).value
+}
+
+fn print_row(edit manual: Sequence<Text>, position: Int) {
+  var words = manual.item(position).value
+  for target in manual.targets(manual.handle(position)) {
+    words.add(" (see {reference_text(manual, target)})")
+  }
+
+  label = label_text(manual, position) else ""
+  Console.print("  {position}  {label.pad_end(12)}{words}")
 }
 
 // A real display would also leave out the rows that are off the screen.
-fn refresh(manual: Sequence<Text>, stretches: [Stretch]) {
+fn refresh(edit manual: Sequence<Text>, stretches: [Stretch]) {
   for stretch in stretches {
     for position in stretch.start..stretch.end {
-      if manual.item(position).counter == stretch.counter { print_row(manual, position) }
+      if manual.item(position).counter == stretch.counter { print_row(edit manual, position) }
     }
   }
+
+  for position in manual.citers_to_redraw() { print_row(edit manual, position) }
 }
 
 fn main() {
@@ -34,17 +50,31 @@ fn main() {
     Item { counter: "step", value: "Slide it on" },
   ])
 
-  Console.print("The manual:")
-  for position in 0..manual.size() { print_row(manual, position) }
+  figure = manual.handle(4)
+  manual.cite(manual.handle(7), figure)
 
-  Console.print("A new first clause renumbers the clauses and the figure, but no step:")
+  Console.print("The manual:")
+  for position in 0..manual.size() { print_row(edit manual, position) }
+
+  Console.print(
+    "A new first clause renumbers the clauses and the figure, and the reference follows:"
+  )
   renumbered = manual.insert(1, Item { counter: "clause", value: "Safety" })
-  refresh(manual, renumbered)
+  refresh(edit manual, renumbered)
 
   Console.print("A restart makes a second clause 1:")
   restarted = manual.push(Item { counter: "clause", mark: :restart(1), value: "Spare parts" })
-  refresh(manual, restarted)
+  refresh(edit manual, restarted)
 
   Console.print("A lookup finds both:")
-  for position in manual.find("clause", Label { numbers: [1] }) { print_row(manual, position) }
+  for position in manual.find("clause", Label { numbers: [1] }) { print_row(edit manual, position) }
+
+  Console.print("Moving the frame's section to the first clause changes the reference again:")
+  moved = manual.move(3, 7, 2)
+  refresh(edit manual, moved)
+
+  Console.print("Removing the figure breaks it:")
+  removed = manual.remove(manual.position(figure) else panic("the figure is still there"))
+  refresh(edit manual, removed)
+  Console.print("Rows to mend before publishing: {manual.broken_citers()}")
 }

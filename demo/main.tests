@@ -13,18 +13,29 @@ test "the demo draws again only what changed" {
       4  figure 1.1  The legs, unfolded
       5  step 2      Tighten the bolts
       6  clause 1.2  The seat
-      7  step 1      Slide it on
-    A new first clause renumbers the clauses and the figure, but no step:
+      7  step 1      Slide it on (see figure 1.1)
+    A new first clause renumbers the clauses and the figure, and the reference follows:
       1  clause 1    Safety
       2  clause 2    Assembly
       3  clause 2.1  The frame
       7  clause 2.2  The seat
       5  figure 2.1  The legs, unfolded
+      8  step 1      Slide it on (see figure 2.1)
     A restart makes a second clause 1:
       9  clause 1    Spare parts
     A lookup finds both:
       1  clause 1    Safety
       9  clause 1    Spare parts
+    Moving the frame's section to the first clause changes the reference again:
+      2  clause 1.1  The frame
+      3  step 1      Unfold the legs
+      5  step 2      Tighten the bolts
+      4  figure 1.1  The legs, unfolded
+      7  clause 2.1  The seat
+      8  step 1      Slide it on (see figure 1.1)
+    Removing the figure breaks it:
+      7  step 1      Slide it on (see ???)
+    Rows to mend before publishing: [7]
 
     """
 }
