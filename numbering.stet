@@ -245,6 +245,7 @@ pub fn Sequence.move(edit self, start: Int, end: Int, to: Int) -> List<Stretch>
     fails OutOfRange | NoRoom {
   claim succeeds
     == (0 <= start <= end <= (old self).size() and 0 <= to <= (old self).size() - (end - start))
+  claim if succeeds { @follows_move(old self, start, end, to, result) }
   claim if fails { identical(self, old self) }
 
   @check_range(start, end)
@@ -329,6 +330,28 @@ pub spec fn Sequence.follows_edit(
     and identical(entries[rest..], before.tree.entries()[end..])
     and changes.reports_changes(report, before.tree.entries(), entries, start, rest, @scheme)
     and every index, item in items { stores(entries[start + index], item, @scheme) }
+}
+
+// Whether this is `before` with start..end moved to `to`, and no other change, and whether the
+// report covers the moved items and every label that changed, and no other label.
+pub spec fn Sequence.follows_move(
+  self,
+  before: Sequence<T>,
+  start: Int,
+  end: Int,
+  to: Int,
+  report: [Stretch],
+) -> Bool {
+  entries = @tree.entries()
+  0 <= start <= end <= before.size()
+    and 0 <= to <= before.size() - (end - start)
+    and identical(@scheme, before.scheme)
+    and identical(entries, changes.moved_list(before.tree.entries(), start, end, to))
+    and if start == end or to == start {
+      report.is_empty()
+    } else {
+      changes.reports_move(report, before.tree.entries(), entries, start, end, to, @scheme)
+    }
 }
 
 spec fn is_declared<T: Owned>(item: Item<T>, declared: Scheme) -> Bool {

@@ -4,7 +4,7 @@
 // the same just after the edit stays the same, and one that differs goes on differing until an item
 // pins it. A label has changed exactly when a number that it shows still differs.
 
-part moves, proofs/changes
+part moves, proofs/changes, proofs/moves
 
 import ./entry { Entry, counted_label, effects }
 import ./scheme { Scheme }

@@ -18,7 +18,8 @@ pub fn move<T: Owned>(
   proved require tree.is_sound(scheme)
   require start <= end <= tree.size, to + end - start <= tree.size
   spec before = (old tree).entries()
-  claim tree.is_sound(scheme)
+  claim tree.is_sound(scheme) and identical(tree.entries(), moved_list(before, start, end, to))
+  claim reports_move(result, before, tree.entries(), start, end, to, scheme)
 
   moved_end = to + end - start
   beyond = max(end, moved_end)
@@ -42,7 +43,14 @@ pub fn move<T: Owned>(
 
   spec history = History { before, start: if to > start { to } else { end }, end: beyond, stale }
   include_run(edit far, tree, beyond, tree.size, beyond_numbers, proof_only(history), scheme)
-  merged(near, far, tree, scheme)
+
+  // The labels before both the moved and the passed entries are as they were.
+  prove every position in 0..min(start, to) { not stale[position] } by {
+    label_ignores_later_entries(before, tree.entries(), position, scheme)
+  }
+
+  prove reports_part(near, tree.entries(), stale, 0, history.start, scheme)
+  merged(near, far, tree, proof_only(stale), proof_only(history.start), scheme)
 }
 
 // Puts two reports together. A counter keeps two stretches only if it has a label between them.
@@ -50,14 +58,57 @@ fn merged<T: Owned>(
   take near: List<Stretch>,
   far: [Stretch],
   tree: Tree<T>,
+  stale: ProofOnly<[Bool]>,
+  middle: ProofOnly<Int>,
   scheme: Scheme,
 ) -> List<Stretch> {
   proved require tree.is_sound(scheme)
+  proved require has_no_counter_twice(near), are_in_order(near)
+  proved require has_no_counter_twice(far), are_in_order(far)
+  proved require reports_part(near, tree.entries(), stale, 0, middle, scheme)
+  proved require reports_part(far, tree.entries(), stale, middle, tree.size, scheme)
+  claim are_in_order(result) and are_split_by_labels(result, tree.entries(), scheme)
+  claim reports_part(result, tree.entries(), stale, 0, tree.size, scheme)
 
+  spec first = near
   var stretches = near, apart = List<Stretch>()
-  for later in far {
+  for done, later in far {
+    invariant stretches.size == first.size and every index, stretch in stretches {
+      stretch.counter == first[index].counter
+        and stretch.start == first[index].start
+        and stretch.end >= first[index].end
+        and stretch.is_tight(tree.entries(), stale, scheme)
+        and (stretch.end == first[index].end
+          or any other in far[..done] { other.counter == stretch.counter })
+    }
+
+    invariant every stretch in far[..done] {
+      spans(stretches, stretch.counter, stretch.start, stretch.end) or apart.has(stretch)
+    }
+
+    invariant every stretch in apart { far[..done].has(stretch) }
+    invariant has_no_counter_twice(apart) and are_in_order(apart)
+    invariant done == 0 or every stretch in apart { stretch.start <= far[done - 1].start }
+    invariant every one in stretches {
+      every other in apart {
+        if one.counter == other.counter {
+          labels_any(tree.entries(), one.counter, one.end, other.start, scheme)
+        }
+      }
+    }
+
     if stretches.find_where(stretch => stretch.counter == later.counter) is some(index)
         and not has_label(tree, later.counter, stretches[index].end, later.start, scheme) {
+      proof gap_without_labels_is_tight(
+        first,
+        far,
+        index,
+        done,
+        tree.entries(),
+        stale,
+        middle,
+        scheme,
+      )
       stretches[index].end = later.end
     } else {
       apart.push(later)
@@ -76,8 +127,14 @@ fn has_label<T: Owned>(
   scheme: Scheme,
 ) -> Bool {
   proved require tree.is_sound(scheme)
+  claim result == labels_any(tree.entries(), counter, start, end, scheme)
 
   for index, slot in scheme.slots {
+    invariant every position in start..min(end, tree.size) {
+      entry = tree.entries()[position]
+      if entry.slot < index { not is_labeled_by(entry, counter, scheme) }
+    }
+
     if slot.counter == counter
         and tree.first(:item, index, start, scheme) is some(position)
         and position < end {
@@ -86,6 +143,51 @@ fn has_label<T: Owned>(
   }
 
   false
+}
+
+// Whether the stretches are in order, two at most for each counter, and cover every entry that a
+// move left stale and no other label.
+pub spec fn reports_move<T: Owned>(
+  stretches: [Stretch],
+  before: [Entry<T>],
+  after: [Entry<T>],
+  start: Int,
+  end: Int,
+  to: Int,
+  scheme: Scheme,
+) -> Bool {
+  stale = stale_flags_of_move(before, after, start, end, to, scheme)
+  are_in_order(stretches)
+    and are_split_by_labels(stretches, after, scheme)
+    and reports_part(stretches, after, stale, 0, after.size, scheme)
+}
+
+// Whether no counter has three stretches, and any that has two has one of its labels between them.
+spec fn are_split_by_labels<T: Owned>(
+  stretches: [Stretch],
+  entries: [Entry<T>],
+  scheme: Scheme,
+) -> Bool {
+  every later, second in stretches {
+    every earlier, first in stretches[..later] {
+      if first.counter == second.counter {
+        labels_any(entries, first.counter, first.end, second.start, scheme)
+          and every other in stretches[..earlier] { other.counter != first.counter }
+      }
+    }
+  }
+}
+
+spec fn labels_any<T: Owned>(
+  entries: [Entry<T>],
+  counter: Str,
+  start: Int,
+  end: Int,
+  scheme: Scheme,
+) -> Bool {
+  any position in max(start, 0)..min(end, entries.size) {
+    is_labeled_by(entries[position], counter, scheme)
+  }
 }
 
 // Says for each entry whether it was moved, or its label isn't what it was before the whole move.
@@ -110,4 +212,11 @@ pub spec fn origin(position: Int, start: Int, end: Int, to: Int) -> Int {
   if to <= position < to + count { return position - to + start }
   among_others = if position < to { position } else { position - count }
   if among_others < start { among_others } else { among_others + count }
+}
+
+pub spec fn moved_list<T: Exact>(rows: [T], start: Int, end: Int, to: Int) -> [T] {
+  require 0 <= start <= end <= rows.size, 0 <= to <= rows.size - (end - start)
+
+  others = rows[..start] + rows[end..]
+  others[..to] + rows[start..end] + others[to..]
 }
