@@ -8,18 +8,39 @@ part of sparse
 pub type Handles {
   row: Sparse = Sparse.gap(0),
   // A gone handle has no link.
-  links: Map<Handle, Link> = Map(),
+  links: Links = Map(),
   // How many have been given. No number is used twice, so a gone handle stays gone.
   given: Size = 0,
 }
+  claim are_distinct(@row.places())
+  claim every handle, _ in @links { @row.places().has(handle) }
+  claim every place in @row.places() {
+    if place is some(handle) { number_of(handle) < @given }
+  }
+  claim @row.is_true_to(@links) and @row.hangs_from(none, 0, @links)
+
+type Links = Map<Handle, Link>
 
 // A handle's position is its parent's plus the offset. The root's is just the offset.
 type Link { parent: Handle?, offset: Int }
 
-pub fn Handles.new() -> Handles { Handles {} }
+pub fn Handles.new() -> Handles {
+  claim result.places().is_empty()
+
+  Handles {}
+}
 
 // Returns the handle of the item at a position, and gives it one if it has none.
 pub fn Handles.give(edit self, position: Size) -> Handle {
+  require position < @row.size
+  spec before = (old self).places()
+  claim @places() == before.with_item_at(position, result) and @keeps_given(old self)
+  claim if before[position] is some(known) {
+    result == known
+  } else {
+    not (old self).has_given(result)
+  }
+
   if @row.get(position) is some(known) { return known }
 
   handle = numbered(@given)
@@ -31,8 +52,15 @@ pub fn Handles.give(edit self, position: Size) -> Handle {
 
 // Returns the position of a handle's item, or none if it's gone.
 pub fn Handles.position_of(self, handle: Handle) -> Size? {
+  claim if result is some(found) { found < @places().size }
+  claim every position, place in @places() { (result == position) == (place == handle) }
+
+  proof all_links_lead_up(@row, @links)
   var link = try @links.get(handle), position = 0
+  spec own = @places().find(handle) else 0
   while link.parent is some(parent) {
+    invariant link.leads_up(own - position, @places())
+
     position += link.offset
     link = @links[parent]
   }
@@ -41,29 +69,86 @@ pub fn Handles.position_of(self, handle: Handle) -> Size? {
 }
 
 // Returns the handles that have been given to the items in start..end.
-pub fn Handles.within(self, start: Size, end: Size) -> List<Handle> { @row.within(start, end) }
+pub fn Handles.within(self, start: Size, end: Size) -> List<Handle> {
+  claim every handle: Handle {
+    result.has(handle) == is_within(handle, @places(), start, end)
+  }
+
+  @row.within(start, end)
+}
 
 // Follows an edit that put `count` new items in place of start..end, and returns the handles that
 // are now gone.
 pub fn Handles.splice(edit self, start: Size, end: Size, count: Size) -> List<Handle> {
+  require start <= end <= @row.size
+  spec before = (old self).places()
+  claim @places() == before[..start] + empty_places(count) + before[end..]
+    and @keeps_given(old self)
+  claim every handle: Handle { result.has(handle) == is_within(handle, before, start, end) }
+
   gone = @row.splice(start, end, Sparse.gap(count)).within(0, end - start)
-  for handle in gone { @links.swap_remove(handle) }
+  for done, handle in gone {
+    invariant every other: Handle {
+      @links.get(other) == if gone[..done].has(other) { none } else { (old @links).get(other) }
+    }
+
+    @links.swap_remove(handle)
+  }
+
+  proof links_stay_true(@row, old @links, @links)
   @row.relink(none, 0, edit @links)
   gone
 }
 
 pub fn Handles.move(edit self, start: Size, end: Size, to: Size) {
+  require start <= end <= @row.size, to + end - start <= @row.size
+  claim @places() == moved_list((old self).places(), start, end, to) and @keeps_given(old self)
+
   @row.move(start, end, to)
   @row.relink(none, 0, edit @links)
 }
 
 // Brings a subtree's links up to date. Its first place is at `start`, counted from its parent.
-fn Sparse.relink(edit self, parent: Handle?, start: Int, edit links: Map<Handle, Link>) {
+fn Sparse.relink(edit self, parent: Handle?, start: Int, edit links: Links) {
+  proved require are_distinct(@places()), @is_true_to(links)
+  claim @places() == (old self).places() and @height == old @height
+  claim @is_true_to(links) and @hangs_from(parent, start, links)
+  claim every other: Handle {
+    @places().has(other) or links.get(other) == (old links).get(other)
+  }
+
   :node(left, handle, right) = edit @body else return
+  proof parts_are_distinct(left.places(), handle, right.places())
   links[handle] = Link { parent, offset: start + left.size }
+  proof links_stay_true(left, old links, links)
+  proof links_stay_true(right, old links, links)
   if @is_linked { return }
 
+  spec first = links
   left.relink(handle, -left.size, edit links)
+  proof links_stay_true(right, first, links)
+  spec second = links
   right.relink(handle, 1, edit links)
+  proof links_stay_true(left, second, links)
   @is_linked = true
+}
+
+// Each item's handle, if it has been given one.
+pub spec fn Handles.places(self) -> [Handle?] {
+  claim are_distinct(result)
+  claim every place in result {
+    if place is some(handle) { @has_given(handle) }
+  }
+
+  @row.places()
+}
+
+pub spec fn Handles.has_given(self, handle: Handle) -> Bool { number_of(handle) < @given }
+
+pub spec fn Handles.keeps_given(self, before: Handles) -> Bool { @given >= before.given }
+
+pub spec fn are_distinct(places: [Handle?]) -> Bool {
+  every later, place in places {
+    place is none or every earlier in 0..later { places[earlier] != place }
+  }
 }

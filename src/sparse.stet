@@ -3,9 +3,10 @@
 // It's an AVL tree with a node for each handle. A gap between handles is stored as just its size,
 // so time and memory go by the number of handles, and an edit doesn't visit those that it shifts.
 
-part handles
+part handles, proofs/handles
 
-import ./handle { Handle, numbered }
+import ./handle { Handle, number_of, numbered }
+import ./changes { moved_list }
 
 pub type Sparse {
   pub readonly size: Size,
@@ -18,7 +19,7 @@ pub type Sparse {
     :gap => @height == 0
     :node(left, _, right) => @size == left.size + 1 + right.size
       and @height == max(left.height, right.height) + 1
-      and are_within(left, right, 1)
+      and can_be_siblings(left, right, 1)
   }
 
 type Body = gap | node(Sparse, Handle, Sparse)
@@ -44,12 +45,20 @@ pub fn Sparse.get(self, position: Size) -> Handle? {
 
 // Returns the handles in start..end, in order.
 pub fn Sparse.within(self, start: Size, end: Size) -> List<Handle> {
+  claim every handle: Handle {
+    result.has(handle) == is_within(handle, @places(), start, end)
+  }
+
   var found = List<Handle>()
   @collect(start, end, edit found)
   found
 }
 
 fn Sparse.collect(self, start: Int, end: Int, edit found: List<Handle>) {
+  claim every wanted: Handle {
+    found.has(wanted) == ((old found).has(wanted) or is_within(wanted, @places(), start, end))
+  }
+
   :node(left, handle, right) = @body else return
   if start < left.size { left.collect(start, end, edit found) }
   if start <= left.size < end { found.push(handle) }
@@ -61,6 +70,9 @@ fn Sparse.collect(self, start: Int, end: Int, edit found: List<Handle>) {
 pub fn Sparse.set(edit self, position: Size, place: Handle?) {
   require position < @size
   claim @places() == (old self).places().with_item_at(position, place)
+  claim every links: Links {
+    if (old self).is_true_to(links) { @is_true_to(links) }
+  }
 
   empty = Sparse.gap(0)
   _ = @splice(
@@ -76,6 +88,11 @@ pub fn Sparse.splice(edit self, start: Size, end: Size, take added: Sparse) -> S
   spec before = (old self).places()
   claim @places() == before[..start] + (old added).places() + before[end..]
   claim result.places() == before[start..end]
+  claim every links: Links {
+    if (old self).is_true_to(links) and (old added).is_true_to(links) {
+      @is_true_to(links) and result.is_true_to(links)
+    }
+  }
 
   (first, tail) = replace(edit self, Sparse.gap(0)).split(end)
   (head, removed) = first.split(start)
@@ -86,6 +103,10 @@ pub fn Sparse.splice(edit self, start: Size, end: Size, take added: Sparse) -> S
 // Moves the places in start..end so that they begin at `to`.
 pub fn Sparse.move(edit self, start: Size, end: Size, to: Size) {
   require start <= end <= @size, to + end - start <= @size
+  claim @places() == moved_list((old self).places(), start, end, to)
+  claim every links: Links {
+    if (old self).is_true_to(links) { @is_true_to(links) }
+  }
 
   moved = @splice(start, end, Sparse.gap(0))
   _ = @splice(to, to, moved)
@@ -96,6 +117,9 @@ fn Sparse.split(take self, count: Size) -> (Sparse, Sparse) {
   require count <= @size
   spec before = (old self).places()
   claim result.0.places() == before[..count] and result.1.places() == before[count..]
+  claim every links: Links {
+    if (old self).is_true_to(links) { result.0.is_true_to(links) and result.1.is_true_to(links) }
+  }
 
   if count == 0 { return (Sparse.gap(0), self) }
   if count == @size { return (self, Sparse.gap(0)) }
@@ -114,6 +138,9 @@ fn Sparse.split(take self, count: Size) -> (Sparse, Sparse) {
 // Puts one list after another.
 fn concat(take left: Sparse, take right: Sparse) -> Sparse {
   claim result.places() == (old left).places() + (old right).places()
+  claim every links: Links {
+    if (old left).is_true_to(links) and (old right).is_true_to(links) { result.is_true_to(links) }
+  }
 
   if left.size == 0 { return right }
   if right.body is :gap { return left.padded(right.size) }
@@ -125,6 +152,9 @@ fn concat(take left: Sparse, take right: Sparse) -> Sparse {
 fn Sparse.padded(take self, count: Size) -> Sparse {
   claim result.places() == (old self).places() + empty_places(count)
   claim result.height == old @height
+  claim every links: Links {
+    if (old self).is_true_to(links) { result.is_true_to(links) }
+  }
 
   if count == 0 { return self }
   if @body is :gap { return Sparse.gap(@size + count) }
@@ -135,6 +165,9 @@ fn Sparse.padded(take self, count: Size) -> Sparse {
 // Returns the number of places before the first handle, that handle, and the places after it.
 fn Sparse.split_at_first_handle(take self) -> (Size, Handle, Sparse) {
   claim (old self).places() == empty_places(result.0) + [some(result.1)] + result.2.places()
+  claim every links: Links {
+    if (old self).is_true_to(links) { result.2.is_true_to(links) }
+  }
 
   (left, handle, right) = @into_parts()
   if left.body is :gap { return (left.size, handle, right) }
@@ -146,6 +179,9 @@ fn Sparse.split_at_first_handle(take self) -> (Size, Handle, Sparse) {
 fn join(take left: Sparse, handle: Handle, take right: Sparse) -> Sparse {
   claim result.places() == (old left).places() + [some(handle)] + (old right).places()
   claim 0 <= result.height - max(old left.height, old right.height) <= 1
+  claim every links: Links {
+    if (old left).is_true_to(links) and (old right).is_true_to(links) { result.is_true_to(links) }
+  }
 
   if left.height > right.height + 1 {
     (outer, top, inner) = left.into_parts()
@@ -160,11 +196,15 @@ fn join(take left: Sparse, handle: Handle, take right: Sparse) -> Sparse {
 
 // Joins two lists whose heights differ by at most two, with a rotation if they differ by two.
 fn rebalanced(take left: Sparse, handle: Handle, take right: Sparse) -> Sparse {
-  proved require are_within(left, right, 2)
+  proved require can_be_siblings(left, right, 2)
   claim result.places() == (old left).places() + [some(handle)] + (old right).places()
   claim 0 <= result.height - max(old left.height, old right.height) <= 1
-  claim if are_within(old left, old right, 1) {
+  claim if can_be_siblings(old left, old right, 1) {
     result.height > max(old left.height, old right.height)
+  }
+
+  claim every links: Links {
+    if (old left).is_true_to(links) and (old right).is_true_to(links) { result.is_true_to(links) }
   }
 
   if left.height > right.height + 1 {
@@ -183,7 +223,7 @@ fn rebalanced(take left: Sparse, handle: Handle, take right: Sparse) -> Sparse {
 }
 
 fn node(take left: Sparse, handle: Handle, take right: Sparse) -> Sparse {
-  proved require are_within(left, right, 1)
+  proved require can_be_siblings(left, right, 1)
 
   height = max(left.height, right.height) + 1
   Sparse { size: left.size + 1 + right.size, height, body: :node(left, handle, right) }
@@ -205,7 +245,12 @@ pub spec fn Sparse.places(self) -> [Handle?] {
 
 pub spec fn empty_places(count: Int) -> [Handle?] { range_list(0, count).map(_ => none) }
 
+// Whether a handle has one of the places in start..end.
+pub spec fn is_within(handle: Handle, places: [Handle?], start: Int, end: Int) -> Bool {
+  any position in max(start, 0)..min(end, places.size) { places[position] == handle }
+}
+
 // Whether the heights of two lists differ by at most `limit`.
-spec fn are_within(left: Sparse, right: Sparse, limit: Int) -> Bool {
+spec fn can_be_siblings(left: Sparse, right: Sparse, limit: Int) -> Bool {
   -limit <= left.height - right.height <= limit
 }
