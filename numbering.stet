@@ -209,11 +209,7 @@ pub fn Sequence.set(edit self, position: Int, take item: Item<T>) -> List<Stretc
   claim if fails { identical(self, old self) }
 
   @check_item(position)
-  added = to_entries([item], @scheme)
-  old_names = @citations.names(position, position + 1, @tree, @scheme)
-  stretches = changes.splice(edit @tree, position, position + 1, added, @scheme)
-  @citations.follow_set(old_names, stretches, @tree, @scheme)
-  stretches
+  @citations.set(edit @tree, position, to_entry(item, @scheme), @scheme)
 }
 
 pub fn Sequence.remove(edit self, position: Int) -> List<Stretch> fails NoItem {
@@ -251,15 +247,7 @@ pub fn Sequence.move(edit self, start: Int, end: Int, to: Int) -> List<Stretch>
   @check_range(start, end)
   count = end - start
   if not 0 <= to <= @size() - count { fail NoRoom { position: to, count, size: @size() } }
-  if count == 0 or to == start {
-    @citations.follow_nothing()
-    return []
-  }
-
-  old_names = @citations.names(start, end, @tree, @scheme)
-  stretches = changes.move(edit @tree, start, end, to, @scheme)
-  @citations.follow_move(start, end, to, old_names, stretches, @tree, @scheme)
-  stretches
+  @citations.move(edit @tree, start, end, to, @scheme)
 }
 
 fn Sequence.replace_entries(
@@ -268,10 +256,7 @@ fn Sequence.replace_entries(
   end: Size,
   take added: List<Entry<T>>,
 ) -> List<Stretch> {
-  count = added.size
-  stretches = changes.splice(edit @tree, start, end, added, @scheme)
-  @citations.follow_splice(start, end, count, stretches)
-  stretches
+  @citations.splice(edit @tree, start, end, added, @scheme)
 }
 
 fn Sequence.check_item(self, position: Int) fails NoItem {
@@ -290,12 +275,13 @@ fn to_entries<T: Owned>(take items: List<Item<T>>, declared: Scheme) -> List<Ent
   }
 
   var entries = List<Entry<T>>()
-  for item in take items {
-    slot = declared.slot_of(item.counter, item.level)
-    entries.push(Entry { slot, mark: item.mark, value: take item.value })
-  }
-
+  for item in take items { entries.push(to_entry(item, declared)) }
   entries
+}
+
+fn to_entry<T: Owned>(take item: Item<T>, declared: Scheme) -> Entry<T> {
+  slot = declared.slot_of(item.counter, item.level)
+  Entry { slot, mark: item.mark, value: take item.value }
 }
 
 // The claims above are written in terms of these definitions, which are never compiled.
