@@ -13,6 +13,7 @@ import ./src/entry { Entry, counted_label }
 import ./src/handle
 import ./src/label
 import ./src/scheme { Scheme }
+import ./src/sparse { empty_places }
 import ./src/tally
 import ./src/tree { Tree, is_rising_below }
 
@@ -68,6 +69,13 @@ pub type Sequence<T: Owned> {
   citations: Citations = Citations.new(),
 }
   claim @tree.is_sound(@scheme)
+  claim @citations.places().size == @tree.size and @citations.is_consistent()
+  // A handle that's gone stays gone.
+  claim every pub method {
+    every handle: Handle {
+      if (old self).has_lost(handle) { @has_lost(handle) }
+    }
+  }
 
 // Returns an empty sequence whose items may name these counters. They may have `max_levels` levels
 // in all (10,000 by default), since the memory that they need grows with the square of that number.
@@ -130,16 +138,32 @@ pub fn Sequence.find(self, counter: Str, wanted: Label) -> List<Size> fails Coun
 pub fn Sequence.handle(edit self, position: Int) -> Handle fails NoItem {
   claim succeeds == (0 <= position < (old self).size())
   claim if fails { identical(self, old self) }
+  claim if succeeds {
+    @handles() == (old self).handles().with_item_at(position, result)
+  }
+
+  claim if succeeds and (old self).handles()[position] is some(known) { result == known }
+  claim @has_same_items(old self) and identical(@citations.references, old @citations.references)
 
   @check_item(position)
   @citations.give_handle(position)
 }
 
 // Returns the position that a handle's item has now, or none if it's gone.
-pub fn Sequence.position(self, handle: Handle) -> Size? { @citations.handles.position_of(handle) }
+pub fn Sequence.position(self, handle: Handle) -> Size? {
+  claim if result is some(found) { found < @size() }
+  claim every position, place in @handles() { (result == position) == (place == handle) }
+
+  @citations.handles.position_of(handle)
+}
 
 // Makes one item cite another, or itself. Citing it again changes nothing.
 pub fn Sequence.cite(edit self, citer: Handle, target: Handle) fails Gone {
+  claim succeeds == ((old self).handles().has(citer) and (old self).handles().has(target))
+  claim if succeeds {
+    @cites(citer, target) and @differs_at(old self, citer, target)
+  }
+
   claim if fails { identical(self, old self) }
 
   if @position(citer) is none { fail Gone { handle: citer } }
@@ -149,21 +173,39 @@ pub fn Sequence.cite(edit self, citer: Handle, target: Handle) fails Gone {
 
 // Withdraws a reference, if there is one. It may be broken.
 pub fn Sequence.withdraw(edit self, citer: Handle, target: Handle) {
+  claim not @cites(citer, target) and @differs_at(old self, citer, target)
+
   @citations.withdraw(citer, target)
 }
 
 // Returns what an item cites, gone items included. Their order changes only when it cites or
 // withdraws.
 pub fn Sequence.targets(self, citer: Handle) -> List<Handle> {
+  claim every target: Handle { result.has(target) == @cites(citer, target) }
+
   @citations.references.targets(citer)
 }
 
 // Returns the positions of the items that cite one, in order. It may be gone.
-pub fn Sequence.citers(self, target: Handle) -> List<Size> { @citations.citers([target]) }
+pub fn Sequence.citers(self, target: Handle) -> List<Size> {
+  claim is_rising_below(result, @size())
+  claim every position, place in @handles() {
+    result.has(position) == (place is some(citer) and @cites(citer, target))
+  }
+
+  @citations.citers([target])
+}
 
 // Returns the positions of the items that have a broken reference, to an item that's gone, in
 // order.
 pub fn Sequence.broken_citers(self) -> List<Size> {
+  claim is_rising_below(result, @size())
+  claim every position, place in @handles() {
+    result.has(position)
+      == (place is some(citer)
+        and any target: Handle { @cites(citer, target) and not @handles().has(target) })
+  }
+
   @citations.citers(@citations.references.broken.keys())
 }
 
@@ -177,6 +219,7 @@ pub fn Sequence.push(edit self, take item: Item<T>) -> List<Stretch> fails Count
   claim succeeds == is_declared(old item, old @scheme)
   claim if succeeds {
     @follows_edit(old self, (old self).size(), (old self).size(), [old item], result)
+      and @replaces_handles(old self, (old self).size(), (old self).size(), 1)
   }
 
   claim if fails { identical(self, old self) }
@@ -190,6 +233,7 @@ pub fn Sequence.insert(edit self, position: Int, take item: Item<T>) -> List<Str
   claim succeeds == (0 <= position <= (old self).size() and is_declared(old item, old @scheme))
   claim if succeeds {
     @follows_edit(old self, position, position, [old item], result)
+      and @replaces_handles(old self, position, position, 1)
   }
 
   claim if fails { identical(self, old self) }
@@ -204,6 +248,7 @@ pub fn Sequence.set(edit self, position: Int, take item: Item<T>) -> List<Stretc
   claim succeeds == (0 <= position < (old self).size() and is_declared(old item, old @scheme))
   claim if succeeds {
     @follows_edit(old self, position, position + 1, [old item], result)
+      and @handles() == (old self).handles()
   }
 
   claim if fails { identical(self, old self) }
@@ -215,6 +260,7 @@ pub fn Sequence.set(edit self, position: Int, take item: Item<T>) -> List<Stretc
 pub fn Sequence.remove(edit self, position: Int) -> List<Stretch> fails NoItem {
   claim succeeds == (0 <= position < (old self).size())
   claim if succeeds { @follows_edit(old self, position, position + 1, [], result) }
+  claim if succeeds { @replaces_handles(old self, position, position + 1, 0) }
   claim if fails { identical(self, old self) }
 
   @check_item(position)
@@ -229,6 +275,7 @@ pub fn Sequence.splice(edit self, start: Int, end: Int, take items: List<Item<T>
     == (0 <= start <= end <= (old self).size()
       and (old items).all(item => is_declared(item, old @scheme)))
   claim if succeeds { @follows_edit(old self, start, end, old items, result) }
+  claim if succeeds { @replaces_handles(old self, start, end, old items.size) }
   claim if fails { identical(self, old self) }
 
   @check_range(start, end)
@@ -297,6 +344,45 @@ pub spec fn Sequence.is_in_counter(self, position: Int, counter: Str) -> Bool {
     and slot.counter == counter
 }
 
+// Each item's handle, if it has been given one.
+pub spec fn Sequence.handles(self) -> [Handle?] { @citations.places() }
+
+// Whether this sequence gave the handle, to an item that has since been removed.
+pub spec fn Sequence.has_lost(self, handle: Handle) -> Bool {
+  @citations.handles.has_given(handle) and not @handles().has(handle)
+}
+
+pub spec fn Sequence.cites(self, citer: Handle, target: Handle) -> Bool {
+  @citations.references.cites(citer, target)
+}
+
+// Whether there has been no edit since `before`.
+pub spec fn Sequence.has_same_items(self, before: Sequence<T>) -> Bool {
+  identical(@scheme, before.scheme)
+    and identical(@tree, before.tree)
+    and @citations.to_redraw == before.citations.to_redraw
+}
+
+// Whether this is `before`, apart from one reference that may have come or gone.
+pub spec fn Sequence.differs_at(self, before: Sequence<T>, citer: Handle, target: Handle) -> Bool {
+  @has_same_items(before)
+    and @handles() == before.handles()
+    and @citations.references.differs_at(before.citations.references, citer, target)
+}
+
+// Whether the handles of start..end have made way for `count` items that have none, and the others
+// are as they were.
+pub spec fn Sequence.replaces_handles(
+  self,
+  before: Sequence<T>,
+  start: Int,
+  end: Int,
+  count: Int,
+) -> Bool {
+  0 <= start <= end <= before.size()
+    and @handles() == before.handles()[..start] + empty_places(count) + before.handles()[end..]
+}
+
 // Whether this is `before` with `items` in place of start..end, and no other change, and whether
 // the report covers those items and every label that changed, and no other label.
 pub spec fn Sequence.follows_edit(
@@ -315,6 +401,7 @@ pub spec fn Sequence.follows_edit(
     and identical(entries[..start], before.tree.entries()[..start])
     and identical(entries[rest..], before.tree.entries()[end..])
     and changes.reports_changes(report, before.tree.entries(), entries, start, rest, @scheme)
+    and @citations.keeps_references(before.citations)
     and every index, item in items { stores(entries[start + index], item, @scheme) }
 }
 
@@ -333,6 +420,8 @@ pub spec fn Sequence.follows_move(
     and 0 <= to <= before.size() - (end - start)
     and identical(@scheme, before.scheme)
     and identical(entries, changes.moved_list(before.tree.entries(), start, end, to))
+    and @handles() == changes.moved_list(before.handles(), start, end, to)
+    and @citations.keeps_references(before.citations)
     and if start == end or to == start {
       report.is_empty()
     } else {

@@ -68,6 +68,30 @@ pub fn Handles.position_of(self, handle: Handle) -> Size? {
   position + link.offset
 }
 
+// Returns the positions of some items, in order. None of them may be gone.
+pub fn Handles.positions_of(self, handles: Set<Handle>) -> List<Size> {
+  claim is_rising_below(result, @places().size)
+  claim every position, place in @places() {
+    result.has(position) == (place is some(handle) and handles.has(handle))
+  }
+
+  keys = handles.keys()
+  var positions = List<Size>()
+  for done, handle in keys {
+    invariant positions.size == done and every index, position in positions {
+      position < @places().size and @places()[position] == keys[index]
+    }
+
+    positions.push(@position_of(handle) else panic("the item isn't gone"))
+  }
+
+  spec unsorted = positions
+  prove unsorted.all_distinct(position => position)
+  positions.sort()
+  proof permutation_distinct(positions, unsorted, position => position)
+  positions
+}
+
 // Returns the handles that have been given to the items in start..end.
 pub fn Handles.within(self, start: Size, end: Size) -> List<Handle> {
   claim every handle: Handle {
@@ -103,6 +127,7 @@ pub fn Handles.splice(edit self, start: Size, end: Size, count: Size) -> List<Ha
 pub fn Handles.move(edit self, start: Size, end: Size, to: Size) {
   require start <= end <= @row.size, to + end - start <= @row.size
   claim @places() == moved_list((old self).places(), start, end, to) and @keeps_given(old self)
+  claim every handle: Handle { @places().has(handle) == (old self).places().has(handle) }
 
   @row.move(start, end, to)
   @row.relink(none, 0, edit @links)
