@@ -69,7 +69,7 @@ pub type Sequence<T: Owned> {
   citations: Citations = Citations.new(),
 }
   claim @tree.is_sound(@scheme)
-  claim @citations.places().size == @tree.size and @citations.is_consistent()
+  claim @citations.is_consistent() and @citations.watches(@tree.entries(), @scheme)
   // A handle that's gone stays gone.
   claim every pub method {
     every handle: Handle {
@@ -212,7 +212,11 @@ pub fn Sequence.broken_citers(self) -> List<Size> {
 // Returns the positions of the items that cite something that the latest edit changed, in order.
 // The edit removed it, or gave it another label or counter. Ask after each edit, since the next one
 // replaces the answer.
-pub fn Sequence.citers_to_redraw(self) -> List<Size> { copy @citations.to_redraw }
+pub fn Sequence.citers_to_redraw(self) -> List<Size> {
+  claim result == @citations.to_redraw
+
+  copy @citations.to_redraw
+}
 
 // Adds an item at the end.
 pub fn Sequence.push(edit self, take item: Item<T>) -> List<Stretch> fails CounterError {
@@ -383,6 +387,18 @@ pub spec fn Sequence.replaces_handles(
     and @handles() == before.handles()[..start] + empty_places(count) + before.handles()[end..]
 }
 
+// Whether an edit dropped just the references that its removed items made, and listed just the
+// items that cite something that it changed.
+pub spec fn Sequence.updates_references(self, before: Sequence<T>) -> Bool {
+  @citations.keeps_references(before.citations)
+    and @citations.lists_stale_citers(
+      before.citations,
+      before.tree.entries(),
+      @tree.entries(),
+      @scheme,
+    )
+}
+
 // Whether this is `before` with `items` in place of start..end, and no other change, and whether
 // the report covers those items and every label that changed, and no other label.
 pub spec fn Sequence.follows_edit(
@@ -401,7 +417,7 @@ pub spec fn Sequence.follows_edit(
     and identical(entries[..start], before.tree.entries()[..start])
     and identical(entries[rest..], before.tree.entries()[end..])
     and changes.reports_changes(report, before.tree.entries(), entries, start, rest, @scheme)
-    and @citations.keeps_references(before.citations)
+    and @updates_references(before)
     and every index, item in items { stores(entries[start + index], item, @scheme) }
 }
 
@@ -421,7 +437,7 @@ pub spec fn Sequence.follows_move(
     and identical(@scheme, before.scheme)
     and identical(entries, changes.moved_list(before.tree.entries(), start, end, to))
     and @handles() == changes.moved_list(before.handles(), start, end, to)
-    and @citations.keeps_references(before.citations)
+    and @updates_references(before)
     and if start == end or to == start {
       report.is_empty()
     } else {

@@ -221,7 +221,7 @@ pub spec fn reports_changes<T: Owned>(
 
 // Whether the stretches lie within start..end, and cover every stale entry there and no other
 // label.
-spec fn reports_part<T: Owned>(
+pub spec fn reports_part<T: Owned>(
   stretches: [Stretch],
   entries: [Entry<T>],
   stale: [Bool],
@@ -240,7 +240,7 @@ spec fn reports_part<T: Owned>(
 }
 
 // Says for each entry whether it's new, or its label isn't what it was.
-spec fn stale_flags<T: Owned>(
+pub spec fn stale_flags<T: Owned>(
   before: [Entry<T>],
   after: [Entry<T>],
   start: Int,
@@ -288,7 +288,7 @@ spec fn is_in_counter<T: Owned>(entry: Entry<T>, counter: Str, scheme: Scheme) -
   scheme.slots.get(entry.slot) is some(slot) and slot.counter == counter
 }
 
-spec fn is_labeled_by<T: Owned>(entry: Entry<T>, counter: Str, scheme: Scheme) -> Bool {
+pub spec fn is_labeled_by<T: Owned>(entry: Entry<T>, counter: Str, scheme: Scheme) -> Bool {
   is_in_counter(entry, counter, scheme) and entry.mark is not :unnumbered
 }
 

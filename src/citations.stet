@@ -6,8 +6,8 @@
 
 part proofs/citations
 
-import ./changes { Stretch, moved_list }
-import ./entry { Entry }
+import ./changes { Stretch, is_labeled_by, moved_list }
+import ./entry { Entry, counted_label }
 import ./handle { Handle }
 import ./references { References }
 import ./scheme { Scheme }
@@ -46,6 +46,8 @@ pub fn Citations.cite<T: Owned>(
   proved require @is_consistent(), @places().has(citer), @places().has(target)
   claim @is_consistent() and identical(@handles, old @handles) and @to_redraw == old @to_redraw
   claim @references.differs_at(old @references, citer, target) and @references.cites(citer, target)
+  proved require @watches(tree.entries(), scheme)
+  claim @watches(tree.entries(), scheme)
 
   if not @references.is_cited(target) { @watch(target, tree, scheme) }
   @references.add(citer, target)
@@ -60,6 +62,8 @@ pub fn Citations.withdraw(edit self, citer: Handle, target: Handle) {
       == ((old @references.broken).has(other)
         and (other != target or @references.has_citer(target)))
   }
+
+  claim if (old self).watches_only_cited() { @unwatches(old self) }
 
   @references.remove(citer, target)
   if not @references.is_cited(target) and @handles.position_of(target) is some(position) {
@@ -88,7 +92,7 @@ pub fn Citations.splice<T: Owned>(
   scheme: Scheme,
 ) -> List<Stretch> {
   proved require tree.is_sound(scheme)
-  proved require @is_consistent(), @places().size == tree.size
+  proved require @is_consistent(), @watches(tree.entries(), scheme)
   require start <= end <= tree.size
   spec before = (old tree).entries()
   claim tree.is_sound(scheme)
@@ -104,18 +108,46 @@ pub fn Citations.splice<T: Owned>(
   claim @places()
     == (old self).places()[..start] + empty_places(old added.size) + (old self).places()[end..]
   claim @is_consistent() and @keeps_references(old self)
+  claim @watches(tree.entries(), scheme)
+  claim @lists_stale_citers(old self, before, tree.entries(), scheme)
 
-  @watched.splice(start, end, added.size)
-  removed = @handles.splice(start, end, added.size)
+  count = added.size
+  stretches = changes.splice(edit tree, start, end, added, scheme)
+  @watched.splice(start, end, count)
+  removed = @handles.splice(start, end, count)
+  proof splice_keeps_watching(old self, self, before, tree.entries(), start, end, count, scheme)
   spec spliced = @handles
   for done, gone in removed {
     invariant identical(@handles, spliced) and @has_dropped(old @references, removed[..done])
+    invariant @watches(tree.entries(), scheme)
 
+    spec previous = self
     @drop(gone)
+    proof unwatching_keeps_watching(previous, self, tree.entries(), scheme)
   }
 
-  stretches = changes.splice(edit tree, start, end, added, scheme)
-  @to_redraw = @citers(removed + @watched.within(stretches))
+  renumbered = @watched.within(stretches)
+  prove every target: Handle {
+    if @references.has_citer(target) {
+      (removed + renumbered).has(target)
+        == is_changed(target, (old self).places(), @places(), before, tree.entries(), scheme)
+    }
+  } by {
+    splice_changes(
+      target,
+      old self,
+      self,
+      before,
+      tree.entries(),
+      start,
+      end,
+      count,
+      stretches,
+      scheme,
+    )
+  }
+
+  @to_redraw = @citers(removed + renumbered)
   stretches
 }
 
@@ -128,7 +160,7 @@ pub fn Citations.set<T: Owned>(
   scheme: Scheme,
 ) -> List<Stretch> {
   proved require tree.is_sound(scheme)
-  proved require @is_consistent(), @places().size == tree.size
+  proved require @is_consistent(), @watches(tree.entries(), scheme)
   require position < tree.size
   spec before = (old tree).entries()
   claim tree.is_sound(scheme)
@@ -136,17 +168,41 @@ pub fn Citations.set<T: Owned>(
   claim changes.reports_changes(result, before, tree.entries(), position, position + 1, scheme)
   claim @places() == (old self).places()
   claim @is_consistent() and @keeps_references(old self)
+  claim @watches(tree.entries(), scheme)
+  claim @lists_stale_citers(old self, before, tree.entries(), scheme)
 
   old_names = @names(position, position + 1, tree, scheme)
   stretches = changes.splice(edit tree, position, position + 1, [entry], scheme)
 
   // If it's cited, it may have to be watched under another counter, or under none.
-  for target, _ in old_names {
+  if old_names.keys().first() is some(target) {
     @watched.remove(position)
     @watch(target, tree, scheme)
   }
 
-  @to_redraw = @citers(@renamed(old_names, stretches, tree, scheme))
+  prove @watches(tree.entries(), scheme)
+  renamed = @renamed(old_names, stretches, tree, scheme)
+  prove every target: Handle {
+    if @references.has_citer(target) {
+      renamed.has(target)
+        == is_changed(target, @places(), @places(), before, tree.entries(), scheme)
+    }
+  } by {
+    splice_changes(
+      target,
+      self,
+      self,
+      before,
+      tree.entries(),
+      position,
+      position + 1,
+      1,
+      stretches,
+      scheme,
+    )
+  }
+
+  @to_redraw = @citers(renamed)
   stretches
 }
 
@@ -160,7 +216,7 @@ pub fn Citations.move<T: Owned>(
   scheme: Scheme,
 ) -> List<Stretch> {
   proved require tree.is_sound(scheme)
-  proved require @is_consistent(), @places().size == tree.size
+  proved require @is_consistent(), @watches(tree.entries(), scheme)
   require start <= end <= tree.size, to + end - start <= tree.size
   spec before = (old tree).entries()
   claim tree.is_sound(scheme) and identical(tree.entries(), moved_list(before, start, end, to))
@@ -172,6 +228,8 @@ pub fn Citations.move<T: Owned>(
 
   claim @places() == moved_list((old self).places(), start, end, to)
   claim @is_consistent() and @keeps_references(old self)
+  claim @watches(tree.entries(), scheme)
+  claim @lists_stale_citers(old self, before, tree.entries(), scheme)
 
   if start == end or to == start {
     @to_redraw = []
@@ -182,7 +240,18 @@ pub fn Citations.move<T: Owned>(
   stretches = changes.move(edit tree, start, end, to, scheme)
   @watched.move(start, end, to)
   @handles.move(start, end, to)
-  @to_redraw = @citers(@renamed(old_names, stretches, tree, scheme))
+  proof move_keeps_watching(old self, self, before, tree.entries(), start, end, to, scheme)
+  renamed = @renamed(old_names, stretches, tree, scheme)
+  prove every target: Handle {
+    if @references.has_citer(target) {
+      renamed.has(target)
+        == is_changed(target, (old self).places(), @places(), before, tree.entries(), scheme)
+    }
+  } by {
+    move_changes(target, old self, self, before, tree.entries(), start, end, to, stretches, scheme)
+  }
+
+  @to_redraw = @citers(renamed)
   stretches
 }
 
@@ -190,10 +259,12 @@ pub fn Citations.move<T: Owned>(
 fn Citations.drop(edit self, gone: Handle) {
   proved require every target in @references.broken { @references.has_citer(target) }
   claim identical(@handles, old @handles) and @has_dropped(old @references, [gone])
+  claim if (old self).watches_only_cited() { @unwatches(old self) }
 
   targets = @references.targets(gone)
   for done, target in targets {
     invariant identical(@handles, old @handles)
+    invariant if (old self).watches_only_cited() { @unwatches(old self) }
     invariant every from: Handle {
       every to: Handle {
         @references.cites(from, to)
@@ -221,9 +292,20 @@ fn Citations.names<T: Owned>(
   scheme: Scheme,
 ) -> Map<Handle, Name> {
   proved require tree.is_sound(scheme)
+  claim every target: Handle {
+    result.has(target)
+      == (@references.has_citer(target) and is_within(target, @places(), start, end))
+  }
+
+  claim every target, name in result { @is_named(target, name, tree.entries(), scheme) }
 
   var names = Map<Handle, Name>()
-  for handle in @handles.within(start, end) {
+  handles = @handles.within(start, end)
+  for done, handle in handles {
+    invariant every target: Handle {
+      names.has(target) == (@references.has_citer(target) and handles[..done].has(target))
+    }
+
     if @references.is_cited(handle) { names[handle] = name_at(@position_of(handle), tree, scheme) }
   }
 
@@ -240,9 +322,26 @@ fn Citations.renamed<T: Owned>(
   scheme: Scheme,
 ) -> List<Handle> {
   proved require tree.is_sound(scheme)
+  claim every target: Handle {
+    result.has(target)
+      == if old_names.get(target) is some(name) {
+        not @is_named(target, name, tree.entries(), scheme)
+      } else {
+        @watched.covers(target, stretches)
+      }
+  }
 
   var targets = @watched.within(stretches).filter(target => not old_names.has(target))
   for target, old_name in old_names {
+    invariant every other: Handle {
+      targets.has(other)
+        == if old_names.get(other) is some(name) {
+          not _rest.has(other) and not @is_named(other, name, tree.entries(), scheme)
+        } else {
+          @watched.covers(other, stretches)
+        }
+    }
+
     if name_at(@position_of(target), tree, scheme) != old_name { targets.push(target) }
   }
 
@@ -250,6 +349,16 @@ fn Citations.renamed<T: Owned>(
 }
 
 fn Citations.watch<T: Owned>(edit self, target: Handle, tree: Tree<T>, scheme: Scheme) {
+  proved require @watched.size == tree.size, @places().size == tree.size
+  claim identical(self, Citations { ..old self, watched: @watched }) and @watched.size == tree.size
+  claim every counter: Text {
+    every position, place in @watched.row(counter) {
+      is_added =
+        @places()[position] == target and is_labeled_by(tree.entries()[position], counter, scheme)
+      place == if is_added { some(target) } else { (old @watched).row(counter)[position] }
+    }
+  }
+
   position = @position_of(target)
   entry = tree.get(position)
   if entry.mark is not :unnumbered {
@@ -258,11 +367,14 @@ fn Citations.watch<T: Owned>(edit self, target: Handle, tree: Tree<T>, scheme: S
 }
 
 fn Citations.position_of(self, handle: Handle) -> Size {
+  claim @places().find(handle) == result
+
   @handles.position_of(handle) else panic("the item isn't gone")
 }
 
 fn name_at<T: Owned>(position: Size, tree: Tree<T>, scheme: Scheme) -> Name {
   proved require tree.is_sound(scheme)
+  claim result.is_of(tree.entries(), position, scheme)
 
   counter = scheme.slots[tree.get(position).slot].counter
   Name { counter, numbers: tree.label(position, scheme) }
@@ -291,4 +403,54 @@ pub spec fn Citations.keeps_references(self, before: Citations) -> Bool {
         == (before.references.cites(citer, target) and @places().has(citer))
     }
   }
+}
+
+// Whether the watched items are just those that are cited and numbered, each under its own counter.
+pub spec fn Citations.watches<T: Owned>(self, entries: [Entry<T>], scheme: Scheme) -> Bool {
+  @watched.size == entries.size and @places().size == entries.size and every counter: Text {
+    every position, place in @places() {
+      is_wanted = @is_cited_at(position) and is_labeled_by(entries[position], counter, scheme)
+      @watched.row(counter)[position] == if is_wanted { place } else { none }
+    }
+  }
+}
+
+spec fn Citations.is_cited_at(self, position: Int) -> Bool {
+  @places().get(position) is some(some(handle)) and @references.has_citer(handle)
+}
+
+// Whether the items to redraw are just those that cite something that an edit changed, in order.
+pub spec fn Citations.lists_stale_citers<T: Owned>(
+  self,
+  earlier: Citations,
+  before: [Entry<T>],
+  after: [Entry<T>],
+  scheme: Scheme,
+) -> Bool {
+  is_rising_below(@to_redraw, @places().size) and every position, place in @places() {
+    @to_redraw.has(position)
+      == (place is some(citer) and any target: Handle {
+        @references.cites(citer, target)
+          and is_changed(target, earlier.places(), @places(), before, after, scheme)
+      })
+  }
+}
+
+// Whether an edit removed an item, or gave it another counter or label.
+spec fn is_changed<T: Owned>(
+  target: Handle,
+  old_places: [Handle?],
+  places: [Handle?],
+  before: [Entry<T>],
+  after: [Entry<T>],
+  scheme: Scheme,
+) -> Bool {
+  was = old_places.find(target) else return false
+  now = places.find(target) else return true
+  counter_at(after, now, scheme) != counter_at(before, was, scheme)
+    or counted_label(after, now, scheme) != counted_label(before, was, scheme)
+}
+
+spec fn counter_at<T: Owned>(entries: [Entry<T>], position: Int, scheme: Scheme) -> Text? {
+  scheme.slots.get((try entries.get(position)).slot)?.counter
 }

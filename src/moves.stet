@@ -191,7 +191,7 @@ spec fn labels_any<T: Owned>(
 }
 
 // Says for each entry whether it was moved, or its label isn't what it was before the whole move.
-spec fn stale_flags_of_move<T: Owned>(
+pub spec fn stale_flags_of_move<T: Owned>(
   before: [Entry<T>],
   after: [Entry<T>],
   start: Int,
