@@ -54,8 +54,6 @@ fn cover<T: Owned>(added: [Entry<T>], start: Size, scheme: Scheme) -> List<Stret
 
   var stretches = List<Stretch>()
   for offset, entry in added {
-    invariant cover_just(stretches, added[..offset], start, scheme)
-
     include(edit stretches, scheme.slots[entry.slot].counter, start + offset, start + offset + 1)
   }
 

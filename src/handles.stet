@@ -143,7 +143,6 @@ fn Sparse.relink(edit self, parent: Handle?, start: Int, edit links: Links) {
   }
 
   :node(left, handle, right) = edit @body else return
-  proof parts_are_distinct(left.places(), handle, right.places())
   links[handle] = Link { parent, offset: start + left.size }
   proof links_stay_true(left, old links, links)
   proof links_stay_true(right, old links, links)

@@ -49,7 +49,6 @@ pub fn move<T: Owned>(
     label_ignores_later_entries(before, tree.entries(), position, scheme)
   }
 
-  prove reports_part(near, tree.entries(), stale, 0, history.start, scheme)
   merged(near, far, tree, proof_only(stale), proof_only(history.start), scheme)
 }
 
@@ -99,16 +98,6 @@ fn merged<T: Owned>(
 
     if stretches.find_where(stretch => stretch.counter == later.counter) is some(index)
         and not has_label(tree, later.counter, stretches[index].end, later.start, scheme) {
-      proof gap_without_labels_is_tight(
-        first,
-        far,
-        index,
-        done,
-        tree.entries(),
-        stale,
-        middle,
-        scheme,
-      )
       stretches[index].end = later.end
     } else {
       apart.push(later)
@@ -130,11 +119,6 @@ fn has_label<T: Owned>(
   claim result == labels_any(tree.entries(), counter, start, end, scheme)
 
   for index, slot in scheme.slots {
-    invariant every position in start..min(end, tree.size) {
-      entry = tree.entries()[position]
-      if entry.slot < index { not is_labeled_by(entry, counter, scheme) }
-    }
-
     if slot.counter == counter
         and tree.first(:item, index, start, scheme) is some(position)
         and position < end {

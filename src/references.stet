@@ -39,7 +39,6 @@ pub fn References.citers(self, targets: [Handle]) -> Set<Handle> {
 pub fn References.is_cited(self, target: Handle) -> Bool {
   claim result == @has_citer(target)
 
-  prove if @citers_by_target.sets.get(target) is some(citers) { @cites(citers.key_at(0), target) }
   @citers_by_target.sets.has(target)
 }
 

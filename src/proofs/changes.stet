@@ -156,11 +156,8 @@ proof fn number_differs_until_settled<T: Owned>(
     == (position < settled[slot])
 
   common = new_effects[rest..position + 1]
-  prove old_effects[..old_position + 1] == old_effects[..history.end] + common
   counts_in_two_parts(old_effects[..history.end], common, 0)
-  counts_in_two_parts(new_effects[..rest], common, 0)
   offset_lasts_until_pinned(common, counted(new_effects[..rest], 0))
-  offset_lasts_until_pinned(common, counted(old_effects[..history.end], 0))
 }
 
 proof fn uncovered_label_stays<T: Owned>(
@@ -183,7 +180,6 @@ proof fn uncovered_label_stays<T: Owned>(
   claim covers(stretches, entry.slot, position, scheme) or not history.stale[position]
 
   old_position = position - rest + history.end
-  prove identical(history.before[old_position], entry)
   if entry.mark is not :unnumbered
       and entry.slot < scheme.slots.size
       and not covers(stretches, entry.slot, position, scheme) {
@@ -208,8 +204,6 @@ proof fn unsettled_label_differs<T: Owned>(
   require history.led_to(tree.entries(), rest, limit, scheme), rest <= position < limit
   require history.settles_at(settled, tree, rest, scheme)
   claim if is_unsettled(position, tree, settled, scheme) { history.stale[position] }
-
-  prove identical(history.before[position - rest + history.end], tree.entries()[position])
 
   shown = scheme.shown_by(tree.entries()[position].slot)
   if shown.find_where(slot => slot < settled.size and position < settled[slot]) is some(index) {

@@ -155,9 +155,6 @@ proof fn splice_changes<T: Owned>(
       == is_changed(target, earlier.places(), later.places(), before, after, scheme)
 
   if later.places().find(target) is some(now) and not start <= now < start + count {
-    was = if now < start { now } else { now - count + end - start }
-    prove earlier.places()[was] == target and identical(before[was], after[now])
-    prove earlier.places().find(target) == was
     stale = changes.stale_flags(before, after, start, start + count, scheme)
     covered_if_stale(later, target, now, after, stale, stretches, scheme)
   }
@@ -190,7 +187,6 @@ proof fn move_changes<T: Owned>(
   if later.places().find(target) is some(now) {
     was = changes.origin(now, start, end, to)
     prove earlier.places()[was] == target and identical(before[was], after[now])
-    prove earlier.places().find(target) == was
     stale = changes.stale_flags_of_move(before, after, start, end, to, scheme)
     covered_if_stale(later, target, now, after, stale, stretches, scheme)
   }

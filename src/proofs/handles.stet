@@ -28,15 +28,6 @@ spec fn Link.leads_up(self, position: Int, places: [Handle?]) -> Bool {
   }
 }
 
-proof fn parts_are_distinct(left: [Handle?], handle: Handle, right: [Handle?]) {
-  require are_distinct(left + [some(handle)] + right)
-  claim are_distinct(left)
-    and are_distinct(right)
-    and not left.has(handle)
-    and not right.has(handle)
-  claim every place in left { place is none or not right.has(place) }
-}
-
 proof fn links_stay_true(row: Sparse, before: Links, after: Links) {
   require row.is_true_to(before)
   require every place in row.places() {
@@ -47,7 +38,6 @@ proof fn links_stay_true(row: Sparse, before: Links, after: Links) {
   claim if row.body is :node(_, handle, _) { after.get(handle) == before.get(handle) }
 
   if row.body is :node(left, _, right) {
-    prove row.places()[left.size] is not none
     links_stay_true(left, before, after)
     links_stay_true(right, before, after)
   }
