@@ -182,6 +182,7 @@ pub fn Sequence.withdraw(edit self, citer: Handle, target: Handle) {
 // withdraws.
 pub fn Sequence.targets(self, citer: Handle) -> List<Handle> {
   claim every target: Handle { result.has(target) == @cites(citer, target) }
+  claim result.all_distinct(target => target)
 
   @citations.references.targets(citer)
 }

@@ -44,9 +44,9 @@ pub fn Citations.cite<T: Owned>(
   scheme: Scheme,
 ) {
   proved require @is_consistent(), @places().has(citer), @places().has(target)
+  proved require @watches(tree.entries(), scheme)
   claim @is_consistent() and identical(@handles, old @handles) and @to_redraw == old @to_redraw
   claim @references.differs_at(old @references, citer, target) and @references.cites(citer, target)
-  proved require @watches(tree.entries(), scheme)
   claim @watches(tree.entries(), scheme)
 
   if not @references.is_cited(target) { @watch(target, tree, scheme) }

@@ -128,3 +128,13 @@ test "the items to redraw are those of the latest edit that wasn't refused" {
   _ = if each(true, false) { sequence.move(1, 2, 1) } else { sequence.splice(1, 1, []) }
   expect sequence.citers_to_redraw() == []
 }
+
+test "no edit reorders what an item cites, since that wouldn't be redrawn" {
+  var sequence = contract()
+  notice = sequence.handle(6)
+  targets = sequence.targets(notice)
+  _ = sequence.move(3, 4, 0)
+  _ = sequence.set(1, clause(2, "Scope"))
+  _ = sequence.remove(0)
+  expect sequence.targets(notice) == targets and targets.size == 2
+}
