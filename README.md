@@ -1,5 +1,5 @@
 # numbering
-An editable sequence of leveled items, such as clauses, figures and steps, that derives labels such as 3.2.1 on demand. It honors restarts, unnumbered items and independent counters, and each edit says which rows a display has to refresh.
+An editable sequence of leveled items, such as clauses, figures and steps, that derives labels such as 3.2.1 on demand. It honors restarts, unnumbered items and independent counters, keeps cross-references right, and says after each edit which rows a display has to refresh.
 
 Add it to a Stet project with `stet add PATH_TO_THIS_FOLDER docs/numbering`, and then:
 
@@ -26,7 +26,7 @@ fn main() {
 }
 ```
 
-demo/main.stet is a longer example, with a display that redraws only what changed.
+demo/main.stet is a longer example, with a live cross-reference and a display that redraws only what changed.
 
 ## Counters and items
 A `Counter` has a `name` and some `levels` (1 by default). It's independent unless it names a level of an earlier counter, by an `Anchor { counter, level }`:
@@ -47,15 +47,51 @@ Items are named by their positions, from 0.
 | `find(counter, label)` | Returns the positions of all the items that bear a label, in order. `Label.parse("3.2.1")` reads one from text. |
 | `push(item)`, `insert(position, item)`, `set(position, item)`, `remove(position)` | Edit one item. |
 | `splice(start, end, items)` | Replaces a range with any number of items. Use it to load, cut or paste. |
+| `move(start, end, to)` | Moves a range, so that its first item then has the position `to`. The items keep their handles, references, levels and marks. |
 
-Each edit returns a list of `Stretch { counter, start, end }`, in order of their starts, with at most one for each counter. A stretch says to redraw that counter's items in `start..end`, by their positions after the edit. Every numbered one of them is new or has a new label. Other counters' items may lie between them, and needn't be redrawn.
+Each edit returns a list of `Stretch { counter, start, end }`, in order of their starts, with at most one for each counter. A move may return two, if an unchanged label lies between them. A stretch says to redraw that counter's items in `start..end`, by their positions after the edit. Every numbered one of them is new, was moved or has a new label. Other counters' items may lie between them, and needn't be redrawn.
 
-A bad position fails with `NoItem` or `OutOfRange`, and a bad counter or level with `CounterError`.
+A bad position fails with `NoItem` or `OutOfRange`, a move's bad destination with `NoRoom`, and a bad counter or level with `CounterError`.
+
+## Handles and cross-references
+A `Handle` stands for one item, wherever edits take it. To go on with the book above:
+
+```stet
+legs = book.handle(3)
+book.cite(book.handle(0), legs)  // Safety says "see figure 2.1".
+
+_ = book.move(1, 4, 0)  // Assembly now comes first.
+Console.print("{book.citers_to_redraw()}")  // [3], where Safety is now
+if book.position(legs) is some(position) and book.label(position) is some(label) {
+  Console.print("see figure {label}")  // see figure 1.1
+}
+```
+
+| Call | What it does |
+|-|-|
+| `handle(position)` | Returns an item's handle, the same one each time. An item has none until you ask, so this call needs a sequence that you can edit. |
+| `position(handle)` | Returns the item's position now, or none if it's gone. |
+| `cite(citer, target)` | Makes one item cite any other, or itself. Twice is the same as once. It fails with `Gone` if either is gone. |
+| `withdraw(citer, target)` | Withdraws a reference, if there is one. |
+| `targets(citer)` | Returns the handles of what an item cites. Their order changes only when it cites or withdraws. |
+| `citers(target)` | Returns the positions of the items that cite one. |
+| `broken_citers()` | Returns the positions of the items that cite one that's gone. |
+| `citers_to_redraw()` | Returns the positions of the items that cite something that the latest edit removed, or gave another label or counter. |
+
+After each edit, redraw its stretches and `citers_to_redraw()`. The next edit replaces that list. Positions are always listed in order, without repeats.
+
+`set` and `move` keep an item's handle. `remove`, or a `splice` over it, makes the handle gone for good and drops the references that the item made. References to it stay, broken, until they're withdrawn.
+
+Handles can be compared and used as keys. They're ordered by when they were first given, and not by position.
+
+**A handle means something only in the sequence that gave it,** and in copies of that sequence that are made afterward. Any other sequence takes it for a gone item or for one of its own, and can't tell you of the mistake.
 
 ## Speed
 A label takes logarithmic time, and so does an edit of one item, however many labels it changes. On a million items, test/million.stet measured about 1 µs for a label, 2 µs for a lookup and 2 to 6 µs for an edit, in under 100 MB.
 
 Those figures are for 8 levels in all. The time of an edit and the memory for each item grow with that total, whether or not the levels are used: 40,000 items under a thousand counters of nine levels took 1.5 GB, and 1 ms an edit. So restart one counter for each list, and don't give each its own. An edit's time also grows with the square of one counter's levels, and was 0.5 ms for a thousand.
+
+Handles and references take logarithmic time too. An edit also takes that for each reference that it affects, and at most that for each item that it adds, removes or moves. It takes none for other references, or for the distance moved. A document with no handles takes no more memory for them, and about 0.2 µs more for an edit. On a million items, moving one at random took 12 µs. With a handle for every item, that took 40 µs, an insert 30 µs and `position` 0.5 µs, and each handle added 120 bytes. When every item also cited another, the whole took 760 MB, and an insert that left all million references stale took half a second.
 
 A lookup skips each part of the sequence whose range of numbers rules the label out, which is enough while labels only rise. Where restarts or `reset_by` repeat them, each part also lists its labels, in runs such as 3.1 to 3.30. So a lookup takes logarithmic time for each item that it finds, even among 20,000 volumes that each restart at 1. Keeping those lists makes an edit among restarts take 10 to 70 µs with three levels, and up to 120 µs with nine. A million restarts took up to 280 MB.
 
@@ -67,15 +103,21 @@ A part isn't listed if it has more than 128 runs, or several hundred items in a 
 - An item resets just its counter's deeper levels, and the counters that depend on it, directly or through others.
 - A lookup returns every item that bears the label and no other, in order and once each.
 - An edit's stretches cover its new items and every item whose label changed, and no other numbered item of their counters. Each lies within the sequence, and begins and ends at a new or changed item. They're in order, with at most one for each counter.
-- An edit changes only the items that it names. It's refused just when a position, a counter or a level doesn't exist, and then it changes nothing.
-- The tree that holds the items stays balanced, with a height of at most 2 log2(size) + 1.
+- The same goes for a move, whose items count as new, except that a counter may have two stretches with one of its labels between them. Moving nothing, or to where it is, reports nothing.
+- An edit changes only the items that it names, and a move changes only their order. It's refused just when a position, a counter or a level doesn't exist, or a move doesn't fit, and then it changes nothing.
+- An item's handle is the same each time, follows it through every edit, and leads to its position and no other. Once the item is removed, the handle stays gone.
+- Citing and withdrawing change just that one reference. Citing is refused just when an item is gone, and then changes nothing. An edit drops just the references that its removed items made.
+- The lists of an item's targets, of its citers and of the items with a broken reference are exact, with no repeats.
+- After an edit, the citing items to redraw are exactly those that cite something that it removed, or gave another label or counter.
+- The tree that holds the items stays balanced, with a height of at most 2 log2(size) + 1. The trees that hold handles stay balanced too.
 
 The proofs are checked for sequences whose values are Ints, and the code never looks at a value. They cover the calls that return: indexes and sums that aren't proved safe are checked at run time.
 
 ## What's only tested
-- The speed of labels, lookups and edits. test/scaling.stet times them on a thousand items and on a million, in a document for each way of skipping items, and fails if the larger is over 20 times slower. The slow lookups under Speed were only measured by hand, as was memory.
+- The speed of labels, lookups and edits. test/scaling.stet times them on a thousand items and on a million, in a document for each way of skipping items, and fails if the larger is over 20 times slower. test/references.stet does the same for handles, references and moves. The slow lookups under Speed were only measured by hand, as were memory and the figures for handles.
 - That a repeated part of up to 128 runs is listed. The proofs only say that a list hides no item.
 - Which error a refusal gives.
+- That another sequence's handle causes no panic, and that edits keep the order of an item's targets.
 - Printing and parsing labels.
 
-Random edits under random declarations, and lookups in long repetitive documents, are also compared with a plain model.
+Random edits, moves and references under random declarations, and lookups in long repetitive documents, are also compared with a plain model.
