@@ -22,9 +22,7 @@ None.
 - Clause 1.2 and figure 1.2 are different labels.
 - A restart's number is from 0 to 2^62, so that counting on from it can't overflow. It sets only the item's own level, and resets what any item at that level does.
 - An item that's put in by `set` or `splice`, or is moved, counts as new for stretches, and is reported even if its label is the same. A removed item isn't reported, and nor is one whose position shifted but whose label stayed.
-- A move reports two stretches for a counter only if an unchanged label of that counter lies between them.
 - A move of no items is still refused if its range or its destination doesn't fit.
-- `set` keeps an item's handle and references. `splice` never does, even if it replaces one item with one.
 - The citing items to redraw are those of the latest edit that wasn't refused, even if that edit did nothing. Getting a handle, citing and withdrawing aren't edits, and leave that list alone.
 - An unnumbered item that changes its counter has changed for the items that cite it.
 - A gone item cites nothing, and the items that still cite it can be listed by its handle.
