@@ -14,6 +14,7 @@ None.
    - among repeats of a part that has several hundred items in a row with no restart;
    - where most items restart at unrelated numbers.
 7. A handle always leads to its own item, or is gone because that item was removed. It never leads to another.
+8. A reference shows its target's own label, or else that of the nearest numbered item of its counter before it, and never any other. That gives an unnumbered item no label of its own, and no lookup finds it.
 
 ## Other rules
 - A dependency carries through a chain. If panels depend on figures and figures on chapters, a chapter resets both.
@@ -24,7 +25,8 @@ None.
 - An item that's put in by `set` or `splice`, or is moved, counts as new for stretches, and is reported even if its label is the same. A removed item isn't reported, and nor is one whose position shifted but whose label stayed.
 - A move of no items is still refused if its range or its destination doesn't fit.
 - The citing items to redraw are those of the latest edit that wasn't refused, even if that edit did nothing. Getting a handle, citing and withdrawing aren't edits, and leave that list alone.
-- An unnumbered item that changes its counter has changed for the items that cite it.
+- By rule 3, an unnumbered item has changed for the items that cite it whenever their references have another label to show, even if the edit didn't touch it.
+- An item that changes its counter, or gains or loses a label of its own, has changed for the items that cite it, even if their references show the same label as before.
 - A gone item cites nothing, and the items that still cite it can be listed by its handle.
 - A lookup of a label with too many or too few numbers finds nothing. A lookup under an undeclared counter is refused.
 - `Label.parse` takes only digits with single dots between them, and ignores leading zeros.
