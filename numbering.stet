@@ -9,9 +9,10 @@ pub module
 
 import ./src/changes
 import ./src/citations { Citations }
-import ./src/entry { Entry, counted_label }
+import ./src/entry { Entry, counted_label, counter_at }
 import ./src/handle
 import ./src/label
+import ./src/lenders
 import ./src/scheme { Scheme }
 import ./src/sparse { empty_places }
 import ./src/tally
@@ -155,6 +156,26 @@ pub fn Sequence.position(self, handle: Handle) -> Size? {
   claim every position, place in @handles() { (result == position) == (place == handle) }
 
   @citations.handles.position_of(handle)
+}
+
+// Returns the label that a reference to an item shows: its own, or else that of the nearest
+// numbered item of its counter before it. That's none if there's no such item, or this one is gone.
+pub fn Sequence.reference_label(self, target: Handle) -> Label? {
+  claim every position, place in @handles() {
+    every lender in 0..=position {
+      if place == target
+          and @may_lend(lender, position)
+          and every nearer in lender + 1..=position { not @may_lend(nearer, position) } {
+        result?.numbers == @counted_label(lender)
+      }
+    }
+  }
+
+  claim (result is not none)
+    == (@handles().find(target) is some(position)
+      and any lender in 0..=position { @may_lend(lender, position) })
+
+  Label { numbers: try lenders.reference_label(@tree, try @position(target), @scheme) }
 }
 
 // Makes one item cite another, or itself. Citing it again changes nothing.
@@ -347,6 +368,13 @@ pub spec fn Sequence.is_in_counter(self, position: Int, counter: Str) -> Bool {
   @tree.entries().get(position) is some(stored)
     and @scheme.slots.get(stored.slot) is some(slot)
     and slot.counter == counter
+}
+
+// Whether the item at `lender` is numbered, and has the same counter as the one at `position`.
+pub spec fn Sequence.may_lend(self, lender: Int, position: Int) -> Bool {
+  @counted_label(lender) is not none
+    and counter_at(@tree.entries(), position, @scheme) is some(counter)
+    and @is_in_counter(lender, counter)
 }
 
 // Each item's handle, if it has been given one.

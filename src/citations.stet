@@ -7,7 +7,7 @@
 part proofs/citations
 
 import ./changes { Stretch, is_labeled_by, moved_list }
-import ./entry { Entry, counted_label }
+import ./entry { Entry, counted_label, counter_at }
 import ./handle { Handle }
 import ./references { References }
 import ./scheme { Scheme }
@@ -449,8 +449,4 @@ spec fn is_changed<T: Owned>(
   now = places.find(target) else return true
   counter_at(after, now, scheme) != counter_at(before, was, scheme)
     or counted_label(after, now, scheme) != counted_label(before, was, scheme)
-}
-
-spec fn counter_at<T: Owned>(entries: [Entry<T>], position: Int, scheme: Scheme) -> Text? {
-  scheme.slots.get((try entries.get(position)).slot)?.counter
 }

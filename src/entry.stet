@@ -44,3 +44,7 @@ pub spec fn counted_label<T: Owned>(entries: [Entry<T>], position: Int, scheme: 
   scheme.shown_by(entry.slot)
     .map(slot => counted(effects(entries, slot, scheme)[..position + 1], 0))
 }
+
+pub spec fn counter_at<T: Owned>(entries: [Entry<T>], position: Int, scheme: Scheme) -> Text? {
+  scheme.slots.get((try entries.get(position)).slot)?.counter
+}

@@ -106,5 +106,6 @@ test "no call crashes on another sequence's handle" {
   }
 
   expect sequence.targets(stranger) == [] and sequence.citers(stranger) == []
+  expect sequence.reference_label(stranger) is none
   expect sequence.broken_citers() == []
 }

@@ -86,7 +86,19 @@ pub fn Document.citers(self, is_wanted: fn(Int) -> Bool) -> List<Size> {
   positions
 }
 
-// Returns what a reference to each item shows, by its id: its counter and its numbers.
+// Returns the numbers that a reference to each item shows, by its id, for those that have any.
+pub fn Document.reference_labels(self) -> Map<Int, List<Int>> {
+  var shown = Map<Int, List<Int>>(), latest = Map<Text, List<Int>>()
+  for position, label in labels(@counters, @items) {
+    counter = @items[position].counter
+    if label is some(own) { latest[counter] = own }
+    if latest.get(counter) is some(nearest) { shown[@ids[position]] = nearest }
+  }
+
+  shown
+}
+
+// Returns each item's counter and its own numbers, by its id.
 pub fn Document.names(self) -> Map<Int, (Text, List<Int>?)> {
   var names = Map<Int, (Text, List<Int>?)>()
   for position, label in labels(@counters, @items) {
