@@ -232,8 +232,8 @@ pub fn Sequence.broken_citers(self) -> List<Size> {
 }
 
 // Returns the positions of the items that cite something that the latest edit changed, in order.
-// The edit removed it, or gave it another label or counter. Ask after each edit, since the next one
-// replaces the answer.
+// The edit removed it, or changed its counter, its label or its `reference_label`. Ask after each
+// edit, since the next one replaces the answer.
 pub fn Sequence.citers_to_redraw(self) -> List<Size> {
   claim result == @citations.to_redraw
 

@@ -282,7 +282,7 @@ spec fn has_no_counter_twice(stretches: [Stretch]) -> Bool {
   }
 }
 
-spec fn is_in_counter<T: Owned>(entry: Entry<T>, counter: Str, scheme: Scheme) -> Bool {
+pub spec fn is_in_counter<T: Owned>(entry: Entry<T>, counter: Str, scheme: Scheme) -> Bool {
   scheme.slots.get(entry.slot) is some(slot) and slot.counter == counter
 }
 

@@ -2,30 +2,32 @@
 // items it leaves stale.
 //
 // Every label in a stretch has changed, apart from those of the items that were set or moved, which
-// are compared one by one. So the other changed targets are just the cited items in the stretches.
+// are compared one by one. So the other changed targets are just the cited items in the stretches
+// that are numbered, and the unnumbered ones that now borrow another label.
 
 part proofs/citations
 
-import ./changes { Stretch, is_labeled_by, moved_list }
+import ./changes { Stretch, moved_list }
 import ./entry { Entry, counted_label, counter_at }
 import ./handle { Handle }
+import ./lenders { Run, reference_label, shown_label }
 import ./references { References }
 import ./scheme { Scheme }
 import ./sparse { Handles, empty_places, is_within }
 import ./tree { Tree, is_rising_below }
-import ./watched { Watched }
+import ./watched { Group, Watched }
 
 pub type Citations {
   pub readonly handles: Handles = Handles.new(),
   pub readonly references: References = References.new(),
-  // The items that are cited and numbered.
+  // The items that are cited.
   watched: Watched = Watched.new(),
   // The positions of the items that cite something that the latest edit changed.
   pub readonly to_redraw: List<Size> = [],
 }
 
-// What a reference to an item shows.
-type Name { counter: Text, numbers: List<Int>? }
+// What a reference to an item shows, and whether that label is the item's own.
+type Name { group: Group, numbers: List<Int>? }
 
 pub fn Citations.new() -> Citations { Citations {} }
 
@@ -112,6 +114,7 @@ pub fn Citations.splice<T: Owned>(
   claim @lists_stale_citers(old self, before, tree.entries(), scheme)
 
   count = added.size
+  rest = @kept_run(tree, end, tree.size, start + count, scheme)
   stretches = changes.splice(edit tree, start, end, added, scheme)
   @watched.splice(start, end, count)
   removed = @handles.splice(start, end, count)
@@ -126,7 +129,7 @@ pub fn Citations.splice<T: Owned>(
     proof unwatching_keeps_watching(previous, self, tree.entries(), scheme)
   }
 
-  renumbered = @watched.within(stretches)
+  renumbered = @renumbered(stretches, rest.changes(stretches, tree, scheme))
   prove every target: Handle {
     if @references.has_citer(target) {
       (removed + renumbered).has(target)
@@ -172,16 +175,18 @@ pub fn Citations.set<T: Owned>(
   claim @lists_stale_citers(old self, before, tree.entries(), scheme)
 
   old_names = @names(position, position + 1, tree, scheme)
+  rest = @kept_run(tree, position + 1, tree.size, position + 1, scheme)
   stretches = changes.splice(edit tree, position, position + 1, [entry], scheme)
 
-  // If it's cited, it may have to be watched under another counter, or under none.
+  // If it's cited, it may have to be watched in another group.
   if old_names.keys().first() is some(target) {
     @watched.remove(position)
     @watch(target, tree, scheme)
   }
 
   prove @watches(tree.entries(), scheme)
-  renamed = @renamed(old_names, stretches, tree, scheme)
+  renumbered = @renumbered(stretches, rest.changes(stretches, tree, scheme))
+  renamed = @renamed(old_names, renumbered, tree, scheme)
   prove every target: Handle {
     if @references.has_citer(target) {
       renamed.has(target)
@@ -237,11 +242,22 @@ pub fn Citations.move<T: Owned>(
   }
 
   old_names = @names(start, end, tree, scheme)
+  moved_end = to + end - start
+  passed = if to > start {
+    @kept_run(tree, end, moved_end, start, scheme)
+  } else {
+    @kept_run(tree, to, start, moved_end, scheme)
+  }
+
+  beyond = max(end, moved_end)
+  rest = @kept_run(tree, beyond, tree.size, beyond, scheme)
   stretches = changes.move(edit tree, start, end, to, scheme)
   @watched.move(start, end, to)
   @handles.move(start, end, to)
   proof move_keeps_watching(old self, self, before, tree.entries(), start, end, to, scheme)
-  renamed = @renamed(old_names, stretches, tree, scheme)
+  borrowed = passed.changes(stretches, tree, scheme) + rest.changes(stretches, tree, scheme)
+  renumbered = @renumbered(stretches, borrowed)
+  renamed = @renamed(old_names, renumbered, tree, scheme)
   prove every target: Handle {
     if @references.has_citer(target) {
       renamed.has(target)
@@ -283,6 +299,27 @@ fn Citations.drop(edit self, gone: Handle) {
   @references.break_those_to(gone)
 }
 
+// Prepares for an edit that keeps start..end together, and makes it begin at `to`. Only a counter
+// whose unnumbered items have been cited takes any time.
+fn Citations.kept_run<T: Owned>(
+  self,
+  tree: Tree<T>,
+  start: Size,
+  end: Size,
+  to: Size,
+  scheme: Scheme,
+) -> Run {
+  proved require tree.is_sound(scheme)
+
+  Run.before_edit(tree, start, end, to, @watched.borrowing_counters(), scheme)
+}
+
+// Returns the cited items that show another label, given the stretches in which items' own labels
+// changed, and those in which borrowed ones did.
+fn Citations.renumbered(self, own: [Stretch], borrowed: [Stretch]) -> List<Handle> {
+  @watched.within(own, is_numbered: true) + @watched.within(borrowed, is_numbered: false)
+}
+
 // Returns the names of the cited items in start..end.
 fn Citations.names<T: Owned>(
   self,
@@ -313,11 +350,11 @@ fn Citations.names<T: Owned>(
 }
 
 // Returns the cited items whose names an edit changed, given the old names of those that it set or
-// moved.
+// moved, and which of the others it renumbered.
 fn Citations.renamed<T: Owned>(
   self,
   old_names: Map<Handle, Name>,
-  stretches: [Stretch],
+  renumbered: [Handle],
   tree: Tree<T>,
   scheme: Scheme,
 ) -> List<Handle> {
@@ -327,18 +364,18 @@ fn Citations.renamed<T: Owned>(
       == if old_names.get(target) is some(name) {
         not @is_named(target, name, tree.entries(), scheme)
       } else {
-        @watched.covers(target, stretches)
+        renumbered.has(target)
       }
   }
 
-  var targets = @watched.within(stretches).filter(target => not old_names.has(target))
+  var targets = renumbered.filter(target => not old_names.has(target))
   for target, old_name in old_names {
     invariant every other: Handle {
       targets.has(other)
         == if old_names.get(other) is some(name) {
           not _rest.has(other) and not @is_named(other, name, tree.entries(), scheme)
         } else {
-          @watched.covers(other, stretches)
+          renumbered.has(other)
         }
     }
 
@@ -351,19 +388,16 @@ fn Citations.renamed<T: Owned>(
 fn Citations.watch<T: Owned>(edit self, target: Handle, tree: Tree<T>, scheme: Scheme) {
   proved require @watched.size == tree.size, @places().size == tree.size
   claim identical(self, Citations { ..old self, watched: @watched }) and @watched.size == tree.size
-  claim every counter: Text {
-    every position, place in @watched.row(counter) {
+  claim every group: Group {
+    every position, place in @watched.row(group) {
       is_added =
-        @places()[position] == target and is_labeled_by(tree.entries()[position], counter, scheme)
-      place == if is_added { some(target) } else { (old @watched).row(counter)[position] }
+        @places()[position] == target and is_in_group(tree.entries()[position], group, scheme)
+      place == if is_added { some(target) } else { (old @watched).row(group)[position] }
     }
   }
 
   position = @position_of(target)
-  entry = tree.get(position)
-  if entry.mark is not :unnumbered {
-    @watched.add(scheme.slots[entry.slot].counter, position, target)
-  }
+  @watched.add(group_of(tree.get(position), scheme), position, target)
 }
 
 fn Citations.position_of(self, handle: Handle) -> Size {
@@ -376,8 +410,12 @@ fn name_at<T: Owned>(position: Size, tree: Tree<T>, scheme: Scheme) -> Name {
   proved require tree.is_sound(scheme)
   claim result.is_of(tree.entries(), position, scheme)
 
-  counter = scheme.slots[tree.get(position).slot].counter
-  Name { counter, numbers: tree.label(position, scheme) }
+  group = group_of(tree.get(position), scheme)
+  Name { group, numbers: reference_label(tree, position, scheme) }
+}
+
+fn group_of<T: Owned>(entry: Entry<T>, scheme: Scheme) -> Group {
+  Group { counter: scheme.slots[entry.slot].counter, is_numbered: entry.mark is not :unnumbered }
 }
 
 // Each item's handle, if it has been given one.
@@ -405,14 +443,19 @@ pub spec fn Citations.keeps_references(self, before: Citations) -> Bool {
   }
 }
 
-// Whether the watched items are just those that are cited and numbered, each under its own counter.
+// Whether the watched items are just those that are cited, each in its own group.
 pub spec fn Citations.watches<T: Owned>(self, entries: [Entry<T>], scheme: Scheme) -> Bool {
-  @watched.size == entries.size and @places().size == entries.size and every counter: Text {
+  @watched.size == entries.size and @places().size == entries.size and every group: Group {
     every position, place in @places() {
-      is_wanted = @is_cited_at(position) and is_labeled_by(entries[position], counter, scheme)
-      @watched.row(counter)[position] == if is_wanted { place } else { none }
+      is_wanted = @is_cited_at(position) and is_in_group(entries[position], group, scheme)
+      @watched.row(group)[position] == if is_wanted { place } else { none }
     }
   }
+}
+
+spec fn is_in_group<T: Owned>(entry: Entry<T>, group: Group, scheme: Scheme) -> Bool {
+  changes.is_in_counter(entry, group.counter, scheme)
+    and group.is_numbered == (entry.mark is not :unnumbered)
 }
 
 spec fn Citations.is_cited_at(self, position: Int) -> Bool {
@@ -436,7 +479,8 @@ pub spec fn Citations.lists_stale_citers<T: Owned>(
   }
 }
 
-// Whether an edit removed an item, or gave it another counter or label.
+// Whether an edit removed an item, gave it another counter or label, or gave references to it
+// another label to show.
 spec fn is_changed<T: Owned>(
   target: Handle,
   old_places: [Handle?],
@@ -449,4 +493,5 @@ spec fn is_changed<T: Owned>(
   now = places.find(target) else return true
   counter_at(after, now, scheme) != counter_at(before, was, scheme)
     or counted_label(after, now, scheme) != counted_label(before, was, scheme)
+    or shown_label(after, now, scheme) != shown_label(before, was, scheme)
 }

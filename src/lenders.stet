@@ -1,10 +1,22 @@
 // Finds the label that a reference shows. An unnumbered item borrows it from a lender, which is the
 // nearest numbered item of its counter before it. A numbered item is its own lender.
+//
+// It also finds whose borrowed labels an edit changed, without visiting those items. In a run that
+// the edit kept together, a counter's items all borrow one label from before the run, until its
+// first numbered item. The others have kept their lenders, so they change just when those do.
 
-import ./changes { is_labeled_by }
+import ./changes { Stretch, is_labeled_by }
 import ./entry { Entry, counted_label, counter_at }
 import ./scheme { Scheme }
 import ./tree { Tree }
+
+// A run of entries that an edit keeps together, and leaves at start..end.
+pub type Run {
+  start: Size,
+  end: Size,
+  // For some counters, the last label before the run, as it was before the edit.
+  old_labels: Map<Text, List<Int>?>,
+}
 
 // Returns the numbers that a reference to an entry shows, or none if it has no lender.
 pub fn reference_label<T: Owned>(tree: Tree<T>, position: Size, scheme: Scheme) -> List<Int>? {
@@ -15,6 +27,76 @@ pub fn reference_label<T: Owned>(tree: Tree<T>, position: Size, scheme: Scheme) 
   entry = tree.get(position)
   if entry.mark is not :unnumbered { return tree.label(position, scheme) }
   label_before(tree, scheme.slots[entry.slot].counter, position, scheme)
+}
+
+// Notes what start..end borrows under some counters, before an edit that makes it begin at `to`.
+pub fn Run.before_edit<T: Owned>(
+  tree: Tree<T>,
+  start: Size,
+  end: Size,
+  to: Size,
+  counters: [Text],
+  scheme: Scheme,
+) -> Run {
+  proved require tree.is_sound(scheme)
+
+  var old_labels = Map<Text, List<Int>?>()
+  for counter in counters {
+    old_labels[counter] = label_before(tree, counter, start, scheme)
+  }
+
+  Run { start: to, end: to + end - start, old_labels }
+}
+
+// Returns stretches that cover just the entries in the run whose references the edit changed, under
+// the counters that were noted. `report` has the stretches whose own labels it changed.
+pub fn Run.changes<T: Owned>(
+  self,
+  report: [Stretch],
+  tree: Tree<T>,
+  scheme: Scheme,
+) -> List<Stretch> {
+  proved require tree.is_sound(scheme)
+
+  var stretches = List<Stretch>()
+  for counter, old_label in @old_labels {
+    if label_before(tree, counter, @start, scheme) != old_label {
+      end = @next_lender(tree, counter, @start, scheme)
+      stretches.push(Stretch { counter, start: @start, end })
+    }
+  }
+
+  for stretch in report {
+    counter = stretch.counter
+    if not @old_labels.has(counter) { continue }
+    start = @next_lender(tree, counter, stretch.start, scheme)
+    end = @next_lender(tree, counter, stretch.end, scheme)
+    stretches.push(Stretch { counter, start, end })
+  }
+
+  stretches
+}
+
+// Returns the position of a counter's first numbered entry in the run from `from` on, or else the
+// run's end.
+fn Run.next_lender<T: Owned>(
+  self,
+  tree: Tree<T>,
+  counter: Str,
+  from: Size,
+  scheme: Scheme,
+) -> Size {
+  proved require tree.is_sound(scheme)
+
+  var next = @end
+  for index, slot in scheme.slots {
+    if slot.counter == counter
+        and tree.first(:item, index, max(from, @start), scheme) is some(position) {
+      next = min(next, position)
+    }
+  }
+
+  next
 }
 
 // Returns the numbers in a counter's last label before `end`.

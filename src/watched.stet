@@ -1,30 +1,33 @@
 // Finds the watched items in an edit's stretches. Each counter's are kept apart, since a stretch
-// may span any number of other counters' items, which an edit mustn't visit.
+// may span any number of other counters' items, which an edit mustn't visit. So are its
+// unnumbered ones, whose references change in other stretches than its labels do.
 
 import ./changes { Stretch, moved_list }
 import ./handle { Handle }
 import ./sparse { Sparse, empty_places, is_within }
 
-// A counter gets its row when one of its items is first watched.
-pub type Watched { pub readonly size: Size = 0, rows: Map<Text, Sparse> = Map() }
+pub data Group { counter: Text, is_numbered: Bool }
+
+// A group gets its row when one of its items is first watched.
+pub type Watched { pub readonly size: Size = 0, rows: Map<Group, Sparse> = Map() }
   claim every _, row in @rows { row.size == @size }
 
 pub fn Watched.new() -> Watched { Watched {} }
 
-pub fn Watched.add(edit self, counter: Str, position: Size, handle: Handle) {
+pub fn Watched.add(edit self, group: Group, position: Size, handle: Handle) {
   require position < @size
-  claim every name: Text {
-    before = (old self).row(name)
-    @row(name) == if name == counter { before.with_item_at(position, handle) } else { before }
+  claim every other: Group {
+    before = (old self).row(other)
+    @row(other) == if other == group { before.with_item_at(position, handle) } else { before }
   }
 
-  @rows.get_or_insert(counter, Sparse.gap(@size)).set(position, handle)
+  @rows.get_or_insert(group, Sparse.gap(@size)).set(position, handle)
 }
 
 pub fn Watched.remove(edit self, position: Size) {
   require position < @size
-  claim every name: Text {
-    @row(name) == (old self).row(name).with_item_at(position, none)
+  claim every group: Group {
+    @row(group) == (old self).row(group).with_item_at(position, none)
   }
 
   for _, edit row in @rows {
@@ -32,13 +35,29 @@ pub fn Watched.remove(edit self, position: Size) {
   }
 }
 
-// Returns the watched items that the stretches cover.
-pub fn Watched.within(self, stretches: [Stretch]) -> List<Handle> {
-  claim every handle: Handle { result.has(handle) == @covers(handle, stretches) }
+// Returns the counters that may have an unnumbered item that's watched.
+pub fn Watched.borrowing_counters(self) -> List<Text> {
+  claim every counter: Text {
+    result.has(counter) or @row(Group { counter, is_numbered: false }) == empty_places(@size)
+  }
+
+  var counters = List<Text>()
+  for group, _ in @rows {
+    if not group.is_numbered { counters.push(group.counter) }
+  }
+
+  counters
+}
+
+// Returns either the numbered or the unnumbered watched items that the stretches cover.
+pub fn Watched.within(self, stretches: [Stretch], is_numbered: Bool) -> List<Handle> {
+  claim every handle: Handle {
+    result.has(handle) == @covers(handle, stretches, is_numbered)
+  }
 
   var found = List<Handle>()
   for stretch in stretches {
-    row = @rows.get(stretch.counter) else continue
+    row = @rows.get(Group { counter: stretch.counter, is_numbered }) else continue
     found.append(row.within(stretch.start, stretch.end))
   }
 
@@ -49,18 +68,18 @@ pub fn Watched.within(self, stretches: [Stretch]) -> List<Handle> {
 pub fn Watched.splice(edit self, start: Size, end: Size, count: Size) {
   require start <= end <= @size
   claim @size == old @size + count - (end - start)
-  claim every name: Text {
-    before = (old self).row(name)
-    @row(name) == before[..start] + empty_places(count) + before[end..]
+  claim every group: Group {
+    before = (old self).row(group)
+    @row(group) == before[..start] + empty_places(count) + before[end..]
   }
 
   for _, edit row in @rows {
-    invariant every name: Text {
-      @rows.has(name) == (old @rows).has(name)
-        and if (old @rows).get(name) is some(before) {
+    invariant every group: Group {
+      @rows.has(group) == (old @rows).has(group)
+        and if (old @rows).get(group) is some(before) {
           places = before.places()
-          @rows[name].places()
-            == if _rest.has(name) {
+          @rows[group].places()
+            == if _rest.has(group) {
               places
             } else {
               places[..start] + empty_places(count) + places[end..]
@@ -78,22 +97,23 @@ pub fn Watched.splice(edit self, start: Size, end: Size, count: Size) {
 
 pub fn Watched.move(edit self, start: Size, end: Size, to: Size) {
   require start <= end <= @size, to + end - start <= @size
-  claim every name: Text {
-    @row(name) == moved_list((old self).row(name), start, end, to)
+  claim every group: Group {
+    @row(group) == moved_list((old self).row(group), start, end, to)
   }
 
   for _, edit row in @rows { row.move(start, end, to) }
 }
 
-// The handle of each item that's watched under a counter.
-pub spec fn Watched.row(self, counter: Str) -> [Handle?] {
+// The handle of each item that's watched in a group.
+pub spec fn Watched.row(self, group: Group) -> [Handle?] {
   claim result.size == @size
 
-  if @rows.get(counter) is some(row) { row.places() } else { empty_places(@size) }
+  if @rows.get(group) is some(row) { row.places() } else { empty_places(@size) }
 }
 
-pub spec fn Watched.covers(self, handle: Handle, stretches: [Stretch]) -> Bool {
+pub spec fn Watched.covers(self, handle: Handle, stretches: [Stretch], is_numbered: Bool) -> Bool {
   any stretch in stretches {
-    is_within(handle, @row(stretch.counter), stretch.start, stretch.end)
+    row = @row(Group { counter: stretch.counter, is_numbered })
+    is_within(handle, row, stretch.start, stretch.end)
   }
 }

@@ -113,6 +113,14 @@ fn move_far_and_back(edit sequence: Sequence<Int>) {
   }
 }
 
+fn check_renumbered_headings() {
+  var sequence = citing_others(large_size, item("clause", 1, :unnumbered))
+  time("insert above cited headings", () => { _ = sequence.insert(0, item("clause")) })
+  verify(sequence.citers_to_redraw().size == large_size / 10, "an insert redraws their citers")
+  time("move past cited headings", () => { _ = sequence.move(0, 1, large_size) })
+  verify(sequence.citers_to_redraw().size == large_size / 10, "a move redraws their citers")
+}
+
 // Makes each edit as large as it can be. Any that took quadratic time would never finish.
 fn check_the_largest_edits() {
   var sequence = document(large_size, item("clause"))
@@ -137,8 +145,9 @@ fn time<E>(name: Str, call: fn() fails E) {
 fn main() {
   check_a_much_cited_clause()
   check_unaffected_references("cited tables", Pair.of(size => citing_others(size, item("table"))))
-  unnumbered = item("clause", 1, :unnumbered)
-  check_unaffected_references("cited headings", Pair.of(size => citing_others(size, unnumbered)))
+  unnumbered = item("table", 1, :unnumbered)
+  check_unaffected_references("unnumbered tables", Pair.of(size => citing_others(size, unnumbered)))
   check_unaffected_references("clauses that were cited", Pair.of(once_cited))
+  check_renumbered_headings()
   check_the_largest_edits()
 }

@@ -104,10 +104,12 @@ test "another counter redraws a citing item, even if the label is the same" {
   expect row(sequence, 3) == "Rates 2.1" and sequence.citers_to_redraw() == [6]
 }
 
-test "an unnumbered target changes only with its counter, or by gaining a label" {
+test "an unnumbered target changes with its clause or its counter, or by gaining a label" {
   var sequence = contract()
   _ = sequence.set(4, clause(2, "Interest", :unnumbered))
   _ = sequence.insert(2, clause(2, "Deposit"))
+  expect sequence.citers_to_redraw() == [0]
+  _ = sequence.set(5, clause(3, "Late interest", :unnumbered))
   expect sequence.citers_to_redraw() == []
   _ = sequence.set(5, Item { counter: "figure", mark: :unnumbered, value: "Interest" })
   expect sequence.citers_to_redraw() == [0]

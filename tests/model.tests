@@ -98,11 +98,12 @@ pub fn Document.reference_labels(self) -> Map<Int, List<Int>> {
   shown
 }
 
-// Returns each item's counter and its own numbers, by its id.
-pub fn Document.names(self) -> Map<Int, (Text, List<Int>?)> {
-  var names = Map<Int, (Text, List<Int>?)>()
+// Returns each item's counter, its own numbers and those that a reference to it shows, by its id.
+pub fn Document.names(self) -> Map<Int, (Text, List<Int>?, List<Int>?)> {
+  shown = @reference_labels()
+  var names = Map<Int, (Text, List<Int>?, List<Int>?)>()
   for position, label in labels(@counters, @items) {
-    names[@ids[position]] = (@items[position].counter, label)
+    names[@ids[position]] = (@items[position].counter, label, shown.get(@ids[position]))
   }
 
   names

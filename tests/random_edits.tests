@@ -235,11 +235,10 @@ fn Trial.expect_agreement(self) {
 }
 
 // Makes a random edit in both, which leaves at least one item.
-fn Trial.change(edit self, edit rng: Rng, rarity: Int) {
+fn Trial.change(edit self, edit rng: Rng, item: Item<Int>) {
   size = @document.ids.size
   start = rng.below(size)
   end = min(start + rng.below(2 << rng.below(5)), size)
-  item = random_item(edit rng, @document.counters, rarity)
   match rng.below(6) {
     0 => {
       _ = @sequence.set(start, item)
@@ -266,26 +265,42 @@ fn Trial.change(edit self, edit rng: Rng, rarity: Int) {
   }
 }
 
-test "handles and references follow any edits, which list just the stale citers" (seed: u32) {
-  set_time_limit(120s)
-
-  var rng = random.new(seed)
-  counters = random_counters(edit rng)
-  rarity = 4 << rng.below(4)
-  items =
-    List.filled_by(1 + rng.below(4 << rng.below(6)), _ => random_item(edit rng, counters, rarity))
+fn run_trial(edit rng: Rng, counters: [Counter], new_item: fn(edit Rng) -> Item<Int>) {
+  items = List.filled_by(1 + rng.below(4 << rng.below(6)), _ => new_item(edit rng))
   var trial = Trial { sequence: Sequence.new(counters), document: Document { counters } }
   _ = trial.sequence.splice(0, 0, items)
   trial.document.splice(0, 0, items)
   for _ in 0..30 {
     for _ in 0..rng.below(6) { trial.refer(edit rng) }
     old_names = trial.document.names()
-    trial.change(edit rng, rarity)
+    item = new_item(edit rng)
+    trial.change(edit rng, item)
     names = trial.document.names()
     expect trial.sequence.citers_to_redraw()
       == trial.document.citers(target => names.get(target) != old_names.get(target))
     trial.expect_agreement()
   }
+}
+
+test "handles and references follow any edits, which list just the stale citers" (seed: u32) {
+  set_time_limit(120s)
+
+  var rng = random.new(seed)
+  counters = random_counters(edit rng)
+  rarity = 4 << rng.below(4)
+  run_trial(edit rng, counters, (edit source) => random_item(edit source, counters, rarity))
+}
+
+test "references stay right where most items are unnumbered" (seed: u32) {
+  set_time_limit(120s)
+
+  var rng = random.new(seed)
+  counters = random_counters(edit rng)
+  spacing = 2 << rng.below(4)
+  run_trial(edit rng, counters, (edit source) => {
+    item = random_item(edit source, counters, 4)
+    if source.below(spacing) == 0 { item } else { Item { ..item, mark: :unnumbered } }
+  })
 }
 
 // A part that's repeated many times gives rosters at every height, some of them too long to keep.

@@ -79,3 +79,56 @@ test "there's no label to show for an item that's gone" {
   _ = sequence.remove(7)
   expect shown(sequence, proviso) == "-" and shown_at(edit sequence, 7) == "2.2"
 }
+
+// Preamble cites Proviso, and Scope cites Key.
+fn citing_contract() -> Sequence<Text> {
+  var sequence = contract()
+  for (citer, target) in [(0, 7), (1, 10)] {
+    sequence.cite(sequence.handle(citer), sequence.handle(target))
+  }
+
+  sequence
+}
+
+test "renumbering a clause redraws what cites a paragraph in it, even beyond the stretch" {
+  var sequence = citing_contract()
+  expect sequence.insert(4, clause(2, "Deposit")).map(stretch => stretch.end) == [7]
+  expect shown_at(edit sequence, 8) == "2.3" and sequence.citers_to_redraw() == [0]
+  _ = sequence.insert(2, clause(1, "Parties"))
+  expect sequence.citers_to_redraw() == [0, 1]
+}
+
+test "putting a paragraph in another clause redraws what cites it, though nothing is renumbered" {
+  var sequence = citing_contract()
+  _ = sequence.insert(6, clause(3, "Late payment"))
+  expect shown_at(edit sequence, 8) == "2.2.1" and sequence.citers_to_redraw() == [0]
+  _ = sequence.move(6, 7, each(5, 9))
+  expect sequence.citers_to_redraw() == [0]
+}
+
+test "a reference is redrawn when it loses its label, or gains one" {
+  var sequence = citing_contract()
+  expect sequence.remove(6) == []
+  expect shown_at(edit sequence, 9) == "-" and sequence.citers_to_redraw() == [1]
+  expect sequence.broken_citers() == []
+  _ = sequence.set(2, figure("Logo"))
+  expect shown_at(edit sequence, 9) == "1.1" and sequence.citers_to_redraw() == [1]
+}
+
+test "a reference to a paragraph isn't redrawn while it shows the same label" {
+  var sequence = citing_contract()
+  _ = sequence.splice(5, 6, [clause(2, "Penalties")])
+  expect sequence.citers_to_redraw() == []
+  _ = sequence.move(4, 5, 5)
+  expect sequence.citers_to_redraw() == []
+  _ = sequence.move(7, 8, 8)
+  expect sequence.citers_to_redraw() == []
+}
+
+test "an item that loses its own label is still a change, even if it borrows the same one" {
+  var sequence = citing_contract()
+  for mark in [Mark.restart(2), Mark.unnumbered] {
+    _ = sequence.set(7, clause(2, "Proviso", mark))
+    expect shown_at(edit sequence, 7) == "2.2" and sequence.citers_to_redraw() == [0]
+  }
+}

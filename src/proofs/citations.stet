@@ -12,8 +12,9 @@ spec fn Citations.has_dropped(self, before: References, gone: [Handle]) -> Bool 
 }
 
 spec fn Name.is_of<T: Owned>(self, entries: [Entry<T>], position: Int, scheme: Scheme) -> Bool {
-  counter_at(entries, position, scheme) == @counter
-    and counted_label(entries, position, scheme) == @numbers
+  entries.get(position) is some(entry)
+    and is_in_group(entry, @group, scheme)
+    and shown_label(entries, position, scheme) == @numbers
 }
 
 spec fn Citations.is_named<T: Owned>(
@@ -27,8 +28,8 @@ spec fn Citations.is_named<T: Owned>(
 }
 
 spec fn Citations.watches_only_cited(self) -> Bool {
-  @watched.size == @places().size and every counter: Text {
-    every position, place in @watched.row(counter) { place is none or @is_cited_at(position) }
+  @watched.size == @places().size and every group: Group {
+    every position, place in @watched.row(group) { place is none or @is_cited_at(position) }
   }
 }
 
@@ -40,9 +41,9 @@ spec fn Citations.unwatches(self, before: Citations) -> Bool {
     and (every position in 0..@watched.size {
       if @is_cited_at(position) { before.is_cited_at(position) }
     })
-    and every counter: Text {
-      every position, place in @watched.row(counter) {
-        place == if @is_cited_at(position) { before.watched.row(counter)[position] } else { none }
+    and every group: Group {
+      every position, place in @watched.row(group) {
+        place == if @is_cited_at(position) { before.watched.row(group)[position] } else { none }
       }
     }
 }
@@ -77,9 +78,9 @@ proof fn splice_keeps_watching<T: Owned>(
   require later.places()
     == earlier.places()[..start] + empty_places(count) + earlier.places()[end..]
   require later.watched.size == after.size
-  require every counter: Text {
-    row = earlier.watched.row(counter)
-    later.watched.row(counter) == row[..start] + empty_places(count) + row[end..]
+  require every group: Group {
+    row = earlier.watched.row(group)
+    later.watched.row(group) == row[..start] + empty_places(count) + row[end..]
   }
 
   claim later.watches(after, scheme)
@@ -100,8 +101,8 @@ proof fn move_keeps_watching<T: Owned>(
   require identical(after, moved_list(before, start, end, to))
   require later.places() == moved_list(earlier.places(), start, end, to)
   require later.watched.size == after.size
-  require every counter: Text {
-    later.watched.row(counter) == moved_list(earlier.watched.row(counter), start, end, to)
+  require every group: Group {
+    later.watched.row(group) == moved_list(earlier.watched.row(group), start, end, to)
   }
 
   claim later.watches(after, scheme)
@@ -122,7 +123,7 @@ proof fn covered_if_stale<T: Owned>(
   require 0 <= position < entries.size,
     citations.places()[position] == target,
     citations.references.has_citer(target)
-  claim citations.watched.covers(target, stretches)
+  claim citations.watched.covers(target, stretches, true)
     == (stale[position] and entries[position].mark is not :unnumbered)
 }
 
@@ -151,7 +152,7 @@ proof fn splice_changes<T: Owned>(
   require changes.reports_changes(stretches, before, after, start, start + count, scheme)
   claim is_within(target, earlier.places(), start, end)
     or is_within(target, later.places(), start, start + count)
-    or later.watched.covers(target, stretches)
+    or later.watched.covers(target, stretches, true)
       == is_changed(target, earlier.places(), later.places(), before, after, scheme)
 
   if later.places().find(target) is some(now) and not start <= now < start + count {
@@ -181,7 +182,7 @@ proof fn move_changes<T: Owned>(
   require changes.reports_move(stretches, before, after, start, end, to, scheme)
   require later.places().has(target) == earlier.places().has(target)
   claim is_within(target, earlier.places(), start, end)
-    or later.watched.covers(target, stretches)
+    or later.watched.covers(target, stretches, true)
       == is_changed(target, earlier.places(), later.places(), before, after, scheme)
 
   if later.places().find(target) is some(now) {
