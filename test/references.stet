@@ -52,6 +52,14 @@ fn once_cited(size: Int) -> Sequence<Int> {
   sequence
 }
 
+// Two clauses, and then unnumbered ones to the end. The first cites every tenth of those.
+fn citing_paragraphs(size: Int) -> Sequence<Int> {
+  var sequence = document(2, item("clause"))
+  _ = sequence.splice(2, 2, List.filled(size - 2, item("clause", 2, :unnumbered)))
+  for position in 5..size by 10 { cite(edit sequence, 0, position) }
+  sequence
+}
+
 fn check_a_much_cited_clause() {
   var pair = Pair.of(citing_the_first)
   pair.check("renumber its citers", (edit sequence) => {
@@ -92,6 +100,42 @@ fn check_a_much_cited_clause() {
   _ = pair.small.set(0, item("table"))
   _ = pair.large.set(0, item("table"))
   pair.check("move it, with the same label", (edit sequence) => move_far_and_back(edit sequence))
+}
+
+fn check_a_long_clause() {
+  var pair = Pair.of(citing_paragraphs)
+  pair.check("label a reference to a far paragraph", (edit sequence) => {
+    last = sequence.handle(sequence.size() - 1)
+    verify(sequence.reference_label(last)?.numbers == [2], "a paragraph borrows its clause's label")
+  })
+
+  pair.check("reword, replace and swap their clause", (edit sequence) => {
+    _ = sequence.set(1, item("clause"))
+    verify(sequence.citers_to_redraw() == [], "new words redraw no citer")
+    _ = sequence.splice(1, 2, [item("clause")])
+    verify(sequence.citers_to_redraw() == [], "a new clause 2 redraws no citer")
+    for _ in 0..2 {
+      _ = sequence.move(0, 1, 1)
+      verify(sequence.citers_to_redraw() == [], "another clause 2 redraws no citer")
+    }
+
+    verify(sequence.citers(sequence.handle(5)) == [0], "the paragraphs are still cited")
+  })
+
+  pair.check("move a cited paragraph past the others", (edit sequence) => {
+    last = sequence.size() - 1
+    for (from, to) in [(5, last), (last, 5)] {
+      _ = sequence.move(from, from + 1, to)
+      verify(sequence.citers_to_redraw() == [], "a move within a clause redraws no citer")
+    }
+  })
+
+  pair.check("give the last of them another clause", (edit sequence) => {
+    position = sequence.size() - 10
+    _ = sequence.insert(position, item("clause"))
+    verify(sequence.citers_to_redraw() == [0], "the last cited paragraph's citer is redrawn")
+    _ = sequence.remove(position)
+  })
 }
 
 // These are within the stretches of edits that don't change them.
@@ -144,6 +188,7 @@ fn time<E>(name: Str, call: fn() fails E) {
 
 fn main() {
   check_a_much_cited_clause()
+  check_a_long_clause()
   check_unaffected_references("cited tables", Pair.of(size => citing_others(size, item("table"))))
   unnumbered = item("table", 1, :unnumbered)
   check_unaffected_references("unnumbered tables", Pair.of(size => citing_others(size, unnumbered)))
