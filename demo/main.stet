@@ -1,4 +1,4 @@
-// Numbers a short manual that has a cross-reference, edits it, and draws again only the rows that
+// Numbers a short manual that has cross-references, edits it, and draws again only the rows that
 // each edit reports.
 import numbering { Anchor, Counter, Handle, Item, Label, Sequence, Stretch }
 
@@ -6,15 +6,14 @@ fn label_text(manual: Sequence<Text>, position: Int) -> Text? {
   "{manual.item(position).counter} {try manual.label(position)}"
 }
 
-fn reference_text(manual: Sequence<Text>, target: Handle) -> Text {
-  position = manual.position(target) else return "???"
-  label_text(manual, position) else manual.item(position).value
+fn reference_text(manual: Sequence<Text>, target: Handle) -> Text? {
+  "{manual.item(try manual.position(target)).counter} {try manual.reference_label(target)}"
 }
 
 fn print_row(edit manual: Sequence<Text>, position: Int) {
   var words = manual.item(position).value
   for target in manual.targets(manual.handle(position)) {
-    words.add(" (see {reference_text(manual, target)})")
+    words.add(" (see {reference_text(manual, target) else "???"})")
   }
 
   label = label_text(manual, position) else ""
@@ -48,16 +47,18 @@ fn main() {
     Item { counter: "step", value: "Tighten the bolts" },
     Item { counter: "clause", level: 2, value: "The seat" },
     Item { counter: "step", value: "Slide it on" },
+    Item { counter: "clause", level: 3, mark: :unnumbered, value: "It bears 100 kg at most" },
   ])
 
   figure = manual.handle(4)
   manual.cite(manual.handle(7), figure)
+  manual.cite(manual.handle(0), manual.handle(8))
 
   Console.print("The manual:")
   for position in 0..manual.size() { print_row(edit manual, position) }
 
   Console.print(
-    "A new first clause renumbers the clauses and the figure, and the reference follows:"
+    "A new first clause renumbers the clauses and the figure, and the references follow:"
   )
   renumbered = manual.insert(1, Item { counter: "clause", value: "Safety" })
   refresh(edit manual, renumbered)
@@ -69,11 +70,11 @@ fn main() {
   Console.print("A lookup finds both:")
   for position in manual.find("clause", Label { numbers: [1] }) { print_row(edit manual, position) }
 
-  Console.print("Moving the frame's section to the first clause changes the reference again:")
+  Console.print("Moving the frame's section to the first clause changes the references again:")
   moved = manual.move(3, 7, 2)
   refresh(edit manual, moved)
 
-  Console.print("Removing the figure breaks it:")
+  Console.print("Removing the figure breaks the reference to it:")
   removed = manual.remove(manual.position(figure) else panic("the figure is still there"))
   refresh(edit manual, removed)
   Console.print("Rows to mend before publishing: {manual.broken_citers()}")
