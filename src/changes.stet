@@ -294,7 +294,7 @@ spec fn covers(stretches: [Stretch], slot: Int, position: Int, scheme: Scheme) -
   scheme.slots.get(slot) is some(found) and spans(stretches, found.counter, position, position + 1)
 }
 
-spec fn spans(stretches: [Stretch], counter: Str, start: Int, end: Int) -> Bool {
+pub spec fn spans(stretches: [Stretch], counter: Str, start: Int, end: Int) -> Bool {
   any stretch in stretches {
     stretch.counter == counter and stretch.start <= start and end <= stretch.end
   }

@@ -5,7 +5,9 @@
 // the edit kept together, a counter's items all borrow one label from before the run, until its
 // first numbered item. The others have kept their lenders, so they change just when those do.
 
-import ./changes { Stretch, is_labeled_by }
+part proofs/lenders
+
+import ./changes { History, Stretch, is_labeled_by, spans }
 import ./entry { Entry, counted_label, counter_at }
 import ./scheme { Scheme }
 import ./tree { Tree }
@@ -39,6 +41,8 @@ pub fn Run.before_edit<T: Owned>(
   scheme: Scheme,
 ) -> Run {
   proved require tree.is_sound(scheme)
+  claim result.is_of(tree.entries(), start, end, to, scheme)
+  claim every counter in counters { result.has_noted(counter) }
 
   var old_labels = Map<Text, List<Int>?>()
   for counter in counters {
@@ -57,16 +61,32 @@ pub fn Run.changes<T: Owned>(
   scheme: Scheme,
 ) -> List<Stretch> {
   proved require tree.is_sound(scheme)
+  claim @has_changes(result, report, tree.entries(), scheme)
 
   var stretches = List<Stretch>()
   for counter, old_label in @old_labels {
+    invariant every name: Text {
+      every position in 0..tree.size {
+        spans(stretches, name, position, position + 1)
+          == (not _rest.has(name) and @changes_head(name, position, tree.entries(), scheme))
+      }
+    }
+
     if label_before(tree, counter, @start, scheme) != old_label {
       end = @next_lender(tree, counter, @start, scheme)
       stretches.push(Stretch { counter, start: @start, end })
     }
   }
 
-  for stretch in report {
+  for done, stretch in report {
+    invariant every name: Text {
+      every position in 0..tree.size {
+        spans(stretches, name, position, position + 1)
+          == (@changes_head(name, position, tree.entries(), scheme)
+            or @changes_lender(name, position, report[..done], tree.entries(), scheme))
+      }
+    }
+
     counter = stretch.counter
     if not @old_labels.has(counter) { continue }
     start = @next_lender(tree, counter, stretch.start, scheme)
@@ -87,9 +107,18 @@ fn Run.next_lender<T: Owned>(
   scheme: Scheme,
 ) -> Size {
   proved require tree.is_sound(scheme)
+  claim result == lender_from(tree.entries(), counter, max(from, @start), @end, scheme)
 
   var next = @end
   for index, slot in scheme.slots {
+    invariant next == @end
+      or (max(from, @start) <= next < @end and is_lender(tree.entries(), next, counter, scheme))
+    invariant every position in max(from, @start)..next {
+      if is_lender(tree.entries(), position, counter, scheme) {
+        tree.entries()[position].slot >= index
+      }
+    }
+
     if slot.counter == counter
         and tree.first(:item, index, max(from, @start), scheme) is some(position) {
       next = min(next, position)
@@ -114,6 +143,17 @@ fn last_numbered<T: Owned>(tree: Tree<T>, counter: Str, end: Size, scheme: Schem
 
   var last: Size? = none
   for index, slot in scheme.slots {
+    invariant if last is some(found) {
+      found < end and is_lender(tree.entries(), found, counter, scheme)
+    }
+
+    invariant every position in 0..end {
+      if is_lender(tree.entries(), position, counter, scheme)
+          and tree.entries()[position].slot < index {
+        last is some(found) and position <= found
+      }
+    }
+
     if slot.counter == counter and tree.last(:item, index, end, scheme) is some(position) {
       last = max(position, last else position)
     }
@@ -144,11 +184,24 @@ spec fn lender_before<T: Owned>(
   scheme: Scheme,
 ) -> Int? {
   decreases end
-
-  if end <= 0 { return none }
-  if entries.get(end - 1) is some(entry) and is_labeled_by(entry, counter, scheme) {
-    return end - 1
+  claim if result is some(found) {
+    0 <= found < end and is_lender(entries, found, counter, scheme)
   }
 
+  claim every position in 0..end {
+    if is_lender(entries, position, counter, scheme) { result is some(found) and position <= found }
+  }
+
+  if end <= 0 { return none }
+  if is_lender(entries, end - 1, counter, scheme) { return end - 1 }
   lender_before(entries, counter, end - 1, scheme)
+}
+
+spec fn is_lender<T: Owned>(
+  entries: [Entry<T>],
+  position: Int,
+  counter: Str,
+  scheme: Scheme,
+) -> Bool {
+  entries.get(position) is some(entry) and is_labeled_by(entry, counter, scheme)
 }

@@ -43,6 +43,10 @@ pub fn Watched.borrowing_counters(self) -> List<Text> {
 
   var counters = List<Text>()
   for group, _ in @rows {
+    invariant every other, _ in @rows {
+      other.is_numbered or _rest.has(other) or counters.has(other.counter)
+    }
+
     if not group.is_numbered { counters.push(group.counter) }
   }
 

@@ -2,10 +2,10 @@ part of changes
 
 // What a proof knows of a run of entries that an edit kept together. It began at `end` in `before`,
 // and now follows any new entries that begin at `start`.
-spec data History<T: Owned> { before: [Entry<T>], start: Int, end: Int, stale: [Bool] }
+pub spec data History<T: Owned> { before: [Entry<T>], start: Int, end: Int, stale: [Bool] }
 
 // Whether the run is now at rest..limit, and the flags say which entries up to there are stale.
-spec fn History.led_to(self, after: [Entry<T>], rest: Int, limit: Int, scheme: Scheme) -> Bool {
+pub spec fn History.led_to(self, after: [Entry<T>], rest: Int, limit: Int, scheme: Scheme) -> Bool {
   0 <= @start <= rest <= limit <= after.size
     and 0 <= @end <= @before.size - (limit - rest)
     and identical(@before[@end..@end + limit - rest], after[rest..limit])

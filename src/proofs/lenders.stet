@@ -1,0 +1,191 @@
+part of lenders
+
+// The position of a counter's first numbered entry in from..end, or else `end`.
+spec fn lender_from<T: Owned>(
+  entries: [Entry<T>],
+  counter: Str,
+  from: Int,
+  end: Int,
+  scheme: Scheme,
+) -> Int {
+  decreases end - from
+  claim result == end or (from <= result < end and is_lender(entries, result, counter, scheme))
+  claim every position in from..result { not is_lender(entries, position, counter, scheme) }
+
+  if from >= end { return end }
+  if is_lender(entries, from, counter, scheme) { return from }
+  lender_from(entries, counter, from + 1, end, scheme)
+}
+
+// Whether this run is start..end of `before`, and now begins at `to`.
+pub spec fn Run.is_of<T: Owned>(
+  self,
+  before: [Entry<T>],
+  start: Int,
+  end: Int,
+  to: Int,
+  scheme: Scheme,
+) -> Bool {
+  @start == to and @end == to + end - start and every counter, old_label in @old_labels {
+    old_label == lent_label(before, counter, start, scheme)
+  }
+}
+
+pub spec fn Run.has_noted(self, counter: Str) -> Bool { @old_labels.has(counter) }
+
+// Whether a position borrows from before the run, where the counter's last label has changed.
+spec fn Run.changes_head<T: Owned>(
+  self,
+  counter: Str,
+  position: Int,
+  entries: [Entry<T>],
+  scheme: Scheme,
+) -> Bool {
+  @old_labels.get(counter) is some(old_label)
+    and old_label != lent_label(entries, counter, @start, scheme)
+    and @start <= position < lender_from(entries, counter, @start, @end, scheme)
+}
+
+// Whether a position's lender is in both the run and the report.
+spec fn Run.changes_lender<T: Owned>(
+  self,
+  counter: Str,
+  position: Int,
+  report: [Stretch],
+  entries: [Entry<T>],
+  scheme: Scheme,
+) -> Bool {
+  @has_noted(counter) and any stretch in report {
+    stretch.counter == counter
+      and lender_from(entries, counter, max(stretch.start, @start), @end, scheme) <= position
+      and position < lender_from(entries, counter, max(stretch.end, @start), @end, scheme)
+  }
+}
+
+// Whether the stretches cover just those two kinds of position.
+pub spec fn Run.has_changes<T: Owned>(
+  self,
+  stretches: [Stretch],
+  report: [Stretch],
+  entries: [Entry<T>],
+  scheme: Scheme,
+) -> Bool {
+  opaque
+
+  every counter: Text {
+    every position in 0..entries.size {
+      spans(stretches, counter, position, position + 1)
+        == (@changes_head(counter, position, entries, scheme)
+          or @changes_lender(counter, position, report, entries, scheme))
+    }
+  }
+}
+
+// A numbered entry is its own lender.
+pub proof fn shows_own_label<T: Owned>(entries: [Entry<T>], position: Int, scheme: Scheme) {
+  require 0 <= position < entries.size
+  claim if entries[position].mark is not :unnumbered
+      and entries[position].slot < scheme.slots.size {
+    shown_label(entries, position, scheme) == counted_label(entries, position, scheme)
+  }
+}
+
+pub proof fn shown_label_ignores_later_entries<T: Owned>(
+  before: [Entry<T>],
+  after: [Entry<T>],
+  position: Int,
+  scheme: Scheme,
+) {
+  require 0 <= position < min(before.size, after.size)
+  require identical(before[..position + 1], after[..position + 1])
+  claim shown_label(after, position, scheme) == shown_label(before, position, scheme)
+
+  if counter_at(after, position, scheme) is some(counter) {
+    run_keeps_lender(before, after, 0, 0, position + 1, counter, scheme)
+    if lender_before(after, counter, position + 1, scheme) is some(lender) {
+      changes.label_ignores_later_entries(before, after, lender, scheme)
+    }
+  }
+}
+
+// The last lender in the first `count` entries of a run is the same entry wherever the run is.
+proof fn run_keeps_lender<T: Owned>(
+  before: [Entry<T>],
+  after: [Entry<T>],
+  start: Int,
+  to: Int,
+  count: Int,
+  counter: Str,
+  scheme: Scheme,
+) {
+  require count >= 0, 0 <= start <= before.size - count, 0 <= to <= after.size - count
+  require identical(before[start..start + count], after[to..to + count])
+
+  spec was = lender_before(before, counter, start + count, scheme)
+  spec now = lender_before(after, counter, to + count, scheme)
+  claim if now is some(lender) and lender >= to {
+    was == lender - to + start
+  } else {
+    was == lender_before(before, counter, start, scheme)
+      and now == lender_before(after, counter, to, scheme)
+  }
+
+  if count > 0 {
+    prove identical(before[start + count - 1], after[to + count - 1])
+    run_keeps_lender(before, after, start, to, count - 1, counter, scheme)
+  }
+}
+
+pub proof fn changes_stay_in_run<T: Owned>(
+  run: Run,
+  stretches: [Stretch],
+  report: [Stretch],
+  entries: [Entry<T>],
+  counter: Text,
+  position: Int,
+  scheme: Scheme,
+) {
+  require run.has_changes(stretches, report, entries, scheme), 0 <= position < entries.size
+  claim if spans(stretches, counter, position, position + 1) { run.start <= position < run.end }
+}
+
+// A run's changes cover one of its positions just if the label that's lent there has changed.
+pub proof fn changes_are_exact<T: Owned>(
+  run: Run,
+  stretches: [Stretch],
+  report: [Stretch],
+  before: [Entry<T>],
+  after: [Entry<T>],
+  stale: [Bool],
+  start: Int,
+  end: Int,
+  to: Int,
+  counter: Text,
+  position: Int,
+  scheme: Scheme,
+) {
+  require run.is_of(before, start, end, to, scheme),
+    run.has_changes(stretches, report, after, scheme)
+  require History { before, start: to, end: start, stale }.led_to(
+    after,
+    to,
+    to + end - start,
+    scheme,
+  )
+  require changes.reports_part(report, after, stale, 0, after.size, scheme)
+  require run.has_noted(counter), to <= position < to + end - start
+  claim spans(stretches, counter, position, position + 1)
+    == (lent_label(after, counter, position + 1, scheme)
+      != lent_label(before, counter, position - to + start + 1, scheme))
+
+  run_keeps_lender(before, after, start, to, position + 1 - to, counter, scheme)
+  if lender_before(after, counter, position + 1, scheme) is some(lender) and lender >= to {
+    prove not run.changes_head(counter, position, after, scheme)
+    prove run.changes_lender(counter, position, report, after, scheme)
+      == spans(report, counter, lender, lender + 1)
+    prove spans(report, counter, lender, lender + 1) == stale[lender]
+  } else {
+    prove not run.changes_lender(counter, position, report, after, scheme)
+    prove position < lender_from(after, counter, run.start, run.end, scheme)
+  }
+}
