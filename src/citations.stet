@@ -129,7 +129,8 @@ pub fn Citations.splice<T: Owned>(
     proof unwatching_keeps_watching(previous, self, tree.entries(), scheme)
   }
 
-  renumbered = @renumbered(stretches, rest.changes(stretches, tree, scheme))
+  borrowed = rest.changes(stretches, tree, scheme)
+  renumbered = @renumbered(stretches, borrowed)
   prove every target: Handle {
     if @references.has_citer(target) {
       (removed + renumbered).has(target)
@@ -146,6 +147,8 @@ pub fn Citations.splice<T: Owned>(
       end,
       count,
       stretches,
+      rest,
+      borrowed,
       scheme,
     )
   }
@@ -185,7 +188,8 @@ pub fn Citations.set<T: Owned>(
   }
 
   prove @watches(tree.entries(), scheme)
-  renumbered = @renumbered(stretches, rest.changes(stretches, tree, scheme))
+  borrowed = rest.changes(stretches, tree, scheme)
+  renumbered = @renumbered(stretches, borrowed)
   renamed = @renamed(old_names, renumbered, tree, scheme)
   prove every target: Handle {
     if @references.has_citer(target) {
@@ -195,7 +199,7 @@ pub fn Citations.set<T: Owned>(
   } by {
     splice_changes(
       target,
-      self,
+      old self,
       self,
       before,
       tree.entries(),
@@ -203,6 +207,8 @@ pub fn Citations.set<T: Owned>(
       position + 1,
       1,
       stretches,
+      rest,
+      borrowed,
       scheme,
     )
   }
@@ -255,8 +261,10 @@ pub fn Citations.move<T: Owned>(
   @watched.move(start, end, to)
   @handles.move(start, end, to)
   proof move_keeps_watching(old self, self, before, tree.entries(), start, end, to, scheme)
-  borrowed = passed.changes(stretches, tree, scheme) + rest.changes(stretches, tree, scheme)
-  renumbered = @renumbered(stretches, borrowed)
+  near = passed.changes(stretches, tree, scheme)
+  far = rest.changes(stretches, tree, scheme)
+  spec parts = (near, far)
+  renumbered = @renumbered(stretches, near + far)
   renamed = @renamed(old_names, renumbered, tree, scheme)
   prove every target: Handle {
     if @references.has_citer(target) {
@@ -264,7 +272,22 @@ pub fn Citations.move<T: Owned>(
         == is_changed(target, (old self).places(), @places(), before, tree.entries(), scheme)
     }
   } by {
-    move_changes(target, old self, self, before, tree.entries(), start, end, to, stretches, scheme)
+    move_changes(
+      target,
+      old self,
+      self,
+      before,
+      tree.entries(),
+      start,
+      end,
+      to,
+      stretches,
+      passed,
+      parts.0,
+      rest,
+      parts.1,
+      scheme,
+    )
   }
 
   @to_redraw = @citers(renamed)
@@ -310,6 +333,7 @@ fn Citations.kept_run<T: Owned>(
   scheme: Scheme,
 ) -> Run {
   proved require tree.is_sound(scheme)
+  claim @notes(result, tree.entries(), start, end, to, scheme)
 
   Run.before_edit(tree, start, end, to, @watched.borrowing_counters(), scheme)
 }
@@ -317,6 +341,8 @@ fn Citations.kept_run<T: Owned>(
 // Returns the cited items that show another label, given the stretches in which items' own labels
 // changed, and those in which borrowed ones did.
 fn Citations.renumbered(self, own: [Stretch], borrowed: [Stretch]) -> List<Handle> {
+  claim every target: Handle { result.has(target) == @covers(target, own, borrowed) }
+
   @watched.within(own, is_numbered: true) + @watched.within(borrowed, is_numbered: false)
 }
 

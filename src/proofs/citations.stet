@@ -27,6 +27,28 @@ spec fn Citations.is_named<T: Owned>(
   @places().find(target) is some(position) and name.is_of(entries, position, scheme)
 }
 
+// Whether a run has the old labels of every counter that has an unnumbered item that's watched.
+spec fn Citations.notes<T: Owned>(
+  self,
+  run: Run,
+  entries: [Entry<T>],
+  start: Int,
+  end: Int,
+  to: Int,
+  scheme: Scheme,
+) -> Bool {
+  opaque
+
+  run.is_of(entries, start, end, to, scheme) and every counter: Text {
+    run.has_noted(counter)
+      or @watched.row(Group { counter, is_numbered: false }) == empty_places(@watched.size)
+  }
+}
+
+spec fn Citations.covers(self, target: Handle, own: [Stretch], borrowed: [Stretch]) -> Bool {
+  @watched.covers(target, own, true) or @watched.covers(target, borrowed, false)
+}
+
 spec fn Citations.watches_only_cited(self) -> Bool {
   @watched.size == @places().size and every group: Group {
     every position, place in @watched.row(group) { place is none or @is_cited_at(position) }
@@ -127,6 +149,95 @@ proof fn covered_if_stale<T: Owned>(
     == (stale[position] and entries[position].mark is not :unnumbered)
 }
 
+// A cited item is found among the borrowers just if it's unnumbered, and in one of their stretches.
+proof fn covered_if_borrowing<T: Owned>(
+  citations: Citations,
+  target: Handle,
+  position: Int,
+  entries: [Entry<T>],
+  borrowed: [Stretch],
+  scheme: Scheme,
+) {
+  require citations.watches(entries, scheme), citations.references.has_citer(target)
+  require 0 <= position < entries.size, citations.places()[position] == target
+  claim citations.watched.covers(target, borrowed, false)
+    == (entries[position].mark is :unnumbered
+      and counter_at(entries, position, scheme) is some(counter)
+      and changes.spans(borrowed, counter, position, position + 1))
+}
+
+// A run's changes find a cited item just if it's in the run, and borrows another label than it did.
+proof fn covered_if_lent_another<T: Owned>(
+  target: Handle,
+  now: Int,
+  earlier: Citations,
+  later: Citations,
+  before: [Entry<T>],
+  after: [Entry<T>],
+  stale: [Bool],
+  start: Int,
+  end: Int,
+  to: Int,
+  stretches: [Stretch],
+  run: Run,
+  borrowed: [Stretch],
+  scheme: Scheme,
+) {
+  require earlier.watches(before, scheme), earlier.references.has_citer(target)
+  require later.watches(after, scheme), later.references.has_citer(target)
+  require 0 <= now < after.size, later.places()[now] == target
+  require changes.History { before, start: to, end: start, stale }.led_to(
+    after,
+    to,
+    to + end - start,
+    scheme,
+  )
+  require changes.reports_part(stretches, after, stale, 0, after.size, scheme)
+  require earlier.notes(run, before, start, end, to, scheme)
+  require run.has_changes(borrowed, stretches, after, scheme)
+  require if to <= now < to + end - start { earlier.places()[now - to + start] == target }
+  claim later.watched.covers(target, borrowed, false)
+    == (to <= now < to + end - start
+      and after[now].mark is :unnumbered
+      and shown_label(after, now, scheme) != shown_label(before, now - to + start, scheme))
+
+  covered_if_borrowing(later, target, now, after, borrowed, scheme)
+  prove if to <= now < to + end - start { identical(before[now - to + start], after[now]) }
+  if after[now].mark is :unnumbered and counter_at(after, now, scheme) is some(counter) {
+    lenders.changes_stay_in_run(run, borrowed, stretches, after, counter, now, scheme)
+    if to <= now < to + end - start {
+      prove earlier.watched.row(Group { counter, is_numbered: false })[now - to + start] == target
+      lenders.changes_are_exact(
+        run, borrowed, stretches, before, after, stale, start, end, to, counter, now, scheme,
+      )
+    }
+  }
+}
+
+// An item whose entry is as it was has changed just if its own label or its borrowed one has.
+proof fn changed_if_relabeled<T: Owned>(
+  target: Handle,
+  was: Int,
+  now: Int,
+  old_places: [Handle?],
+  places: [Handle?],
+  before: [Entry<T>],
+  after: [Entry<T>],
+  scheme: Scheme,
+) {
+  require old_places.find(target) == was, places.find(target) == now
+  require 0 <= was < before.size, 0 <= now < after.size, identical(before[was], after[now])
+  claim is_changed(target, old_places, places, before, after, scheme)
+    == if after[now].mark is :unnumbered {
+      shown_label(after, now, scheme) != shown_label(before, was, scheme)
+    } else {
+      counted_label(after, now, scheme) != counted_label(before, was, scheme)
+    }
+
+  lenders.shows_own_label(before, was, scheme)
+  lenders.shows_own_label(after, now, scheme)
+}
+
 // An item that a splice kept as it was is found in the stretches just if it has changed.
 proof fn splice_changes<T: Owned>(
   target: Handle,
@@ -138,8 +249,11 @@ proof fn splice_changes<T: Owned>(
   end: Int,
   count: Int,
   stretches: [Stretch],
+  rest: Run,
+  borrowed: [Stretch],
   scheme: Scheme,
 ) {
+  require earlier.watches(before, scheme), earlier.references.has_citer(target)
   require later.watches(after, scheme), later.references.has_citer(target)
   require 0 <= start <= end <= before.size,
     count >= 0,
@@ -150,14 +264,38 @@ proof fn splice_changes<T: Owned>(
   require later.places()[..start] == earlier.places()[..start],
     later.places()[start + count..] == earlier.places()[end..]
   require changes.reports_changes(stretches, before, after, start, start + count, scheme)
+  require earlier.notes(rest, before, end, before.size, start + count, scheme)
+  require rest.has_changes(borrowed, stretches, after, scheme)
   claim is_within(target, earlier.places(), start, end)
     or is_within(target, later.places(), start, start + count)
-    or later.watched.covers(target, stretches, true)
+    or later.covers(target, stretches, borrowed)
       == is_changed(target, earlier.places(), later.places(), before, after, scheme)
 
   if later.places().find(target) is some(now) and not start <= now < start + count {
     stale = changes.stale_flags(before, after, start, start + count, scheme)
     covered_if_stale(later, target, now, after, stale, stretches, scheme)
+    was = if now < start { now } else { now - start - count + end }
+    prove earlier.places()[was] == target and identical(before[was], after[now])
+    changed_if_relabeled(target, was, now, earlier.places(), later.places(), before, after, scheme)
+    covered_if_lent_another(
+      target,
+      now,
+      earlier,
+      later,
+      before,
+      after,
+      stale,
+      end,
+      before.size,
+      start + count,
+      stretches,
+      rest,
+      borrowed,
+      scheme,
+    )
+    if now < start {
+      lenders.shown_label_ignores_later_entries(before, after, now, scheme)
+    }
   }
 }
 
@@ -172,8 +310,13 @@ proof fn move_changes<T: Owned>(
   end: Int,
   to: Int,
   stretches: [Stretch],
+  passed: Run,
+  near: [Stretch],
+  rest: Run,
+  far: [Stretch],
   scheme: Scheme,
 ) {
+  require earlier.watches(before, scheme), earlier.references.has_citer(target)
   require later.watches(after, scheme), later.references.has_citer(target)
   require 0 <= start <= end <= before.size, 0 <= to <= before.size - (end - start)
   require earlier.places().size == before.size
@@ -181,8 +324,20 @@ proof fn move_changes<T: Owned>(
   require later.places() == moved_list(earlier.places(), start, end, to)
   require changes.reports_move(stretches, before, after, start, end, to, scheme)
   require later.places().has(target) == earlier.places().has(target)
+
+  spec moved_end = to + end - start
+  spec beyond = max(end, moved_end)
+  spec passed_start = if to > start { end } else { to }
+  spec passed_end = if to > start { moved_end } else { start }
+  spec passed_to = if to > start { start } else { moved_end }
+
+  require earlier.notes(passed, before, passed_start, passed_end, passed_to, scheme)
+  require earlier.notes(rest, before, beyond, before.size, beyond, scheme)
+  require passed.has_changes(near, stretches, after, scheme)
+  require rest.has_changes(far, stretches, after, scheme)
+
   claim is_within(target, earlier.places(), start, end)
-    or later.watched.covers(target, stretches, true)
+    or later.covers(target, stretches, near + far)
       == is_changed(target, earlier.places(), later.places(), before, after, scheme)
 
   if later.places().find(target) is some(now) {
@@ -190,5 +345,20 @@ proof fn move_changes<T: Owned>(
     prove earlier.places()[was] == target and identical(before[was], after[now])
     stale = changes.stale_flags_of_move(before, after, start, end, to, scheme)
     covered_if_stale(later, target, now, after, stale, stretches, scheme)
+    changed_if_relabeled(target, was, now, earlier.places(), later.places(), before, after, scheme)
+    changes.move_keeps_two_runs(before, after, start, end, to, scheme)
+    covered_if_lent_another(
+      target, now, earlier, later, before, after, stale, passed_start, passed_end, passed_to,
+      stretches, passed, near, scheme,
+    )
+    covered_if_lent_another(
+      target, now, earlier, later, before, after, stale, beyond, before.size, beyond, stretches,
+      rest, far, scheme,
+    )
+    prove later.watched.covers(target, near + far, false)
+      == (later.watched.covers(target, near, false) or later.watched.covers(target, far, false))
+    if now < min(start, to) {
+      lenders.shown_label_ignores_later_entries(before, after, now, scheme)
+    }
   }
 }
