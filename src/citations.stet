@@ -124,9 +124,7 @@ pub fn Citations.splice<T: Owned>(
     invariant identical(@handles, spliced) and @has_dropped(old @references, removed[..done])
     invariant @watches(tree.entries(), scheme)
 
-    spec previous = self
     @drop(gone)
-    proof unwatching_keeps_watching(previous, self, tree.entries(), scheme)
   }
 
   borrowed = rest.changes(stretches, tree, scheme)
@@ -396,15 +394,6 @@ fn Citations.renamed<T: Owned>(
 
   var targets = renumbered.filter(target => not old_names.has(target))
   for target, old_name in old_names {
-    invariant every other: Handle {
-      targets.has(other)
-        == if old_names.get(other) is some(name) {
-          not _rest.has(other) and not @is_named(other, name, tree.entries(), scheme)
-        } else {
-          renumbered.has(other)
-        }
-    }
-
     if name_at(@position_of(target), tree, scheme) != old_name { targets.push(target) }
   }
 

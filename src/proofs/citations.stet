@@ -70,17 +70,6 @@ spec fn Citations.unwatches(self, before: Citations) -> Bool {
     }
 }
 
-proof fn unwatching_keeps_watching<T: Owned>(
-  earlier: Citations,
-  later: Citations,
-  entries: [Entry<T>],
-  scheme: Scheme,
-) {
-  require earlier.watches(entries, scheme),
-    if earlier.watches_only_cited() { later.unwatches(earlier) }
-  claim later.watches(entries, scheme)
-}
-
 proof fn splice_keeps_watching<T: Owned>(
   earlier: Citations,
   later: Citations,
@@ -202,7 +191,6 @@ proof fn covered_if_lent_another<T: Owned>(
       and shown_label(after, now, scheme) != shown_label(before, now - to + start, scheme))
 
   covered_if_borrowing(later, target, now, after, borrowed, scheme)
-  prove if to <= now < to + end - start { identical(before[now - to + start], after[now]) }
   if after[now].mark is :unnumbered and counter_at(after, now, scheme) is some(counter) {
     lenders.changes_stay_in_run(run, borrowed, stretches, after, counter, now, scheme)
     if to <= now < to + end - start {
@@ -234,6 +222,7 @@ proof fn changed_if_relabeled<T: Owned>(
       counted_label(after, now, scheme) != counted_label(before, was, scheme)
     }
 
+  // A reference to a numbered item changes just when its own label does.
   lenders.shows_own_label(before, was, scheme)
   lenders.shows_own_label(after, now, scheme)
 }

@@ -102,9 +102,6 @@ pub proof fn shown_label_ignores_later_entries<T: Owned>(
 
   if counter_at(after, position, scheme) is some(counter) {
     run_keeps_lender(before, after, 0, 0, position + 1, counter, scheme)
-    if lender_before(after, counter, position + 1, scheme) is some(lender) {
-      changes.label_ignores_later_entries(before, after, lender, scheme)
-    }
   }
 }
 
@@ -131,7 +128,6 @@ proof fn run_keeps_lender<T: Owned>(
   }
 
   if count > 0 {
-    prove identical(before[start + count - 1], after[to + count - 1])
     run_keeps_lender(before, after, start, to, count - 1, counter, scheme)
   }
 }
@@ -178,14 +174,10 @@ pub proof fn changes_are_exact<T: Owned>(
     == (lent_label(after, counter, position + 1, scheme)
       != lent_label(before, counter, position - to + start + 1, scheme))
 
+  // Its lender is either the same entry of the run as it was, or the last one before the run.
   run_keeps_lender(before, after, start, to, position + 1 - to, counter, scheme)
   if lender_before(after, counter, position + 1, scheme) is some(lender) and lender >= to {
-    prove not run.changes_head(counter, position, after, scheme)
     prove run.changes_lender(counter, position, report, after, scheme)
       == spans(report, counter, lender, lender + 1)
-    prove spans(report, counter, lender, lender + 1) == stale[lender]
-  } else {
-    prove not run.changes_lender(counter, position, report, after, scheme)
-    prove position < lender_from(after, counter, run.start, run.end, scheme)
   }
 }

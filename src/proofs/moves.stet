@@ -1,6 +1,6 @@
 part of changes
 
-pub proof fn label_ignores_later_entries<T: Owned>(
+proof fn label_ignores_later_entries<T: Owned>(
   before: [Entry<T>],
   after: [Entry<T>],
   position: Int,
