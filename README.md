@@ -26,7 +26,7 @@ fn main() {
 }
 ```
 
-demo/main.stet is a longer example, with a live cross-reference and a display that redraws only what changed.
+demo/main.stet is a longer example, with live cross-references and a display that redraws only what changed.
 
 ## Counters and items
 A `Counter` has a `name` and some `levels` (1 by default). It's independent unless it names a level of an earlier counter, by an `Anchor { counter, level }`:
@@ -62,7 +62,7 @@ book.cite(book.handle(0), legs)  // Safety says "see figure 2.1".
 
 _ = book.move(1, 4, 0)  // Assembly now comes first.
 Console.print("{book.citers_to_redraw()}")  // [3], where Safety is now
-if book.position(legs) is some(position) and book.label(position) is some(label) {
+if book.reference_label(legs) is some(label) {
   Console.print("see figure {label}")  // see figure 1.1
 }
 ```
@@ -71,12 +71,15 @@ if book.position(legs) is some(position) and book.label(position) is some(label)
 |-|-|
 | `handle(position)` | Returns an item's handle, the same one each time. An item has none until you ask, so this call needs a sequence that you can edit. |
 | `position(handle)` | Returns the item's position now, or none if it's gone. |
+| `reference_label(target)` | Returns the `Label` that a reference to an item shows, or none if there's none to show or the item is gone. It only reads. |
 | `cite(citer, target)` | Makes one item cite any other, or itself. Twice is the same as once. It fails with `Gone` if either is gone. |
 | `withdraw(citer, target)` | Withdraws a reference, if there is one. |
 | `targets(citer)` | Returns the handles of what an item cites. Their order changes only when it cites or withdraws. |
 | `citers(target)` | Returns the positions of the items that cite one. |
 | `broken_citers()` | Returns the positions of the items that cite one that's gone. |
-| `citers_to_redraw()` | Returns the positions of the items that cite something that the latest edit removed, or gave another label or counter. |
+| `citers_to_redraw()` | Returns the positions of the items that cite something that the latest edit removed, or gave another counter, label or `reference_label`. |
+
+A reference to a numbered item shows its own label. One to an unnumbered item, such as a proviso in clause 2.2, borrows the label of the nearest numbered item of the same counter before it, whatever the level of either. Other counters' items between them make no difference, even those that reset this counter. The proviso still has no `label`, and `find` doesn't return it.
 
 After each edit, redraw its stretches and `citers_to_redraw()`. The next edit replaces that list. Positions are always listed in order, without repeats.
 
@@ -93,6 +96,8 @@ Those figures are for 8 levels in all. The time of an edit and the memory for ea
 
 Handles and references take logarithmic time too. An edit also takes that for each reference that it affects, and at most that for each item that it adds, removes or moves. It takes none for other references, or for the distance moved. A document with no handles takes no more memory for them, and about 0.2 µs more for an edit. On a million items, moving one at random took 12 µs. With a handle for every item, that took 40 µs, an insert 30 µs and `position` 0.5 µs, and each handle added 120 bytes. When every item also cited another, the whole took 760 MB, and an insert that left all million references stale took half a second.
 
+`reference_label` takes logarithmic time however far back the numbered item is, and took 0.3 µs across a million paragraphs. Once a counter's unnumbered items have been cited, each edit takes a few more searches for that counter, which were 1 to 3 µs. It still visits no reference that it leaves unchanged, unless it sets or moves the target.
+
 A lookup skips each part of the sequence whose range of numbers rules the label out, which is enough while labels only rise. Where restarts or `reset_by` repeat them, each part also lists its labels, in runs such as 3.1 to 3.30. So a lookup takes logarithmic time for each item that it finds, even among 20,000 volumes that each restart at 1. Keeping those lists makes an edit among restarts take 10 to 70 µs with three levels, and up to 120 µs with nine. A million restarts took up to 280 MB.
 
 A part isn't listed if it has more than 128 runs, or several hundred items in a row with no restart, since that would slow edits further. If a document repeats such a part, a lookup may have to look into each repeat, so its time grows with the document. On a million items, that took up to 1 ms for volumes of 130 to 300 chapters, and 5 ms for sections of 130 steps that go up by tens. When every item restarted at a random number it took 7 ms, which is a scan of the whole sequence.
@@ -108,13 +113,14 @@ A part isn't listed if it has more than 128 runs, or several hundred items in a 
 - An item's handle is the same each time, follows it through every edit, and leads to its position and no other. Once the item is removed, the handle stays gone.
 - Citing and withdrawing change just that one reference. Citing is refused just when an item is gone, and then changes nothing. An edit drops just the references that its removed items made.
 - The lists of an item's targets, of its citers and of the items with a broken reference are exact, with no repeats.
-- After an edit, the citing items to redraw are exactly those that cite something that it removed, or gave another label or counter.
+- A reference shows its target's own label, or else that of the nearest numbered item of its counter before it. It has none to show just when there's no such item, or the target is gone.
+- After an edit, the citing items to redraw are exactly those that cite something that it removed, or gave another counter, another label of its own or another label to borrow.
 - The tree that holds the items stays balanced, with a height of at most 2 log2(size) + 1. The trees that hold handles stay balanced too.
 
 The proofs are checked for sequences whose values are Ints, and the code never looks at a value. They cover the calls that return: indexes and sums that aren't proved safe are checked at run time.
 
 ## What's only tested
-- The speed of labels, lookups and edits. test/scaling.stet times them on a thousand items and on a million, in a document for each way of skipping items, and fails if the larger is over 20 times slower. test/references.stet does the same for handles, references and moves. The slow lookups under Speed were only measured by hand, as were memory and the figures for handles.
+- The speed of labels, lookups and edits. test/scaling.stet times them on a thousand items and on a million, in a document for each way of skipping items, and fails if the larger is over 20 times slower. test/references.stet does the same for handles, references, borrowed labels and moves. The slow lookups under Speed were only measured by hand, as were memory and the figures for handles.
 - That a repeated part of up to 128 runs is listed. The proofs only say that a list hides no item.
 - Which error a refusal gives.
 - That another sequence's handle causes no panic, and that edits keep the order of an item's targets.
