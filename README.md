@@ -104,20 +104,23 @@ A part isn't listed if it has more than 128 runs, or several hundred items in a 
 
 ## What's proved
 - `Sequence.new` accepts counters just when each has a name of its own and at least one level, its anchors name levels of earlier counters, and all their levels fit in `max_levels`.
-- Every label is the one that's found by counting from the beginning, and has the levels that its counter declares.
-- An item resets just its counter's deeper levels, and the counters that depend on it, directly or through others.
+- Every label is the one that's found by counting from the beginning. It has a number for each level down to the item's own, after the numbers of whatever its counter is `within`.
+- A numbered item resets just its counter's deeper levels, and the counters that depend on it, directly or through others. An unnumbered item resets nothing.
 - A lookup returns every item that bears the label and no other, in order and once each.
-- An edit's stretches cover its new items and every item whose label changed, and no other numbered item of their counters. Each lies within the sequence, and begins and ends at a new or changed item. They're in order, with at most one for each counter.
-- The same goes for a move, whose items count as new, except that a counter may have two stretches with one of its labels between them. Moving nothing, or to where it is, reports nothing.
-- An edit changes only the items that it names, and a move changes only their order. It's refused just when a position, a counter or a level doesn't exist, or a move doesn't fit, and then it changes nothing.
+- An edit's stretches cover every item that it put in, moved or gave another label, and no other numbered item of their counters. Each lies within the sequence, and begins and ends at an item that needs redrawing.
+- The stretches are in order, with at most one for each counter. A move may give a counter two, but only if an unchanged label of that counter lies between them. Moving nothing, or to where it is, reports nothing.
+- An edit changes only the items that it names, and a move changes only their order. An edit is refused just when a position, a counter or a level doesn't exist, or a move doesn't fit, and then it changes nothing.
 - An item's handle is the same each time, follows it through every edit, and leads to its position and no other. Once the item is removed, the handle stays gone.
-- Citing and withdrawing change just that one reference. Citing is refused just when an item is gone, and then changes nothing. An edit drops just the references that its removed items made.
+- Citing and withdrawing change just that one reference. Citing is refused just when either item is gone, and then changes nothing. An edit drops just the references that its removed items made.
 - The lists of an item's targets, of its citers and of the items with a broken reference are exact, with no repeats.
 - A reference shows its target's own label, or else that of the nearest numbered item of its counter before it. It has none to show just when there's no such item, or the target is gone.
-- After an edit, the citing items to redraw are exactly those that cite something that it removed, or gave another counter, another label of its own or another label to borrow.
-- The tree that holds the items stays balanced, with a height of at most 2 log2(size) + 1. The trees that hold handles stay balanced too.
+- After an edit, `citers_to_redraw()` lists exactly the items that cite something that the edit removed, or whose counter, `label` or `reference_label` it changed.
+- The trees that hold the items and the handles stay balanced. How long a call takes is only tested.
 
-The proofs are checked for sequences whose values are Ints, and the code never looks at a value. They cover the calls that return: indexes and sums that aren't proved safe are checked at run time.
+The proofs have three limits:
+- They cover the calls that return, and don't rule out a panic or an endless loop. An index or a sum that isn't proved safe is checked at run time, and would panic before it gave a wrong answer.
+- They follow a handle only from the sequence that gave it. If you undo by restoring an earlier copy, drop the handles that were first given since that copy was made, because they can come to lead to other items.
+- They're checked for sequences whose values are Ints. The code never looks at a value, so other types are treated the same way.
 
 ## What's only tested
 - The speed of labels, lookups and edits. test/scaling.stet times them on a thousand items and on a million, in a document for each way of skipping items, and fails if the larger is over 20 times slower. test/references.stet does the same for handles, references, borrowed labels and moves. The slow lookups under Speed were only measured by hand, as were memory and the figures for handles.
