@@ -1,5 +1,40 @@
 # Reviews
 
+## 2027-01-09, a second review, of 11ad467
+**Two bugs were found.** Neither gives a wrong label.
+
+### Bugs
+1. **A program that calls `move` can't be released.**
+   - *Input:* run `stet new app tool empty`, and in that folder `stet add PATH_TO_THIS_FOLDER docs/numbering`, as README.md says. Put this in src/main.stet, and run `stet release`.
+     ```stet
+     import docs/numbering { Counter, Item, Sequence }
+
+     fn main() {
+       var book = Sequence<Text>.new([Counter { name: "clause" }])
+       _ = book.push(Item { counter: "clause", value: "Scope" })
+       _ = book.push(Item { counter: "clause", value: "Payment" })
+       _ = book.move(0, 1, 1)
+     }
+     ```
+   - *Right answer:* it's released. SPEC.md asks for a package that other programs import, and README.md offers `move` and calls it proved.
+   - *What happened:* nothing was built, and it exited with 1: `release: FAILED: 2 claims aren't proved (deps/docs.numbering/src/handles.stet:16, deps/docs.numbering/src/handles.stet:130)`. The prover reached its limit, and didn't call either claim false. The program's own `stet prove` fails in the same way, though `stet run` and `stet build` work.
+   - *How far it goes:* README.md's two examples put together, a copy of the demo, a web page and a `Sequence<Int>` all fail like that. `--thorough`, `--fresh` and copying in proofs/found/ don't help. A program that makes every other call is released, until one `move` is added. The package's own `stet prove --thorough` and `stet release` pass, and so does the program's `stet prove deps`, so none of those shows it.
+2. **A lookup's time grows with the document when steps carry on their numbering from clause to clause,** though their labels only rise.
+   - *Input:* declare `Counter { name: "clause" }` and `Counter { name: "step", levels: 2, reset_by: [Anchor { counter: "clause" }] }`. For each i from 0, add a clause and then three steps, each with two substeps. Mark the first of the three `:restart(3 * i + 1)`, so that the steps run 1, 1.1, 1.2, 2 and so on through the whole document. Look up step 2.1.
+   - *Right answer:* its one position, in logarithmic time. Rule 6 says that no call scans, and none of its exceptions fits: no label repeats, and just one item in ten restarts, at the very next number. README.md says that ranges are "enough while labels only rise". Gap 3 of the first review differs, since its restarts were at random numbers.
+   - *What happened:* the position was right, but it took 3 µs on 10,000 items, 29 µs on 100,000 and 1 ms on a million. Looking up each item's label once took **245 s** on a million items. The same items without `reset_by` have the same labels, and took 0.2 µs and **0.5 s**. Lookups grew in the same way for notes that carry on by tens, and for sections that carry on through volumes whose chapters restart at 1.
+
+### What I tried
+All of it was through programs that import the package by `stet add`, and aren't committed.
+- Releasing those programs, and a web page that cites, moves and looks up among restarts at 2^62, whose test passed.
+- Lookups and edits in 15 shapes of document, on up to a million items, including imported, falling, mistyped and carried-on numbers.
+- Long sessions: over a million rounds of inserting, citing and removing, 600,000 moves, 1,800 large pastes and cuts, and thinning two million items to 30,000. Nothing panicked, slowed down or kept taking more memory.
+- Restarts under 3 to 10,000 levels. Edits with three and nine levels took about what README.md says.
+- Handles as keys and sorted, a frozen copy read by many tasks while the original is edited, a record as the value, and the wording of five refusals.
+
+### For the owner to decide
+1. **Is rule 6's limit of 128 runs meant for one repeated part, or for all the different ones together?** Give steps three levels, reset by each clause, with no restart. Let the clauses alternate between 20 steps of 5 substeps and 5 steps of 20, each substep with one item under it. Each clause has only 100 runs, but two together have 175. Looking up step 10.10.1, which no item bears, took 3 µs on 10,000 items and 0.6 ms on a million. The rule's examples suggest that one clause has to be over the limit.
+
 ## 2027-01-09, of 90a63d2
 **No bug was found.**
 
