@@ -6,7 +6,7 @@
 part handles, proofs/handles
 
 import ./handle { Handle, number_of, numbered }
-import ./changes { moved_list }
+import ./changes { moved_list, origin }
 import ./tree { is_rising_below }
 
 pub type Sparse {

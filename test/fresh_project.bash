@@ -15,7 +15,7 @@ release() (
   cd "$1"
   cat > src/main.stet
   stet add "$package" docs/numbering > /dev/null
-  stet release -o out/main
+  stet release --fresh -o out/main  # A proof that this machine has cached could hide the failure.
   out/main | diff <(echo "$2") -
   stet run | diff <(echo "$2") -
 )

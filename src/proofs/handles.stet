@@ -69,3 +69,17 @@ proof fn all_links_lead_up(row: Sparse, links: Links) {
     link_leads_up(row, none, 0, links, position)
   }
 }
+
+proof fn move_keeps_handles(places: [Handle?], start: Int, end: Int, to: Int) {
+  require 0 <= start <= end <= places.size, 0 <= to <= places.size - (end - start)
+
+  spec moved = moved_list(places, start, end, to)
+  claim every handle: Handle { moved.has(handle) == places.has(handle) }
+  claim if are_distinct(places) { are_distinct(moved) }
+
+  // Each place comes from one in the old list, and moving them back finds each of those.
+  prove every position, place in moved { place == places[origin(position, start, end, to)] }
+  prove every position, place in places {
+    place == moved[origin(position, to, to + end - start, start)]
+  }
+}
