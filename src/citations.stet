@@ -13,7 +13,7 @@ import ./handle { Handle }
 import ./lenders { Run, reference_label, shown_label }
 import ./references { References }
 import ./scheme { Scheme }
-import ./sparse { Handles, empty_places, is_within }
+import ./sparse { Handles, are_distinct, empty_places, is_within }
 import ./tree { Tree, is_rising_below }
 import ./watched { Group, Watched }
 
@@ -149,9 +149,18 @@ pub fn Citations.splice<T: Owned>(
       borrowed,
       scheme,
     )
+
+    // This keeps the proof's search short.
+    removed_is_gone(target, (old self).places(), @places(), start, end, count)
   }
 
+  spec dropped = removed
+  spec changed = removed + renumbered
   @to_redraw = @citers(removed + renumbered)
+
+  // These keep the proof's search short.
+  proof citers_are_stale(old self, self, changed, before, tree.entries(), scheme)
+  proof dropping_keeps_consistent(old self, self, dropped, start, end, count)
   stretches
 }
 
@@ -289,6 +298,9 @@ pub fn Citations.move<T: Owned>(
   }
 
   @to_redraw = @citers(renamed)
+
+  // This keeps the proof's search short.
+  proof citers_are_stale(old self, self, renamed, before, tree.entries(), scheme)
   stretches
 }
 

@@ -29,7 +29,12 @@ pub fn References.citers(self, targets: [Handle]) -> Set<Handle> {
   }
 
   var citers = Set<Handle>()
-  for target in targets {
+  for done, target in targets {
+    // This keeps the proof's search short.
+    invariant every citer: Handle {
+      citers.has(citer) == any earlier in targets[..done] { @cites(citer, earlier) }
+    }
+
     if @citers_by_target.sets.get(target) is some(more) { citers.add_all(more) }
   }
 
@@ -45,6 +50,9 @@ pub fn References.is_cited(self, target: Handle) -> Bool {
 pub fn References.add(edit self, citer: Handle, target: Handle) {
   claim @differs_at(old self, citer, target) and @cites(citer, target)
   claim identical(@broken, old @broken)
+  claim every other: Handle {
+    @has_citer(other) == (other == target or (old self).has_citer(other))
+  }
 
   @targets_by_citer.add(citer, target)
   @citers_by_target.add(target, citer)

@@ -47,6 +47,9 @@ pub fn may_have(spans: [Span], before: [Int], wanted: [Int]) -> Bool {
       target = whole -% key(before, open)
     }
 
+    // This keeps the proof's search short.
+    prove (wrapped(target - span.first) <= span.extra)
+      == span.has(exact_key(wanted, wanted.size) - exact_key(before, span.open))
     if target -% span.first <= span.extra { return true }
   }
 

@@ -31,6 +31,17 @@ pub fn Watched.remove(edit self, position: Size) {
   }
 
   for _, edit row in @rows {
+    // This keeps the proof's search short.
+    invariant every group: Group {
+      @rows.has(group) == (old @rows).has(group)
+        and if (old @rows).get(group) is some(before) {
+          places = before.places()
+          @rows[group].size == @size
+            and @rows[group].places()
+              == if _rest.has(group) { places } else { places.with_item_at(position, none) }
+        }
+    }
+
     if row.get(position) is not none { row.set(position, none) }
   }
 }

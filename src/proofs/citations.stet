@@ -70,6 +70,30 @@ spec fn Citations.unwatches(self, before: Citations) -> Bool {
     }
 }
 
+proof fn dropping_keeps_consistent(
+  earlier: Citations,
+  later: Citations,
+  removed: [Handle],
+  start: Int,
+  end: Int,
+  count: Int,
+) {
+  spec before = earlier.places()
+
+  require earlier.is_consistent(), 0 <= start <= end <= before.size, count >= 0
+  require later.places() == before[..start] + empty_places(count) + before[end..]
+  require every handle: Handle { removed.has(handle) == is_within(handle, before, start, end) }
+  require later.has_dropped(earlier.references, removed), later.handles.keeps_given(earlier.handles)
+
+  claim later.is_consistent() and later.keeps_references(earlier)
+
+  // This keeps the proof's search short.
+  prove every handle: Handle {
+    before.has(handle) == (later.places().has(handle) or removed.has(handle))
+      and not (later.places().has(handle) and removed.has(handle))
+  }
+}
+
 proof fn splice_keeps_watching<T: Owned>(
   earlier: Citations,
   later: Citations,
@@ -117,6 +141,24 @@ proof fn move_keeps_watching<T: Owned>(
   }
 
   claim later.watches(after, scheme)
+}
+
+// A splice leaves no place to the handles that it removed, and gives none to the new items.
+proof fn removed_is_gone(
+  target: Handle,
+  before: [Handle?],
+  after: [Handle?],
+  start: Int,
+  end: Int,
+  count: Int,
+) {
+  require are_distinct(before), 0 <= start <= end <= before.size, count >= 0
+  require after == before[..start] + empty_places(count) + before[end..]
+  claim if is_within(target, before, start, end) {
+    before.find(target) is not none and after.find(target) is none
+  }
+
+  claim not is_within(target, after, start, start + count)
 }
 
 // A cited item is found in the stretches just if it's stale and has a label.
@@ -350,4 +392,29 @@ proof fn move_changes<T: Owned>(
       lenders.shown_label_ignores_later_entries(before, after, now, scheme)
     }
   }
+}
+
+// The citers of just the changed items are the ones to redraw.
+proof fn citers_are_stale<T: Owned>(
+  earlier: Citations,
+  later: Citations,
+  changed: [Handle],
+  before: [Entry<T>],
+  after: [Entry<T>],
+  scheme: Scheme,
+) {
+  require every target: Handle {
+    if later.references.has_citer(target) {
+      changed.has(target)
+        == is_changed(target, earlier.places(), later.places(), before, after, scheme)
+    }
+  }
+
+  require is_rising_below(later.to_redraw, later.places().size)
+  require every position, place in later.places() {
+    later.to_redraw.has(position)
+      == (place is some(citer) and changed.any(target => later.references.cites(citer, target)))
+  }
+
+  claim later.lists_stale_citers(earlier, before, after, scheme)
 }
