@@ -1,0 +1,47 @@
+// Goes back to saved copies, and forward again.
+import numbering { Counter, Gone, Item, Sequence }
+
+fn clause(value: Str) -> Item<Text> { Item { counter: "clause", value } }
+
+fn contract() -> Sequence<Text> {
+  var book = Sequence<Text>.new([Counter { name: "clause" }])
+  _ = book.splice(0, 0, [clause("Scope"), clause("Payment"), clause("Ending")])
+  book
+}
+
+test "a handle that was given since a copy was saved leads to no other item after going back" {
+  var book = contract()
+  saved = copy book
+  payment = book.handle(1)
+  book = saved
+  ending = book.handle(2)
+  expect payment != ending and book.position(ending) == 2
+  expect book.position(payment) is none and book.reference_label(payment) is none
+}
+
+test "going back and forward brings back just the handles and references that each copy had" {
+  var book = contract()
+  ending = book.handle(2)
+  book.cite(book.handle(0), ending)
+  first = copy book
+  _ = book.remove(2)
+  _ = book.push(clause("Notice"))
+  notice = book.handle(2)
+  second = copy book
+
+  book = first
+  expect book.position(ending) == 2 and book.reference_label(ending)?.numbers == [3]
+  expect book.broken_citers() == [] and book.position(notice) is none
+
+  _ = book.push(clause("Law"))
+  law = book.handle(3)
+  expect book.position(notice) is none
+  expect book.cite(law, notice) fails Gone { handle: notice }
+
+  book = second
+  expect book.position(notice) == 2 and book.broken_citers() == [0]
+  expect book.position(ending) is none and book.position(law) is none
+
+  _ = book.push(clause("Annex"))
+  expect book.handle(3) != law and book.position(law) is none
+}
