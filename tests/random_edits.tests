@@ -265,11 +265,16 @@ fn Trial.change(edit self, edit rng: Rng, item: Item<Int>) {
   }
 }
 
-fn run_trial(edit rng: Rng, counters: [Counter], new_item: fn(edit Rng) -> Item<Int>) {
-  items = List.filled_by(1 + rng.below(4 << rng.below(6)), _ => new_item(edit rng))
+fn Trial.new(counters: [Counter], items: [Item<Int>]) -> Trial {
   var trial = Trial { sequence: Sequence.new(counters), document: Document { counters } }
   _ = trial.sequence.splice(0, 0, items)
   trial.document.splice(0, 0, items)
+  trial
+}
+
+fn run_trial(edit rng: Rng, counters: [Counter], new_item: fn(edit Rng) -> Item<Int>) {
+  items = List.filled_by(1 + rng.below(4 << rng.below(6)), _ => new_item(edit rng))
+  var trial = Trial.new(counters, items)
   for _ in 0..30 {
     for _ in 0..rng.below(6) { trial.refer(edit rng) }
     old_names = trial.document.names()
@@ -301,6 +306,44 @@ test "references stay right where most items are unnumbered" (seed: u32) {
     item = random_item(edit source, counters, 4)
     if source.below(spacing) == 0 { item } else { Item { ..item, mark: :unnumbered } }
   })
+}
+
+// Goes back or forward to a saved copy. The model never gives an id to a second item.
+fn Trial.restore(edit self, saved: Trial) {
+  @sequence = saved.sequence
+  @document = Document { ..saved.document, next_id: @document.next_id }
+  @handles = saved.handles
+}
+
+test "a handle leads to its own item or is gone, through any undo and redo" (seed: u32) {
+  set_time_limit(120s)
+
+  var rng = random.new(seed)
+  counters = random_counters(edit rng)
+  items = List.filled_by(1 + rng.below(12), _ => random_item(edit rng, counters, 4))
+  var trial = Trial.new(counters, items), copies = List<Trial>()
+
+  // Every handle that was ever given, with its item's id.
+  var owners = Map<Handle, Int>()
+  for _ in 0..40 {
+    match rng.below(6) {
+      0 => copies.push(trial)
+      1 => if rng.choice(copies) is some(saved) { trial.restore(saved) }
+      2 => {
+        item = random_item(edit rng, counters, 4)
+        trial.change(edit rng, item)
+      }
+      else => trial.refer(edit rng)
+    }
+
+    expect_items(trial.sequence, trial.document.items, model.labels(counters, trial.document.items))
+    trial.expect_agreement()
+    for id, handle in trial.handles { expect owners.get_or_insert(handle, id) == id }
+    for handle, id in owners {
+      position = trial.sequence.position(handle)
+      expect position is none or position == trial.document.ids.find(id)
+    }
+  }
 }
 
 // A part that's repeated many times gives rosters at every height, some of them too long to keep.
