@@ -13,8 +13,9 @@ None.
    - among repeats of a part that has more than 128 runs of labels, such as volumes of 130 chapters, or sections of 130 steps that go up by tens;
    - among repeats of a part that has several hundred items in a row with no restart;
    - where most items restart at unrelated numbers.
-7. A handle always leads to its own item, or is gone because that item was removed. It never leads to another.
+7. A handle always leads to its own item, or is gone because that item was removed or I restored a copy that didn't have the handle. It never leads to another, through any undo or redo done as README.md says.
 8. A reference shows its target's own label, or else that of the nearest numbered item of its counter before it, and never any other. That gives an unnumbered item no label of its own, and no lookup finds it.
+9. A program that uses the package as README.md says can be released from a fresh project, with no extra steps.
 
 ## Other rules
 - A dependency carries through a chain. If panels depend on figures and figures on chapters, a chapter resets both.
@@ -24,7 +25,8 @@ None.
 - A restart's number is from 0 to 2^62, so that counting on from it can't overflow. It sets only the item's own level, and resets what any item at that level does.
 - An item that's put in by `set` or `splice`, or is moved, counts as new for stretches, and is reported even if its label is the same. A removed item isn't reported, and nor is one whose position shifted but whose label stayed.
 - A move of no items is still refused if its range or its destination doesn't fit.
-- The citing items to redraw are those of the latest edit that wasn't refused, even if that edit did nothing. Getting a handle, citing and withdrawing aren't edits, and leave that list alone.
+- The citing items to redraw are those of the latest edit that wasn't refused, even if that edit did nothing. Getting a handle, citing and withdrawing aren't edits, and leave that list alone. After `restore`, the list is the copy's.
+- `restore` takes any sequence, with its counters. An unrelated one isn't refused, and takes my handles for gone items or for its own.
 - By rule 3, an unnumbered item has changed for the items that cite it whenever their references have another label to show, even if the edit didn't touch it.
 - An item that changes its counter, or gains or loses a label of its own, has changed for the items that cite it, even if their references show the same label as before.
 - A gone item cites nothing, and the items that still cite it can be listed by its handle.

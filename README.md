@@ -83,11 +83,30 @@ A reference to a numbered item shows its own label. One to an unnumbered item, s
 
 After each edit, redraw its stretches and `citers_to_redraw()`. The next edit replaces that list. Positions are always listed in order, without repeats.
 
-`set` and `move` keep an item's handle. `remove`, or a `splice` over it, makes the handle gone for good and drops the references that the item made. References to it stay, broken, until they're withdrawn.
+`set` and `move` keep an item's handle. `remove`, or a `splice` over it, makes the handle gone and drops the references that the item made. References to it stay, broken, until they're withdrawn.
 
 Handles can be compared and used as keys. They're ordered by when they were first given, and not by position.
 
 **A handle means something only in the sequence that gave it,** and in copies of that sequence that are made afterward. Any other sequence takes it for a gone item or for one of its own, and can't tell you of the mistake.
+
+## Undo and redo
+Save a `copy` of the sequence, and go back or forward to it with `restore`. To go on with the book:
+
+```stet
+before = copy book
+_ = book.remove(2)  // This removes the figure.
+after = copy book
+
+for (step, saved) in [("undone", before), ("redone", after)] {
+  book.restore(saved)
+  shown = book.reference_label(legs).map(label => "{label}") else "???"
+  Console.print("{step}: see figure {shown}")  // 1.1, and then ???
+}
+```
+
+The items, labels and references are then the copy's, and `restore` reports no stretches, so redraw everything. A handle that the copy had leads where it did there, even if its item was removed in between. Every other handle is gone, unless you later restore a copy that has it. So an item that had no handle in the copy gets a new one when you next ask. A copy takes time and memory for the whole sequence.
+
+**Don't undo by `book = saved`,** unless you drop every handle that was given since that copy was made. The copy doesn't know of those, and would give them again to other items. For the same reason, keep one sequence as the document and only read the saved copies. If a copy gives a handle of its own, by `handle`, that's another sequence's handle.
 
 ## Speed
 A label takes logarithmic time, and so does an edit of one item, however many labels it changes. On a million items, test/million.stet measured about 1 µs for a label, 2 µs for a lookup and 2 to 6 µs for an edit, in under 100 MB.
@@ -110,7 +129,8 @@ A part isn't listed if it has more than 128 runs, or several hundred items in a 
 - An edit's stretches cover every item that it put in, moved or gave another label, and no other numbered item of their counters. Each lies within the sequence, and begins and ends at an item that needs redrawing.
 - The stretches are in order, with at most one for each counter. A move may give a counter two, but only if an unchanged label of that counter lies between them. Moving nothing, or to where it is, reports nothing.
 - An edit changes only the items that it names, and a move changes only their order. An edit is refused just when a position, a counter or a level doesn't exist, or a move doesn't fit, and then it changes nothing.
-- An item's handle is the same each time, follows it through every edit, and leads to its position and no other. Once the item is removed, the handle stays gone.
+- An item's handle is the same each time, follows it through every edit, and leads to its position and no other. Once the item is removed, the handle stays gone, unless a copy that has it is restored.
+- `restore` leaves the copy's items, references and handles, and every other handle that the sequence has given is then gone. No call gives an item a handle that the sequence has given before, even before a `restore`.
 - Citing and withdrawing change just that one reference. Citing is refused just when either item is gone, and then changes nothing. An edit drops just the references that its removed items made.
 - The lists of an item's targets, of its citers and of the items with a broken reference are exact, with no repeats.
 - A reference shows its target's own label, or else that of the nearest numbered item of its counter before it. It has none to show just when there's no such item, or the target is gone.
@@ -119,14 +139,15 @@ A part isn't listed if it has more than 128 runs, or several hundred items in a 
 
 The proofs have three limits:
 - They cover the calls that return, and don't rule out a panic or an endless loop. An index or a sum that isn't proved safe is checked at run time, and would panic before it gave a wrong answer.
-- They follow a handle only from the sequence that gave it. If you undo by restoring an earlier copy, drop the handles that were first given since that copy was made, because they can come to lead to other items.
+- They follow a handle only from the sequence that gave it, and can't tell whether what you pass to `restore` is a copy of that sequence.
 - They're checked for sequences whose values are Ints. The code never looks at a value, so other types are treated the same way.
 
 ## What's only tested
 - The speed of labels, lookups and edits. test/scaling.stet times them on a thousand items and on a million, in a document for each way of skipping items, and fails if the larger is over 20 times slower. test/references.stet does the same for handles, references, borrowed labels and moves. The slow lookups under Speed were only measured by hand, as were memory and the figures for handles.
 - That a repeated part of up to 128 runs is listed. The proofs only say that a list hides no item.
+- That a program which uses the package can be released from a fresh project. The scripts in test/ release one that makes every call, and slow/releases.sh releases the examples above and the demo.
 - Which error a refusal gives.
 - That another sequence's handle causes no panic, and that edits keep the order of an item's targets.
 - Printing and parsing labels.
 
-Random edits, moves and references under random declarations, and lookups in long repetitive documents, are also compared with a plain model.
+Random edits, moves, references, undo and redo under random declarations, and lookups in long repetitive documents, are also compared with a plain model.

@@ -71,8 +71,14 @@ pub type Sequence<T: Owned> {
 }
   claim @tree.is_sound(@scheme)
   claim @citations.is_consistent() and @citations.watches(@tree.entries(), @scheme)
-  // A handle that's gone stays gone.
+  // No call forgets that a handle was given, so it's never given to another item.
   claim every pub method {
+    every handle: Handle {
+      if (old self).has_given(handle) { @has_given(handle) }
+    }
+  }
+  // A handle that's gone stays gone, unless a copy that has its item is restored.
+  claim every pub method except [restore] {
     every handle: Handle {
       if (old self).has_lost(handle) { @has_lost(handle) }
     }
@@ -144,6 +150,8 @@ pub fn Sequence.handle(edit self, position: Int) -> Handle fails NoItem {
   }
 
   claim if succeeds and (old self).handles()[position] is some(known) { result == known }
+  claim if succeeds and (old self).handles()[position] is none { not (old self).has_given(result) }
+  claim if succeeds { @has_given(result) }
   claim @has_same_items(old self) and identical(@citations.references, old @citations.references)
 
   @check_item(position)
@@ -294,7 +302,7 @@ pub fn Sequence.remove(edit self, position: Int) -> List<Stretch> fails NoItem {
 }
 
 // Replaces the items in start..end with any number of others. This is the quick way to load, paste
-// or cut many items. The handles of the old ones are gone for good.
+// or cut many items. The handles of the old ones are gone.
 pub fn Sequence.splice(edit self, start: Int, end: Int, take items: List<Item<T>>) -> List<Stretch>
     fails OutOfRange | CounterError {
   claim succeeds
@@ -321,6 +329,24 @@ pub fn Sequence.move(edit self, start: Int, end: Int, to: Int) -> List<Stretch>
   count = end - start
   if not 0 <= to <= @size() - count { fail NoRoom { position: to, count, size: @size() } }
   @citations.move(edit @tree, start, end, to, @scheme)
+}
+
+// Goes back or forward to a copy of this sequence that was saved, and hasn't been changed or asked
+// for a handle since. Its items, references and handles replace this one's, and every other handle
+// that this one has given is gone. Redraw everything afterward.
+//
+// Don't assign the copy instead. It doesn't know of the handles that were given since it was saved,
+// and would give them again to other items.
+pub fn Sequence.restore(edit self, take saved: Sequence<T>) {
+  claim @has_same_items(old saved) and @handles() == (old saved).handles()
+  claim identical(@citations.references, (old saved).citations.references)
+  claim every handle: Handle {
+    if (old self).has_given(handle) { (old saved).handles().has(handle) or @has_lost(handle) }
+  }
+
+  @scheme = take saved.scheme
+  @tree = take saved.tree
+  @citations.restore(take saved.citations)
 }
 
 fn Sequence.replace_entries(
@@ -380,9 +406,13 @@ pub spec fn Sequence.may_lend(self, lender: Int, position: Int) -> Bool {
 // Each item's handle, if it has been given one.
 pub spec fn Sequence.handles(self) -> [Handle?] { @citations.places() }
 
-// Whether this sequence gave the handle, to an item that has since been removed.
+pub spec fn Sequence.has_given(self, handle: Handle) -> Bool {
+  @citations.handles.has_given(handle)
+}
+
+// Whether this sequence gave the handle, and it's gone now.
 pub spec fn Sequence.has_lost(self, handle: Handle) -> Bool {
-  @citations.handles.has_given(handle) and not @handles().has(handle)
+  @has_given(handle) and not @handles().has(handle)
 }
 
 pub spec fn Sequence.cites(self, citer: Handle, target: Handle) -> Bool {

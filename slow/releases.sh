@@ -16,7 +16,9 @@ refresh figure 3..4
 Figure 2.1
 [2]
 [3]
-see figure 1.1"
+see figure 1.1
+undone: see figure 1.1
+redone: see figure ???"
 
 sed 's|^import numbering|import docs/numbering|' "$package/demo/main.stet" \
   | release demo "$(cd "$package" && stet run demo/main.stet)"

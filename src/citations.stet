@@ -38,6 +38,12 @@ pub fn Citations.give_handle(edit self, position: Size) -> Handle {
   @handles.give(position)
 }
 
+// Becomes a saved copy, which then gives no handle that either of them has given.
+pub fn Citations.restore(edit self, take saved: Citations) {
+  dropped = replace(edit self, saved)
+  @handles.skip_given(dropped.handles)
+}
+
 pub fn Citations.cite<T: Owned>(
   edit self,
   citer: Handle,

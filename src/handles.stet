@@ -9,7 +9,7 @@ pub type Handles {
   row: Sparse = Sparse.gap(0),
   // A gone handle has no link.
   links: Links = Map(),
-  // How many have been given. No number is used twice, so a gone handle stays gone.
+  // How many have been given, even since a copy that has been restored. No number is used twice.
   given: Size = 0,
 }
   claim are_distinct(@row.places())
@@ -48,6 +48,16 @@ pub fn Handles.give(edit self, position: Size) -> Handle {
   @row.set(position, handle)
   @row.relink(none, 0, edit @links)
   handle
+}
+
+// Makes sure that no handle that `other` has given is given again.
+pub fn Handles.skip_given(edit self, other: Handles) {
+  claim @places() == (old self).places()
+  claim every handle: Handle {
+    @has_given(handle) == ((old self).has_given(handle) or other.has_given(handle))
+  }
+
+  @given = max(@given, other.given)
 }
 
 // Returns the position of a handle's item, or none if it's gone.

@@ -11,7 +11,8 @@ done
 release every_call "[0] [0] 1 Law
 2.1 [2]
 [0]
-[]" <<'EOF'
+[]
+[0]" <<'EOF'
 import docs/numbering { Anchor, Counter, Item, Label, Sequence }
 
 data Heading { words: Text }
@@ -39,9 +40,12 @@ fn main() {
     Console.print("{label} {book.find("figure", label)}")
   }
 
+  saved = copy book
   _ = book.remove(book.position(rates) else book.size())
   Console.print("{book.broken_citers()}")
   book.withdraw(law, rates)
   Console.print("{book.broken_citers()}")
+  book.restore(saved)
+  Console.print("{book.citers(rates)}")
 }
 EOF

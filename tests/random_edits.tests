@@ -310,7 +310,7 @@ test "references stay right where most items are unnumbered" (seed: u32) {
 
 // Goes back or forward to a saved copy. The model never gives an id to a second item.
 fn Trial.restore(edit self, saved: Trial) {
-  @sequence = saved.sequence
+  @sequence.restore(saved.sequence)
   @document = Document { ..saved.document, next_id: @document.next_id }
   @handles = saved.handles
 }

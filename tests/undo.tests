@@ -13,7 +13,7 @@ test "a handle that was given since a copy was saved leads to no other item afte
   var book = contract()
   saved = copy book
   payment = book.handle(1)
-  book = saved
+  book.restore(saved)
   ending = book.handle(2)
   expect payment != ending and book.position(ending) == 2
   expect book.position(payment) is none and book.reference_label(payment) is none
@@ -29,7 +29,7 @@ test "going back and forward brings back just the handles and references that ea
   notice = book.handle(2)
   second = copy book
 
-  book = first
+  book.restore(first)
   expect book.position(ending) == 2 and book.reference_label(ending)?.numbers == [3]
   expect book.broken_citers() == [] and book.position(notice) is none
 
@@ -38,10 +38,21 @@ test "going back and forward brings back just the handles and references that ea
   expect book.position(notice) is none
   expect book.cite(law, notice) fails Gone { handle: notice }
 
-  book = second
+  book.restore(second)
   expect book.position(notice) == 2 and book.broken_citers() == [0]
   expect book.position(ending) is none and book.position(law) is none
 
   _ = book.push(clause("Annex"))
   expect book.handle(3) != law and book.position(law) is none
+}
+
+test "the items to redraw are the copy's, and later handles still sort last" {
+  var book = contract()
+  book.cite(book.handle(0), book.handle(2))
+  _ = book.insert(0, clause("Terms"))
+  saved = copy book
+  _ = book.push(clause("Law"))
+  law = book.handle(4)
+  book.restore(saved)
+  expect book.citers_to_redraw() == [1] and book.handle(0) > law
 }
