@@ -198,3 +198,93 @@ test "a part that's short enough to list stays listed, however its repeats fall 
   tree.splice(position, position, part, scheme)
   expect tree.spans(2) is not none
 }
+
+// Returns how many subtrees a search enters and finds nothing in.
+fn Lookup.count_wasted(edit self, tree: Tree<Int>, scheme: Scheme) -> Int {
+  found_before = @found.size
+  is_entered = @may_match(tree, scheme)
+  var wasted = 0
+  if is_entered and tree.body is :branch(left, right) {
+    wasted += @count_wasted(left, scheme)
+    wasted += @count_wasted(right, scheme)
+  } else {
+    @search(tree, scheme)
+  }
+
+  if is_entered and @found.size == found_before { wasted + 1 } else { wasted }
+}
+
+// The slots are a volume, three levels of clause and a figure.
+fn Repeat.deep_scheme(self, figure_level: Int) -> Scheme {
+  volume = Anchor { counter: "volume" }
+  clause = Counter { name: "clause", levels: 3 }
+  Scheme.new([
+    Counter { name: "volume" },
+    match self {
+      :restart => clause
+      :restart_within_a_volume => Counter { ..clause, within: volume }
+      :reset_by_a_volume => Counter { ..clause, reset_by: [volume] }
+    },
+    Counter { name: "figure", within: Anchor { counter: "clause", level: figure_level } },
+  ])
+}
+
+// Repeats a random volume. The numbers in some slots carry on through the whole document, in steps
+// of 1 or more, and no label shows one of those between a reset and its restart.
+fn carrying_on(scheme: Scheme, edit rng: random.Rng) -> List<Entry<Int>> {
+  strides = List.filled_by(5, slot => if slot == 0 { 0 } else { [0, 0, 1, 10][rng.below(4)] })
+  volume = [0, 1] + List.filled_by(rng.below(24), _ => 1 + rng.below(4))
+  paragraphs = if rng.below(4) == 0 { 2 * max_walk } else { 0 }
+  long_item = rng.below(volume.size)
+
+  var entries = List<Entry<Int>>(), numbers = List.filled(5, 0), counts = List.filled(5, 0)
+  while entries.size < 20_000 {
+    for index, slot in volume {
+      skips_a_count = scheme.slots[slot].shown.any(
+        shown => shown != slot and strides[shown] > 0 and numbers[shown] == 0
+      )
+      if skips_a_count { continue }
+
+      counts[slot] += strides[slot]
+      number = if strides[slot] > 0 {
+        counts[slot]
+      } else if index == 1 {
+        1
+      } else {
+        numbers[slot] + 1
+      }
+
+      entry = entry_in(slot, if number == numbers[slot] + 1 { :next } else { :restart(number) })
+      entries.push(entry)
+      for other, edit held in numbers { held = entry.effect_on(other, scheme).applied_to(held) }
+      if index == long_item { entries.grow_by(paragraphs, entry_in(3, :unnumbered)) }
+    }
+  }
+
+  entries
+}
+
+// Looks up labels that the tree has, with some of their numbers changed to low ones.
+fn expect_direct_lookups(tree: Tree<Int>, scheme: Scheme, edit rng: random.Rng) {
+  for _ in 0..30 {
+    position = tree.first(:item, 1 + rng.below(4), rng.below(tree.size), scheme) else continue
+    label = tree.label(position, scheme) else panic("the item is numbered")
+    wanted = label.map(number => if rng.below(2) == 0 { number } else { rng.below(4) })
+    slot = tree.get(position).slot
+    shown = scheme.slots[slot].shown
+    var lookup = Lookup { slot, wanted, shown, numbers: List.filled(shown.size, 0) }
+    wasted = lookup.count_wasted(tree, scheme)
+    expect wasted <= 2 * tree.height * (lookup.found.size + 1)
+  }
+}
+
+test "where numbering carries on, a lookup strays from what it finds by just a path or two" (
+  repeat: Repeat,
+  seed: u32,
+) {
+  set_time_limit(120s)
+
+  var rng = random.new(seed)
+  scheme = repeat.deep_scheme(1 + rng.below(3))
+  expect_direct_lookups(Tree.of(carrying_on(scheme, edit rng), scheme), scheme, edit rng)
+}
