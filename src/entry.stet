@@ -15,7 +15,8 @@ pub fn Entry.effect_on(self, slot: Size, scheme: Scheme) -> Effect {
     :unnumbered => :keep
     :next if slot == @slot => :advance
     :restart(start) if slot == @slot => :restart(start)
-    else => if scheme.resets(@slot, slot) { :reset } else { :keep }
+    _ if scheme.resets(@slot, slot) => :reset
+    else => if scheme.shows(@slot, slot) { :show } else { :keep }
   }
 }
 
@@ -27,7 +28,8 @@ pub fn Entry.restarts_label(self, slot: Size, scheme: Scheme) -> Bool {
 pub spec fn Entry.effect(self, slot: Int, scheme: Scheme) -> Effect {
   if @mark is :unnumbered { return :keep }
   if slot != @slot {
-    return if scheme.is_reset(slot, @slot) { :reset } else { :keep }
+    if scheme.is_reset(slot, @slot) { return :reset }
+    return if scheme.shown_by(@slot).any(shown => shown == slot) { :show } else { :keep }
   }
 
   if @mark is :restart(start) { :restart(start) } else { :advance }

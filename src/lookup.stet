@@ -62,6 +62,13 @@ fn Lookup.may_match<T: Owned>(self, tree: Tree<T>, scheme: Scheme) -> Bool {
       proof unreached_number_rules_out(self, tree, index, scheme)
       return false
     }
+
+    if @wanted[index] == 0
+        and slot != @slot
+        and not tree.tallies[slot].may_show_zero(@numbers[index]) {
+      proof unshown_zero_rules_out(self, tree, index, scheme)
+      return false
+    }
   }
 
   if @wanted.last() == 0 and not tree.tallies[@slot].has(:zero) {

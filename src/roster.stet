@@ -96,7 +96,7 @@ fn Draft.add_entry(edit self, entry: Entry<T>, scheme: Scheme) {
   proof change_resets_the_rest(entry, @shown, scheme)
 
   // Whatever changes a label's earlier numbers resets its last one.
-  if entry.effect_on(@slot, scheme) is :keep { return }
+  if entry.effect_on(@slot, scheme) is :keep | :show { return }
 
   for index, slot in @shown {
     invariant @numbers.size == @shown.size and @open <= @shown.size

@@ -76,6 +76,10 @@ pub type Scheme { pub readonly slots: List<Slot> }
   // A label ends with its own slot's number, and whatever changes one of its numbers resets the
   // rest.
   claim every index, slot in @slots { slot.shown.last() == index and @is_nested(slot.shown) }
+  // A slot's number has the same place in every label that shows it.
+  claim every slot in @slots {
+    every place, shown in slot.shown { @shown_by(shown).size == place + 1 }
+  }
 
 pub fn Scheme.new(counters: [Counter], max_levels: Size = default_max_levels) -> Scheme
     fails CounterError {
@@ -191,6 +195,13 @@ pub fn Scheme.resets(self, source: Size, target: Size) -> Bool {
   claim result == @is_reset(target, source)
 
   source < target and @slots[target].is_reset_by[source]
+}
+
+// Whether the label of an item in `source` shows the number in `target`.
+pub fn Scheme.shows(self, source: Size, target: Size) -> Bool {
+  claim result == @shown_by(source).has(target)
+
+  target <= source and @slots[source].shown.get(@slots[target].shown.size - 1) == target
 }
 
 pub spec fn Scheme.is_reset(self, target: Int, source: Int) -> Bool {

@@ -6,12 +6,12 @@ part proofs/tally
 pub type Start = Int where 0 <= it <= 1 << 62
 
 // What one item does to one slot's number. An item in that slot advances or restarts it, and an
-// item elsewhere keeps or resets it.
-pub type Effect = keep | advance | restart(Start) | reset
+// item elsewhere keeps or resets it, or keeps it and shows it in its own label.
+pub type Effect = keep | show | advance | restart(Start) | reset
 
 pub fn Effect.applied_to(self, number: Int) -> Int {
   match self {
-    :keep => number
+    :keep | :show => number
     :advance => number + 1
     :restart(start) => start
     :reset => 0
@@ -19,8 +19,9 @@ pub fn Effect.applied_to(self, number: Int) -> Int {
 }
 
 // A run's first restart or reset pins the number: from there on, it doesn't depend on what came
-// before the run. These are the lowest, the highest and the last of its values from there on.
-data Pinned { low: Int, high: Int, last: Int }
+// before the run. Until then it's open. It's fresh after a reset or a restart at 0 or 1, and
+// carried after a higher restart, which usually carries a count on from earlier in the document.
+pub type Origin = open | fresh | carried
 
 // The default is the tally of an empty run.
 pub type Tally {
@@ -28,9 +29,20 @@ pub type Tally {
   has_item: Bool = false,
   // Whether any of them restart at 0. A reset brings the number to 0 too, but no item bears that.
   has_zero: Bool = false,
+  // Whether another slot's label shows the number before the run changes it, or while it's pinned
+  // at 0. The second takes a skipped level, so most resets don't lead to it.
+  shows_unchanged: Bool = false,
+  shows_zero: Bool = false,
   // How often the number advances before it's pinned.
   added: Int = 0,
-  pinned: Pinned? = none,
+  // The number at the end of the run, counted from 0.
+  last: Int = 0,
+  pub readonly origin: Origin = :open,
+  // The ranges of the fresh numbers, which begins at 0, and of the carried ones. A single range
+  // would reach down to 0 in every run that has a reset, and so rule out no earlier number.
+  fresh_high: Int = -1,
+  carried_low: Int = Int.max_value(),
+  carried_high: Int = -1,
 }
 
 pub fn Tally.empty() -> Tally {
@@ -39,46 +51,81 @@ pub fn Tally.empty() -> Tally {
   Tally {}
 }
 
-pub fn Tally.of(effect: Effect) -> Tally {
-  claim result.sums_up([effect])
+// Adds one more item to the run.
+pub fn Tally.add(edit self, effect: Effect) {
+  claim every effects: [Effect] {
+    if (old self).sums_up(effects) { @sums_up(effects + [effect]) }
+  }
 
   match effect {
-    :keep => Tally {}
-    :advance => Tally { has_item: true, added: 1 }
-    :restart(start) => Tally { has_item: true, has_zero: start == 0, pinned: pinned_at(start) }
-    :reset => Tally { pinned: pinned_at(0) }
+    :keep => {}
+    :show => if @last == 0 {
+      if @origin is :open { @shows_unchanged = true } else { @shows_zero = true }
+    }
+    :advance => {
+      @has_item = true
+      @reach(@last + 1)
+    }
+    :restart(start) => {
+      @has_item = true
+      @has_zero = @has_zero or start == 0
+      @origin = if start > 1 { :carried } else { :fresh }
+      if start > 1 { @carried_low = min(@carried_low, start) }
+      @reach(start)
+    }
+    :reset => {
+      @origin = :fresh
+      @reach(0)
+    }
   }
 }
 
-fn pinned_at(number: Int) -> Pinned { Pinned { low: number, high: number, last: number } }
+// Sets the last number, and widens the range for its origin to hold it.
+fn Tally.reach(edit self, number: Int) {
+  @last = number
+  match @origin {
+    :open => @added = number
+    :fresh => @fresh_high = max(@fresh_high, number)
+    :carried => @carried_high = max(@carried_high, number)
+  }
+}
 
 // Returns the tally of this run followed by another.
 pub fn Tally.then(self, next: Tally) -> Tally {
-  has_item = @has_item or next.has_item
-  has_zero = @has_zero or next.has_zero
-  first = @pinned
-    else return Tally { has_item, has_zero, added: @added + next.added, pinned: next.pinned }
-
-  peak = first.last + next.added
-  second = next.pinned else pinned_at(peak)
-  pinned = Pinned {
-    low: min(first.low, second.low),
-    high: max(max(first.high, peak), second.high),
-    last: second.last,
+  // This goes on into the next run, until that pins the number.
+  var first = self
+  if next.shows_unchanged { first.add(:show) }
+  first.reach(@last + next.added)
+  Tally {
+    has_item: @has_item or next.has_item,
+    has_zero: @has_zero or next.has_zero,
+    shows_unchanged: first.shows_unchanged,
+    shows_zero: first.shows_zero or next.shows_zero,
+    added: first.added,
+    last: next.applied_to(@last),
+    origin: if next.origin is :open { @origin } else { next.origin },
+    fresh_high: max(first.fresh_high, next.fresh_high),
+    carried_low: min(@carried_low, next.carried_low),
+    carried_high: max(first.carried_high, next.carried_high),
   }
-
-  Tally { has_item, has_zero, added: @added, pinned }
 }
 
 // Returns the number after the run, given the number before it.
 pub fn Tally.applied_to(self, number: Int) -> Int {
-  if @pinned is some(pinned) { pinned.last } else { number + @added }
+  if @origin is :open { number + @added } else { @last }
 }
 
 // Returns false only if the number is never `wanted` during the run, given the number before it.
 pub fn Tally.may_reach(self, number: Int, wanted: Int) -> Bool {
-  number <= wanted <= number + @added
-    or (@pinned is some(pinned) and pinned.low <= wanted <= pinned.high)
+  number <= wanted <= number + @added or 0 <= wanted <= @fresh_high or @may_carry(wanted)
+}
+
+// Returns false only if the number is never `wanted` while it's carried.
+pub fn Tally.may_carry(self, wanted: Int) -> Bool { @carried_low <= wanted <= @carried_high }
+
+// Returns false only if no other slot's label shows a 0 here, given the number before the run.
+pub fn Tally.may_show_zero(self, number: Int) -> Bool {
+  @shows_zero or (number == 0 and @shows_unchanged)
 }
 
 // What a search can look for: a numbered item in the slot, one whose number is 0, or an item that
@@ -97,7 +144,7 @@ pub fn Tally.has(self, event: Event) -> Bool {
   match event {
     :item => @has_item
     :zero => @has_zero
-    :pin => @pinned is not none
+    :pin => @origin is not :open
   }
 }
 
@@ -108,7 +155,7 @@ pub spec fn counted(effects: [Effect], before: Int) -> Int {
   last = effects.last() else return before
   number = counted(effects[..effects.size - 1], before)
   match last {
-    :keep => number
+    :keep | :show => number
     :advance => number + 1
     :restart(start) => start
     :reset => 0
@@ -119,23 +166,37 @@ pub spec fn happens(event: Event, effects: [Effect]) -> Bool {
   effects.any(effect => effect.is_a(event))
 }
 
+// Where the number after a run is counted from.
+pub spec fn origin_after(effects: [Effect]) -> Origin {
+  claim (result is not :open) == happens(:pin, effects)
+
+  last = effects.last() else return :open
+  match last {
+    :keep | :show | :advance => origin_after(effects[..effects.size - 1])
+    :restart(start) if start > 1 => :carried
+    :restart(_) | :reset => :fresh
+  }
+}
+
 // Whether this is a true tally of a run.
 pub spec fn Tally.sums_up(self, effects: [Effect]) -> Bool {
   opaque
 
   @has_item == happens(:item, effects)
     and @has_zero == happens(:zero, effects)
-    and (@pinned is not none) == happens(:pin, effects)
-    and counted(effects, 0) == (if @pinned is some(pinned) { pinned.last } else { @added })
+    and @origin == origin_after(effects)
+    and @last == counted(effects, 0)
+    and (@origin is not :open or @added == @last)
     and every count in 0..=effects.size { @bounds(effects[..count]) }
 }
 
 // Whether the tally allows for the number that's reached from 0 by the first part of its run.
 spec fn Tally.bounds(self, first_part: [Effect]) -> Bool {
   number = counted(first_part, 0)
-  if happens(:pin, first_part) {
-    @pinned is some(pinned) and pinned.low <= number <= pinned.high
-  } else {
-    0 <= number <= @added
+  is_shown_zero = number == 0 and first_part.last() is some(:show)
+  match origin_after(first_part) {
+    :open => number <= @added and (@shows_unchanged or not is_shown_zero)
+    :fresh => number <= @fresh_high and (@shows_zero or not is_shown_zero)
+    :carried => number > 1 and @carried_low <= number <= @carried_high
   }
 }

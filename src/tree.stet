@@ -9,6 +9,7 @@ import ./roster { Draft, Roster, Span, have_key, listed_label_is_had, lists, may
 import ./scheme { Scheme }
 import ./tally {
   Event, Tally, counted, happens, joined_tally_sums_up, tally_counts, tally_misses_no_number,
+  tally_misses_no_zero,
 }
 
 const leaf_capacity = 32
@@ -267,7 +268,7 @@ fn tally_of<T: Owned>(entries: [Entry<T>], slot: Size, scheme: Scheme) -> Tally 
   for position, entry in entries {
     invariant tally.sums_up(effects(entries, slot, scheme)[..position])
 
-    tally = tally.then(Tally.of(entry.effect_on(slot, scheme)))
+    tally.add(entry.effect_on(slot, scheme))
   }
 
   tally

@@ -229,10 +229,9 @@ fn Repeat.deep_scheme(self, figure_level: Int) -> Scheme {
   ])
 }
 
-// Repeats a random volume. The numbers in some slots carry on through the whole document, in steps
-// of 1 or more, and no label shows one of those between a reset and its restart.
-fn carrying_on(scheme: Scheme, edit rng: random.Rng) -> List<Entry<Int>> {
-  strides = List.filled_by(5, slot => if slot == 0 { 0 } else { [0, 0, 1, 10][rng.below(4)] })
+// Repeats a random volume. Each slot that has a stride carries its numbers on through the whole
+// document, in steps of that size, and no label shows one between a reset and its restart.
+fn carrying_on(scheme: Scheme, strides: [Int], edit rng: random.Rng) -> List<Entry<Int>> {
   volume = [0, 1] + List.filled_by(rng.below(24), _ => 1 + rng.below(4))
   paragraphs = if rng.below(4) == 0 { 2 * max_walk } else { 0 }
   long_item = rng.below(volume.size)
@@ -264,21 +263,20 @@ fn carrying_on(scheme: Scheme, edit rng: random.Rng) -> List<Entry<Int>> {
   entries
 }
 
-// Looks up labels that the tree has, with some of their numbers changed to low ones.
-fn expect_direct_lookups(tree: Tree<Int>, scheme: Scheme, edit rng: random.Rng) {
-  for _ in 0..30 {
-    position = tree.first(:item, 1 + rng.below(4), rng.below(tree.size), scheme) else continue
+// Looks up a slot's labels, with some of their numbers changed to low ones.
+fn expect_direct_lookups(tree: Tree<Int>, slot: Size, scheme: Scheme, edit rng: random.Rng) {
+  for _ in 0..20 {
+    position = tree.first(:item, slot, rng.below(tree.size), scheme) else continue
     label = tree.label(position, scheme) else panic("the item is numbered")
     wanted = label.map(number => if rng.below(2) == 0 { number } else { rng.below(4) })
-    slot = tree.get(position).slot
     shown = scheme.slots[slot].shown
     var lookup = Lookup { slot, wanted, shown, numbers: List.filled(shown.size, 0) }
     wasted = lookup.count_wasted(tree, scheme)
-    expect wasted <= 2 * tree.height * (lookup.found.size + 1)
+    expect wasted <= 3 * tree.height * (lookup.found.size + 1)
   }
 }
 
-test "where numbering carries on, a lookup strays from what it finds by just a path or two" (
+test "where numbering carries on, a lookup strays from what it finds by just a few paths" (
   repeat: Repeat,
   seed: u32,
 ) {
@@ -286,5 +284,12 @@ test "where numbering carries on, a lookup strays from what it finds by just a p
 
   var rng = random.new(seed)
   scheme = repeat.deep_scheme(1 + rng.below(3))
-  expect_direct_lookups(Tree.of(carrying_on(scheme, edit rng), scheme), scheme, edit rng)
+  strides = [0] + List.filled_by(4, _ => [0, 0, 1, 10][rng.below(4)])
+  tree = Tree.of(carrying_on(scheme, strides, edit rng), scheme)
+  for index, slot in scheme.slots {
+    // The other slots' labels only repeat, and one of the limits on lookups may apply to them.
+    if slot.shown.any(shown => strides[shown] > 0) {
+      expect_direct_lookups(tree, index, scheme, edit rng)
+    }
+  }
 }

@@ -112,6 +112,29 @@ proof fn unreached_number_rules_out<T: Owned>(
   }
 }
 
+proof fn unshown_zero_rules_out<T: Owned>(
+  lookup: Lookup,
+  tree: Tree<T>,
+  index: Int,
+  scheme: Scheme,
+) {
+  require tree.is_sound(scheme), lookup.shown == scheme.shown_by(lookup.slot)
+  require 0 <= index < lookup.shown.size, lookup.shown[index] < tree.tallies.size
+
+  spec slot = lookup.shown[index]
+  spec tally = tree.tallies[slot]
+
+  require slot != lookup.slot, lookup.wanted[index] == 0
+  require not tally.may_show_zero(lookup.numbers[index])
+
+  claim lookup.matches_none(tree.entries(), scheme)
+
+  entries = tree.entries()
+  prove every offset in 0..entries.size { not lookup.matches(entries, offset, scheme) } by {
+    tally_misses_no_zero(tally, effects(entries, slot, scheme), lookup.numbers[index], offset + 1)
+  }
+}
+
 // Numbers are never negative, so an item that advances its number doesn't bear 0.
 proof fn missing_zero_rules_out<T: Owned>(lookup: Lookup, tree: Tree<T>, scheme: Scheme) {
   require lookup.shown == scheme.shown_by(lookup.slot), lookup.wanted.last() == 0

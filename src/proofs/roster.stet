@@ -185,7 +185,8 @@ proof fn change_resets_the_rest<T: Owned>(entry: Entry<T>, shown: [Size], scheme
   require scheme.is_nested(shown)
   claim every later in 0..shown.size {
     every earlier in 0..later {
-      entry.effect(shown[earlier], scheme) is :keep or entry.effect(shown[later], scheme) is :reset
+      entry.effect(shown[earlier], scheme) is :keep | :show
+        or entry.effect(shown[later], scheme) is :reset
     }
   }
 }

@@ -18,6 +18,13 @@ pub proof fn offset_lasts_until_pinned(effects: [Effect], before: Int) {
   }
 }
 
+pub proof fn origin_is_the_latest(first: [Effect], second: [Effect]) {
+  claim origin_after(first + second)
+    == if happens(:pin, second) { origin_after(second) } else { origin_after(first) }
+
+  if second.size > 0 { origin_is_the_latest(first, second[..second.size - 1]) }
+}
+
 pub proof fn joined_tally_sums_up(left: Tally, right: Tally, first: [Effect], second: [Effect]) {
   require left.sums_up(first), right.sums_up(second)
   claim if left.then(right) returns joined { joined.sums_up(first + second) }
@@ -25,6 +32,7 @@ pub proof fn joined_tally_sums_up(left: Tally, right: Tally, first: [Effect], se
   if left.then(right) returns joined {
     both = first + second
     offset_lasts_until_pinned(second, counted(first, 0))
+    origin_is_the_latest(first, second)
     prove every count in 0..=both.size { joined.bounds(both[..count]) } by {
       joined_tally_bounds(left, right, joined, first, second, count)
     }
@@ -50,6 +58,7 @@ proof fn joined_tally_bounds(
   if count > first.size {
     more = second[..count - first.size]
     counts_in_two_parts(first, more, 0)
+    origin_is_the_latest(first, more)
     offset_lasts_until_pinned(more, counted(first, 0))
   }
 }
@@ -75,4 +84,14 @@ pub proof fn tally_misses_no_number(
   }
 
   offset_lasts_until_pinned(effects[..count], before)
+}
+
+pub proof fn tally_misses_no_zero(tally: Tally, effects: [Effect], before: Int, count: Int) {
+  require tally.sums_up(effects), 0 < count <= effects.size, 0 <= before <= Int.max_value()
+  claim if effects[count - 1] is :show and counted(effects[..count], before) == 0 {
+    tally.may_show_zero(before)
+  }
+
+  offset_lasts_until_pinned(effects[..count], before)
+  prove tally.bounds(effects[..count])
 }
