@@ -68,6 +68,21 @@ fn break_the_count(edit sequence: Sequence<Int>) {
   _ = sequence.insert(sequence.size() - 9, item("step", 2))
 }
 
+// Each clause's first step is a substep, 0.1, and every third clause's steps begin again at 1.
+fn mixed_steps(index: Int) -> List<Item<Int>> {
+  var items = steps(index)
+  if index % 3 == 1 { items[1] = item("step") }
+  [item("clause"), item("step", 2)] + items[1..9]
+}
+
+// Each of these labels' numbers is in range in every clause.
+fn check_mixed_steps() {
+  var pair = Pair.of(size => document(size, mixed_steps))
+  pair.check("find no step 0.2", (edit sequence) => verify_found(sequence, "step", [0, 2], []))
+  pair.check("find no step 3.2", (edit sequence) => verify_found(sequence, "step", [3, 2], []))
+  pair.check("find a carried step", (edit sequence) => verify_found(sequence, "step", [7, 1], [23]))
+}
+
 fn check_notes() {
   var pair = Pair.of(size => document(size, notes))
   pair.check("find an early note", (edit sequence) => verify_found(sequence, "note", [20], [2]))
@@ -88,6 +103,7 @@ fn check_volumes() {
 
 fn main() {
   check_steps()
+  check_mixed_steps()
   check_notes()
   check_volumes()
 }
