@@ -230,27 +230,36 @@ fn Repeat.deep_scheme(self, figure_level: Int) -> Scheme {
 }
 
 // Repeats a random volume. Each slot that has a stride carries its numbers on through the whole
-// document, in steps of that size, and no label shows one between a reset and its restart.
-fn carrying_on(scheme: Scheme, strides: [Int], edit rng: random.Rng) -> List<Entry<Int>> {
+// document, in steps of that size. If `has_repeats`, some labels show such a slot between its reset
+// and its restart, and some resets begin it again at 1. Otherwise an item may have long prose.
+fn carrying_on(
+  scheme: Scheme,
+  strides: [Int],
+  has_repeats: Bool,
+  edit rng: random.Rng,
+) -> List<Entry<Int>> {
   volume = [0, 1] + List.filled_by(rng.below(24), _ => 1 + rng.below(4))
-  paragraphs = if rng.below(4) == 0 { 2 * max_walk } else { 0 }
+  begins_again = volume.map(_ => has_repeats and rng.below(3) == 0)
+  paragraphs = if not has_repeats and rng.below(2) == 0 { 2 * max_walk } else { 0 }
   long_item = rng.below(volume.size)
 
   var entries = List<Entry<Int>>(), numbers = List.filled(5, 0), counts = List.filled(5, 0)
+  var is_carrying = List.filled(5, false)
   while entries.size < 20_000 {
     for index, slot in volume {
       skips_a_count = scheme.slots[slot].shown.any(
         shown => shown != slot and strides[shown] > 0 and numbers[shown] == 0
       )
-      if skips_a_count { continue }
+      if skips_a_count and not has_repeats { continue }
 
-      counts[slot] += strides[slot]
-      number = if strides[slot] > 0 {
-        counts[slot]
-      } else if index == 1 {
-        1
-      } else {
-        numbers[slot] + 1
+      if numbers[slot] == 0 or index == 1 {
+        is_carrying[slot] = strides[slot] > 0 and not begins_again[index]
+      }
+
+      var number = if index == 1 { 1 } else { numbers[slot] + 1 }
+      if is_carrying[slot] {
+        counts[slot] += strides[slot]
+        number = counts[slot]
       }
 
       entry = entry_in(slot, if number == numbers[slot] + 1 { :next } else { :restart(number) })
@@ -278,6 +287,7 @@ fn expect_direct_lookups(tree: Tree<Int>, slot: Size, scheme: Scheme, edit rng: 
 
 test "where numbering carries on, a lookup strays from what it finds by just a few paths" (
   repeat: Repeat,
+  has_repeats: Bool,
   seed: u32,
 ) {
   set_time_limit(120s)
@@ -285,7 +295,7 @@ test "where numbering carries on, a lookup strays from what it finds by just a f
   var rng = random.new(seed)
   scheme = repeat.deep_scheme(1 + rng.below(3))
   strides = [0] + List.filled_by(4, _ => [0, 0, 1, 10][rng.below(4)])
-  tree = Tree.of(carrying_on(scheme, strides, edit rng), scheme)
+  tree = Tree.of(carrying_on(scheme, strides, has_repeats, edit rng), scheme)
   for index, slot in scheme.slots {
     // The other slots' labels only repeat, and one of the limits on lookups may apply to them.
     if slot.shown.any(shown => strides[shown] > 0) {
