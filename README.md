@@ -119,7 +119,9 @@ Handles and references take logarithmic time too. An edit also takes that for ea
 
 A lookup skips each part of the sequence whose ranges of numbers rule the label out. That's enough while labels only rise, or restarts carry a count on past resets, as when each clause's steps go on from the last clause's. Where restarts or `reset_by` repeat them, each part also lists its labels, in runs such as 3.1 to 3.30. So a lookup takes logarithmic time for each item that it finds, even among 20,000 volumes that each restart at 1. Keeping those lists makes an edit among restarts take 10 to 70 µs with three levels, and up to 120 µs with nine. A million restarts took up to 280 MB.
 
-A part isn't listed if it has more than 128 runs, or several hundred items in a row with no restart, since that would slow edits further. If a document repeats such a part, a lookup may have to look into each repeat, so its time grows with the document. On a million items, that took up to 1 ms for volumes of 130 to 300 chapters, and 5 ms for sections of 130 steps that go up by tens. When every item restarted at a random number it took 7 ms, which is a scan of the whole sequence.
+A part with more than 128 runs leaves out the labels whose count is carried on, so a few that repeat among those, such as a step 0.1 in each clause, are still listed.
+
+A part isn't listed if it has more than 128 other runs, or several hundred items in a row with no restart, since that would slow edits further. If a document repeats such a part, a lookup may have to look into each repeat, so its time grows with the document. On a million items, that took up to 1 ms for volumes of 130 to 300 chapters, and 5 ms for sections of 130 steps that go up by tens. When every item restarted at a random number it took 7 ms, which is a scan of the whole sequence.
 
 ## What's proved
 - `Sequence.new` accepts counters just when each has a name of its own and at least one level, its anchors name levels of earlier counters, and all their levels fit in `max_levels`.

@@ -77,8 +77,19 @@ fn Lookup.may_match<T: Owned>(self, tree: Tree<T>, scheme: Scheme) -> Bool {
   }
 
   spans = tree.spans(@slot) else return true
-  proof missing_key_rules_out(self, spans, tree.entries(), scheme)
+  if tree.omits_carried(@slot) and @may_be_carried(tree) { return true }
+  proof missing_key_rules_out(self, spans, tree.omits_carried(@slot), tree, scheme)
   may_have(spans, @numbers, @wanted)
+}
+
+fn Lookup.may_be_carried<T: Owned>(self, tree: Tree<T>) -> Bool {
+  claim result or @carries_none(tree)
+
+  for index, slot in @shown {
+    if tree.tallies[slot].may_carry(@wanted[index]) { return true }
+  }
+
+  false
 }
 
 fn Lookup.skip<T: Owned>(edit self, tree: Tree<T>, scheme: Scheme) {

@@ -10,7 +10,10 @@ part proofs/roster
 
 import ./entry { Entry, effects }
 import ./scheme { Scheme }
-import ./tally { Tally, counted, happens, offset_lasts_until_pinned, tally_counts }
+import ./tally {
+  Origin, Tally, counted, counts_in_two_parts, happens, offset_lasts_until_pinned, origin_after,
+  origin_is_the_latest, tally_counts,
+}
 
 // An edit merges the rosters on its path, so it would be slowed by longer ones. The limit is on the
 // spans with the same open numbers, since a run that begins inside a repeated part lists that
@@ -24,12 +27,15 @@ pub type Roster =
   // The tallies are enough, so the labels aren't listed.
   | rising
   | listed(List<Span>)
+  // There were too many to list, so it omits labels that have a carried number. Tallies rule those
+  // out, so long as the count only rises.
+  | partly_listed(List<Span>)
   // Listing them would have slowed an edit too much.
   | too_long
 
 // The keys from `first` to `first + extra`, of labels that each begin with `open` open numbers. One
-// span holds labels such as 3.1 to 3.30.
-pub type Span { open: Size, first: u64, extra: u64 }
+// span holds labels such as 3.1 to 3.30. It's carried if each of them has a carried number.
+pub type Span { open: u32, is_carried: Bool, first: u64, extra: u64 }
 
 // Returns whether a run's spans have the key of the wanted numbers, given the numbers before it.
 pub fn may_have(spans: [Span], before: [Int], wanted: [Int]) -> Bool {
@@ -62,7 +68,10 @@ pub type Draft<T: Owned> {
   shown: [Size],
   numbers: List<Int>,
   open: Size,
+  // Which is the first of the numbers that's carried. It's past their end if none is.
+  carried: Size,
   spans: List<Span> = [],
+  omits_carried: Bool = false,
   pub readonly entries: ProofOnly<List<Entry<T>>> = proof_only([]),
 }
 
@@ -70,7 +79,7 @@ pub fn Draft.new(slot: Size, scheme: Scheme) -> Draft<T> {
   claim result.is_sound(scheme) and result.slot == slot and result.entries.size == 0
 
   shown = scheme.slots[slot].shown
-  Draft { slot, shown, numbers: List.filled(shown.size, 0), open: shown.size }
+  Draft { slot, shown, numbers: List.filled(shown.size, 0), open: shown.size, carried: shown.size }
 }
 
 pub fn Draft.add_entries(edit self, entries: [Entry<T>], scheme: Scheme) {
@@ -93,6 +102,16 @@ fn Draft.add_entry(edit self, entry: Entry<T>, scheme: Scheme) {
         == (index >= before.open or effect.is_a(:pin))
   }
 
+  prove every slot in @shown {
+    effect = entry.effect(slot, scheme)
+    origin_after(effects(@entries, slot, scheme))
+      == if effect.is_a(:pin) {
+        effect.origin()
+      } else {
+        origin_after(effects(before.entries, slot, scheme))
+      }
+  }
+
   proof change_resets_the_rest(entry, @shown, scheme)
 
   // Whatever changes a label's earlier numbers resets its last one.
@@ -102,37 +121,50 @@ fn Draft.add_entry(edit self, entry: Entry<T>, scheme: Scheme) {
     invariant @numbers.size == @shown.size and @open <= @shown.size
     invariant @open <= before.open
     invariant @open == before.open or entry.effect(@shown[@open], scheme).is_a(:pin)
+    invariant @carried >= @shown.size
+      or if @carried < index {
+        has_carried(@entries, @shown[@carried], scheme)
+      } else {
+        @carried == before.carried
+      }
 
     effect = entry.effect_on(slot, scheme)
     @numbers[index] = effect.applied_to(@numbers[index])
-    if effect.is_a(:pin) { @open = min(@open, index) }
+    @note_origin(index, effect.origin())
   }
 
   prove @numbers == own_numbers(@entries, @shown, scheme)
   prove leaves_open(@entries, @shown, @open, scheme)
   if entry.slot == @slot and entry.mark is not :unnumbered {
-    push_span(edit @spans, Span { open: @open, first: key(@numbers, @numbers.size), extra: 0 })
-    proof wider_spans_list(before.spans, @spans, before.entries, @slot, scheme)
+    is_carried = @carried < @shown.size
+    first = key(@numbers, @numbers.size)
+    push_span(edit @spans, Span { open: u32(@open), is_carried, first, extra: 0 })
+    proof wider_spans_list(before.spans, @spans, @omits_carried, before.entries, @slot, scheme)
   }
 
-  proof one_more_is_listed(@spans, before.entries, entry, @slot, scheme)
+  proof one_more_is_listed(@spans, @omits_carried, before.entries, entry, @slot, scheme)
 }
 
 // Adds a run whose spans are known, given its tally for each slot.
 pub fn Draft.add_run(
   edit self,
   spans: [Span],
+  omits_carried: Bool,
   tallies: [Tally],
   entries: ProofOnly<[Entry<T>]>,
   scheme: ProofOnly<Scheme>,
 ) {
-  proved require @is_sound(scheme), lists(spans, entries, @slot, scheme)
+  proved require @is_sound(scheme), lists(spans, omits_carried, entries, @slot, scheme)
   proved require every slot, tally in tallies { tally.sums_up(effects(entries, slot, scheme)) }
   claim @has_added(old self, entries, scheme)
 
   spec before = self
-  push_shifted(edit @spans, spans, @numbers, @open)
-  proof joined_spans_list(@spans, spans, @entries, entries, @slot, @open, scheme)
+  push_shifted(edit @spans, spans, @numbers, @open, @carried)
+  @omits_carried = @omits_carried or omits_carried
+  proof wider_spans_list(before.spans, @spans, before.omits_carried, @entries, @slot, scheme)
+  proof joined_spans_list(
+    @spans, spans, @omits_carried, @entries, entries, @slot, @open, @carried, scheme,
+  )
 
   @entries = proof_only(@entries + entries)
   for index, slot in @shown {
@@ -145,14 +177,35 @@ pub fn Draft.add_run(
         }
     }
 
+    invariant @carried >= @shown.size
+      or if @carried < index {
+        has_carried(@entries, @shown[@carried], scheme)
+      } else {
+        @carried == before.carried
+      }
+
+    // This keeps the proof's search short.
+    invariant @open <= before.open
+      and (@open == before.open or happens(:pin, effects(entries, @shown[@open], scheme)))
+      and every done in 0..min(index, @open) {
+        not happens(:pin, effects(entries, @shown[done], scheme))
+      }
+
     proof runs_join(before.entries, entries, slot, scheme)
     tally = tallies[slot]
     proof tally_counts(tally, effects(entries, slot, scheme), @numbers[index])
     @numbers[index] = tally.applied_to(@numbers[index])
-    if tally.has(:pin) { @open = min(@open, index) }
+    @note_origin(index, tally.origin)
   }
 
   proof open_carries_on(before.entries, entries, @shown, before.open, @open, scheme)
+}
+
+// Notes how an entry or a run that was added left one of the numbers. Call it for each, in order.
+fn Draft.note_origin(edit self, index: Size, origin: Origin) {
+  if origin is not :open { @open = min(@open, index) }
+  if origin is :carried { @carried = min(@carried, index) }
+  if origin is :fresh and @carried == index { @carried = @shown.size }
 }
 
 pub fn Draft.finish(take self, scheme: ProofOnly<Scheme>) -> Roster {
@@ -170,8 +223,14 @@ pub fn Draft.finish(take self, scheme: ProofOnly<Scheme>) -> Roster {
     push_span(edit spans, span)
   }
 
-  proof wider_spans_list(before.spans, spans, before.entries, before.slot, scheme)
-  if are_too_many(spans) { :too_long } else { :listed(spans) }
+  proof wider_spans_list(
+    before.spans, spans, before.omits_carried, before.entries, before.slot, scheme,
+  )
+  if not @omits_carried and not are_too_many(spans) { return :listed(spans) }
+
+  fresh = spans.filter(span => not span.is_carried)
+  proof fresh_spans_list(spans, fresh, before.entries, before.slot, scheme)
+  if are_too_many(fresh) { :too_long } else { :partly_listed(fresh) }
 }
 
 // The spans are sorted, so those with the same open numbers are together.
@@ -183,9 +242,10 @@ fn are_too_many(spans: [Span]) -> Bool {
   false
 }
 
-// Adds a later run's spans, given the numbers before that run and how many of them are open.
-fn push_shifted(edit spans: List<Span>, later: [Span], before: [Int], open: Size) {
-  claim only_grew(old spans, spans) and are_shifted_into(later, spans, before, open)
+// Adds a later run's spans, given the numbers before that run, how many of them are open, and which
+// is the first that's carried.
+fn push_shifted(edit spans: List<Span>, later: [Span], before: [Int], open: Size, carried: Size) {
+  claim only_grew(old spans, spans) and are_shifted_into(later, spans, before, open, carried)
 
   spans.reserve(later.size)
 
@@ -200,8 +260,14 @@ fn push_shifted(edit spans: List<Span>, later: [Span], before: [Int], open: Size
     }
 
     spec so_far = spans
-    push_span(edit spans, Span { ..span, open: min(open, span.open), first: span.first +% shift })
-    proof shifted_spans_stay(later[..done], so_far, spans, before, open)
+    push_span(edit spans, Span {
+      open: u32(min(open, span.open)),
+      is_carried: span.is_carried or carried < span.open,
+      first: span.first +% shift,
+      extra: span.extra,
+    })
+
+    proof shifted_spans_stay(later[..done], so_far, spans, before, open, carried)
   }
 }
 
@@ -214,6 +280,7 @@ fn push_span(edit spans: List<Span>, span: Span) {
     gap = span.first -% last.first
     if last.open == span.open and gap <= last.extra + 1 {
       last.extra = max(last.extra, gap + span.extra)
+      last.is_carried = last.is_carried and span.is_carried
       return
     }
   }
@@ -239,26 +306,56 @@ pub spec fn Roster.is_true_of<T: Owned>(
   slot: Int,
   scheme: Scheme,
 ) -> Bool {
-  if self is :listed(spans) { lists(spans, entries, slot, scheme) } else { true }
+  match self {
+    :listed(spans) => lists(spans, false, entries, slot, scheme)
+    :partly_listed(spans) => lists(spans, true, entries, slot, scheme)
+    :rising | :too_long => true
+  }
 }
 
-// Whether a span holds the label of each numbered entry in the slot.
-pub spec fn lists<T: Owned>(spans: [Span], entries: [Entry<T>], slot: Int, scheme: Scheme) -> Bool {
+// Whether the label of each numbered entry in the slot is held by a span, or may be omitted.
+pub spec fn lists<T: Owned>(
+  spans: [Span],
+  omits_carried: Bool,
+  entries: [Entry<T>],
+  slot: Int,
+  scheme: Scheme,
+) -> Bool {
   opaque
 
   every position, entry in entries {
     if entry.effect(slot, scheme).is_a(:item) {
-      any span in spans {
-        span.holds(entries[..position + 1], scheme.shown_by(slot), scheme)
-      }
+      accounts_for(spans, omits_carried, entries[..position + 1], scheme.shown_by(slot), scheme)
     }
   }
+}
+
+// Whether a span holds the label that the entries end at, or it may be omitted.
+spec fn accounts_for<T: Owned>(
+  spans: [Span],
+  omits_carried: Bool,
+  entries: [Entry<T>],
+  shown: [Size],
+  scheme: Scheme,
+) -> Bool {
+  (omits_carried and ends_carried(entries, shown, scheme))
+    or any span in spans { span.holds(entries, shown, scheme) }
 }
 
 // Whether the span holds the label that the entries end at.
 spec fn Span.holds<T: Owned>(self, entries: [Entry<T>], shown: [Size], scheme: Scheme) -> Bool {
   leaves_open(entries, shown, @open, scheme)
     and @has(exact_key(own_numbers(entries, shown, scheme), shown.size))
+    and (not @is_carried or ends_carried(entries, shown, scheme))
+}
+
+// Whether the label that the entries end at has a number that they leave carried.
+spec fn ends_carried<T: Owned>(entries: [Entry<T>], shown: [Size], scheme: Scheme) -> Bool {
+  any slot in shown { has_carried(entries, slot, scheme) }
+}
+
+spec fn has_carried<T: Owned>(entries: [Entry<T>], slot: Int, scheme: Scheme) -> Bool {
+  origin_after(effects(entries, slot, scheme)) is :carried
 }
 
 // Whether the entries pin all but the first `open` of the slots.
@@ -300,7 +397,8 @@ pub spec fn Draft.is_sound(self, scheme: Scheme) -> Bool {
     and @shown == scheme.shown_by(@slot)
     and @numbers == own_numbers(@entries, @shown, scheme)
     and leaves_open(@entries, @shown, @open, scheme)
-    and lists(@spans, @entries, @slot, scheme)
+    and (@carried >= @shown.size or has_carried(@entries, @shown[@carried], scheme))
+    and lists(@spans, @omits_carried, @entries, @slot, scheme)
 }
 
 pub spec fn Draft.has_added(self, before: Draft<T>, entries: [Entry<T>], scheme: Scheme) -> Bool {

@@ -51,8 +51,17 @@ test "the highest numbers are listed, though their keys wrap" {
   expect not may_have(spans, [0, 0], [top, top + 2])
 }
 
-test "a roster is given up once it has too many spans" {
+test "a roster omits its carried labels once it has too many spans" {
   count = each(max_spans, max_spans + 1)
   entries = List.filled_by(count, index => section(:restart(2 * index)))
+  match roster_of_sections(entries) {
+    :listed(spans) => expect count == max_spans and spans.size == count
+    other => expect count > max_spans and other is :partly_listed([Span { first: 0, .. }])
+  }
+}
+
+test "a roster is given up once it has too many spans that aren't carried" {
+  count = each(max_spans, max_spans + 1)
+  entries = List.filled(count, 0).flat_map(_ => [chapter(), section()])
   expect (roster_of_sections(entries) is :too_long) == (count > max_spans)
 }

@@ -50,6 +50,15 @@ fn joined_roster<T: Owned>(left: Tree<T>, right: Tree<T>, slot: Size, scheme: Sc
   if not left.tallies[slot].has(:item) and not right.tallies[slot].has(:item) { return :listed([]) }
   if not left.is_quick_to_list(slot) or not right.is_quick_to_list(slot) { return :too_long }
 
+  // Where a carried count falls, tallies don't rule out the omitted labels. Listing the others
+  // would slow an edit for nothing.
+  if (left.omits_carried(slot) or right.omits_carried(slot))
+      and scheme.slots[slot].shown.any(
+        shown => left.tallies[shown].falls_to(right.tallies[shown])
+      ) {
+    return :too_long
+  }
+
   var draft = Draft<T>.new(slot, scheme)
   left.add_to(edit draft, scheme)
   right.add_to(edit draft, scheme)
@@ -65,15 +74,23 @@ fn Tree.is_quick_to_list(self, slot: Size) -> Bool {
 // Returns the spans of a slot's labels, if they're known without a walk.
 fn Tree.spans(self, slot: Size) -> [Span]? {
   if not @tallies[slot].has(:item) { return [] }
-  if @rosters.get(slot) is some(:listed(spans)) { spans } else { none }
+  if @rosters.get(slot) is some(:listed(spans) | :partly_listed(spans)) { spans } else { none }
 }
+
+fn Tree.omits_carried(self, slot: Size) -> Bool { @rosters.get(slot) is some(:partly_listed(_)) }
 
 fn Tree.add_to(self, edit draft: Draft<T>, scheme: Scheme) {
   proved require @is_sound(scheme), draft.is_sound(scheme)
   claim draft.has_added(old draft, @entries(), scheme)
 
   if @spans(draft.slot) is some(spans) {
-    return draft.add_run(spans, @tallies, proof_only(@entries()), proof_only(scheme))
+    return draft.add_run(
+      spans,
+      @omits_carried(draft.slot),
+      @tallies,
+      proof_only(@entries()),
+      proof_only(scheme),
+    )
   }
 
   match @body {

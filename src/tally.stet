@@ -23,6 +23,15 @@ pub fn Effect.applied_to(self, number: Int) -> Int {
 // carried after a higher restart, which usually carries a count on from earlier in the document.
 pub type Origin = open | fresh | carried
 
+// Returns what this effect pins the number as, or :open if it doesn't pin it.
+pub fn Effect.origin(self) -> Origin {
+  match self {
+    :keep | :show | :advance => :open
+    :restart(start) if start > 1 => :carried
+    :restart(_) | :reset => :fresh
+  }
+}
+
 // The default is the tally of an empty run.
 pub type Tally {
   // Whether any of the run's numbered items are in this slot.
@@ -69,8 +78,8 @@ pub fn Tally.add(edit self, effect: Effect) {
     :restart(start) => {
       @has_item = true
       @has_zero = @has_zero or start == 0
-      @origin = if start > 1 { :carried } else { :fresh }
-      if start > 1 { @carried_low = min(@carried_low, start) }
+      @origin = effect.origin()
+      if @origin is :carried { @carried_low = min(@carried_low, start) }
       @reach(start)
     }
     :reset => {
@@ -123,6 +132,9 @@ pub fn Tally.may_reach(self, number: Int, wanted: Int) -> Bool {
 // Returns false only if the number is never `wanted` while it's carried.
 pub fn Tally.may_carry(self, wanted: Int) -> Bool { @carried_low <= wanted <= @carried_high }
 
+// Whether a later run carries a lower number than this one does.
+pub fn Tally.falls_to(self, later: Tally) -> Bool { later.carried_low < @carried_high }
+
 // Returns false only if no other slot's label shows a 0 here, given the number before the run.
 pub fn Tally.may_show_zero(self, number: Int) -> Bool {
   @shows_zero or (number == 0 and @shows_unchanged)
@@ -171,11 +183,7 @@ pub spec fn origin_after(effects: [Effect]) -> Origin {
   claim (result is not :open) == happens(:pin, effects)
 
   last = effects.last() else return :open
-  match last {
-    :keep | :show | :advance => origin_after(effects[..effects.size - 1])
-    :restart(start) if start > 1 => :carried
-    :restart(_) | :reset => :fresh
-  }
+  if last.is_a(:pin) { last.origin() } else { origin_after(effects[..effects.size - 1]) }
 }
 
 // Whether this is a true tally of a run.

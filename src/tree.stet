@@ -8,8 +8,8 @@ import ./entry { Entry, counted_label, effects }
 import ./roster { Draft, Roster, Span, have_key, listed_label_is_had, lists, may_have }
 import ./scheme { Scheme }
 import ./tally {
-  Event, Tally, counted, happens, joined_tally_sums_up, tally_counts, tally_misses_no_number,
-  tally_misses_no_zero,
+  Event, Tally, counted, happens, joined_tally_sums_up, origin_after,
+  tally_misses_no_carried_number, tally_counts, tally_misses_no_number, tally_misses_no_zero,
 }
 
 const leaf_capacity = 32

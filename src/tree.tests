@@ -90,11 +90,15 @@ fn chapter(mark: Mark, sections: Size) -> List<Entry<Int>> {
     + List.filled(sections, Entry { slot: 1, mark: :next, value: 0 })
 }
 
+fn Tree.is_listed(self, slot: Size) -> Bool {
+  @spans(slot) is not none and not @omits_carried(slot)
+}
+
 // Expects that each subtree with a listed roster is searched just when it has the wanted label.
 fn Lookup.expect_exact(edit self, tree: Tree<Int>, scheme: Scheme) {
   var walk = copy self
   for position in 0..tree.size { walk.visit(tree.get(position), scheme) }
-  if tree.spans(@slot) is not none {
+  if tree.is_listed(@slot) {
     expect @may_match(tree, scheme) == (walk.found.size > @found.size)
   }
 
@@ -121,7 +125,7 @@ test "a roster rules out every label that its subtree lacks, after any edits" {
     tree.splice(start, min(start + rng.below(4), tree.size), added, scheme)
   }
 
-  expect tree.spans(1) is not none
+  expect tree.is_listed(1)
   for _ in 0..30 {
     wanted = [rng.below(8), rng.below(40)]
     var lookup = Lookup { slot: 1, wanted, shown: scheme.slots[1].shown, numbers: [0, 0] }
@@ -145,6 +149,14 @@ test "a rising subtree is listed with its sibling only if it's quick to walk" {
   restarted = Tree.of(chapter(:restart(1), max_walk - 1), scheme)
   rising = Tree.of(chapter(:next, size - 1), scheme)
   expect (joined_roster(restarted, rising, 1, scheme) is :too_long) == (size > max_walk)
+}
+
+test "a roster that omits carried labels is kept only while their count rises" {
+  scheme = outline()
+  is_rising = each(true, false)
+  entries = List.filled_by(600, index => entry_in(1, :restart(2 * index)))
+  tree = Tree.of(if is_rising { entries } else { entries.reversed() }, scheme)
+  expect tree.omits_carried(1) == is_rising and not tree.is_listed(1)
 }
 
 // What makes a part's labels repeat.
@@ -191,12 +203,12 @@ test "a part that's short enough to list stays listed, however its repeats fall 
   part = repeat.part(runs, edit rng)
   offset = rng.below(part.size)
   var tree = Tree.of(List.filled_by(2000, index => part[(offset + index) % part.size]), scheme)
-  expect tree.spans(2) is not none
+  expect tree.is_listed(2)
 
   // Another repeat, at the start of one that's there, moves the boundaries of the subtrees.
   position = part.size - offset
   tree.splice(position, position, part, scheme)
-  expect tree.spans(2) is not none
+  expect tree.is_listed(2)
 }
 
 // Returns how many subtrees a search enters and finds nothing in.

@@ -142,18 +142,44 @@ proof fn missing_zero_rules_out<T: Owned>(lookup: Lookup, tree: Tree<T>, scheme:
   claim lookup.matches_none(tree.entries(), scheme)
 }
 
+spec fn Lookup.carries_none<T: Owned>(self, tree: Tree<T>) -> Bool {
+  every index, slot in @shown {
+    tree.tallies.get(slot) is some(tally) and not tally.may_carry(@wanted[index])
+  }
+}
+
 proof fn missing_key_rules_out<T: Owned>(
   lookup: Lookup,
   spans: [Span],
-  entries: [Entry<T>],
+  omits_carried: Bool,
+  tree: Tree<T>,
   scheme: Scheme,
 ) {
-  require lookup.shown == scheme.shown_by(lookup.slot), lists(spans, entries, lookup.slot, scheme)
+  spec entries = tree.entries()
+
+  require tree.is_sound(scheme), lookup.shown == scheme.shown_by(lookup.slot)
+  require lists(spans, omits_carried, entries, lookup.slot, scheme)
+  require not omits_carried or lookup.carries_none(tree)
+
   claim have_key(spans, lookup.numbers, lookup.wanted) or lookup.matches_none(entries, scheme)
 
   prove every offset in 0..entries.size {
     if lookup.matches(entries, offset, scheme) { have_key(spans, lookup.numbers, lookup.wanted) }
   } by {
-    listed_label_is_had(spans, entries, lookup.slot, offset, lookup.numbers, lookup.wanted, scheme)
+    listed_label_is_had(
+      spans, omits_carried, entries, lookup.slot, offset, lookup.numbers, lookup.wanted, scheme,
+    )
+    prove every index, slot in lookup.shown {
+      if omits_carried {
+        origin_after(effects(entries[..offset + 1], slot, scheme)) is not :carried
+      }
+    } by {
+      tally_misses_no_carried_number(
+        tree.tallies[slot],
+        effects(entries, slot, scheme),
+        lookup.numbers[index],
+        offset + 1,
+      )
+    }
   }
 }

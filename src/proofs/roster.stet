@@ -49,6 +49,32 @@ proof fn runs_join<T: Owned>(first: [Entry<T>], second: [Entry<T>], slot: Int, s
   spec late = effects(second, slot, scheme)
   claim counted(both, 0) == counted(late, counted(early, 0))
   claim happens(:pin, both) == (happens(:pin, early) or happens(:pin, late))
+  claim origin_after(both) == origin_after(if happens(:pin, late) { late } else { early })
+
+  // These keep the proof's search short.
+  prove both == early + late
+  counts_in_two_parts(early, late, 0)
+  origin_is_the_latest(early, late)
+}
+
+// A number stays carried if a later run leaves it carried, or leaves it open.
+proof fn stays_carried<T: Owned>(
+  first: [Entry<T>],
+  second: [Entry<T>],
+  shown: [Size],
+  scheme: Scheme,
+) {
+  claim every slot in shown {
+    has_carried(first + second, slot, scheme) == has_carried(
+      if happens(:pin, effects(second, slot, scheme)) { second } else { first },
+      slot,
+      scheme,
+    )
+  } by {
+    runs_join(first, second, slot, scheme)
+  }
+
+  claim if ends_carried(second, shown, scheme) { ends_carried(first + second, shown, scheme) }
 }
 
 // A span of a later run holds the same labels once it's shifted past an earlier one.
@@ -83,7 +109,9 @@ spec fn Span.is_within(self, spans: [Span]) -> Bool {
 }
 
 spec fn Span.contains(self, other: Span) -> Bool {
-  @open == other.open and wrapped(other.first - @first) + other.extra <= @extra
+  @open == other.open
+    and wrapped(other.first - @first) + other.extra <= @extra
+    and (other.is_carried or not @is_carried)
 }
 
 spec fn only_grew(before: [Span], after: [Span]) -> Bool {
@@ -93,19 +121,40 @@ spec fn only_grew(before: [Span], after: [Span]) -> Bool {
 proof fn wider_spans_list<T: Owned>(
   before: [Span],
   after: [Span],
+  omits_carried: Bool,
   entries: [Entry<T>],
   slot: Int,
   scheme: Scheme,
 ) {
-  require only_grew(before, after), lists(before, entries, slot, scheme)
-  claim lists(after, entries, slot, scheme)
+  require only_grew(before, after), lists(before, omits_carried, entries, slot, scheme)
+  claim lists(after, omits_carried, entries, slot, scheme)
+    and lists(after, true, entries, slot, scheme)
+}
+
+proof fn fresh_spans_list<T: Owned>(
+  spans: [Span],
+  fresh: [Span],
+  entries: [Entry<T>],
+  slot: Int,
+  scheme: Scheme,
+) {
+  require lists(spans, true, entries, slot, scheme)
+  require every span in spans { span.is_carried or fresh.has(span) }
+  claim lists(fresh, true, entries, slot, scheme)
 }
 
 // Whether each of a later run's spans is among the wider ones, once it's shifted.
-spec fn are_shifted_into(spans: [Span], wider: [Span], before: [Int], open: Int) -> Bool {
+spec fn are_shifted_into(
+  spans: [Span],
+  wider: [Span],
+  before: [Int],
+  open: Int,
+  carried: Int,
+) -> Bool {
   every span in spans {
     any other in wider {
       other.open == min(open, span.open)
+        and (span.is_carried or carried < span.open or not other.is_carried)
         and wrapped(span.first + exact_key(before, span.open) - other.first) + span.extra
           <= other.extra
     }
@@ -115,28 +164,34 @@ spec fn are_shifted_into(spans: [Span], wider: [Span], before: [Int], open: Int)
 proof fn joined_spans_list<T: Owned>(
   joined: [Span],
   later: [Span],
+  omits_carried: Bool,
   first: [Entry<T>],
   second: [Entry<T>],
   slot: Int,
   open: Size,
+  carried: Size,
   scheme: Scheme,
 ) {
   spec shown = scheme.shown_by(slot)
 
-  require lists(joined, first, slot, scheme), lists(later, second, slot, scheme)
+  require lists(joined, omits_carried, first, slot, scheme)
+  require lists(later, false, second, slot, scheme)
+    or (omits_carried and lists(later, true, second, slot, scheme))
+  require carried >= shown.size or has_carried(first, shown[carried], scheme)
   require leaves_open(first, shown, open, scheme)
-  require are_shifted_into(later, joined, own_numbers(first, shown, scheme), open)
+  require are_shifted_into(later, joined, own_numbers(first, shown, scheme), open, carried)
 
-  claim lists(joined, first + second, slot, scheme)
+  claim lists(joined, omits_carried, first + second, slot, scheme)
 
   both = first + second
   prove every position, entry in both {
     if entry.effect(slot, scheme).is_a(:item) {
-      any span in joined { span.holds(both[..position + 1], shown, scheme) }
+      accounts_for(joined, omits_carried, both[..position + 1], shown, scheme)
     }
   } by {
     if position >= first.size {
       more = second[..position - first.size + 1]
+      stays_carried(first, more, shown, scheme)
       if later.first_where(span => span.holds(more, shown, scheme)) is some(span) {
         shifted_span_holds(span, first, more, shown, open, scheme)
       }
@@ -146,6 +201,7 @@ proof fn joined_spans_list<T: Owned>(
 
 pub proof fn listed_label_is_had<T: Owned>(
   spans: [Span],
+  omits_carried: Bool,
   entries: [Entry<T>],
   slot: Int,
   position: Int,
@@ -155,7 +211,7 @@ pub proof fn listed_label_is_had<T: Owned>(
 ) {
   spec shown = scheme.shown_by(slot)
 
-  require lists(spans, entries, slot, scheme), 0 <= position < entries.size
+  require lists(spans, omits_carried, entries, slot, scheme), 0 <= position < entries.size
   require entries[position].effect(slot, scheme).is_a(:item)
   require before.size == shown.size, wanted.size == shown.size
   require every index, shown_slot in shown {
@@ -163,6 +219,7 @@ pub proof fn listed_label_is_had<T: Owned>(
   }
 
   claim have_key(spans, before, wanted)
+    or (omits_carried and ends_carried(entries[..position + 1], shown, scheme))
 
   run = entries[..position + 1]
   if spans.first_where(span => span.holds(run, shown, scheme)) is some(span) {
@@ -176,9 +233,10 @@ proof fn shifted_spans_stay(
   second: [Span],
   before: [Int],
   open: Int,
+  carried: Int,
 ) {
-  require are_shifted_into(later, first, before, open), only_grew(first, second)
-  claim are_shifted_into(later, second, before, open)
+  require are_shifted_into(later, first, before, open, carried), only_grew(first, second)
+  claim are_shifted_into(later, second, before, open, carried)
 }
 
 proof fn change_resets_the_rest<T: Owned>(entry: Entry<T>, shown: [Size], scheme: Scheme) {
@@ -193,17 +251,18 @@ proof fn change_resets_the_rest<T: Owned>(entry: Entry<T>, shown: [Size], scheme
 
 proof fn one_more_is_listed<T: Owned>(
   spans: [Span],
+  omits_carried: Bool,
   entries: [Entry<T>],
   entry: Entry<T>,
   slot: Int,
   scheme: Scheme,
 ) {
-  require lists(spans, entries, slot, scheme)
+  require lists(spans, omits_carried, entries, slot, scheme)
   require if entry.effect(slot, scheme).is_a(:item) {
     any span in spans { span.holds(entries + [entry], scheme.shown_by(slot), scheme) }
   }
 
-  claim lists(spans, entries + [entry], slot, scheme)
+  claim lists(spans, omits_carried, entries + [entry], slot, scheme)
 }
 
 // The first number that a later run pins is followed only by pinned ones.

@@ -95,3 +95,20 @@ pub proof fn tally_misses_no_zero(tally: Tally, effects: [Effect], before: Int, 
   offset_lasts_until_pinned(effects[..count], before)
   prove tally.bounds(effects[..count])
 }
+
+pub proof fn tally_misses_no_carried_number(
+  tally: Tally,
+  effects: [Effect],
+  before: Int,
+  count: Int,
+) {
+  require tally.sums_up(effects), 0 <= count <= effects.size
+  claim every wanted: Int {
+    if origin_after(effects[..count]) is :carried and counted(effects[..count], before) == wanted {
+      tally.may_carry(wanted)
+    }
+  }
+
+  offset_lasts_until_pinned(effects[..count], before)
+  prove tally.bounds(effects[..count])
+}
