@@ -128,6 +128,18 @@ fn Scheme.declare(edit self, counter: Counter) fails CounterError {
   spec prefix = shown
   var slots = List<Slot>()
   first = @slots.size
+
+  // These keep the proof's search short.
+  prove @is_nested(prefix)
+  prove every place, slot in prefix {
+    slot < first
+      and @shown_by(slot).size == place + 1
+      and @reaches_an_anchor(slot, counter)
+      and every source in 0..slot {
+        if @is_reset(slot, source) { @reaches_an_anchor(source, counter) }
+      }
+  }
+
   for index in 0..counter.levels {
     invariant slots.size == index and is_reset_by.size == first + index
     invariant shown == prefix + range_list(first, first + index)
