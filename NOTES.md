@@ -10,9 +10,9 @@ None.
 4. Looking up a label gives me every item that bears it, duplicates included, and no other.
 5. An edit changes only the items that I named, a move changes only their order, and a refused call changes nothing.
 6. A long document stays quick: no call scans it. An edit may take time for each item that it adds, removes or moves and each reference that it affects, but not for the labels that it changes, the distance moved or other references. A document that uses no handles pays next to nothing for them. Where restarts only carry a count onward, a lookup is as quick as in any other document, whatever resets come between. The exceptions are these lookups of a label, which may look into every repeat or every item, and which get no second index and no help from slower edits:
-   - among repeats of a part that has more than 128 runs of labels, such as volumes of 130 chapters, or sections of 130 steps that go up by tens;
+   - among repeated parts that have more than 128 runs of labels between them, even if no one part has, such as volumes of 130 chapters, sections of 130 steps that go up by tens, or two kinds of clause with 100 runs each and 175 together;
    - among repeats of a part that has several hundred items in a row with no restart;
-   - where most items restart at unrelated numbers.
+   - where items restart at unrelated numbers, even just one in ten.
 7. A handle always leads to its own item, or is gone because that item was removed or I restored a copy that didn't have the handle. It never leads to another, through any undo or redo done as README.md says.
 8. A reference shows its target's own label, or else that of the nearest numbered item of its counter before it, and never any other. That gives an unnumbered item no label of its own, and no lookup finds it.
 9. A program that uses the package as README.md says can be released from a fresh project, with no extra steps.
