@@ -9,7 +9,7 @@ None.
 3. If I redraw just the reported stretches and citing items after each edit, no stale label or reference is left on my display.
 4. Looking up a label gives me every item that bears it, duplicates included, and no other.
 5. An edit changes only the items that I named, a move changes only their order, and a refused call changes nothing.
-6. A long document stays quick: no call scans it. An edit may take time for each item that it adds, removes or moves and each reference that it affects, but not for the labels that it changes, the distance moved or other references. A document that uses no handles pays next to nothing for them. Where restarts only carry a count onward, a lookup is as quick as in any other document, whatever resets come between. The exceptions are these lookups of a label, which may look into every repeat or every item, and which get no second index and no help from slower edits:
+6. A long document stays quick: no call scans it. An edit may take time for each item that it adds, removes or moves and each reference that it affects, but not for the labels that it changes, the distance moved or other references. Going back to a copy counts as replacing every item. A document that uses no handles pays next to nothing for them. Where restarts only carry a count onward, a lookup is as quick as in any other document, whatever resets come between. The exceptions are these lookups of a label, which may look into every repeat or every item, and which get no second index and no help from slower edits:
    - among repeated parts that have more than 128 runs of labels between them, even if no one part has, such as volumes of 130 chapters, sections of 130 steps that go up by tens, or two kinds of clause with 100 runs each and 175 together;
    - among repeats of a part that has several hundred items in a row with no restart;
    - where items restart at unrelated numbers, even just one in ten.

@@ -104,20 +104,20 @@ for (step, saved) in [("undone", before), ("redone", after)] {
 }
 ```
 
-The items, labels and references are then the copy's, and `restore` reports no stretches, so redraw everything. A handle that the copy had leads where it did there, even if its item was removed in between. Every other handle is gone, unless you later restore a copy that has it. So an item that had no handle in the copy gets a new one when you next ask. A copy takes time and memory for the whole sequence.
+The items, labels and references are then the copy's, and `restore` reports no stretches, so redraw everything. A handle that the copy had leads where it did there, even if its item was removed in between. Every other handle is gone, unless you later restore a copy that has it. So an item that had no handle in the copy gets a new one when you next ask. Making a copy takes time and memory for the whole sequence, and `restore` takes time to free the one that it replaces.
 
 **Don't undo by `book = saved`,** unless you drop every handle that was given since that copy was made. The copy doesn't know of those, and would give them again to other items. For the same reason, keep one sequence as the document and only read the saved copies. If a copy gives a handle of its own, by `handle`, that's another sequence's handle.
 
 ## Speed
 A label takes logarithmic time, and so does an edit of one item, however many labels it changes. On a million items, test/million.stet measured about 1 µs for a label, 2 µs for a lookup and 2 to 6 µs for an edit, in under 100 MB.
 
-Those figures are for 8 levels in all. The time of an edit and the memory for each item grow with that total, whether or not the levels are used: 40,000 items under a thousand counters of nine levels took 1.5 GB, and 1 ms an edit. So restart one counter for each list, and don't give each its own. An edit's time also grows with the square of one counter's levels, and was 0.5 ms for a thousand.
+Those figures are for 8 levels in all. The time of an edit and the memory for each item grow with that total, whether or not the levels are used: 40,000 items under a thousand counters of nine levels took 1.8 GB, and 1 to 3 ms an edit. So restart one counter for each list, and don't give each its own. An edit's time also grows with the square of one counter's levels, and was 0.5 ms for a thousand.
 
 Handles and references take logarithmic time too. An edit also takes that for each reference that it affects, and at most that for each item that it adds, removes or moves. It takes none for other references, or for the distance moved. A document with no handles takes no more memory for them, and about 0.2 µs more for an edit. On a million items, moving one at random took 12 µs. With a handle for every item, that took 40 µs, an insert 30 µs and `position` 0.5 µs, and each handle added 120 bytes. When every item also cited another, the whole took 760 MB, and an insert that left all million references stale took half a second.
 
 `reference_label` takes logarithmic time however far back the numbered item is, and took 0.3 µs across a million paragraphs. Once a counter's unnumbered items have been cited, each edit takes a few more searches for that counter, which were 1 to 3 µs. It still visits no reference that it leaves unchanged, unless it sets or moves the target.
 
-A lookup skips each part of the sequence whose ranges of numbers rule the label out. That's enough while labels only rise, or restarts carry a count on past resets, as when each clause's steps go on from the last clause's. Where restarts or `reset_by` repeat them, each part also lists its labels, in runs such as 3.1 to 3.30. So a lookup takes logarithmic time for each item that it finds, even among 20,000 volumes that each restart at 1. Keeping those lists makes an edit among restarts take 10 to 70 µs with three levels, and up to 120 µs with nine. A million restarts took up to 280 MB.
+A lookup skips each part of the sequence whose ranges of numbers rule the label out. That's enough while labels only rise, or restarts carry a count on past resets, as when each clause's steps go on from the last clause's. Where restarts or `reset_by` repeat them, each part also lists its labels, in runs such as 3.1 to 3.30. So a lookup takes logarithmic time for each item that it finds, even among 20,000 volumes that each restart at 1. Keeping those lists makes an edit among restarts take 10 to 70 µs with three levels, and up to 120 µs with nine. A million restarts took up to 290 MB.
 
 A part with more than 128 runs leaves out the labels whose count is carried on, so a few that repeat among those, such as a step 0.1 in each clause, are still listed.
 
@@ -135,7 +135,7 @@ Labels aren't listed beyond 128 other runs, or across several hundred items in a
 - The stretches are in order, with at most one for each counter. A move may give a counter two, but only if an unchanged label of that counter lies between them. Moving nothing, or to where it is, reports nothing.
 - An edit changes only the items that it names, and a move changes only their order. An edit is refused just when a position, a counter or a level doesn't exist, or a move doesn't fit, and then it changes nothing.
 - An item's handle is the same each time, follows it through every edit, and leads to its position and no other. Once the item is removed, the handle stays gone, unless a copy that has it is restored.
-- `restore` leaves the copy's items, references and handles, and every other handle that the sequence has given is then gone. No call gives an item a handle that the sequence has given before, even before a `restore`.
+- `restore` leaves the copy's items, references and handles, and every other handle that the sequence has given is then gone. An item that has no handle is never given one that the sequence has given before, even before a `restore`.
 - Citing and withdrawing change just that one reference. Citing is refused just when either item is gone, and then changes nothing. An edit drops just the references that its removed items made.
 - The lists of an item's targets, of its citers and of the items with a broken reference are exact, with no repeats.
 - A reference shows its target's own label, or else that of the nearest numbered item of its counter before it. It has none to show just when there's no such item, or the target is gone.
@@ -148,8 +148,8 @@ The proofs have three limits:
 - They're checked for sequences whose values are Ints. The code never looks at a value, so other types are treated the same way.
 
 ## What's only tested
-- The speed of labels, lookups and edits. test/scaling.stet times them on a thousand items and on a million, in a document for each way of skipping items, and fails if the larger is over 20 times slower. test/references.stet does the same for handles, references, borrowed labels and moves. The slow lookups under Speed were only measured by hand, as were memory and the figures for handles.
-- That a repeated part of up to 128 runs is listed. The proofs only say that a list hides no item.
+- The speed of labels, lookups and edits. test/scaling.stet times them on a thousand items and on a million, in a document for each way of skipping items, and fails if the larger is over 20 times slower. test/carrying_on.stet does the same for lookups where numbering carries on, and test/references.stet for handles, references, borrowed labels and moves. The slow lookups under Speed were only measured by hand, as were memory and the figures for handles.
+- That a repeated part of up to 128 runs is listed, and that a lookup goes nearly straight to its items in random documents whose numbering carries on. The proofs only say that no item is skipped.
 - That a program which uses the package can be released from a fresh project. The scripts in test/ release one that makes every call, and slow/releases.sh releases the examples above and the demo.
 - Which error a refusal gives.
 - That another sequence's handle causes no panic, and that edits keep the order of an item's targets.

@@ -47,7 +47,7 @@ pub type Tally {
   // The number at the end of the run, counted from 0.
   last: Int = 0,
   pub readonly origin: Origin = :open,
-  // The ranges of the fresh numbers, which begins at 0, and of the carried ones. A single range
+  // The fresh numbers have one range, from 0, and the carried ones have another. A single range
   // would reach down to 0 in every run that has a reset, and so rule out no earlier number.
   fresh_high: Int = -1,
   carried_low: Int = Int.max_value(),

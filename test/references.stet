@@ -176,8 +176,11 @@ fn check_the_largest_edits() {
   verify(sequence.citers_to_redraw().size == large_size, "every citer is redrawn")
   time("move them", () => { _ = sequence.move(1, large_size + 1, 0) })
   verify(sequence.citers_to_redraw().size == large_size, "every moved citer is redrawn")
+  saved = copy sequence
   time("remove half", () => { _ = sequence.splice(0, large_size / 2, []) })
   verify(sequence.broken_citers().size == large_size / 2, "the other half's references are broken")
+  time("undo that", () => sequence.restore(saved))
+  verify(sequence.broken_citers() == [], "going back mends them")
 }
 
 fn time<E>(name: Str, call: fn() fails E) {
