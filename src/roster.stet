@@ -161,7 +161,6 @@ pub fn Draft.add_run(
   spec before = self
   push_shifted(edit @spans, spans, @numbers, @open, @carried)
   @omits_carried = @omits_carried or omits_carried
-  proof wider_spans_list(before.spans, @spans, before.omits_carried, @entries, @slot, scheme)
   proof joined_spans_list(
     @spans, spans, @omits_carried, @entries, entries, @slot, @open, @carried, scheme,
   )

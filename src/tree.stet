@@ -265,11 +265,7 @@ fn tally_of<T: Owned>(entries: [Entry<T>], slot: Size, scheme: Scheme) -> Tally 
   claim result.sums_up(effects(entries, slot, scheme))
 
   var tally = Tally.empty()
-  for position, entry in entries {
-    invariant tally.sums_up(effects(entries, slot, scheme)[..position])
-
-    tally.add(entry.effect_on(slot, scheme))
-  }
+  for entry in entries { tally.add(entry.effect_on(slot, scheme)) }
 
   tally
 }

@@ -77,8 +77,10 @@ proof fn move_keeps_handles(places: [Handle?], start: Int, end: Int, to: Int) {
   claim every handle: Handle { moved.has(handle) == places.has(handle) }
   claim if are_distinct(places) { are_distinct(moved) }
 
-  // Each place comes from one in the old list, and moving them back finds each of those.
+  // Each place comes from one in the old list.
   prove every position, place in moved { place == places[origin(position, start, end, to)] }
+
+  // Moving them back finds each old one.
   prove every position, place in places {
     place == moved[origin(position, to, to + end - start, start)]
   }

@@ -70,8 +70,6 @@ proof fn stays_carried<T: Owned>(
       slot,
       scheme,
     )
-  } by {
-    runs_join(first, second, slot, scheme)
   }
 
   claim if ends_carried(second, shown, scheme) { ends_carried(first + second, shown, scheme) }

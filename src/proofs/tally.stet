@@ -53,7 +53,6 @@ proof fn joined_tally_bounds(
   claim joined.bounds((first + second)[..count])
 
   prove right.bounds(second[..0])
-  prove left.bounds(first[..first.size])
 
   if count > first.size {
     more = second[..count - first.size]
@@ -93,7 +92,6 @@ pub proof fn tally_misses_no_zero(tally: Tally, effects: [Effect], before: Int, 
   }
 
   offset_lasts_until_pinned(effects[..count], before)
-  prove tally.bounds(effects[..count])
 }
 
 pub proof fn tally_misses_no_carried_number(
@@ -108,7 +106,4 @@ pub proof fn tally_misses_no_carried_number(
       tally.may_carry(wanted)
     }
   }
-
-  offset_lasts_until_pinned(effects[..count], before)
-  prove tally.bounds(effects[..count])
 }
