@@ -121,7 +121,7 @@ A lookup skips each part of the sequence whose ranges of numbers rule the label 
 
 A part with more than 128 runs leaves out the labels whose count is carried on, so a few that repeat among those, such as a step 0.1 in each clause, are still listed.
 
-Labels aren't listed beyond 128 other runs, or across several hundred items in a row with no restart, since that would slow edits further. So a lookup's time grows with the document in these cases, which were timed on a million items:
+Labels aren't listed beyond 128 other runs, or across several hundred items in a row with no restart, since that would slow edits further. So a lookup's time grows with the document in these three cases. The times are for a million items.
 - **Repeated parts have more than 128 runs between them,** even if no one part has. That took up to 1 ms for volumes of 130 to 300 chapters, or for two kinds of clause with 100 runs each and 175 together, and 5 ms for sections of 130 steps that go up by tens.
 - **A repeated part has several hundred items in a row with no restart.** A lookup may have to look into each repeat.
 - **Items restart at unrelated numbers,** even just one item in ten. That took 0.4 ms, and up to 7 ms when every item did, which is a scan of the whole sequence.
