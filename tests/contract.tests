@@ -1,21 +1,13 @@
 // Edits a short contract that has cross-references.
-import numbering { Anchor, Counter, Gone, Handle, Item, Mark, NoRoom, Sequence, Stretch }
-
-fn clause(level: Int, value: Str, mark: Mark = :next) -> Item<Text> {
-  Item { counter: "clause", level, mark, value }
-}
+import numbering { Gone, NoRoom, Sequence }
+import ./helpers { clause, clauses_and_figures, item, label_text, sequence_of, stretch }
 
 fn contract() -> Sequence<Text> {
-  var sequence = Sequence<Text>.new([
-    Counter { name: "clause", levels: 3 },
-    Counter { name: "figure", within: Anchor { counter: "clause" } },
-  ])
-
-  _ = sequence.splice(0, 0, [
+  var sequence = sequence_of(clauses_and_figures, [
     clause(1, "Scope"),
     clause(1, "Payment"),
     clause(2, "Fees"),
-    Item { counter: "figure", value: "Rates" },
+    item("figure", "Rates"),
     clause(2, "Interest"),
     clause(1, "Ending"),
     clause(2, "Notice"),
@@ -30,14 +22,12 @@ fn contract() -> Sequence<Text> {
 }
 
 fn row(sequence: Sequence<Text>, position: Int) -> Text {
-  "{sequence.item(position).value} {sequence.label(position).map(label => "{label}") else "-"}"
+  "{sequence.item(position).value} {label_text(sequence.label(position))}"
 }
 
 fn rows(sequence: Sequence<Text>) -> Text {
   List.filled_by(sequence.size(), position => row(sequence, position)).join(", ")
 }
-
-fn stretch(counter: Str, start: Size, end: Size) -> Stretch { Stretch { counter, start, end } }
 
 test "an insert redraws what cites a renumbered clause, and not a figure that only shifted" {
   var sequence = contract()
@@ -111,9 +101,9 @@ test "an unnumbered target changes with its clause or its counter, or by gaining
   expect sequence.citers_to_redraw() == [0]
   _ = sequence.set(5, clause(3, "Late interest", :unnumbered))
   expect sequence.citers_to_redraw() == []
-  _ = sequence.set(5, Item { counter: "figure", mark: :unnumbered, value: "Interest" })
+  _ = sequence.set(5, item("figure", "Interest", :unnumbered))
   expect sequence.citers_to_redraw() == [0]
-  _ = sequence.set(5, Item { counter: "figure", value: "Interest" })
+  _ = sequence.set(5, item("figure", "Interest"))
   expect sequence.citers_to_redraw() == [0]
   _ = sequence.remove(4)
   expect sequence.citers_to_redraw() == [0, 6]

@@ -1,24 +1,21 @@
-import numbering { Counter, Gone, Handle, Item, NoItem, Sequence }
+import numbering { Counter, Gone, Handle, NoItem, Sequence }
 import sorted { SortedSet }
+import ./helpers { clause, sequence_of }
 
-fn clause(value: Int) -> Item<Int> { Item { counter: "clause", value } }
-
-fn clauses(count: Size) -> Sequence<Int> {
-  var sequence = Sequence<Int>.new([Counter { name: "clause", levels: 2 }])
-  _ = sequence.splice(0, 0, List.filled_by(count, clause))
-  sequence
+fn clauses(count: Size) -> Sequence<Text> {
+  sequence_of([Counter { name: "clause", levels: 2 }], List.filled(count, clause(1)))
 }
 
 test "a handle follows its item through each kind of edit" {
   var sequence = clauses(4)
   handle = sequence.handle(2)
-  _ = sequence.insert(2, clause(9))
+  _ = sequence.insert(2, clause(1))
   expect sequence.position(handle) == 3
   _ = sequence.remove(0)
-  _ = sequence.push(clause(9))
+  _ = sequence.push(clause(1))
   expect sequence.position(handle) == 2
   _ = sequence.move(2, 4, 0)
-  _ = sequence.set(0, Item { counter: "clause", level: 2, value: 7 })
+  _ = sequence.set(0, clause(2, "Fees"))
   expect sequence.position(handle) == 0 and sequence.handle(0) == handle
 }
 
@@ -50,7 +47,7 @@ test "another sequence's handle is taken for a gone item, or for one of this seq
 }
 
 // Returns the handles of all the items, by position.
-fn handles_of(edit sequence: Sequence<Int>) -> List<Handle> {
+fn handles_of(edit sequence: Sequence<Text>) -> List<Handle> {
   List.filled_by(sequence.size(), position => sequence.handle(position))
 }
 

@@ -1,6 +1,7 @@
 // Makes random edits under random declarations, and compares the package with the model.
 import numbering { Anchor, Counter, Gone, Handle, Item, Label, Mark, Sequence, Start, Stretch }
 import random { Rng }
+import ./helpers { sequence_of }
 import ./model { Document }
 
 fn random_anchor(edit rng: Rng, counters: [Counter]) -> Anchor {
@@ -156,8 +157,7 @@ test "any moves change only the order, and report just the labels that they chan
   rarity = 4 << rng.below(6)
   var items =
     List.filled_by(2 + rng.below(4 << rng.below(7)), _ => random_item(edit rng, counters, rarity))
-  var sequence = Sequence<Int>.new(counters), labels = model.labels(counters, items)
-  _ = sequence.splice(0, 0, items)
+  var sequence = sequence_of(counters, items), labels = model.labels(counters, items)
   for _ in 0..12 {
     start = rng.below(items.size)
     end = min(start + 1 + random_count(edit rng), items.size)
@@ -266,8 +266,7 @@ fn Trial.change(edit self, edit rng: Rng, item: Item<Int>) {
 }
 
 fn Trial.new(counters: [Counter], items: [Item<Int>]) -> Trial {
-  var trial = Trial { sequence: Sequence.new(counters), document: Document { counters } }
-  _ = trial.sequence.splice(0, 0, items)
+  var trial = Trial { sequence: sequence_of(counters, items), document: Document { counters } }
   trial.document.splice(0, 0, items)
   trial
 }
@@ -356,8 +355,7 @@ test "lookups in a long, repetitive document find what counting finds" (seed: u3
   part =
     List.filled_by(1 + rng.below(4 << rng.below(9)), _ => random_item(edit rng, counters, rarity))
   var items = List.filled_by(1500, position => part[position % part.size])
-  var sequence = Sequence<Int>.new(counters)
-  _ = sequence.splice(0, 0, items)
+  var sequence = sequence_of(counters, items)
   for _ in 0..5 {
     position = rng.below(items.size)
     items[position] = random_item(edit rng, counters, 4)

@@ -1,16 +1,14 @@
 // Goes back to saved copies, and forward again.
-import numbering { Counter, Gone, Item, Sequence }
+import numbering { Counter, Gone, Sequence }
+import ./helpers { clause, sequence_of }
 
-fn clause(value: Str) -> Item<Text> { Item { counter: "clause", value } }
-
-fn contract() -> Sequence<Text> {
-  var book = Sequence<Text>.new([Counter { name: "clause" }])
-  _ = book.splice(0, 0, [clause("Scope"), clause("Payment"), clause("Ending")])
-  book
+fn three_clauses() -> Sequence<Text> {
+  items = [clause(1, "Scope"), clause(1, "Payment"), clause(1, "Ending")]
+  sequence_of([Counter { name: "clause" }], items)
 }
 
 test "a handle that was given since a copy was saved leads to no other item after going back" {
-  var book = contract()
+  var book = three_clauses()
   saved = copy book
   payment = book.handle(1)
   book.restore(saved)
@@ -20,12 +18,12 @@ test "a handle that was given since a copy was saved leads to no other item afte
 }
 
 test "going back and forward brings back just the handles and references that each copy had" {
-  var book = contract()
+  var book = three_clauses()
   ending = book.handle(2)
   book.cite(book.handle(0), ending)
   first = copy book
   _ = book.remove(2)
-  _ = book.push(clause("Notice"))
+  _ = book.push(clause(1, "Notice"))
   notice = book.handle(2)
   second = copy book
 
@@ -33,7 +31,7 @@ test "going back and forward brings back just the handles and references that ea
   expect book.position(ending) == 2 and book.reference_label(ending)?.numbers == [3]
   expect book.broken_citers() == [] and book.position(notice) is none
 
-  _ = book.push(clause("Law"))
+  _ = book.push(clause(1, "Law"))
   law = book.handle(3)
   expect book.position(notice) is none
   expect book.cite(law, notice) fails Gone { handle: notice }
@@ -42,16 +40,16 @@ test "going back and forward brings back just the handles and references that ea
   expect book.position(notice) == 2 and book.broken_citers() == [0]
   expect book.position(ending) is none and book.position(law) is none
 
-  _ = book.push(clause("Annex"))
+  _ = book.push(clause(1, "Annex"))
   expect book.handle(3) != law and book.position(law) is none
 }
 
 test "the items to redraw are the copy's, and later handles still sort last" {
-  var book = contract()
+  var book = three_clauses()
   book.cite(book.handle(0), book.handle(2))
-  _ = book.insert(0, clause("Terms"))
+  _ = book.insert(0, clause(1, "Terms"))
   saved = copy book
-  _ = book.push(clause("Law"))
+  _ = book.push(clause(1, "Law"))
   law = book.handle(4)
   book.restore(saved)
   expect book.citers_to_redraw() == [1] and book.handle(0) > law
