@@ -40,6 +40,31 @@ test "a counter is reset only by the levels that it depends on" {
   expect labels_text(document(items)) == "1 1.1 1 1 1.0.1 1.2 2 2 1.1 1.3 1 3 2 2.1 1 4"
 }
 
+test "a reset carries through a chain of counters, and so does a report" {
+  panel = Counter { name: "panel", within: Anchor { counter: "figure" } }
+  names = ["clause", "figure", "panel", "panel", "clause", "panel", "figure", "panel"]
+  var sequence = sequence_of(clauses_and_figures + [panel], names.map(name => item(name)))
+  expect labels_text(sequence) == "1 1.1 1.1.1 1.1.2 2 2.0.1 2.1 2.1.1"
+  expect sequence.remove(4) == [stretch("panel", 4, 7), stretch("figure", 5, 6)]
+  expect labels_text(sequence) == "1 1.1 1.1.1 1.1.2 1.1.3 1.2 1.2.1"
+}
+
+test "a counter may be within one level and reset by a deeper one, which repeats its labels" {
+  within = Anchor { counter: "clause" }
+  counters = [
+    Counter { name: "clause", levels: 2 },
+    Counter { name: "figure", within, reset_by: [Anchor { counter: "clause", level: 2 }] },
+  ]
+
+  figure = item("figure")
+  var sequence = sequence_of(counters, [figure, clause(1), figure, clause(2), figure, figure])
+  expect labels_text(sequence) == "0.1 1 1.1 1.1 1.1 1.2"
+  expect find_text(sequence, "figure", "1.1") == [2, 4]
+  expect find_text(sequence, "figure", "0.1") == [0]
+  expect sequence.remove(3) == [stretch("figure", 3, 5)]
+  expect labels_text(sequence) == "0.1 1 1.1 1.2 1.3"
+}
+
 test "labels follow each kind of edit" {
   var sequence = document([clause(1), clause(2), item("figure")])
   _ = sequence.insert(0, clause(1))
@@ -115,6 +140,21 @@ test "an edit that renumbers nothing reports only its own items" {
 test "an item that loses its label is reported" {
   var sequence = document([clause(1), clause(1)])
   expect sequence.set(1, clause(1, mark: :unnumbered)) == [stretch("clause", 1, 2)]
+}
+
+test "a clause that loses its label no longer resets the figures after it" {
+  var sequence = document([clause(1), item("figure"), clause(1), item("figure")])
+  expect labels_text(sequence) == "1 1.1 2 2.1"
+  expect sequence.set(2, clause(1, mark: :unnumbered))
+    == [stretch("clause", 2, 3), stretch("figure", 3, 4)]
+  expect labels_text(sequence) == "1 1.1 - 1.2"
+}
+
+test "a moved restart renumbers the items that it passes and those beyond" {
+  var sequence = document([clause(1), clause(1), clause(1, mark: :restart(7)), clause(1)])
+  expect labels_text(sequence) == "1 2 7 8"
+  expect sequence.move(2, 3, 0) == [stretch("clause", 0, 4)]
+  expect labels_text(sequence) == "7 8 9 10"
 }
 
 test "a move compares the labels before all of it with those after" {

@@ -121,6 +121,21 @@ test "the items to redraw are those of the latest edit that wasn't refused" {
   expect sequence.citers_to_redraw() == []
 }
 
+test "an item that cites itself is redrawn even if it withdraws, but not once it's removed" {
+  var sequence = sequence_of(clauses_and_figures, [clause(1, "Scope"), clause(1, "Payment")])
+  payment = sequence.handle(1)
+  sequence.cite(payment, payment)
+  _ = sequence.insert(0, clause(1))
+  expect sequence.citers_to_redraw() == [2]
+
+  sequence.withdraw(payment, payment)
+  expect sequence.citers_to_redraw() == [2] and sequence.citers(payment) == []
+
+  sequence.cite(payment, payment)
+  _ = sequence.remove(2)
+  expect sequence.citers_to_redraw() == [] and sequence.broken_citers() == []
+}
+
 test "no edit reorders what an item cites, since that wouldn't be redrawn" {
   var sequence = contract()
   notice = sequence.handle(6)

@@ -1,6 +1,6 @@
 // Goes back to saved copies, and forward again.
 import numbering { Counter, Gone, Sequence }
-import ./helpers { clause, sequence_of }
+import ./helpers { clause, clauses_and_figures, item, labels_text, sequence_of }
 
 fn three_clauses() -> Sequence<Text> {
   items = [clause(1, "Scope"), clause(1, "Payment"), clause(1, "Ending")]
@@ -53,4 +53,29 @@ test "the items to redraw are the copy's, and later handles still sort last" {
   law = book.handle(4)
   book.restore(saved)
   expect book.citers_to_redraw() == [1] and book.handle(0) > law
+}
+
+test "restoring one copy twice gives an item a new handle each time" {
+  var book = sequence_of(clauses_and_figures, [clause(1, "Scope"), clause(1, "Payment")])
+  scope = book.handle(0)
+  saved = copy book
+  var payments = List.filled(1, book.handle(1))
+  for _ in 0..2 {
+    book.restore(saved)
+    payments.push(book.handle(1))
+  }
+
+  expect Set.of(payments).size == 3
+  expect payments.map(payment => book.position(payment)) == [none, none, 1]
+  expect book.position(scope) == 0
+}
+
+test "an unrelated sequence is restored with its counters" {
+  var book = sequence_of([Counter { name: "clause" }], [clause(1)])
+  handle = book.handle(0)
+  book.restore(sequence_of([Counter { name: "step" }], [item("step"), item("step")]))
+  expect labels_text(book) == "1 2" and book.position(handle) is none
+  expect book.push(clause(1)) fails :unknown_counter("clause")
+  _ = book.push(item("step"))
+  expect labels_text(book) == "1 2 3"
 }
