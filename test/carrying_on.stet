@@ -1,22 +1,15 @@
 // Checks that lookups don't scan a document whose restarts carry its numbering on past resets.
-import numbering { Anchor, Counter, Item, Label, Mark, Sequence }
-import ./timing { Pair, verify }
+//
+// Each document's parts have ten items.
+import numbering { Anchor, Counter, Item, Sequence }
+import ./documents { document, item, verify_found }
+import ./timing { Pair }
 
-fn item(counter: Str, level: Int = 1, mark: Mark = :next) -> Item<Int> {
-  Item { counter, level, mark, value: 0 }
-}
-
-// Each part has ten items.
-fn document(size: Int, part: fn(Int) -> List<Item<Int>>) -> Sequence<Int> {
-  var sequence = Sequence<Int>.new([
-    Counter { name: "clause", levels: 2 },
-    Counter { name: "step", levels: 2, reset_by: [Anchor { counter: "clause" }] },
-    Counter { name: "note", reset_by: [Anchor { counter: "clause" }] },
-  ])
-
-  _ = sequence.splice(0, 0, List.filled_by(size / 10, part).flat_map(items => items))
-  sequence
-}
+const counters: List<Counter> = [
+  Counter { name: "clause", levels: 2 },
+  Counter { name: "step", levels: 2, reset_by: [Anchor { counter: "clause" }] },
+  Counter { name: "note", reset_by: [Anchor { counter: "clause" }] },
+]
 
 // The steps run 1, 1.1, 1.2, 2 and so on, with three in each clause.
 fn steps(index: Int) -> List<Item<Int>> {
@@ -39,12 +32,8 @@ fn volume(index: Int) -> List<Item<Int>> {
   first + [item("clause"), item("clause", 2, :restart(8 * index + 5))] + others
 }
 
-fn verify_found(sequence: Sequence<Int>, counter: Str, take numbers: List<Int>, expected: [Size]) {
-  verify(sequence.find(counter, Label { numbers }) == expected, "the positions found")
-}
-
 fn check_steps() {
-  var pair = Pair.of(size => document(size, steps))
+  var pair = Pair.of(size => document(counters, size, steps))
   pair.check("find an early step", (edit sequence) => verify_found(sequence, "step", [2, 1], [5]))
   pair.check("find no step", (edit sequence) => verify_found(sequence, "step", [2, 3], []))
   pair.check("find no step 0.1", (edit sequence) => verify_found(sequence, "step", [0, 1], []))
@@ -77,14 +66,14 @@ fn mixed_steps(index: Int) -> List<Item<Int>> {
 
 // Each of these labels' numbers is in range in every clause.
 fn check_mixed_steps() {
-  var pair = Pair.of(size => document(size, mixed_steps))
+  var pair = Pair.of(size => document(counters, size, mixed_steps))
   pair.check("find no step 0.2", (edit sequence) => verify_found(sequence, "step", [0, 2], []))
   pair.check("find no step 3.2", (edit sequence) => verify_found(sequence, "step", [3, 2], []))
   pair.check("find a carried step", (edit sequence) => verify_found(sequence, "step", [7, 1], [23]))
 }
 
 fn check_notes() {
-  var pair = Pair.of(size => document(size, notes))
+  var pair = Pair.of(size => document(counters, size, notes))
   pair.check("find an early note", (edit sequence) => verify_found(sequence, "note", [20], [2]))
   pair.check("find no note", (edit sequence) => verify_found(sequence, "note", [25], []))
   pair.check("find the last note", (edit sequence) => {
@@ -93,7 +82,7 @@ fn check_notes() {
 }
 
 fn check_volumes() {
-  var pair = Pair.of(size => document(size, volume))
+  var pair = Pair.of(size => document(counters, size, volume))
   pair.check("find a section", (edit sequence) => verify_found(sequence, "clause", [1, 2], [2]))
   pair.check("find no section", (edit sequence) => verify_found(sequence, "clause", [1, 5], []))
   pair.check("find the last section", (edit sequence) => {

@@ -2,6 +2,7 @@
 // rounds would take minutes, and this would fail.
 import numbering { Anchor, Counter, Item, Label, Sequence, Stretch }
 import random
+import ./timing { verify }
 
 const chapters = 10_000
 const sections = 33
@@ -10,12 +11,6 @@ const time_limit = 30s
 
 // A chapter is its heading, and then a heading, a figure and a step for each section.
 const chapter_size = 1 + 3 * sections
-
-data Failed { check: Text }
-
-fn verify(holds: Bool, check: Str) {
-  if not holds { fail Failed { check } }
-}
 
 fn book() -> Sequence<Int> {
   var items = List<Item<Int>>()

@@ -1,22 +1,12 @@
 // Checks that handles, references and moves don't scan, or visit references that they don't affect.
-import numbering { Counter, Item, Mark, Sequence }
+import numbering { Counter, Item, Sequence }
+import ./documents { document, item }
 import ./timing { Pair, large_size, verify }
 
-fn item(counter: Str, level: Int = 1, mark: Mark = :next) -> Item<Int> {
-  Item { counter, level, mark, value: 0 }
-}
-
 // Returns first-level clauses, with `other` at every tenth position.
-fn document(size: Int, other: Item<Int>) -> Sequence<Int> {
-  var sequence =
-    Sequence<Int>.new([Counter { name: "clause", levels: 3 }, Counter { name: "table" }])
-  _ = sequence.splice(0, 0, List.filled_by(size, position => if position % 10 == 5 {
-    other
-  } else {
-    item("clause")
-  }))
-
-  sequence
+fn clauses_with(size: Int, other: Item<Int>) -> Sequence<Int> {
+  counters = [Counter { name: "clause", levels: 3 }, Counter { name: "table" }]
+  document(counters, size, position => [if position % 10 == 5 { other } else { item("clause") }])
 }
 
 fn cite(edit sequence: Sequence<Int>, citer: Int, target: Int) {
@@ -25,7 +15,7 @@ fn cite(edit sequence: Sequence<Int>, citer: Int, target: Int) {
 
 // The last tenth of the clauses cite the first, and the first cites the last.
 fn citing_the_first(size: Int) -> Sequence<Int> {
-  var sequence = document(size, item("clause"))
+  var sequence = clauses_with(size, item("clause"))
   for position in size - size / 10..size { cite(edit sequence, position, 0) }
   cite(edit sequence, 0, size - 1)
   sequence
@@ -33,7 +23,7 @@ fn citing_the_first(size: Int) -> Sequence<Int> {
 
 // Each of the other items is cited by the clause before it.
 fn citing_others(size: Int, other: Item<Int>) -> Sequence<Int> {
-  var sequence = document(size, other)
+  var sequence = clauses_with(size, other)
   for position in 5..size by 10 { cite(edit sequence, position - 1, position) }
   sequence
 }
@@ -54,7 +44,7 @@ fn once_cited(size: Int) -> Sequence<Int> {
 
 // Two clauses, and then unnumbered ones to the end. The first cites every tenth of those.
 fn citing_paragraphs(size: Int) -> Sequence<Int> {
-  var sequence = document(2, item("clause"))
+  var sequence = clauses_with(2, item("clause"))
   _ = sequence.splice(2, 2, List.filled(size - 2, item("clause", 2, :unnumbered)))
   for position in 5..size by 10 { cite(edit sequence, 0, position) }
   sequence
@@ -167,7 +157,7 @@ fn check_renumbered_headings() {
 
 // Makes each edit as large as it can be. Any that took quadratic time would never finish.
 fn check_the_largest_edits() {
-  var sequence = document(large_size, item("clause"))
+  var sequence = clauses_with(large_size, item("clause"))
   time("cite a million items", () => {
     for position in 0..large_size { cite(edit sequence, position, large_size - 1 - position) }
   })

@@ -1,28 +1,13 @@
 // Checks that calls don't scan, on documents whose shapes each depend on one way to skip items.
-import numbering { Anchor, Counter, Item, Label, Mark, Sequence }
+import numbering { Anchor, Counter, Item, Label, Sequence }
+import ./documents { document, item, verify_found }
 import ./timing { Pair, verify }
 
-fn item(counter: Str, level: Int = 1, mark: Mark = :next) -> Item<Int> {
-  Item { counter, level, mark, value: 0 }
-}
-
-// Returns `head` and then as many parts as it takes to reach `size`.
-fn document(size: Int, head: [Item<Int>], part: fn(Int) -> List<Item<Int>>) -> Sequence<Int> {
-  var items = copy head, index = 0
-  while items.size < size {
-    items.append(part(index))
-    index += 1
-  }
-
-  var sequence = Sequence<Int>.new([
-    Counter { name: "clause", levels: 3 },
-    Counter { name: "figure", within: Anchor { counter: "clause" } },
-    Counter { name: "step", levels: 2, reset_by: [Anchor { counter: "clause", level: 2 }] },
-  ])
-
-  _ = sequence.splice(0, 0, items)
-  sequence
-}
+const counters: List<Counter> = [
+  Counter { name: "clause", levels: 3 },
+  Counter { name: "figure", within: Anchor { counter: "clause" } },
+  Counter { name: "step", levels: 2, reset_by: [Anchor { counter: "clause", level: 2 }] },
+]
 
 fn check_scaling<E>(
   name: Str,
@@ -33,21 +18,18 @@ fn check_scaling<E>(
   pair.check(name, call)
 }
 
-fn verify_found(sequence: Sequence<Int>, counter: Str, take numbers: List<Int>, count: Int) {
-  verify(sequence.find(counter, Label { numbers }).size == count, "the number of items found")
-}
-
 fn long_clause(size: Int) -> Sequence<Int> {
-  document(size, [item("clause"), item("step"), item("figure")], _ => [item("clause", 3)])
+  head = [item("clause"), item("step"), item("figure")]
+  document(counters, size, _ => [item("clause", 3)], head)
 }
 
 fn short_chapters(size: Int) -> Sequence<Int> {
-  document(size, [], _ => [item("clause"), item("clause", 2)])
+  document(counters, size, _ => [item("clause"), item("clause", 2)])
 }
 
 // Numbers that were imported from another program are often a restart on every chapter.
 fn imported_chapters(size: Int) -> Sequence<Int> {
-  document(size, [], index => [item("clause", 1, :restart(2 * index)), item("clause", 2)])
+  document(counters, size, index => [item("clause", 1, :restart(2 * index)), item("clause", 2)])
 }
 
 fn check_labels() {
@@ -60,19 +42,19 @@ fn check_labels() {
 
 fn check_lookups() {
   check_scaling("find the only step", long_clause, (edit sequence) => {
-    verify_found(sequence, "step", [1], 1)
+    verify_found(sequence, "step", [1], [1])
   })
 
   check_scaling("find by the last number", long_clause, (edit sequence) => {
-    verify_found(sequence, "clause", [1, 0, sequence.size() / 2], 1)
+    verify_found(sequence, "clause", [1, 0, sequence.size() / 2], [sequence.size() / 2 + 2])
   })
 
   check_scaling("find by the first number", short_chapters, (edit sequence) => {
-    verify_found(sequence, "clause", [sequence.size() / 4, 1], 1)
+    verify_found(sequence, "clause", [sequence.size() / 4, 1], [sequence.size() / 2 - 1])
   })
 
   check_scaling("find among rising restarts", imported_chapters, (edit sequence) => {
-    verify_found(sequence, "clause", [sequence.size() / 2, 1], 1)
+    verify_found(sequence, "clause", [sequence.size() / 2, 1], [sequence.size() / 2 + 1])
   })
 }
 
@@ -86,16 +68,16 @@ fn volume(level: Int) -> List<Item<Int>> {
   items
 }
 
-fn volumes(size: Int) -> Sequence<Int> { document(size, [], _ => volume(1)) }
+fn volumes(size: Int) -> Sequence<Int> { document(counters, size, _ => volume(1)) }
 
 // The volumes are all in one part, so each label's first number comes from far before it.
 fn volumes_in_a_part(size: Int) -> Sequence<Int> {
-  document(size, [item("clause")], _ => volume(2))
+  document(counters, size, _ => volume(2), head: [item("clause")])
 }
 
 // The restarts are added afterward, one edit at a time.
 fn edited_volumes(size: Int) -> Sequence<Int> {
-  var sequence = document(size, [], _ => [item("clause")] + volume(1)[1..])
+  var sequence = document(counters, size, _ => [item("clause")] + volume(1)[1..])
   for position in 0..sequence.size() by 49 {
     _ = sequence.set(position, item("clause", 1, :restart(1)))
   }
@@ -115,37 +97,41 @@ fn manuals(size: Int) -> Sequence<Int> {
     }
   }
 
-  document(size, [], _ => items)
+  document(counters, size, _ => items)
 }
 
 // Each section has steps 10, 20 and 30, and then some clauses.
 fn steps_by_tens(size: Int, clauses: Size) -> Sequence<Int> {
   steps = List.filled_by(3, index => item("step", 1, :restart(10 * (index + 1))))
-  document(size, [], _ => [item("clause", 2)] + steps + List.filled(clauses, item("clause", 3)))
+  document(
+    counters,
+    size,
+    _ => [item("clause", 2)] + steps + List.filled(clauses, item("clause", 3)),
+  )
 }
 
 // Each section has steps 1, 1.1, 1.2, 2 and 2.1, with no restart.
 fn substeps(size: Int) -> Sequence<Int> {
   steps = List.filled_by(5, index => item("step", if index % 3 == 0 { 1 } else { 2 }))
-  document(size, [], _ => [item("clause", 2)] + steps)
+  document(counters, size, _ => [item("clause", 2)] + steps)
 }
 
 // No item bears these labels, though each of their numbers is in range all through the document.
 fn check_lookups_among_repeats() {
   check_scaling("find among volumes", volumes, (edit sequence) => {
-    verify_found(sequence, "clause", [3, 10], 0)
+    verify_found(sequence, "clause", [3, 10], [])
   })
 
   check_scaling("find among volumes in a part", volumes_in_a_part, (edit sequence) => {
-    verify_found(sequence, "clause", [1, 3, 10], 0)
+    verify_found(sequence, "clause", [1, 3, 10], [])
   })
 
   check_scaling("find among edited volumes", edited_volumes, (edit sequence) => {
-    verify_found(sequence, "clause", [3, 10], 0)
+    verify_found(sequence, "clause", [3, 10], [])
   })
 
   check_scaling("find among manuals", manuals, (edit sequence) => {
-    verify_found(sequence, "clause", [2, 2, 5], 0)
+    verify_found(sequence, "clause", [2, 2, 5], [])
   })
 
   for clauses in [0, 2000] {
@@ -153,16 +139,16 @@ fn check_lookups_among_repeats() {
     check_scaling(
       name,
       size => steps_by_tens(size, clauses),
-      (edit sequence) => { verify_found(sequence, "step", [15], 0) },
+      (edit sequence) => { verify_found(sequence, "step", [15], []) },
     )
   }
 
   check_scaling("find a step 0", substeps, (edit sequence) => {
-    verify_found(sequence, "step", [0], 0)
+    verify_found(sequence, "step", [0], [])
   })
 
   check_scaling("find among substeps", substeps, (edit sequence) => {
-    verify_found(sequence, "step", [2, 2], 0)
+    verify_found(sequence, "step", [2, 2], [])
   })
 }
 
