@@ -1,11 +1,9 @@
 import ./entry { Mark }
-import ./scheme { Counter }
+import ./samples { entry_in, outline }
 
-fn outline() -> Scheme { Scheme.new([Counter { name: "clause", levels: 2 }]) }
+fn chapter(mark: Mark = :next) -> Entry<Int> { entry_in(0, mark) }
 
-fn chapter(mark: Mark = :next) -> Entry<Int> { Entry { slot: 0, mark, value: 0 } }
-
-fn section(mark: Mark = :next) -> Entry<Int> { Entry { slot: 1, mark, value: 0 } }
+fn section(mark: Mark = :next) -> Entry<Int> { entry_in(1, mark) }
 
 fn roster_of_sections(entries: [Entry<Int>]) -> Roster {
   scheme = outline()
