@@ -13,10 +13,11 @@ import ./src/entry { Entry, counted_label, counter_at }
 import ./src/handle
 import ./src/label
 import ./src/lenders
+import ./src/lists { is_rising_below, moved_list }
 import ./src/scheme { Scheme }
 import ./src/sparse { empty_places }
 import ./src/tally
-import ./src/tree { Tree, is_rising_below }
+import ./src/tree { Tree }
 
 pub type Anchor = scheme.Anchor
 pub type Counter = scheme.Counter
@@ -494,8 +495,8 @@ pub spec fn Sequence.follows_move(
   0 <= start <= end <= before.size()
     and 0 <= to <= before.size() - (end - start)
     and identical(@scheme, before.scheme)
-    and identical(entries, changes.moved_list(before.tree.entries(), start, end, to))
-    and @handles() == changes.moved_list(before.handles(), start, end, to)
+    and identical(entries, moved_list(before.tree.entries(), start, end, to))
+    and @handles() == moved_list(before.handles(), start, end, to)
     and @updates_references(before)
     and if start == end or to == start {
       report.is_empty()

@@ -7,6 +7,7 @@
 part moves, proofs/changes, proofs/moves
 
 import ./entry { Entry, counted_label, effects }
+import ./lists { moved_list, position_before_move }
 import ./scheme { Scheme }
 import ./tally { counted, counts_in_two_parts, offset_lasts_until_pinned }
 import ./tree { Tree }

@@ -7,18 +7,19 @@
 
 part proofs/citations
 
-import ./changes { Stretch, moved_list }
+import ./changes { Stretch }
 import ./entry { Entry, counted_label, counter_at }
 import ./handle { Handle }
 import ./lenders { Run, reference_label, shown_label }
+import ./lists { is_rising_below, moved_list }
 import ./references { References }
 import ./scheme { Scheme }
-import ./sparse { Handles, are_distinct, empty_places, is_within }
-import ./tree { Tree, is_rising_below }
+import ./sparse { HandleTable, are_distinct, empty_places, is_within }
+import ./tree { Tree }
 import ./watched { Group, Watched }
 
 pub type Citations {
-  pub readonly handles: Handles = Handles.new(),
+  pub readonly handles: HandleTable = HandleTable.new(),
   pub readonly references: References = References.new(),
   // The items that are cited.
   watched: Watched = Watched.new(),

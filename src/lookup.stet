@@ -120,10 +120,3 @@ fn Lookup.visit<T: Owned>(edit self, entry: Entry<T>, scheme: Scheme) {
 
   @position += 1
 }
-
-// Whether positions are in order, with none twice, and all before `end`.
-pub spec fn is_rising_below(positions: [Size], end: Int) -> Bool {
-  every later, position in positions {
-    position < end and every earlier in 0..later { positions[earlier] < position }
-  }
-}

@@ -186,21 +186,6 @@ pub spec fn stale_flags_of_move<T: Owned>(
   range_list(0, after.size).map(position => {
     to <= position < to + end - start
       or counted_label(after, position, scheme)
-        != counted_label(before, origin(position, start, end, to), scheme)
+        != counted_label(before, position_before_move(position, start, end, to), scheme)
   })
-}
-
-// Where the item at a position was, before a move.
-pub spec fn origin(position: Int, start: Int, end: Int, to: Int) -> Int {
-  count = end - start
-  if to <= position < to + count { return position - to + start }
-  among_others = if position < to { position } else { position - count }
-  if among_others < start { among_others } else { among_others + count }
-}
-
-pub spec fn moved_list<T: Exact>(rows: [T], start: Int, end: Int, to: Int) -> [T] {
-  require 0 <= start <= end <= rows.size, 0 <= to <= rows.size - (end - start)
-
-  others = rows[..start] + rows[end..]
-  others[..to] + rows[start..end] + others[to..]
 }

@@ -3,11 +3,10 @@
 // It's an AVL tree with a node for each handle. A gap between handles is stored as just its size,
 // so time and memory go by the number of handles, and an edit doesn't visit those that it shifts.
 
-part handles, proofs/handles
+part handle_table, proofs/handle_table
 
 import ./handle { Handle, number_of, numbered }
-import ./changes { moved_list, origin }
-import ./tree { is_rising_below }
+import ./lists { is_rising_below, moved_list, position_before_move }
 
 pub type Sparse {
   pub readonly size: Size,

@@ -2,10 +2,11 @@
 // Each subtree has a tally for each slot instead, so an edit only touches one or two paths from the
 // root, however many labels it changes.
 
-part events, lookup, rosters, proofs/lookup, proofs/tree
+part events, lookup, subtree_rosters, proofs/lookup, proofs/tree
 
 import ./entry { Entry, counted_label, effects }
-import ./roster { Draft, Roster, Span, have_key, listed_label_is_had, lists, may_have }
+import ./lists { is_rising_below }
+import ./roster { Draft, Roster, Span, have_key, listed_label_is_had, may_have }
 import ./scheme { Scheme }
 import ./tally {
   Event, Tally, counted, happens, joined_tally_sums_up, origin_after,

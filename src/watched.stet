@@ -2,8 +2,9 @@
 // may span any number of other counters' items, which an edit mustn't visit. So are its
 // unnumbered ones, whose references change in other stretches than its labels do.
 
-import ./changes { Stretch, moved_list }
+import ./changes { Stretch }
 import ./handle { Handle }
+import ./lists { moved_list }
 import ./sparse { Sparse, empty_places, is_within }
 
 pub data Group { counter: Text, is_numbered: Bool }

@@ -372,7 +372,7 @@ proof fn move_changes<T: Owned>(
       == is_changed(target, earlier.places(), later.places(), before, after, scheme)
 
   if later.places().find(target) is some(now) {
-    was = changes.origin(now, start, end, to)
+    was = lists.position_before_move(now, start, end, to)
     prove earlier.places()[was] == target and identical(before[was], after[now])
     stale = changes.stale_flags_of_move(before, after, start, end, to, scheme)
     covered_if_stale(later, target, now, after, stale, stretches, scheme)

@@ -158,7 +158,7 @@ proof fn missing_key_rules_out<T: Owned>(
   spec entries = tree.entries()
 
   require tree.is_sound(scheme), lookup.shown == scheme.shown_by(lookup.slot)
-  require lists(spans, omits_carried, entries, lookup.slot, scheme)
+  require roster.lists(spans, omits_carried, entries, lookup.slot, scheme)
   require not omits_carried or lookup.carries_none(tree)
 
   claim have_key(spans, lookup.numbers, lookup.wanted) or lookup.matches_none(entries, scheme)

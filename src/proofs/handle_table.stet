@@ -78,10 +78,12 @@ proof fn move_keeps_handles(places: [Handle?], start: Int, end: Int, to: Int) {
   claim if are_distinct(places) { are_distinct(moved) }
 
   // Each place comes from one in the old list.
-  prove every position, place in moved { place == places[origin(position, start, end, to)] }
+  prove every position, place in moved {
+    place == places[position_before_move(position, start, end, to)]
+  }
 
   // Moving them back finds each old one.
   prove every position, place in places {
-    place == moved[origin(position, to, to + end - start, start)]
+    place == moved[position_before_move(position, to, to + end - start, start)]
   }
 }

@@ -5,7 +5,7 @@
 // the nodes that it built.
 part of sparse
 
-pub type Handles {
+pub type HandleTable {
   row: Sparse = Sparse.gap(0),
   // A gone handle has no link.
   links: Links = Map(),
@@ -24,14 +24,14 @@ type Links = Map<Handle, Link>
 // A handle's position is its parent's plus the offset. The root's is just the offset.
 type Link { parent: Handle?, offset: Int }
 
-pub fn Handles.new() -> Handles {
+pub fn HandleTable.new() -> HandleTable {
   claim result.places().is_empty()
 
-  Handles {}
+  HandleTable {}
 }
 
 // Returns the handle of the item at a position, and gives it one if it has none.
-pub fn Handles.give(edit self, position: Size) -> Handle {
+pub fn HandleTable.give(edit self, position: Size) -> Handle {
   require position < @row.size
   spec before = (old self).places()
   claim @places() == before.with_item_at(position, result) and @keeps_given(old self)
@@ -51,7 +51,7 @@ pub fn Handles.give(edit self, position: Size) -> Handle {
 }
 
 // Makes sure that no handle that `other` has given is given again.
-pub fn Handles.skip_given(edit self, other: Handles) {
+pub fn HandleTable.skip_given(edit self, other: HandleTable) {
   claim @places() == (old self).places()
   claim every handle: Handle {
     @has_given(handle) == ((old self).has_given(handle) or other.has_given(handle))
@@ -61,7 +61,7 @@ pub fn Handles.skip_given(edit self, other: Handles) {
 }
 
 // Returns the position of a handle's item, or none if it's gone.
-pub fn Handles.position_of(self, handle: Handle) -> Size? {
+pub fn HandleTable.position_of(self, handle: Handle) -> Size? {
   claim if result is some(found) { found < @places().size }
   claim every position, place in @places() { (result == position) == (place == handle) }
 
@@ -79,7 +79,7 @@ pub fn Handles.position_of(self, handle: Handle) -> Size? {
 }
 
 // Returns the positions of some items, in order. None of them may be gone.
-pub fn Handles.positions_of(self, handles: Set<Handle>) -> List<Size> {
+pub fn HandleTable.positions_of(self, handles: Set<Handle>) -> List<Size> {
   claim is_rising_below(result, @places().size)
   claim every position, place in @places() {
     result.has(position) == (place is some(handle) and handles.has(handle))
@@ -103,7 +103,7 @@ pub fn Handles.positions_of(self, handles: Set<Handle>) -> List<Size> {
 }
 
 // Returns the handles that have been given to the items in start..end.
-pub fn Handles.within(self, start: Size, end: Size) -> List<Handle> {
+pub fn HandleTable.within(self, start: Size, end: Size) -> List<Handle> {
   claim every handle: Handle {
     result.has(handle) == is_within(handle, @places(), start, end)
   }
@@ -113,7 +113,7 @@ pub fn Handles.within(self, start: Size, end: Size) -> List<Handle> {
 
 // Follows an edit that put `count` new items in place of start..end, and returns the handles that
 // are now gone.
-pub fn Handles.splice(edit self, start: Size, end: Size, count: Size) -> List<Handle> {
+pub fn HandleTable.splice(edit self, start: Size, end: Size, count: Size) -> List<Handle> {
   require start <= end <= @row.size
   spec before = (old self).places()
   claim @places() == before[..start] + empty_places(count) + before[end..]
@@ -134,7 +134,7 @@ pub fn Handles.splice(edit self, start: Size, end: Size, count: Size) -> List<Ha
   gone
 }
 
-pub fn Handles.move(edit self, start: Size, end: Size, to: Size) {
+pub fn HandleTable.move(edit self, start: Size, end: Size, to: Size) {
   require start <= end <= @row.size, to + end - start <= @row.size
   claim @places() == moved_list((old self).places(), start, end, to) and @keeps_given(old self)
   claim every handle: Handle { @places().has(handle) == (old self).places().has(handle) }
@@ -170,7 +170,7 @@ fn Sparse.relink(edit self, parent: Handle?, start: Int, edit links: Links) {
 }
 
 // Each item's handle, if it has been given one.
-pub spec fn Handles.places(self) -> [Handle?] {
+pub spec fn HandleTable.places(self) -> [Handle?] {
   claim are_distinct(result)
   claim every place in result {
     if place is some(handle) { @has_given(handle) }
@@ -179,9 +179,9 @@ pub spec fn Handles.places(self) -> [Handle?] {
   @row.places()
 }
 
-pub spec fn Handles.has_given(self, handle: Handle) -> Bool { number_of(handle) < @given }
+pub spec fn HandleTable.has_given(self, handle: Handle) -> Bool { number_of(handle) < @given }
 
-pub spec fn Handles.keeps_given(self, before: Handles) -> Bool { @given >= before.given }
+pub spec fn HandleTable.keeps_given(self, before: HandleTable) -> Bool { @given >= before.given }
 
 pub spec fn are_distinct(places: [Handle?]) -> Bool {
   every later, place in places {
