@@ -3,6 +3,8 @@
 // The items after an edit do the same things to each number as they did before. So a number that's
 // the same just after the edit stays the same, and one that differs goes on differing until an item
 // pins it. A label has changed exactly when a number that it shows still differs.
+//
+// A block is a segment that an edit keeps together, such as all the entries after a splice.
 
 part moves, proofs/changes, proofs/moves
 
@@ -39,7 +41,7 @@ pub fn splice<T: Owned>(
 
   spec stale = stale_flags(before, tree.entries(), start, rest, scheme)
   spec history = History { before, start, end, stale }
-  include_run(edit stretches, tree, rest, tree.size, old_numbers, proof_only(history), scheme)
+  include_block(edit stretches, tree, rest, tree.size, old_numbers, proof_only(history), scheme)
 
   // The labels before the edit are as they were.
   prove every position in 0..start {
@@ -70,10 +72,10 @@ fn numbers_after<T: Owned>(tree: Tree<T>, count: Size, scheme: Scheme) -> List<I
   List.filled_by(scheme.slots.size, slot => tree.number_after(count, slot, 0, scheme))
 }
 
-// Covers the changed labels in rest..limit, a run of entries that the edit kept together, and sorts
-// the stretches. They already cover any new entries that are just before the run. `old_numbers` are
-// what the slots used to hold at its start.
-fn include_run<T: Owned>(
+// Covers the changed labels in rest..limit, which is a block, and sorts the stretches. They already
+// cover any new entries that are just before the block. `old_numbers` are what the slots used to
+// hold at its start.
+fn include_block<T: Owned>(
   edit stretches: List<Stretch>,
   tree: Tree<T>,
   rest: Size,
@@ -114,7 +116,7 @@ fn include_run<T: Owned>(
     covers(stretches, tree.entries()[position].slot, position, scheme)
   }
 
-  // Each entry of the run is covered too, unless all the numbers that it shows have settled.
+  // Each entry of the block is covered too, unless all the numbers that it shows have settled.
   prove every position in rest..limit {
     covers(stretches, tree.entries()[position].slot, position, scheme)
       or not history.stale[position]
@@ -129,7 +131,7 @@ fn include_run<T: Owned>(
 }
 
 // Returns the position from which a slot has the numbers that it had before the edit. `rest` is
-// where a run that the edit kept begins, and `old_number` is what the slot used to hold there.
+// where a block begins, and `old_number` is what the slot used to hold there.
 fn settled_at<T: Owned>(
   tree: Tree<T>,
   slot: Size,
@@ -190,7 +192,7 @@ fn include_changed<T: Owned>(
 
 // Widens a counter's stretch to cover start..end, or adds one.
 fn include(edit stretches: List<Stretch>, counter: Str, start: Size, end: Size) {
-  claim only_grew(old stretches, stretches) and spans(stretches, counter, start, end)
+  claim only_grew(old stretches, stretches) and covers_range(stretches, counter, start, end)
   claim if has_no_counter_twice(old stretches) { has_no_counter_twice(stretches) }
 
   if stretches.find_where(stretch => stretch.counter == counter) is some(index) {
@@ -292,10 +294,11 @@ pub spec fn is_labeled_by<T: Owned>(entry: Entry<T>, counter: Str, scheme: Schem
 }
 
 spec fn covers(stretches: [Stretch], slot: Int, position: Int, scheme: Scheme) -> Bool {
-  scheme.slots.get(slot) is some(found) and spans(stretches, found.counter, position, position + 1)
+  scheme.slots.get(slot) is some(found)
+    and covers_range(stretches, found.counter, position, position + 1)
 }
 
-pub spec fn spans(stretches: [Stretch], counter: Str, start: Int, end: Int) -> Bool {
+pub spec fn covers_range(stretches: [Stretch], counter: Str, start: Int, end: Int) -> Bool {
   any stretch in stretches {
     stretch.counter == counter and stretch.start <= start and end <= stretch.end
   }

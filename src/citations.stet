@@ -10,7 +10,7 @@ part proofs/citations
 import ./changes { Stretch }
 import ./entry { Entry, counted_label, counter_at }
 import ./handle { Handle }
-import ./lenders { Run, reference_label, shown_label }
+import ./lenders { Block, cited_label, reference_label }
 import ./lists { is_rising_below, moved_list }
 import ./references { References }
 import ./scheme { Scheme }
@@ -121,7 +121,7 @@ pub fn Citations.splice<T: Owned>(
   claim @lists_stale_citers(old self, before, tree.entries(), scheme)
 
   count = added.size
-  rest = @kept_run(tree, end, tree.size, start + count, scheme)
+  rest = @kept_block(tree, end, tree.size, start + count, scheme)
   stretches = changes.splice(edit tree, start, end, added, scheme)
   @watched.splice(start, end, count)
   removed = @handles.splice(start, end, count)
@@ -192,7 +192,7 @@ pub fn Citations.set<T: Owned>(
   claim @lists_stale_citers(old self, before, tree.entries(), scheme)
 
   old_names = @names(position, position + 1, tree, scheme)
-  rest = @kept_run(tree, position + 1, tree.size, position + 1, scheme)
+  rest = @kept_block(tree, position + 1, tree.size, position + 1, scheme)
   stretches = changes.splice(edit tree, position, position + 1, [entry], scheme)
 
   // If it's cited, it may have to be watched in another group.
@@ -264,13 +264,13 @@ pub fn Citations.move<T: Owned>(
   old_names = @names(start, end, tree, scheme)
   moved_end = to + end - start
   passed = if to > start {
-    @kept_run(tree, end, moved_end, start, scheme)
+    @kept_block(tree, end, moved_end, start, scheme)
   } else {
-    @kept_run(tree, to, start, moved_end, scheme)
+    @kept_block(tree, to, start, moved_end, scheme)
   }
 
   beyond = max(end, moved_end)
-  rest = @kept_run(tree, beyond, tree.size, beyond, scheme)
+  rest = @kept_block(tree, beyond, tree.size, beyond, scheme)
   stretches = changes.move(edit tree, start, end, to, scheme)
   @watched.move(start, end, to)
   @handles.move(start, end, to)
@@ -341,18 +341,18 @@ fn Citations.drop(edit self, gone: Handle) {
 
 // Prepares for an edit that keeps start..end together, and makes it begin at `to`. Only a counter
 // whose unnumbered items have been cited takes any time.
-fn Citations.kept_run<T: Owned>(
+fn Citations.kept_block<T: Owned>(
   self,
   tree: Tree<T>,
   start: Size,
   end: Size,
   to: Size,
   scheme: Scheme,
-) -> Run {
+) -> Block {
   proved require tree.is_sound(scheme)
   claim @notes(result, tree.entries(), start, end, to, scheme)
 
-  Run.before_edit(tree, start, end, to, @watched.borrowing_counters(), scheme)
+  Block.before_edit(tree, start, end, to, @watched.borrowing_counters(), scheme)
 }
 
 // Returns the cited items that show another label, given the stretches in which items' own labels
@@ -527,5 +527,5 @@ spec fn is_changed<T: Owned>(
   now = places.find(target) else return true
   counter_at(after, now, scheme) != counter_at(before, was, scheme)
     or counted_label(after, now, scheme) != counted_label(before, was, scheme)
-    or shown_label(after, now, scheme) != shown_label(before, was, scheme)
+    or cited_label(after, now, scheme) != cited_label(before, was, scheme)
 }

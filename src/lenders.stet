@@ -1,22 +1,22 @@
 // Finds the label that a reference shows. An unnumbered item borrows it from a lender, which is the
 // nearest numbered item of its counter before it. A numbered item is its own lender.
 //
-// It also finds whose borrowed labels an edit changed, without visiting those items. In a run that
-// the edit kept together, a counter's items all borrow one label from before the run, until its
-// first numbered item. The others have kept their lenders, so they change just when those do.
+// It also finds whose borrowed labels an edit changed, without visiting those items. In a block
+// that the edit kept together, a counter's items all borrow one label from before the block, until
+// its first numbered item. The others have kept their lenders, so they change just when those do.
 
 part proofs/lenders
 
-import ./changes { History, Stretch, is_labeled_by, spans }
+import ./changes { History, Stretch, covers_range, is_labeled_by }
 import ./entry { Entry, counted_label, counter_at }
 import ./scheme { Scheme }
 import ./tree { Tree }
 
-// A run of entries that an edit keeps together, and leaves at start..end.
-pub type Run {
+// A block of entries that an edit keeps together, and leaves at start..end.
+pub type Block {
   start: Size,
   end: Size,
-  // For some counters, the last label before the run, as it was before the edit.
+  // For some counters, the last label before the block, as it was before the edit.
   old_labels: Map<Text, List<Int>?>,
 }
 
@@ -24,7 +24,7 @@ pub type Run {
 pub fn reference_label<T: Owned>(tree: Tree<T>, position: Size, scheme: Scheme) -> List<Int>? {
   require position < tree.size
   proved require tree.is_sound(scheme)
-  claim result == shown_label(tree.entries(), position, scheme)
+  claim result == cited_label(tree.entries(), position, scheme)
 
   entry = tree.get(position)
   if entry.mark is not :unnumbered { return tree.label(position, scheme) }
@@ -32,14 +32,14 @@ pub fn reference_label<T: Owned>(tree: Tree<T>, position: Size, scheme: Scheme) 
 }
 
 // Notes what start..end borrows under some counters, before an edit that makes it begin at `to`.
-pub fn Run.before_edit<T: Owned>(
+pub fn Block.before_edit<T: Owned>(
   tree: Tree<T>,
   start: Size,
   end: Size,
   to: Size,
   counters: [Text],
   scheme: Scheme,
-) -> Run {
+) -> Block {
   proved require tree.is_sound(scheme)
   claim result.is_of(tree.entries(), start, end, to, scheme)
   claim every counter in counters { result.has_noted(counter) }
@@ -49,12 +49,12 @@ pub fn Run.before_edit<T: Owned>(
     old_labels[counter] = label_before(tree, counter, start, scheme)
   }
 
-  Run { start: to, end: to + end - start, old_labels }
+  Block { start: to, end: to + end - start, old_labels }
 }
 
-// Returns stretches that cover just the entries in the run whose references the edit changed, under
-// the counters that were noted. `report` has the stretches whose own labels it changed.
-pub fn Run.changes<T: Owned>(
+// Returns stretches that cover just the entries in the block whose references the edit changed,
+// under the counters that were noted. `report` has the stretches whose own labels it changed.
+pub fn Block.changes<T: Owned>(
   self,
   report: [Stretch],
   tree: Tree<T>,
@@ -67,7 +67,7 @@ pub fn Run.changes<T: Owned>(
   for counter, old_label in @old_labels {
     invariant every name: Text {
       every position in 0..tree.size {
-        spans(stretches, name, position, position + 1)
+        covers_range(stretches, name, position, position + 1)
           == (not _rest.has(name) and @changes_head(name, position, tree.entries(), scheme))
       }
     }
@@ -81,7 +81,7 @@ pub fn Run.changes<T: Owned>(
   for done, stretch in report {
     invariant every name: Text {
       every position in 0..tree.size {
-        spans(stretches, name, position, position + 1)
+        covers_range(stretches, name, position, position + 1)
           == (@changes_head(name, position, tree.entries(), scheme)
             or @changes_lender(name, position, report[..done], tree.entries(), scheme))
       }
@@ -97,9 +97,9 @@ pub fn Run.changes<T: Owned>(
   stretches
 }
 
-// Returns the position of a counter's first numbered entry in the run from `from` on, or else the
-// run's end.
-fn Run.next_lender<T: Owned>(
+// Returns the position of a counter's first numbered entry in the block from `from` on, or else the
+// block's end.
+fn Block.next_lender<T: Owned>(
   self,
   tree: Tree<T>,
   counter: Str,
@@ -163,7 +163,7 @@ fn last_numbered<T: Owned>(tree: Tree<T>, counter: Str, end: Size, scheme: Schem
 }
 
 // The numbers that a reference to the entry at a position shows.
-pub spec fn shown_label<T: Owned>(entries: [Entry<T>], position: Int, scheme: Scheme) -> [Int]? {
+pub spec fn cited_label<T: Owned>(entries: [Entry<T>], position: Int, scheme: Scheme) -> [Int]? {
   lent_label(entries, try counter_at(entries, position, scheme), position + 1, scheme)
 }
 

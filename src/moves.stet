@@ -1,8 +1,8 @@
 // Moves entries, and works out whose labels that changed.
 //
-// A move keeps two runs together: the entries that it passes, and those beyond both them and the
-// moved ones. Each run is reported as the one after a splice is, together with the moved entries if
-// they're now just before it.
+// A move keeps two blocks together: the entries that it passes, and those beyond both them and the
+// moved ones. Each block is reported as the one after a splice is, together with the moved entries
+// if they're now just before it.
 part of changes
 
 // Moves the entries in start..end so that they begin at `to`, and returns at most two stretches for
@@ -34,15 +34,15 @@ pub fn move<T: Owned>(
   if to > start {
     far = covered
     spec history = History { before, start, end, stale }
-    include_run(edit near, tree, start, to, passed_numbers, proof_only(history), scheme)
+    include_block(edit near, tree, start, to, passed_numbers, proof_only(history), scheme)
   } else {
     near = covered
     spec history = History { before, start: to, end: to, stale }
-    include_run(edit near, tree, moved_end, end, passed_numbers, proof_only(history), scheme)
+    include_block(edit near, tree, moved_end, end, passed_numbers, proof_only(history), scheme)
   }
 
   spec history = History { before, start: if to > start { to } else { end }, end: beyond, stale }
-  include_run(edit far, tree, beyond, tree.size, beyond_numbers, proof_only(history), scheme)
+  include_block(edit far, tree, beyond, tree.size, beyond_numbers, proof_only(history), scheme)
 
   // The labels before both the moved and the passed entries are as they were.
   prove every position in 0..min(start, to) { not stale[position] } by {
@@ -82,7 +82,7 @@ fn merged<T: Owned>(
     }
 
     invariant every stretch in far[..done] {
-      spans(stretches, stretch.counter, stretch.start, stretch.end) or apart.has(stretch)
+      covers_range(stretches, stretch.counter, stretch.start, stretch.end) or apart.has(stretch)
     }
 
     invariant every stretch in apart { far[..done].has(stretch) }

@@ -1,10 +1,11 @@
-// Lists the labels that a run's items in one slot bear, so that a lookup can skip the run.
+// Lists the labels that a segment's items in one slot bear, so that a lookup can skip the segment.
 //
 // Tallies give each number's range, which is enough while labels only rise. Where restarts repeat
-// them, a run can have chapters 1 to 4 and sections 1 to 30, and still no 3.10.
+// them, a segment can have chapters 1 to 4 and sections 1 to 30, and still no 3.10.
 //
-// A label is listed by its key, with its numbers counted from the start of the run. Until the run
-// pins a number, that number is open: the true one is higher by whatever came before the run.
+// A label is listed by its key, with its numbers counted from the start of the segment. Until the
+// segment pins a number, that number is open: the true one is higher by whatever came before the
+// segment.
 
 part proofs/roster
 
@@ -16,11 +17,12 @@ import ./tally {
 }
 
 // An edit merges the rosters on its path, so it would be slowed by longer ones. The limit is on the
-// spans with the same open numbers, since a run that begins inside a repeated part lists that
+// spans with the same open numbers, since a segment that begins inside a repeated part lists that
 // part's labels twice: open until the next repeat, and pinned from there.
 const max_spans = 128
 
-// Two labels may share a key, which can only make a lookup search a run that it could have skipped.
+// Two labels may share a key, which can only make a lookup search a segment that it could have
+// skipped.
 const radix: u64 = 2_654_435
 
 pub type Roster =
@@ -37,7 +39,8 @@ pub type Roster =
 // span holds labels such as 3.1 to 3.30. It's carried if each of them has a carried number.
 pub type Span { open: u32, is_carried: Bool, first: u64, extra: u64 }
 
-// Returns whether a run's spans have the key of the wanted numbers, given the numbers before it.
+// Returns whether a segment's spans have the key of the wanted numbers, given the numbers before
+// it.
 pub fn may_have(spans: [Span], before: [Int], wanted: [Int]) -> Bool {
   claim result == have_key(spans, before, wanted)
 
@@ -62,7 +65,7 @@ pub fn may_have(spans: [Span], before: [Int], wanted: [Int]) -> Bool {
   false
 }
 
-// A roster that's being made, from the start of its run.
+// A roster that's being made, from the start of its segment.
 pub type Draft<T: Owned> {
   pub readonly slot: Size,
   shown: [Size],
@@ -145,8 +148,8 @@ fn Draft.add_entry(edit self, entry: Entry<T>, scheme: Scheme) {
   proof one_more_is_listed(@spans, @omits_carried, before.entries, entry, @slot, scheme)
 }
 
-// Adds a run whose spans are known, given its tally for each slot.
-pub fn Draft.add_run(
+// Adds a segment whose spans are known, given its tally for each slot.
+pub fn Draft.add_segment(
   edit self,
   spans: [Span],
   omits_carried: Bool,
@@ -190,7 +193,7 @@ pub fn Draft.add_run(
         not happens(:pin, effects(entries, @shown[done], scheme))
       }
 
-    proof runs_join(before.entries, entries, slot, scheme)
+    proof segments_join(before.entries, entries, slot, scheme)
     tally = tallies[slot]
     proof tally_counts(tally, effects(entries, slot, scheme), @numbers[index])
     @numbers[index] = tally.applied_to(@numbers[index])
@@ -200,7 +203,8 @@ pub fn Draft.add_run(
   proof open_carries_on(before.entries, entries, @shown, before.open, @open, scheme)
 }
 
-// Notes how an entry or a run that was added left one of the numbers. Call it for each, in order.
+// Notes how an entry or a segment that was added left one of the numbers. Call it for each, in
+// order.
 fn Draft.note_origin(edit self, index: Size, origin: Origin) {
   if origin is not :open { @open = min(@open, index) }
   if origin is :carried { @carried = min(@carried, index) }
@@ -241,8 +245,8 @@ fn are_too_many(spans: [Span]) -> Bool {
   false
 }
 
-// Adds a later run's spans, given the numbers before that run, how many of them are open, and which
-// is the first that's carried.
+// Adds a later segment's spans, given the numbers before that segment, how many of them are open,
+// and which is the first that's carried.
 fn push_shifted(edit spans: List<Span>, later: [Span], before: [Int], open: Size, carried: Size) {
   claim only_grew(old spans, spans) and are_shifted_into(later, spans, before, open, carried)
 

@@ -17,7 +17,7 @@ fn spans_of(entries: [Entry<Int>]) -> List<Span> {
   spans
 }
 
-test "open numbers go on from those before the run, and pinned ones don't" {
+test "open numbers go on from those before the segment, and pinned ones don't" {
   spans = spans_of([section(), chapter(), section(), chapter(:restart(1)), section(:restart(4))])
   var found = List<Text>()
   for first in 0..10 {

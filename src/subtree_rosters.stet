@@ -84,7 +84,7 @@ fn Tree.add_to(self, edit draft: Draft<T>, scheme: Scheme) {
   claim draft.has_added(old draft, @entries(), scheme)
 
   if @spans(draft.slot) is some(spans) {
-    return draft.add_run(
+    return draft.add_segment(
       spans,
       @omits_carried(draft.slot),
       @tallies,

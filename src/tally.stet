@@ -1,4 +1,5 @@
-// Sums up what a run of items does to one slot's number, so that the run can be skipped.
+// Sums up what a segment does to one slot's number, so that the segment can be skipped. A segment
+// is any number of consecutive items, such as those of a subtree.
 
 part proofs/tally
 
@@ -18,8 +19,8 @@ pub fn Effect.applied_to(self, number: Int) -> Int {
   }
 }
 
-// A run's first restart or reset pins the number: from there on, it doesn't depend on what came
-// before the run. Until then it's open. It's fresh after a reset or a restart at 0 or 1, and
+// A segment's first restart or reset pins the number: from there on, it doesn't depend on what came
+// before the segment. Until then it's open. It's fresh after a reset or a restart at 0 or 1, and
 // carried after a higher restart, which usually carries a count on from earlier in the document.
 pub type Origin = open | fresh | carried
 
@@ -32,23 +33,23 @@ pub fn Effect.origin(self) -> Origin {
   }
 }
 
-// The default is the tally of an empty run.
+// The default is the tally of an empty segment.
 pub type Tally {
-  // Whether any of the run's numbered items are in this slot.
+  // Whether any of the segment's numbered items are in this slot.
   has_item: Bool = false,
   // Whether any of them restart at 0. A reset brings the number to 0 too, but no item bears that.
   has_zero: Bool = false,
-  // Whether another slot's label shows the number before the run changes it, or while it's pinned
-  // at 0. The second takes a skipped level, so most resets don't lead to it.
+  // Whether another slot's label shows the number before the segment changes it, or while it's
+  // pinned at 0. The second takes a skipped level, so most resets don't lead to it.
   shows_unchanged: Bool = false,
   shows_zero: Bool = false,
   // How often the number advances before it's pinned.
   added: Int = 0,
-  // The number at the end of the run, counted from 0.
+  // The number at the end of the segment, counted from 0.
   last: Int = 0,
   pub readonly origin: Origin = :open,
   // The fresh numbers have one range, from 0, and the carried ones have another. A single range
-  // would reach down to 0 in every run that has a reset, and so rule out no earlier number.
+  // would reach down to 0 in every segment that has a reset, and so rule out no earlier number.
   fresh_high: Int = -1,
   carried_low: Int = Int.max_value(),
   carried_high: Int = -1,
@@ -60,7 +61,7 @@ pub fn Tally.empty() -> Tally {
   Tally {}
 }
 
-// Adds one more item to the run.
+// Adds one more item to the segment.
 pub fn Tally.add(edit self, effect: Effect) {
   claim every effects: [Effect] {
     if (old self).sums_up(effects) { @sums_up(effects + [effect]) }
@@ -99,9 +100,9 @@ fn Tally.reach(edit self, number: Int) {
   }
 }
 
-// Returns the tally of this run followed by another.
+// Returns the tally of this segment followed by another.
 pub fn Tally.then(self, next: Tally) -> Tally {
-  // This goes on into the next run, until that pins the number.
+  // This goes on into the next segment, until that pins the number.
   var first = self
   if next.shows_unchanged { first.add(:show) }
   first.reach(@last + next.added)
@@ -119,12 +120,13 @@ pub fn Tally.then(self, next: Tally) -> Tally {
   }
 }
 
-// Returns the number after the run, given the number before it.
+// Returns the number after the segment, given the number before it.
 pub fn Tally.applied_to(self, number: Int) -> Int {
   if @origin is :open { number + @added } else { @last }
 }
 
-// Returns false only if the number is never `wanted` during the run, given the number before it.
+// Returns false only if the number is never `wanted` during the segment, given the number before
+// it.
 pub fn Tally.may_reach(self, number: Int, wanted: Int) -> Bool {
   number <= wanted <= number + @added or 0 <= wanted <= @fresh_high or @may_carry(wanted)
 }
@@ -132,10 +134,10 @@ pub fn Tally.may_reach(self, number: Int, wanted: Int) -> Bool {
 // Returns false only if the number is never `wanted` while it's carried.
 pub fn Tally.may_carry(self, wanted: Int) -> Bool { @carried_low <= wanted <= @carried_high }
 
-// Whether a later run carries a lower number than this one does.
+// Whether a later segment carries a lower number than this one does.
 pub fn Tally.falls_to(self, later: Tally) -> Bool { later.carried_low < @carried_high }
 
-// Returns false only if no other slot's label shows a 0 here, given the number before the run.
+// Returns false only if no other slot's label shows a 0 here, given the number before the segment.
 pub fn Tally.may_show_zero(self, number: Int) -> Bool {
   @shows_zero or (number == 0 and @shows_unchanged)
 }
@@ -160,7 +162,7 @@ pub fn Tally.has(self, event: Event) -> Bool {
   }
 }
 
-// The number after a run, found by stepping through it.
+// The number after a segment, found by stepping through it.
 pub spec fn counted(effects: [Effect], before: Int) -> Int {
   claim if before >= 0 { result >= 0 }
 
@@ -178,7 +180,7 @@ pub spec fn happens(event: Event, effects: [Effect]) -> Bool {
   effects.any(effect => effect.is_a(event))
 }
 
-// Where the number after a run is counted from.
+// Where the number after a segment is counted from.
 pub spec fn origin_after(effects: [Effect]) -> Origin {
   claim (result is not :open) == happens(:pin, effects)
 
@@ -186,7 +188,7 @@ pub spec fn origin_after(effects: [Effect]) -> Origin {
   if last.is_a(:pin) { last.origin() } else { origin_after(effects[..effects.size - 1]) }
 }
 
-// Whether this is a true tally of a run.
+// Whether this is a true tally of a segment.
 pub spec fn Tally.sums_up(self, effects: [Effect]) -> Bool {
   opaque
 
@@ -198,7 +200,7 @@ pub spec fn Tally.sums_up(self, effects: [Effect]) -> Bool {
     and every count in 0..=effects.size { @bounds(effects[..count]) }
 }
 
-// Whether the tally allows for the number that's reached from 0 by the first part of its run.
+// Whether the tally allows for the number that's reached from 0 by the first part of its segment.
 spec fn Tally.bounds(self, first_part: [Effect]) -> Bool {
   number = counted(first_part, 0)
   is_shown_zero = number == 0 and first_part.last() is some(:show)

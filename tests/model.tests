@@ -88,22 +88,22 @@ pub fn Document.citers(self, is_wanted: fn(Int) -> Bool) -> List<Size> {
 
 // Returns the numbers that a reference to each item shows, by its id, for those that have any.
 pub fn Document.reference_labels(self) -> Map<Int, List<Int>> {
-  var shown = Map<Int, List<Int>>(), latest = Map<Text, List<Int>>()
+  var cited = Map<Int, List<Int>>(), latest = Map<Text, List<Int>>()
   for position, label in labels(@counters, @items) {
     counter = @items[position].counter
     if label is some(own) { latest[counter] = own }
-    if latest.get(counter) is some(nearest) { shown[@ids[position]] = nearest }
+    if latest.get(counter) is some(nearest) { cited[@ids[position]] = nearest }
   }
 
-  shown
+  cited
 }
 
 // Returns each item's counter, its own numbers and those that a reference to it shows, by its id.
 pub fn Document.names(self) -> Map<Int, (Text, List<Int>?, List<Int>?)> {
-  shown = @reference_labels()
+  cited = @reference_labels()
   var names = Map<Int, (Text, List<Int>?, List<Int>?)>()
   for position, label in labels(@counters, @items) {
-    names[@ids[position]] = (@items[position].counter, label, shown.get(@ids[position]))
+    names[@ids[position]] = (@items[position].counter, label, cited.get(@ids[position]))
   }
 
   names

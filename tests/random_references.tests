@@ -47,9 +47,9 @@ fn Trial.withdraw(edit self, citer: Int, target: Int) {
 }
 
 fn Trial.expect_agreement(self) {
-  shown = @document.reference_labels()
+  cited = @document.reference_labels()
   for id, handle in @handles {
-    expect @sequence.reference_label(handle)?.numbers == shown.get(id)
+    expect @sequence.reference_label(handle)?.numbers == cited.get(id)
     expect @sequence.position(handle) == @document.ids.find(id)
     expect @sequence.citers(handle) == @document.citers(target => target == id)
     made = @document.references.filter(((citer, _)) => citer == id)

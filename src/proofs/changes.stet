@@ -1,10 +1,10 @@
 part of changes
 
-// What a proof knows of a run of entries that an edit kept together. It began at `end` in `before`,
-// and now follows any new entries that begin at `start`.
+// What a proof knows of a block of entries that an edit kept together. It began at `end` in
+// `before`, and now follows any new entries that begin at `start`.
 pub spec data History<T: Owned> { before: [Entry<T>], start: Int, end: Int, stale: [Bool] }
 
-// Whether the run is now at rest..limit, and the flags say which entries up to there are stale.
+// Whether the block is now at rest..limit, and the flags say which entries up to there are stale.
 pub spec fn History.led_to(self, after: [Entry<T>], rest: Int, limit: Int, scheme: Scheme) -> Bool {
   0 <= @start <= rest <= limit <= after.size
     and 0 <= @end <= @before.size - (limit - rest)
@@ -49,7 +49,9 @@ spec fn cover_just<T: Owned>(
 }
 
 spec fn only_grew(before: [Stretch], after: [Stretch]) -> Bool {
-  every stretch in before { spans(after, stretch.counter, stretch.start, stretch.end) }
+  every stretch in before {
+    covers_range(after, stretch.counter, stretch.start, stretch.end)
+  }
 }
 
 // Whether `settled` is `rest` if the slot's number there is what it used to be, and otherwise is

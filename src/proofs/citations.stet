@@ -14,7 +14,7 @@ spec fn Citations.has_dropped(self, before: References, gone: [Handle]) -> Bool 
 spec fn Name.is_of<T: Owned>(self, entries: [Entry<T>], position: Int, scheme: Scheme) -> Bool {
   entries.get(position) is some(entry)
     and is_in_group(entry, @group, scheme)
-    and shown_label(entries, position, scheme) == @numbers
+    and cited_label(entries, position, scheme) == @numbers
 }
 
 spec fn Citations.is_named<T: Owned>(
@@ -27,10 +27,10 @@ spec fn Citations.is_named<T: Owned>(
   @places().find(target) is some(position) and name.is_of(entries, position, scheme)
 }
 
-// Whether a run has the old labels of every counter that has an unnumbered item that's watched.
+// Whether a block has the old labels of every counter that has an unnumbered item that's watched.
 spec fn Citations.notes<T: Owned>(
   self,
-  run: Run,
+  block: Block,
   entries: [Entry<T>],
   start: Int,
   end: Int,
@@ -39,8 +39,8 @@ spec fn Citations.notes<T: Owned>(
 ) -> Bool {
   opaque
 
-  run.is_of(entries, start, end, to, scheme) and every counter: Text {
-    run.has_noted(counter)
+  block.is_of(entries, start, end, to, scheme) and every counter: Text {
+    block.has_noted(counter)
       or @watched.row(Group { counter, is_numbered: false }) == empty_places(@watched.size)
   }
 }
@@ -194,10 +194,11 @@ proof fn covered_if_borrowing<T: Owned>(
   claim citations.watched.covers(target, borrowed, false)
     == (entries[position].mark is :unnumbered
       and counter_at(entries, position, scheme) is some(counter)
-      and changes.spans(borrowed, counter, position, position + 1))
+      and changes.covers_range(borrowed, counter, position, position + 1))
 }
 
-// A run's changes find a cited item just if it's in the run, and borrows another label than it did.
+// A block's changes find a cited item just if it's in the block, and borrows another label than it
+// did.
 proof fn covered_if_lent_another<T: Owned>(
   target: Handle,
   now: Int,
@@ -210,7 +211,7 @@ proof fn covered_if_lent_another<T: Owned>(
   end: Int,
   to: Int,
   stretches: [Stretch],
-  run: Run,
+  block: Block,
   borrowed: [Stretch],
   scheme: Scheme,
 ) {
@@ -224,21 +225,21 @@ proof fn covered_if_lent_another<T: Owned>(
     scheme,
   )
   require changes.reports_part(stretches, after, stale, 0, after.size, scheme)
-  require earlier.notes(run, before, start, end, to, scheme)
-  require run.has_changes(borrowed, stretches, after, scheme)
+  require earlier.notes(block, before, start, end, to, scheme)
+  require block.has_changes(borrowed, stretches, after, scheme)
   require if to <= now < to + end - start { earlier.places()[now - to + start] == target }
   claim later.watched.covers(target, borrowed, false)
     == (to <= now < to + end - start
       and after[now].mark is :unnumbered
-      and shown_label(after, now, scheme) != shown_label(before, now - to + start, scheme))
+      and cited_label(after, now, scheme) != cited_label(before, now - to + start, scheme))
 
   covered_if_borrowing(later, target, now, after, borrowed, scheme)
   if after[now].mark is :unnumbered and counter_at(after, now, scheme) is some(counter) {
-    lenders.changes_stay_in_run(run, borrowed, stretches, after, counter, now, scheme)
+    lenders.changes_stay_in_block(block, borrowed, stretches, after, counter, now, scheme)
     if to <= now < to + end - start {
       prove earlier.watched.row(Group { counter, is_numbered: false })[now - to + start] == target
       lenders.changes_are_exact(
-        run, borrowed, stretches, before, after, stale, start, end, to, counter, now, scheme,
+        block, borrowed, stretches, before, after, stale, start, end, to, counter, now, scheme,
       )
     }
   }
@@ -259,7 +260,7 @@ proof fn changed_if_relabeled<T: Owned>(
   require 0 <= was < before.size, 0 <= now < after.size, identical(before[was], after[now])
   claim is_changed(target, old_places, places, before, after, scheme)
     == if after[now].mark is :unnumbered {
-      shown_label(after, now, scheme) != shown_label(before, was, scheme)
+      cited_label(after, now, scheme) != cited_label(before, was, scheme)
     } else {
       counted_label(after, now, scheme) != counted_label(before, was, scheme)
     }
@@ -280,7 +281,7 @@ proof fn splice_changes<T: Owned>(
   end: Int,
   count: Int,
   stretches: [Stretch],
-  rest: Run,
+  rest: Block,
   borrowed: [Stretch],
   scheme: Scheme,
 ) {
@@ -325,7 +326,7 @@ proof fn splice_changes<T: Owned>(
       scheme,
     )
     if now < start {
-      lenders.shown_label_ignores_later_entries(before, after, now, scheme)
+      lenders.cited_label_ignores_later_entries(before, after, now, scheme)
     }
   }
 }
@@ -341,9 +342,9 @@ proof fn move_changes<T: Owned>(
   end: Int,
   to: Int,
   stretches: [Stretch],
-  passed: Run,
+  passed: Block,
   near: [Stretch],
-  rest: Run,
+  rest: Block,
   far: [Stretch],
   scheme: Scheme,
 ) {
@@ -377,7 +378,7 @@ proof fn move_changes<T: Owned>(
     stale = changes.stale_flags_of_move(before, after, start, end, to, scheme)
     covered_if_stale(later, target, now, after, stale, stretches, scheme)
     changed_if_relabeled(target, was, now, earlier.places(), later.places(), before, after, scheme)
-    changes.move_keeps_two_runs(before, after, start, end, to, scheme)
+    changes.move_keeps_two_blocks(before, after, start, end, to, scheme)
     covered_if_lent_another(
       target, now, earlier, later, before, after, stale, passed_start, passed_end, passed_to,
       stretches, passed, near, scheme,
@@ -389,7 +390,7 @@ proof fn move_changes<T: Owned>(
     prove later.watched.covers(target, near + far, false)
       == (later.watched.covers(target, near, false) or later.watched.covers(target, far, false))
     if now < min(start, to) {
-      lenders.shown_label_ignores_later_entries(before, after, now, scheme)
+      lenders.cited_label_ignores_later_entries(before, after, now, scheme)
     }
   }
 }

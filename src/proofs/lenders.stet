@@ -17,8 +17,8 @@ spec fn lender_from<T: Owned>(
   lender_from(entries, counter, from + 1, end, scheme)
 }
 
-// Whether this run is start..end of `before`, and now begins at `to`.
-pub spec fn Run.is_of<T: Owned>(
+// Whether this block is start..end of `before`, and now begins at `to`.
+pub spec fn Block.is_of<T: Owned>(
   self,
   before: [Entry<T>],
   start: Int,
@@ -31,10 +31,10 @@ pub spec fn Run.is_of<T: Owned>(
   }
 }
 
-pub spec fn Run.has_noted(self, counter: Str) -> Bool { @old_labels.has(counter) }
+pub spec fn Block.has_noted(self, counter: Str) -> Bool { @old_labels.has(counter) }
 
-// Whether a position borrows from before the run, where the counter's last label has changed.
-spec fn Run.changes_head<T: Owned>(
+// Whether a position borrows from before the block, where the counter's last label has changed.
+spec fn Block.changes_head<T: Owned>(
   self,
   counter: Str,
   position: Int,
@@ -46,8 +46,8 @@ spec fn Run.changes_head<T: Owned>(
     and @start <= position < lender_from(entries, counter, @start, @end, scheme)
 }
 
-// Whether a position's lender is in both the run and the report.
-spec fn Run.changes_lender<T: Owned>(
+// Whether a position's lender is in both the block and the report.
+spec fn Block.changes_lender<T: Owned>(
   self,
   counter: Str,
   position: Int,
@@ -63,7 +63,7 @@ spec fn Run.changes_lender<T: Owned>(
 }
 
 // Whether the stretches cover just those two kinds of position.
-pub spec fn Run.has_changes<T: Owned>(
+pub spec fn Block.has_changes<T: Owned>(
   self,
   stretches: [Stretch],
   report: [Stretch],
@@ -74,7 +74,7 @@ pub spec fn Run.has_changes<T: Owned>(
 
   every counter: Text {
     every position in 0..entries.size {
-      spans(stretches, counter, position, position + 1)
+      covers_range(stretches, counter, position, position + 1)
         == (@changes_head(counter, position, entries, scheme)
           or @changes_lender(counter, position, report, entries, scheme))
     }
@@ -86,11 +86,11 @@ pub proof fn shows_own_label<T: Owned>(entries: [Entry<T>], position: Int, schem
   require 0 <= position < entries.size
   claim if entries[position].mark is not :unnumbered
       and entries[position].slot < scheme.slots.size {
-    shown_label(entries, position, scheme) == counted_label(entries, position, scheme)
+    cited_label(entries, position, scheme) == counted_label(entries, position, scheme)
   }
 }
 
-pub proof fn shown_label_ignores_later_entries<T: Owned>(
+pub proof fn cited_label_ignores_later_entries<T: Owned>(
   before: [Entry<T>],
   after: [Entry<T>],
   position: Int,
@@ -98,15 +98,15 @@ pub proof fn shown_label_ignores_later_entries<T: Owned>(
 ) {
   require 0 <= position < min(before.size, after.size)
   require identical(before[..position + 1], after[..position + 1])
-  claim shown_label(after, position, scheme) == shown_label(before, position, scheme)
+  claim cited_label(after, position, scheme) == cited_label(before, position, scheme)
 
   if counter_at(after, position, scheme) is some(counter) {
-    run_keeps_lender(before, after, 0, 0, position + 1, counter, scheme)
+    block_keeps_lender(before, after, 0, 0, position + 1, counter, scheme)
   }
 }
 
-// The last lender in the first `count` entries of a run is the same entry wherever the run is.
-proof fn run_keeps_lender<T: Owned>(
+// The last lender in the first `count` entries of a block is the same entry wherever the block is.
+proof fn block_keeps_lender<T: Owned>(
   before: [Entry<T>],
   after: [Entry<T>],
   start: Int,
@@ -128,12 +128,12 @@ proof fn run_keeps_lender<T: Owned>(
   }
 
   if count > 0 {
-    run_keeps_lender(before, after, start, to, count - 1, counter, scheme)
+    block_keeps_lender(before, after, start, to, count - 1, counter, scheme)
   }
 }
 
-pub proof fn changes_stay_in_run<T: Owned>(
-  run: Run,
+pub proof fn changes_stay_in_block<T: Owned>(
+  block: Block,
   stretches: [Stretch],
   report: [Stretch],
   entries: [Entry<T>],
@@ -141,13 +141,15 @@ pub proof fn changes_stay_in_run<T: Owned>(
   position: Int,
   scheme: Scheme,
 ) {
-  require run.has_changes(stretches, report, entries, scheme), 0 <= position < entries.size
-  claim if spans(stretches, counter, position, position + 1) { run.start <= position < run.end }
+  require block.has_changes(stretches, report, entries, scheme), 0 <= position < entries.size
+  claim if covers_range(stretches, counter, position, position + 1) {
+    block.start <= position < block.end
+  }
 }
 
-// A run's changes cover one of its positions just if the label that's lent there has changed.
+// A block's changes cover one of its positions just if the label that's lent there has changed.
 pub proof fn changes_are_exact<T: Owned>(
-  run: Run,
+  block: Block,
   stretches: [Stretch],
   report: [Stretch],
   before: [Entry<T>],
@@ -160,8 +162,8 @@ pub proof fn changes_are_exact<T: Owned>(
   position: Int,
   scheme: Scheme,
 ) {
-  require run.is_of(before, start, end, to, scheme),
-    run.has_changes(stretches, report, after, scheme)
+  require block.is_of(before, start, end, to, scheme),
+    block.has_changes(stretches, report, after, scheme)
   require History { before, start: to, end: start, stale }.led_to(
     after,
     to,
@@ -169,15 +171,15 @@ pub proof fn changes_are_exact<T: Owned>(
     scheme,
   )
   require changes.reports_part(report, after, stale, 0, after.size, scheme)
-  require run.has_noted(counter), to <= position < to + end - start
-  claim spans(stretches, counter, position, position + 1)
+  require block.has_noted(counter), to <= position < to + end - start
+  claim covers_range(stretches, counter, position, position + 1)
     == (lent_label(after, counter, position + 1, scheme)
       != lent_label(before, counter, position - to + start + 1, scheme))
 
-  // Its lender is either the same entry of the run as it was, or the last one before the run.
-  run_keeps_lender(before, after, start, to, position + 1 - to, counter, scheme)
+  // Its lender is either the same entry of the block as it was, or the last one before the block.
+  block_keeps_lender(before, after, start, to, position + 1 - to, counter, scheme)
   if lender_before(after, counter, position + 1, scheme) is some(lender) and lender >= to {
-    prove run.changes_lender(counter, position, report, after, scheme)
-      == spans(report, counter, lender, lender + 1)
+    prove block.changes_lender(counter, position, report, after, scheme)
+      == covers_range(report, counter, lender, lender + 1)
   }
 }

@@ -11,7 +11,7 @@ proof fn label_ignores_later_entries<T: Owned>(
   claim counted_label(after, position, scheme) == counted_label(before, position, scheme)
 }
 
-pub proof fn move_keeps_two_runs<T: Owned>(
+pub proof fn move_keeps_two_blocks<T: Owned>(
   before: [Entry<T>],
   after: [Entry<T>],
   start: Int,

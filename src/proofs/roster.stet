@@ -14,7 +14,8 @@ proof fn keys_add_up(total: [Int], own: [Int], before: [Int], open: Int, count: 
   }
 }
 
-// A label's true key is its key within the run, plus that of the open numbers before the run.
+// A label's true key is its key within the segment, plus that of the open numbers before the
+// segment.
 proof fn key_carries_on<T: Owned>(
   entries: [Entry<T>],
   shown: [Size],
@@ -43,7 +44,7 @@ proof fn key_carries_on<T: Owned>(
   keys_add_up(after, own, before, open, shown.size)
 }
 
-proof fn runs_join<T: Owned>(first: [Entry<T>], second: [Entry<T>], slot: Int, scheme: Scheme) {
+proof fn segments_join<T: Owned>(first: [Entry<T>], second: [Entry<T>], slot: Int, scheme: Scheme) {
   spec both = effects(first + second, slot, scheme)
   spec early = effects(first, slot, scheme)
   spec late = effects(second, slot, scheme)
@@ -57,7 +58,7 @@ proof fn runs_join<T: Owned>(first: [Entry<T>], second: [Entry<T>], slot: Int, s
   origin_is_the_latest(early, late)
 }
 
-// A number stays carried if a later run leaves it carried, or leaves it open.
+// A number stays carried if a later segment leaves it carried, or leaves it open.
 proof fn stays_carried<T: Owned>(
   first: [Entry<T>],
   second: [Entry<T>],
@@ -75,7 +76,7 @@ proof fn stays_carried<T: Owned>(
   claim if ends_carried(second, shown, scheme) { ends_carried(first + second, shown, scheme) }
 }
 
-// A span of a later run holds the same labels once it's shifted past an earlier one.
+// A span of a later segment holds the same labels once it's shifted past an earlier one.
 proof fn shifted_span_holds<T: Owned>(
   span: Span,
   first: [Entry<T>],
@@ -95,7 +96,7 @@ proof fn shifted_span_holds<T: Owned>(
     after[index] == counted(effects(second, slot, scheme), before[index])
       and happens(:pin, effects(first + second, slot, scheme)) == (index >= min(open, span.open))
   } by {
-    runs_join(first, second, slot, scheme)
+    segments_join(first, second, slot, scheme)
   }
 
   key_carries_on(second, shown, span.open, before, after, scheme)
@@ -141,7 +142,7 @@ proof fn fresh_spans_list<T: Owned>(
   claim lists(fresh, true, entries, slot, scheme)
 }
 
-// Whether each of a later run's spans is among the wider ones, once it's shifted.
+// Whether each of a later segment's spans is among the wider ones, once it's shifted.
 spec fn are_shifted_into(
   spans: [Span],
   wider: [Span],
@@ -219,9 +220,9 @@ pub proof fn listed_label_is_had<T: Owned>(
   claim have_key(spans, before, wanted)
     or (omits_carried and ends_carried(entries[..position + 1], shown, scheme))
 
-  run = entries[..position + 1]
-  if spans.first_where(span => span.holds(run, shown, scheme)) is some(span) {
-    key_carries_on(run, shown, span.open, before, wanted, scheme)
+  segment = entries[..position + 1]
+  if spans.first_where(span => span.holds(segment, shown, scheme)) is some(span) {
+    key_carries_on(segment, shown, span.open, before, wanted, scheme)
   }
 }
 
@@ -263,7 +264,7 @@ proof fn one_more_is_listed<T: Owned>(
   claim lists(spans, omits_carried, entries + [entry], slot, scheme)
 }
 
-// The first number that a later run pins is followed only by pinned ones.
+// The first number that a later segment pins is followed only by pinned ones.
 proof fn open_carries_on<T: Owned>(
   first: [Entry<T>],
   second: [Entry<T>],

@@ -8,7 +8,7 @@ pub proof fn counts_in_two_parts(first: [Effect], second: [Effect], before: Int)
   }
 }
 
-// A difference in the number before a run lasts until the run pins it.
+// A difference in the number before a segment lasts until the segment pins it.
 pub proof fn offset_lasts_until_pinned(effects: [Effect], before: Int) {
   claim counted(effects, before)
     == counted(effects, 0) + if happens(:pin, effects) { 0 } else { before }
