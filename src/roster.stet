@@ -17,9 +17,9 @@ import ./tally {
 }
 
 // An edit merges the rosters on its path, so it would be slowed by longer ones. The limit is on the
-// spans with the same open numbers, since a segment that begins inside a repeated part lists that
+// runs with the same open numbers, since a segment that begins inside a repeated part lists that
 // part's labels twice: open until the next repeat, and pinned from there.
-const max_spans = 128
+const max_runs = 128
 
 // Two labels may share a key, which can only make a lookup search a segment that it could have
 // skipped.
@@ -28,38 +28,37 @@ const radix: u64 = 2_654_435
 pub type Roster =
   // The tallies are enough, so the labels aren't listed.
   | rising
-  | listed(List<Span>)
+  | listed(List<Run>)
   // There were too many to list, so it omits labels that have a carried number. Tallies rule those
   // out, so long as the count only rises.
-  | partly_listed(List<Span>)
+  | partly_listed(List<Run>)
   // Listing them would have slowed an edit too much.
   | too_long
 
 // The keys from `first` to `first + extra`, of labels that each begin with `open` open numbers. One
-// span holds labels such as 3.1 to 3.30. It's carried if each of them has a carried number.
-pub type Span { open: u32, is_carried: Bool, first: u64, extra: u64 }
+// run holds labels such as 3.1 to 3.30. It's carried if each of them has a carried number.
+pub type Run { open: u32, is_carried: Bool, first: u64, extra: u64 }
 
-// Returns whether a segment's spans have the key of the wanted numbers, given the numbers before
-// it.
-pub fn may_have(spans: [Span], before: [Int], wanted: [Int]) -> Bool {
-  claim result == have_key(spans, before, wanted)
+// Returns whether a segment's runs have the key of the wanted numbers, given the numbers before it.
+pub fn may_have(runs: [Run], before: [Int], wanted: [Int]) -> Bool {
+  claim result == have_key(runs, before, wanted)
 
-  if spans.is_empty() { return false }
+  if runs.is_empty() { return false }
 
   whole = key(wanted, wanted.size)
   var open = 0, target = whole
-  for span in spans {
+  for run in runs {
     invariant target == wrapped(exact_key(wanted, wanted.size) - exact_key(before, open))
 
-    if span.open != open {
-      open = span.open
+    if run.open != open {
+      open = run.open
       target = whole -% key(before, open)
     }
 
     // This keeps the proof's search short.
-    prove (wrapped(target - span.first) <= span.extra)
-      == span.has(exact_key(wanted, wanted.size) - exact_key(before, span.open))
-    if target -% span.first <= span.extra { return true }
+    prove (wrapped(target - run.first) <= run.extra)
+      == run.has(exact_key(wanted, wanted.size) - exact_key(before, run.open))
+    if target -% run.first <= run.extra { return true }
   }
 
   false
@@ -73,7 +72,7 @@ pub type Draft<T: Owned> {
   open: Size,
   // Which is the first of the numbers that's carried. It's past their end if none is.
   carried: Size,
-  spans: List<Span> = [],
+  runs: List<Run> = [],
   omits_carried: Bool = false,
   pub readonly entries: ProofOnly<List<Entry<T>>> = proof_only([]),
 }
@@ -141,31 +140,31 @@ fn Draft.add_entry(edit self, entry: Entry<T>, scheme: Scheme) {
   if entry.slot == @slot and entry.mark is not :unnumbered {
     is_carried = @carried < @shown.size
     first = key(@numbers, @numbers.size)
-    push_span(edit @spans, Span { open: u32(@open), is_carried, first, extra: 0 })
-    proof wider_spans_list(before.spans, @spans, @omits_carried, before.entries, @slot, scheme)
+    push_run(edit @runs, Run { open: u32(@open), is_carried, first, extra: 0 })
+    proof wider_runs_list(before.runs, @runs, @omits_carried, before.entries, @slot, scheme)
   }
 
-  proof one_more_is_listed(@spans, @omits_carried, before.entries, entry, @slot, scheme)
+  proof one_more_is_listed(@runs, @omits_carried, before.entries, entry, @slot, scheme)
 }
 
-// Adds a segment whose spans are known, given its tally for each slot.
+// Adds a segment whose runs are known, given its tally for each slot.
 pub fn Draft.add_segment(
   edit self,
-  spans: [Span],
+  runs: [Run],
   omits_carried: Bool,
   tallies: [Tally],
   entries: ProofOnly<[Entry<T>]>,
   scheme: ProofOnly<Scheme>,
 ) {
-  proved require @is_sound(scheme), lists(spans, omits_carried, entries, @slot, scheme)
+  proved require @is_sound(scheme), lists(runs, omits_carried, entries, @slot, scheme)
   proved require every slot, tally in tallies { tally.sums_up(effects(entries, slot, scheme)) }
   claim @has_added(old self, entries, scheme)
 
   spec before = self
-  push_shifted(edit @spans, spans, @numbers, @open, @carried)
+  push_shifted(edit @runs, runs, @numbers, @open, @carried)
   @omits_carried = @omits_carried or omits_carried
-  proof joined_spans_list(
-    @spans, spans, @omits_carried, @entries, entries, @slot, @open, @carried, scheme,
+  proof joined_runs_list(
+    @runs, runs, @omits_carried, @entries, entries, @slot, @open, @carried, scheme,
   )
 
   @entries = proof_only(@entries + entries)
@@ -216,79 +215,79 @@ pub fn Draft.finish(take self, scheme: ProofOnly<Scheme>) -> Roster {
   claim result.is_true_of(old @entries, old @slot, scheme)
 
   spec before = self
-  var sorted = take @spans
+  var sorted = take @runs
   sorted.sort_with((a, b) => a.open > b.open or (a.open == b.open and a.first < b.first))
-  var spans = List<Span>()
-  spans.reserve(sorted.size)
-  for done, span in sorted {
-    invariant only_grew(sorted[..done], spans)
+  var runs = List<Run>()
+  runs.reserve(sorted.size)
+  for done, run in sorted {
+    invariant only_grew(sorted[..done], runs)
 
-    push_span(edit spans, span)
+    push_run(edit runs, run)
   }
 
-  proof wider_spans_list(
-    before.spans, spans, before.omits_carried, before.entries, before.slot, scheme,
+  proof wider_runs_list(
+    before.runs, runs, before.omits_carried, before.entries, before.slot, scheme,
   )
-  if not @omits_carried and not are_too_many(spans) { return :listed(spans) }
+  if not @omits_carried and not are_too_many(runs) { return :listed(runs) }
 
-  fresh = spans.filter(span => not span.is_carried)
-  proof fresh_spans_list(spans, fresh, before.entries, before.slot, scheme)
+  fresh = runs.filter(run => not run.is_carried)
+  proof fresh_runs_list(runs, fresh, before.entries, before.slot, scheme)
   if are_too_many(fresh) { :too_long } else { :partly_listed(fresh) }
 }
 
-// The spans are sorted, so those with the same open numbers are together.
-fn are_too_many(spans: [Span]) -> Bool {
-  for index in max_spans..spans.size {
-    if spans[index].open == spans[index - max_spans].open { return true }
+// The runs are sorted, so those with the same open numbers are together.
+fn are_too_many(runs: [Run]) -> Bool {
+  for index in max_runs..runs.size {
+    if runs[index].open == runs[index - max_runs].open { return true }
   }
 
   false
 }
 
-// Adds a later segment's spans, given the numbers before that segment, how many of them are open,
+// Adds a later segment's runs, given the numbers before that segment, how many of them are open,
 // and which is the first that's carried.
-fn push_shifted(edit spans: List<Span>, later: [Span], before: [Int], open: Size, carried: Size) {
-  claim only_grew(old spans, spans) and are_shifted_into(later, spans, before, open, carried)
+fn push_shifted(edit runs: List<Run>, later: [Run], before: [Int], open: Size, carried: Size) {
+  claim only_grew(old runs, runs) and are_shifted_into(later, runs, before, open, carried)
 
-  spans.reserve(later.size)
+  runs.reserve(later.size)
 
-  // Spans with the same open numbers are together, so the shift seldom changes.
+  // Runs with the same open numbers are together, so the shift seldom changes.
   var shifted = 0, shift: u64 = 0
-  for done, span in later {
+  for done, run in later {
     invariant shift == wrapped(exact_key(before, shifted))
 
-    if span.open != shifted {
-      shifted = span.open
+    if run.open != shifted {
+      shifted = run.open
       shift = key(before, shifted)
     }
 
-    spec so_far = spans
-    push_span(edit spans, Span {
-      open: u32(min(open, span.open)),
-      is_carried: span.is_carried or carried < span.open,
-      first: span.first +% shift,
-      extra: span.extra,
+    spec so_far = runs
+    push_run(edit runs, Run {
+      open: u32(min(open, run.open)),
+      is_carried: run.is_carried or carried < run.open,
+      first: run.first +% shift,
+      extra: run.extra,
     })
 
-    proof shifted_spans_stay(later[..done], so_far, spans, before, open, carried)
+    proof shifted_runs_stay(later[..done], so_far, runs, before, open, carried)
   }
 }
 
-// Adds a span, or widens the last one if they touch.
-fn push_span(edit spans: List<Span>, span: Span) {
-  claim only_grew(old spans, spans) and span.is_within(spans)
+// Adds a run, or widens the last one if they touch.
+fn push_run(edit runs: List<Run>, run: Run) {
+  claim only_grew(old runs, runs) and run.is_within(runs)
 
-  if not spans.is_empty() {
-    edit last = spans[spans.size - 1]
-    gap = span.first -% last.first
-    if last.open == span.open and gap <= last.extra + 1 {
-      last.extra = max(last.extra, gap + span.extra)
-      last.is_carried = last.is_carried and span.is_carried
+  if not runs.is_empty() {
+    edit last = runs[runs.size - 1]
+    gap = run.first -% last.first
+    if last.open == run.open and gap <= last.extra + 1 {
+      last.extra = max(last.extra, gap + run.extra)
+      last.is_carried = last.is_carried and run.is_carried
       return
     }
   }
 
-  spans.push(span)
+  runs.push(run)
 }
 
 // Returns the key of the first `count` numbers, with 0 for each of the others.
@@ -310,15 +309,15 @@ pub spec fn Roster.is_true_of<T: Owned>(
   scheme: Scheme,
 ) -> Bool {
   match self {
-    :listed(spans) => lists(spans, false, entries, slot, scheme)
-    :partly_listed(spans) => lists(spans, true, entries, slot, scheme)
+    :listed(runs) => lists(runs, false, entries, slot, scheme)
+    :partly_listed(runs) => lists(runs, true, entries, slot, scheme)
     :rising | :too_long => true
   }
 }
 
-// Whether the label of each numbered entry in the slot is held by a span, or may be omitted.
+// Whether the label of each numbered entry in the slot is held by a run, or may be omitted.
 pub spec fn lists<T: Owned>(
-  spans: [Span],
+  runs: [Run],
   omits_carried: Bool,
   entries: [Entry<T>],
   slot: Int,
@@ -328,25 +327,25 @@ pub spec fn lists<T: Owned>(
 
   every position, entry in entries {
     if entry.effect(slot, scheme).is_a(:item) {
-      accounts_for(spans, omits_carried, entries[..position + 1], scheme.shown_by(slot), scheme)
+      accounts_for(runs, omits_carried, entries[..position + 1], scheme.shown_by(slot), scheme)
     }
   }
 }
 
-// Whether a span holds the label that the entries end at, or it may be omitted.
+// Whether a run holds the label that the entries end at, or it may be omitted.
 spec fn accounts_for<T: Owned>(
-  spans: [Span],
+  runs: [Run],
   omits_carried: Bool,
   entries: [Entry<T>],
   shown: [Size],
   scheme: Scheme,
 ) -> Bool {
   (omits_carried and ends_carried(entries, shown, scheme))
-    or any span in spans { span.holds(entries, shown, scheme) }
+    or any run in runs { run.holds(entries, shown, scheme) }
 }
 
-// Whether the span holds the label that the entries end at.
-spec fn Span.holds<T: Owned>(self, entries: [Entry<T>], shown: [Size], scheme: Scheme) -> Bool {
+// Whether the run holds the label that the entries end at.
+spec fn Run.holds<T: Owned>(self, entries: [Entry<T>], shown: [Size], scheme: Scheme) -> Bool {
   leaves_open(entries, shown, @open, scheme)
     and @has(exact_key(own_numbers(entries, shown, scheme), shown.size))
     and (not @is_carried or ends_carried(entries, shown, scheme))
@@ -377,13 +376,13 @@ spec fn own_numbers<T: Owned>(entries: [Entry<T>], shown: [Size], scheme: Scheme
   shown.map(slot => counted(effects(entries, slot, scheme), 0))
 }
 
-pub spec fn have_key(spans: [Span], before: [Int], wanted: [Int]) -> Bool {
-  any span in spans {
-    span.has(exact_key(wanted, wanted.size) - exact_key(before, span.open))
+pub spec fn have_key(runs: [Run], before: [Int], wanted: [Int]) -> Bool {
+  any run in runs {
+    run.has(exact_key(wanted, wanted.size) - exact_key(before, run.open))
   }
 }
 
-spec fn Span.has(self, wanted: Int) -> Bool { wrapped(wanted - @first) <= @extra }
+spec fn Run.has(self, wanted: Int) -> Bool { wrapped(wanted - @first) <= @extra }
 
 spec fn exact_key(numbers: [Int], count: Int) -> Int {
   claim if count <= 0 { result == 0 }
@@ -401,7 +400,7 @@ pub spec fn Draft.is_sound(self, scheme: Scheme) -> Bool {
     and @numbers == own_numbers(@entries, @shown, scheme)
     and leaves_open(@entries, @shown, @open, scheme)
     and (@carried >= @shown.size or has_carried(@entries, @shown[@carried], scheme))
-    and lists(@spans, @omits_carried, @entries, @slot, scheme)
+    and lists(@runs, @omits_carried, @entries, @slot, scheme)
 }
 
 pub spec fn Draft.has_added(self, before: Draft<T>, entries: [Entry<T>], scheme: Scheme) -> Bool {

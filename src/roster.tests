@@ -12,54 +12,54 @@ fn roster_of_sections(entries: [Entry<Int>]) -> Roster {
   draft.finish(proof_only(scheme))
 }
 
-fn spans_of(entries: [Entry<Int>]) -> List<Span> {
-  :listed(spans) = roster_of_sections(entries) else panic("the roster is short")
-  spans
+fn runs_of(entries: [Entry<Int>]) -> List<Run> {
+  :listed(runs) = roster_of_sections(entries) else panic("the roster is short")
+  runs
 }
 
 test "open numbers go on from those before the segment, and pinned ones don't" {
-  spans = spans_of([section(), chapter(), section(), chapter(:restart(1)), section(:restart(4))])
+  runs = runs_of([section(), chapter(), section(), chapter(:restart(1)), section(:restart(4))])
   var found = List<Text>()
   for first in 0..10 {
     for second in 0..10 {
-      if may_have(spans, [5, 7], [first, second]) { found.push("{first}.{second}") }
+      if may_have(runs, [5, 7], [first, second]) { found.push("{first}.{second}") }
     }
   }
 
   expect found.join(" ") == "1.4 5.8 6.1"
 }
 
-test "labels that repeat or follow one another share a span" {
+test "labels that repeat or follow one another share a run" {
   short: List<Entry<Int>> = [chapter(:restart(1)), section(), section()]
   other = [chapter(), section()]
-  expect spans_of(short + other + short + [section()] + other + short).size == 2
+  expect runs_of(short + other + short + [section()] + other + short).size == 2
 }
 
 test "an open label doesn't keep the pinned ones around its key apart" {
   restart = chapter(:restart(1))
   open: List<Entry<Int>> = [chapter(), section(:restart(2))]
   pinned = [restart, section(:restart(3)), restart, section(), section()]
-  expect spans_of(open + pinned).size == 2
+  expect runs_of(open + pinned).size == 2
 }
 
 test "the highest numbers are listed, though their keys wrap" {
   top = 1 << 62
-  spans = spans_of([chapter(:restart(top)), section(:restart(top)), section()])
-  expect may_have(spans, [0, 0], [top, top + 1])
-  expect not may_have(spans, [0, 0], [top, top + 2])
+  runs = runs_of([chapter(:restart(top)), section(:restart(top)), section()])
+  expect may_have(runs, [0, 0], [top, top + 1])
+  expect not may_have(runs, [0, 0], [top, top + 2])
 }
 
-test "a roster omits its carried labels once it has too many spans" {
-  count = each(max_spans, max_spans + 1)
+test "a roster omits its carried labels once it has too many runs" {
+  count = each(max_runs, max_runs + 1)
   entries = List.filled_by(count, index => section(:restart(2 * index)))
   match roster_of_sections(entries) {
-    :listed(spans) => expect count == max_spans and spans.size == count
-    other => expect count > max_spans and other is :partly_listed([Span { first: 0, .. }])
+    :listed(runs) => expect count == max_runs and runs.size == count
+    other => expect count > max_runs and other is :partly_listed([Run { first: 0, .. }])
   }
 }
 
-test "a roster is given up once it has too many spans that aren't carried" {
-  count = each(max_spans, max_spans + 1)
+test "a roster is given up once it has too many runs that aren't carried" {
+  count = each(max_runs, max_runs + 1)
   entries = List.filled(count, 0).flat_map(_ => [chapter(), section()])
-  expect (roster_of_sections(entries) is :too_long) == (count > max_spans)
+  expect (roster_of_sections(entries) is :too_long) == (count > max_runs)
 }

@@ -68,13 +68,13 @@ fn joined_roster<T: Owned>(left: Tree<T>, right: Tree<T>, slot: Size, scheme: Sc
 fn Tree.is_rising(self, slot: Size) -> Bool { @rosters.get(slot) is none | some(:rising) }
 
 fn Tree.is_quick_to_list(self, slot: Size) -> Bool {
-  @spans(slot) is not none or (@is_rising(slot) and @size <= max_walk)
+  @runs(slot) is not none or (@is_rising(slot) and @size <= max_walk)
 }
 
-// Returns the spans of a slot's labels, if they're known without a walk.
-fn Tree.spans(self, slot: Size) -> [Span]? {
+// Returns the runs of a slot's labels, if they're known without a walk.
+fn Tree.runs(self, slot: Size) -> [Run]? {
   if not @tallies[slot].has(:item) { return [] }
-  if @rosters.get(slot) is some(:listed(spans) | :partly_listed(spans)) { spans } else { none }
+  if @rosters.get(slot) is some(:listed(runs) | :partly_listed(runs)) { runs } else { none }
 }
 
 fn Tree.omits_carried(self, slot: Size) -> Bool { @rosters.get(slot) is some(:partly_listed(_)) }
@@ -83,9 +83,9 @@ fn Tree.add_to(self, edit draft: Draft<T>, scheme: Scheme) {
   proved require @is_sound(scheme), draft.is_sound(scheme)
   claim draft.has_added(old draft, @entries(), scheme)
 
-  if @spans(draft.slot) is some(spans) {
+  if @runs(draft.slot) is some(runs) {
     return draft.add_segment(
-      spans,
+      runs,
       @omits_carried(draft.slot),
       @tallies,
       proof_only(@entries()),

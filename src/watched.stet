@@ -1,5 +1,5 @@
 // Finds the watched items in an edit's stretches. Each counter's are kept apart, since a stretch
-// may span any number of other counters' items, which an edit mustn't visit. So are its
+// may hold any number of other counters' items, which an edit mustn't visit. So are its
 // unnumbered ones, whose references change in other stretches than its labels do.
 
 import ./changes { Stretch }

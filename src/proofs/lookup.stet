@@ -150,7 +150,7 @@ spec fn Lookup.carries_none<T: Owned>(self, tree: Tree<T>) -> Bool {
 
 proof fn missing_key_rules_out<T: Owned>(
   lookup: Lookup,
-  spans: [Span],
+  runs: [Run],
   omits_carried: Bool,
   tree: Tree<T>,
   scheme: Scheme,
@@ -158,16 +158,16 @@ proof fn missing_key_rules_out<T: Owned>(
   spec entries = tree.entries()
 
   require tree.is_sound(scheme), lookup.shown == scheme.shown_by(lookup.slot)
-  require roster.lists(spans, omits_carried, entries, lookup.slot, scheme)
+  require roster.lists(runs, omits_carried, entries, lookup.slot, scheme)
   require not omits_carried or lookup.carries_none(tree)
 
-  claim have_key(spans, lookup.numbers, lookup.wanted) or lookup.matches_none(entries, scheme)
+  claim have_key(runs, lookup.numbers, lookup.wanted) or lookup.matches_none(entries, scheme)
 
   prove every offset in 0..entries.size {
-    if lookup.matches(entries, offset, scheme) { have_key(spans, lookup.numbers, lookup.wanted) }
+    if lookup.matches(entries, offset, scheme) { have_key(runs, lookup.numbers, lookup.wanted) }
   } by {
     listed_label_is_had(
-      spans, omits_carried, entries, lookup.slot, offset, lookup.numbers, lookup.wanted, scheme,
+      runs, omits_carried, entries, lookup.slot, offset, lookup.numbers, lookup.wanted, scheme,
     )
     prove every index, slot in lookup.shown {
       if omits_carried {

@@ -76,50 +76,50 @@ proof fn stays_carried<T: Owned>(
   claim if ends_carried(second, shown, scheme) { ends_carried(first + second, shown, scheme) }
 }
 
-// A span of a later segment holds the same labels once it's shifted past an earlier one.
-proof fn shifted_span_holds<T: Owned>(
-  span: Span,
+// A run of a later segment holds the same labels once it's shifted past an earlier one.
+proof fn shifted_run_holds<T: Owned>(
+  run: Run,
   first: [Entry<T>],
   second: [Entry<T>],
   shown: [Size],
   open: Int,
   scheme: Scheme,
 ) {
-  require span.holds(second, shown, scheme), leaves_open(first, shown, open, scheme)
+  require run.holds(second, shown, scheme), leaves_open(first, shown, open, scheme)
 
   spec before = own_numbers(first, shown, scheme)
   spec after = own_numbers(first + second, shown, scheme)
-  claim leaves_open(first + second, shown, min(open, span.open), scheme)
-  claim span.has(exact_key(after, shown.size) - exact_key(before, span.open))
+  claim leaves_open(first + second, shown, min(open, run.open), scheme)
+  claim run.has(exact_key(after, shown.size) - exact_key(before, run.open))
 
   prove every index, slot in shown {
     after[index] == counted(effects(second, slot, scheme), before[index])
-      and happens(:pin, effects(first + second, slot, scheme)) == (index >= min(open, span.open))
+      and happens(:pin, effects(first + second, slot, scheme)) == (index >= min(open, run.open))
   } by {
     segments_join(first, second, slot, scheme)
   }
 
-  key_carries_on(second, shown, span.open, before, after, scheme)
+  key_carries_on(second, shown, run.open, before, after, scheme)
 }
 
-// Whether one of the spans has all of this one's keys.
-spec fn Span.is_within(self, spans: [Span]) -> Bool {
-  any wider in spans { wider.contains(self) }
+// Whether one of the runs has all of this one's keys.
+spec fn Run.is_within(self, runs: [Run]) -> Bool {
+  any wider in runs { wider.contains(self) }
 }
 
-spec fn Span.contains(self, other: Span) -> Bool {
+spec fn Run.contains(self, other: Run) -> Bool {
   @open == other.open
     and wrapped(other.first - @first) + other.extra <= @extra
     and (other.is_carried or not @is_carried)
 }
 
-spec fn only_grew(before: [Span], after: [Span]) -> Bool {
-  every span in before { span.is_within(after) }
+spec fn only_grew(before: [Run], after: [Run]) -> Bool {
+  every run in before { run.is_within(after) }
 }
 
-proof fn wider_spans_list<T: Owned>(
-  before: [Span],
-  after: [Span],
+proof fn wider_runs_list<T: Owned>(
+  before: [Run],
+  after: [Run],
   omits_carried: Bool,
   entries: [Entry<T>],
   slot: Int,
@@ -130,39 +130,39 @@ proof fn wider_spans_list<T: Owned>(
     and lists(after, true, entries, slot, scheme)
 }
 
-proof fn fresh_spans_list<T: Owned>(
-  spans: [Span],
-  fresh: [Span],
+proof fn fresh_runs_list<T: Owned>(
+  runs: [Run],
+  fresh: [Run],
   entries: [Entry<T>],
   slot: Int,
   scheme: Scheme,
 ) {
-  require lists(spans, true, entries, slot, scheme)
-  require every span in spans { span.is_carried or fresh.has(span) }
+  require lists(runs, true, entries, slot, scheme)
+  require every run in runs { run.is_carried or fresh.has(run) }
   claim lists(fresh, true, entries, slot, scheme)
 }
 
-// Whether each of a later segment's spans is among the wider ones, once it's shifted.
+// Whether each of a later segment's runs is among the wider ones, once it's shifted.
 spec fn are_shifted_into(
-  spans: [Span],
-  wider: [Span],
+  runs: [Run],
+  wider: [Run],
   before: [Int],
   open: Int,
   carried: Int,
 ) -> Bool {
-  every span in spans {
+  every run in runs {
     any other in wider {
-      other.open == min(open, span.open)
-        and (span.is_carried or carried < span.open or not other.is_carried)
-        and wrapped(span.first + exact_key(before, span.open) - other.first) + span.extra
+      other.open == min(open, run.open)
+        and (run.is_carried or carried < run.open or not other.is_carried)
+        and wrapped(run.first + exact_key(before, run.open) - other.first) + run.extra
           <= other.extra
     }
   }
 }
 
-proof fn joined_spans_list<T: Owned>(
-  joined: [Span],
-  later: [Span],
+proof fn joined_runs_list<T: Owned>(
+  joined: [Run],
+  later: [Run],
   omits_carried: Bool,
   first: [Entry<T>],
   second: [Entry<T>],
@@ -191,15 +191,15 @@ proof fn joined_spans_list<T: Owned>(
     if position >= first.size {
       more = second[..position - first.size + 1]
       stays_carried(first, more, shown, scheme)
-      if later.first_where(span => span.holds(more, shown, scheme)) is some(span) {
-        shifted_span_holds(span, first, more, shown, open, scheme)
+      if later.first_where(run => run.holds(more, shown, scheme)) is some(run) {
+        shifted_run_holds(run, first, more, shown, open, scheme)
       }
     }
   }
 }
 
 pub proof fn listed_label_is_had<T: Owned>(
-  spans: [Span],
+  runs: [Run],
   omits_carried: Bool,
   entries: [Entry<T>],
   slot: Int,
@@ -210,26 +210,26 @@ pub proof fn listed_label_is_had<T: Owned>(
 ) {
   spec shown = scheme.shown_by(slot)
 
-  require lists(spans, omits_carried, entries, slot, scheme), 0 <= position < entries.size
+  require lists(runs, omits_carried, entries, slot, scheme), 0 <= position < entries.size
   require entries[position].effect(slot, scheme).is_a(:item)
   require before.size == shown.size, wanted.size == shown.size
   require every index, shown_slot in shown {
     wanted[index] == counted(effects(entries[..position + 1], shown_slot, scheme), before[index])
   }
 
-  claim have_key(spans, before, wanted)
+  claim have_key(runs, before, wanted)
     or (omits_carried and ends_carried(entries[..position + 1], shown, scheme))
 
   segment = entries[..position + 1]
-  if spans.first_where(span => span.holds(segment, shown, scheme)) is some(span) {
-    key_carries_on(segment, shown, span.open, before, wanted, scheme)
+  if runs.first_where(run => run.holds(segment, shown, scheme)) is some(run) {
+    key_carries_on(segment, shown, run.open, before, wanted, scheme)
   }
 }
 
-proof fn shifted_spans_stay(
-  later: [Span],
-  first: [Span],
-  second: [Span],
+proof fn shifted_runs_stay(
+  later: [Run],
+  first: [Run],
+  second: [Run],
   before: [Int],
   open: Int,
   carried: Int,
@@ -249,19 +249,19 @@ proof fn change_resets_the_rest<T: Owned>(entry: Entry<T>, shown: [Size], scheme
 }
 
 proof fn one_more_is_listed<T: Owned>(
-  spans: [Span],
+  runs: [Run],
   omits_carried: Bool,
   entries: [Entry<T>],
   entry: Entry<T>,
   slot: Int,
   scheme: Scheme,
 ) {
-  require lists(spans, omits_carried, entries, slot, scheme)
+  require lists(runs, omits_carried, entries, slot, scheme)
   require if entry.effect(slot, scheme).is_a(:item) {
-    any span in spans { span.holds(entries + [entry], scheme.shown_by(slot), scheme) }
+    any run in runs { run.holds(entries + [entry], scheme.shown_by(slot), scheme) }
   }
 
-  claim lists(spans, omits_carried, entries + [entry], slot, scheme)
+  claim lists(runs, omits_carried, entries + [entry], slot, scheme)
 }
 
 // The first number that a later segment pins is followed only by pinned ones.
