@@ -9,7 +9,7 @@ pub module
 
 import ./src/changes
 import ./src/citations { Citations }
-import ./src/entry { Entry, counted_label, counter_at }
+import ./src/entry { Entry, counted_label }
 import ./src/handle
 import ./src/label
 import ./src/lenders
@@ -133,7 +133,8 @@ pub fn Sequence.find(self, counter: Str, wanted: Label) -> List<Size> fails Coun
   claim if succeeds {
     every position in 0..@size() {
       result.has(position)
-        == (@is_in_counter(position, counter) and @counted_label(position) == wanted.numbers)
+        == (@tree.entries()[position].counter(@scheme) == counter
+          and @counted_label(position) == wanted.numbers)
     }
   }
 
@@ -391,17 +392,11 @@ pub spec fn Sequence.counted_label(self, position: Int) -> [Int]? {
   counted_label(@tree.entries(), position, @scheme)
 }
 
-pub spec fn Sequence.is_in_counter(self, position: Int, counter: Str) -> Bool {
-  @tree.entries().get(position) is some(stored)
-    and @scheme.slots.get(stored.slot) is some(slot)
-    and slot.counter == counter
-}
-
 // Whether the item at `lender` is numbered, and has the same counter as the one at `position`.
 pub spec fn Sequence.may_lend(self, lender: Int, position: Int) -> Bool {
   @counted_label(lender) is not none
-    and counter_at(@tree.entries(), position, @scheme) is some(counter)
-    and @is_in_counter(lender, counter)
+    and @tree.entries().get(position)?.counter(@scheme) is some(counter)
+    and @tree.entries().get(lender)?.counter(@scheme) == counter
 }
 
 // Each item's handle, if it has been given one.

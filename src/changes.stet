@@ -265,9 +265,7 @@ spec fn Stretch.is_tight<T: Owned>(
 ) -> Bool {
   @start < @end <= entries.size
     and stale.size == entries.size
-    and (every edge in @edges() {
-      is_in_counter(entries[edge], @counter, scheme) and stale[edge]
-    })
+    and (every edge in @edges() { entries[edge].counter(scheme) == @counter and stale[edge] })
     and every position in @start..@end {
       if is_labeled_by(entries[position], @counter, scheme) { stale[position] }
     }
@@ -285,12 +283,8 @@ spec fn has_no_counter_twice(stretches: [Stretch]) -> Bool {
   }
 }
 
-pub spec fn is_in_counter<T: Owned>(entry: Entry<T>, counter: Str, scheme: Scheme) -> Bool {
-  scheme.slots.get(entry.slot) is some(slot) and slot.counter == counter
-}
-
 pub spec fn is_labeled_by<T: Owned>(entry: Entry<T>, counter: Str, scheme: Scheme) -> Bool {
-  is_in_counter(entry, counter, scheme) and entry.mark is not :unnumbered
+  entry.counter(scheme) == counter and entry.mark is not :unnumbered
 }
 
 spec fn covers(stretches: [Stretch], slot: Int, position: Int, scheme: Scheme) -> Bool {

@@ -8,7 +8,7 @@
 part proofs/citations
 
 import ./changes { Stretch }
-import ./entry { Entry, counted_label, counter_at }
+import ./entry { Entry, counted_label }
 import ./handle { Handle }
 import ./lenders { Block, cited_label, reference_label }
 import ./lists { is_rising_below, moved_list }
@@ -488,8 +488,7 @@ pub spec fn Citations.watches<T: Owned>(self, entries: [Entry<T>], scheme: Schem
 }
 
 spec fn is_in_group<T: Owned>(entry: Entry<T>, group: Group, scheme: Scheme) -> Bool {
-  changes.is_in_counter(entry, group.counter, scheme)
-    and group.is_numbered == (entry.mark is not :unnumbered)
+  entry.counter(scheme) == group.counter and group.is_numbered == (entry.mark is not :unnumbered)
 }
 
 spec fn Citations.is_cited_at(self, position: Int) -> Bool {
@@ -525,7 +524,7 @@ spec fn is_changed<T: Owned>(
 ) -> Bool {
   was = old_places.find(target) else return false
   now = places.find(target) else return true
-  counter_at(after, now, scheme) != counter_at(before, was, scheme)
+  after.get(now)?.counter(scheme) != before.get(was)?.counter(scheme)
     or counted_label(after, now, scheme) != counted_label(before, was, scheme)
     or cited_label(after, now, scheme) != cited_label(before, was, scheme)
 }

@@ -25,6 +25,8 @@ pub fn Entry.restarts_label(self, slot: Size, scheme: Scheme) -> Bool {
   @mark is :restart(_) and scheme.slots[slot].shown.has(@slot)
 }
 
+pub spec fn Entry.counter(self, scheme: Scheme) -> Text? { scheme.slots.get(@slot)?.counter }
+
 pub spec fn Entry.effect(self, slot: Int, scheme: Scheme) -> Effect {
   if @mark is :unnumbered { return :keep }
   if slot != @slot {
@@ -45,8 +47,4 @@ pub spec fn counted_label<T: Owned>(entries: [Entry<T>], position: Int, scheme: 
   if entry.mark is :unnumbered { return none }
   scheme.shown_by(entry.slot)
     .map(slot => counted(effects(entries, slot, scheme)[..position + 1], 0))
-}
-
-pub spec fn counter_at<T: Owned>(entries: [Entry<T>], position: Int, scheme: Scheme) -> Text? {
-  scheme.slots.get((try entries.get(position)).slot)?.counter
 }

@@ -8,7 +8,7 @@
 part proofs/lenders
 
 import ./changes { History, Stretch, covers_range, is_labeled_by }
-import ./entry { Entry, counted_label, counter_at }
+import ./entry { Entry, counted_label }
 import ./scheme { Scheme }
 import ./tree { Tree }
 
@@ -164,7 +164,7 @@ fn last_numbered<T: Owned>(tree: Tree<T>, counter: Str, end: Size, scheme: Schem
 
 // The numbers that a reference to the entry at a position shows.
 pub spec fn cited_label<T: Owned>(entries: [Entry<T>], position: Int, scheme: Scheme) -> [Int]? {
-  lent_label(entries, try counter_at(entries, position, scheme), position + 1, scheme)
+  lent_label(entries, try entries.get(position)?.counter(scheme), position + 1, scheme)
 }
 
 spec fn lent_label<T: Owned>(

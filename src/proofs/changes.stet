@@ -43,7 +43,7 @@ spec fn cover_just<T: Owned>(
     and every stretch in stretches {
       stretch.start < stretch.end and every edge in stretch.edges() {
         start <= edge < start + added.size
-          and is_in_counter(added[edge - start], stretch.counter, scheme)
+          and added[edge - start].counter(scheme) == stretch.counter
       }
     }
 }
@@ -118,7 +118,7 @@ spec fn Stretch.has_due_edges<T: Owned>(
   scheme: Scheme,
 ) -> Bool {
   start <= @start < @end <= min(limit, tree.size) and every edge in @edges() {
-    is_in_counter(tree.entries()[edge], @counter, scheme)
+    tree.entries()[edge].counter(scheme) == @counter
       and (edge < rest or is_unsettled(edge, tree, settled, scheme))
   }
 }

@@ -193,7 +193,7 @@ proof fn covered_if_borrowing<T: Owned>(
   require 0 <= position < entries.size, citations.places()[position] == target
   claim citations.watched.covers(target, borrowed, false)
     == (entries[position].mark is :unnumbered
-      and counter_at(entries, position, scheme) is some(counter)
+      and entries.get(position)?.counter(scheme) is some(counter)
       and changes.covers_range(borrowed, counter, position, position + 1))
 }
 
@@ -234,7 +234,7 @@ proof fn covered_if_lent_another<T: Owned>(
       and cited_label(after, now, scheme) != cited_label(before, now - to + start, scheme))
 
   covered_if_borrowing(later, target, now, after, borrowed, scheme)
-  if after[now].mark is :unnumbered and counter_at(after, now, scheme) is some(counter) {
+  if after[now].mark is :unnumbered and after.get(now)?.counter(scheme) is some(counter) {
     lenders.changes_stay_in_block(block, borrowed, stretches, after, counter, now, scheme)
     if to <= now < to + end - start {
       prove earlier.watched.row(Group { counter, is_numbered: false })[now - to + start] == target

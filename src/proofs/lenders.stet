@@ -100,7 +100,7 @@ pub proof fn cited_label_ignores_later_entries<T: Owned>(
   require identical(before[..position + 1], after[..position + 1])
   claim cited_label(after, position, scheme) == cited_label(before, position, scheme)
 
-  if counter_at(after, position, scheme) is some(counter) {
+  if after.get(position)?.counter(scheme) is some(counter) {
     block_keeps_lender(before, after, 0, 0, position + 1, counter, scheme)
   }
 }
