@@ -76,10 +76,10 @@ fn Lookup.may_match<T: Owned>(self, tree: Tree<T>, scheme: Scheme) -> Bool {
     return false
   }
 
-  runs = tree.runs(@slot) else return true
-  if tree.omits_carried(@slot) and @may_be_carried(tree) { return true }
-  proof missing_key_rules_out(self, runs, tree.omits_carried(@slot), tree, scheme)
-  may_have(runs, @numbers, @wanted)
+  listing = tree.listing(@slot) else return true
+  if listing.omits_carried and @may_be_carried(tree) { return true }
+  proof missing_key_rules_out(self, listing, tree, scheme)
+  listing.may_have(@numbers, @wanted)
 }
 
 fn Lookup.may_be_carried<T: Owned>(self, tree: Tree<T>) -> Bool {

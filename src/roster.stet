@@ -6,6 +6,10 @@
 // A label is listed by its key, with its numbers counted from the start of the segment. Until the
 // segment pins a number, that number is open: the true one is higher by whatever came before the
 // segment.
+//
+// A restart above 1 usually carries a count on from earlier in the document, and labels that have
+// such a carried number may never repeat. If the list gets too long, it omits those, since tallies
+// rule them out so long as the count only rises. The few labels that repeat among them stay listed.
 
 part proofs/roster
 
@@ -28,26 +32,28 @@ const radix: u64 = 2_654_435
 pub type Roster =
   // The tallies are enough, so the labels aren't listed.
   | rising
-  | listed(List<Run>)
-  // There were too many to list, so it omits labels that have a carried number. Tallies rule those
-  // out, so long as the count only rises.
-  | partly_listed(List<Run>)
+  | listed(Listing)
   // Listing them would have slowed an edit too much.
   | too_long
+
+// Each label is in one of the runs, unless it has a carried number and those are omitted.
+pub data Listing { runs: List<Run> = [], omits_carried: Bool = false }
+
+pub const no_labels = Listing {}
 
 // The keys from `first` to `first + extra`, of labels that each begin with `open` open numbers. One
 // run holds labels such as 3.1 to 3.30. It's carried if each of them has a carried number.
 pub type Run { open: u32, is_carried: Bool, first: u64, extra: u64 }
 
-// Returns whether a segment's runs have the key of the wanted numbers, given the numbers before it.
-pub fn may_have(runs: [Run], before: [Int], wanted: [Int]) -> Bool {
-  claim result == have_key(runs, before, wanted)
+// Returns whether a run has the key of the wanted numbers, given the numbers before the segment.
+pub fn Listing.may_have(self, before: [Int], wanted: [Int]) -> Bool {
+  claim result == @has_key(before, wanted)
 
-  if runs.is_empty() { return false }
+  if @runs.is_empty() { return false }
 
   whole = key(wanted, wanted.size)
   var open = 0, target = whole
-  for run in runs {
+  for run in @runs {
     invariant target == wrapped(exact_key(wanted, wanted.size) - exact_key(before, open))
 
     if run.open != open {
@@ -70,10 +76,9 @@ pub type Draft<T: Owned> {
   shown: [Size],
   numbers: List<Int>,
   open: Size,
-  // Which is the first of the numbers that's carried. It's past their end if none is.
-  carried: Size,
-  runs: List<Run> = [],
-  omits_carried: Bool = false,
+  // The index of the first of the numbers that's carried.
+  first_carried: Size? = none,
+  listing: Listing = Listing {},
   pub readonly entries: ProofOnly<List<Entry<T>>> = proof_only([]),
 }
 
@@ -81,7 +86,7 @@ pub fn Draft.new(slot: Size, scheme: Scheme) -> Draft<T> {
   claim result.is_sound(scheme) and result.slot == slot and result.entries.size == 0
 
   shown = scheme.slots[slot].shown
-  Draft { slot, shown, numbers: List.filled(shown.size, 0), open: shown.size, carried: shown.size }
+  Draft { slot, shown, numbers: List.filled(shown.size, 0), open: shown.size }
 }
 
 pub fn Draft.add_entries(edit self, entries: [Entry<T>], scheme: Scheme) {
@@ -123,12 +128,7 @@ fn Draft.add_entry(edit self, entry: Entry<T>, scheme: Scheme) {
     invariant @numbers.size == @shown.size and @open <= @shown.size
     invariant @open <= before.open
     invariant @open == before.open or entry.effect(@shown[@open], scheme).is_a(:pin)
-    invariant @carried >= @shown.size
-      or if @carried < index {
-        has_carried(@entries, @shown[@carried], scheme)
-      } else {
-        @carried == before.carried
-      }
+    invariant @has_noted_carried(before, index, scheme)
 
     effect = entry.effect_on(slot, scheme)
     @numbers[index] = effect.applied_to(@numbers[index])
@@ -138,34 +138,30 @@ fn Draft.add_entry(edit self, entry: Entry<T>, scheme: Scheme) {
   prove @numbers == own_numbers(@entries, @shown, scheme)
   prove leaves_open(@entries, @shown, @open, scheme)
   if entry.slot == @slot and entry.mark is not :unnumbered {
-    is_carried = @carried < @shown.size
+    is_carried = @first_carried is not none
     first = key(@numbers, @numbers.size)
-    push_run(edit @runs, Run { open: u32(@open), is_carried, first, extra: 0 })
-    proof wider_runs_list(before.runs, @runs, @omits_carried, before.entries, @slot, scheme)
+    push_run(edit @listing.runs, Run { open: u32(@open), is_carried, first, extra: 0 })
+    proof wider_runs_list(before.listing, @listing, before.entries, @slot, scheme)
   }
 
-  proof one_more_is_listed(@runs, @omits_carried, before.entries, entry, @slot, scheme)
+  proof one_more_is_listed(@listing, before.entries, entry, @slot, scheme)
 }
 
-// Adds a segment whose runs are known, given its tally for each slot.
+// Adds a segment whose labels are listed, given its tally for each slot.
 pub fn Draft.add_segment(
   edit self,
-  runs: [Run],
-  omits_carried: Bool,
+  listing: Listing,
   tallies: [Tally],
   entries: ProofOnly<[Entry<T>]>,
   scheme: ProofOnly<Scheme>,
 ) {
-  proved require @is_sound(scheme), lists(runs, omits_carried, entries, @slot, scheme)
+  proved require @is_sound(scheme), listing.is_true_of(entries, @slot, scheme)
   proved require every slot, tally in tallies { tally.sums_up(effects(entries, slot, scheme)) }
   claim @has_added(old self, entries, scheme)
 
   spec before = self
-  push_shifted(edit @runs, runs, @numbers, @open, @carried)
-  @omits_carried = @omits_carried or omits_carried
-  proof joined_runs_list(
-    @runs, runs, @omits_carried, @entries, entries, @slot, @open, @carried, scheme,
-  )
+  @listing.add_shifted(listing, @numbers, @open, @first_carried)
+  proof joined_runs_list(@listing, listing, @entries, entries, @slot, @open, @first_carried, scheme)
 
   @entries = proof_only(@entries + entries)
   for index, slot in @shown {
@@ -178,12 +174,7 @@ pub fn Draft.add_segment(
         }
     }
 
-    invariant @carried >= @shown.size
-      or if @carried < index {
-        has_carried(@entries, @shown[@carried], scheme)
-      } else {
-        @carried == before.carried
-      }
+    invariant @has_noted_carried(before, index, scheme)
 
     // This keeps the proof's search short.
     invariant @open <= before.open
@@ -206,8 +197,8 @@ pub fn Draft.add_segment(
 // order.
 fn Draft.note_origin(edit self, index: Size, origin: Origin) {
   if origin is not :open { @open = min(@open, index) }
-  if origin is :carried { @carried = min(@carried, index) }
-  if origin is :fresh and @carried == index { @carried = @shown.size }
+  if origin is :carried { @first_carried = min(index, @first_carried else index) }
+  if origin is :fresh and @first_carried == index { @first_carried = none }
 }
 
 pub fn Draft.finish(take self, scheme: ProofOnly<Scheme>) -> Roster {
@@ -215,7 +206,8 @@ pub fn Draft.finish(take self, scheme: ProofOnly<Scheme>) -> Roster {
   claim result.is_true_of(old @entries, old @slot, scheme)
 
   spec before = self
-  var sorted = take @runs
+  Listing { runs: unsorted, omits_carried } = take @listing
+  var sorted = unsorted
   sorted.sort_with((a, b) => a.open > b.open or (a.open == b.open and a.first < b.first))
   var runs = List<Run>()
   runs.reserve(sorted.size)
@@ -225,14 +217,13 @@ pub fn Draft.finish(take self, scheme: ProofOnly<Scheme>) -> Roster {
     push_run(edit runs, run)
   }
 
-  proof wider_runs_list(
-    before.runs, runs, before.omits_carried, before.entries, before.slot, scheme,
-  )
-  if not @omits_carried and not are_too_many(runs) { return :listed(runs) }
+  whole = Listing { runs, omits_carried }
+  proof wider_runs_list(before.listing, whole, before.entries, before.slot, scheme)
+  if not whole.omits_carried and not are_too_many(whole.runs) { return :listed(whole) }
 
-  fresh = runs.filter(run => not run.is_carried)
-  proof fresh_runs_list(runs, fresh, before.entries, before.slot, scheme)
-  if are_too_many(fresh) { :too_long } else { :partly_listed(fresh) }
+  fresh = Listing { runs: whole.runs.filter(run => not run.is_carried), omits_carried: true }
+  proof fresh_runs_list(whole, fresh, before.entries, before.slot, scheme)
+  if are_too_many(fresh.runs) { :too_long } else { :listed(fresh) }
 }
 
 // The runs are sorted, so those with the same open numbers are together.
@@ -244,32 +235,38 @@ fn are_too_many(runs: [Run]) -> Bool {
   false
 }
 
-// Adds a later segment's runs, given the numbers before that segment, how many of them are open,
+// Adds a later segment's labels, given the numbers before that segment, how many of them are open,
 // and which is the first that's carried.
-fn push_shifted(edit runs: List<Run>, later: [Run], before: [Int], open: Size, carried: Size) {
-  claim only_grew(old runs, runs) and are_shifted_into(later, runs, before, open, carried)
+fn Listing.add_shifted(edit self, later: Listing, before: [Int], open: Size, first_carried: Size?) {
+  claim only_grew(old @runs, @runs)
+    and are_shifted_into(later.runs, @runs, before, open, first_carried)
+  claim @omits_carried == (old @omits_carried or later.omits_carried)
 
-  runs.reserve(later.size)
+  @omits_carried = @omits_carried or later.omits_carried
+  @runs.reserve(later.runs.size)
 
-  // Runs with the same open numbers are together, so the shift seldom changes.
-  var shifted = 0, shift: u64 = 0
-  for done, run in later {
-    invariant shift == wrapped(exact_key(before, shifted))
+  // Runs with the same open numbers are together, so what they take from before seldom changes.
+  var shifted = 0, shift: u64 = 0, takes_carried = false, still_open: u32 = 0
+  for done, run in later.runs {
+    invariant shift == wrapped(exact_key(before, shifted)) and still_open == min(open, shifted)
+    invariant takes_carried == (first_carried is some(index) and index < shifted)
 
     if run.open != shifted {
       shifted = run.open
       shift = key(before, shifted)
+      still_open = u32(min(open, run.open))
+      takes_carried = first_carried is some(index) and index < shifted
     }
 
-    spec so_far = runs
-    push_run(edit runs, Run {
-      open: u32(min(open, run.open)),
-      is_carried: run.is_carried or carried < run.open,
+    spec so_far = @runs
+    push_run(edit @runs, Run {
+      open: still_open,
+      is_carried: run.is_carried or takes_carried,
       first: run.first +% shift,
       extra: run.extra,
     })
 
-    proof shifted_runs_stay(later[..done], so_far, runs, before, open, carried)
+    proof shifted_runs_stay(later.runs[..done], so_far, @runs, before, open, first_carried)
   }
 }
 
@@ -309,16 +306,14 @@ pub spec fn Roster.is_true_of<T: Owned>(
   scheme: Scheme,
 ) -> Bool {
   match self {
-    :listed(runs) => lists(runs, false, entries, slot, scheme)
-    :partly_listed(runs) => lists(runs, true, entries, slot, scheme)
+    :listed(listing) => listing.is_true_of(entries, slot, scheme)
     :rising | :too_long => true
   }
 }
 
 // Whether the label of each numbered entry in the slot is held by a run, or may be omitted.
-pub spec fn lists<T: Owned>(
-  runs: [Run],
-  omits_carried: Bool,
+pub spec fn Listing.is_true_of<T: Owned>(
+  self,
   entries: [Entry<T>],
   slot: Int,
   scheme: Scheme,
@@ -327,21 +322,20 @@ pub spec fn lists<T: Owned>(
 
   every position, entry in entries {
     if entry.effect(slot, scheme).is_a(:item) {
-      accounts_for(runs, omits_carried, entries[..position + 1], scheme.shown_by(slot), scheme)
+      @accounts_for(entries[..position + 1], scheme.shown_by(slot), scheme)
     }
   }
 }
 
 // Whether a run holds the label that the entries end at, or it may be omitted.
-spec fn accounts_for<T: Owned>(
-  runs: [Run],
-  omits_carried: Bool,
+spec fn Listing.accounts_for<T: Owned>(
+  self,
   entries: [Entry<T>],
   shown: [Size],
   scheme: Scheme,
 ) -> Bool {
-  (omits_carried and ends_carried(entries, shown, scheme))
-    or any run in runs { run.holds(entries, shown, scheme) }
+  (@omits_carried and ends_carried(entries, shown, scheme))
+    or any run in @runs { run.holds(entries, shown, scheme) }
 }
 
 // Whether the run holds the label that the entries end at.
@@ -360,6 +354,18 @@ spec fn has_carried<T: Owned>(entries: [Entry<T>], slot: Int, scheme: Scheme) ->
   origin_after(effects(entries, slot, scheme)) is :carried
 }
 
+// Whether the entries leave the number at this index carried, if there's an index.
+spec fn is_carried_at<T: Owned>(
+  index: Size?,
+  entries: [Entry<T>],
+  shown: [Size],
+  scheme: Scheme,
+) -> Bool {
+  if index is some(found) {
+    found < shown.size and has_carried(entries, shown[found], scheme)
+  }
+}
+
 // Whether the entries pin all but the first `open` of the slots.
 spec fn leaves_open<T: Owned>(
   entries: [Entry<T>],
@@ -376,8 +382,8 @@ spec fn own_numbers<T: Owned>(entries: [Entry<T>], shown: [Size], scheme: Scheme
   shown.map(slot => counted(effects(entries, slot, scheme), 0))
 }
 
-pub spec fn have_key(runs: [Run], before: [Int], wanted: [Int]) -> Bool {
-  any run in runs {
+pub spec fn Listing.has_key(self, before: [Int], wanted: [Int]) -> Bool {
+  any run in @runs {
     run.has(exact_key(wanted, wanted.size) - exact_key(before, run.open))
   }
 }
@@ -399,8 +405,8 @@ pub spec fn Draft.is_sound(self, scheme: Scheme) -> Bool {
     and @shown == scheme.shown_by(@slot)
     and @numbers == own_numbers(@entries, @shown, scheme)
     and leaves_open(@entries, @shown, @open, scheme)
-    and (@carried >= @shown.size or has_carried(@entries, @shown[@carried], scheme))
-    and lists(@runs, @omits_carried, @entries, @slot, scheme)
+    and is_carried_at(@first_carried, @entries, @shown, scheme)
+    and @listing.is_true_of(@entries, @slot, scheme)
 }
 
 pub spec fn Draft.has_added(self, before: Draft<T>, entries: [Entry<T>], scheme: Scheme) -> Bool {

@@ -18,7 +18,9 @@ fn leaf_rosters<T: Owned>(entries: [Entry<T>], tallies: [Tally], scheme: Scheme)
       or (has_restart and entries.any(entry => entry.restarts_label(slot, scheme)))
     if may_repeat {
       rosters.grow_to(slot, :rising)
-      rosters.push(if tally.has(:item) { roster_of(entries, slot, scheme) } else { :listed([]) })
+      rosters.push(
+        if tally.has(:item) { roster_of(entries, slot, scheme) } else { :listed(Listing {}) }
+      )
     }
   }
 
@@ -47,7 +49,10 @@ fn joined_roster<T: Owned>(left: Tree<T>, right: Tree<T>, slot: Size, scheme: Sc
   claim result.is_true_of(left.entries() + right.entries(), slot, scheme)
 
   if left.is_rising(slot) and right.is_rising(slot) { return :rising }
-  if not left.tallies[slot].has(:item) and not right.tallies[slot].has(:item) { return :listed([]) }
+  if not left.tallies[slot].has(:item) and not right.tallies[slot].has(:item) {
+    return :listed(Listing {})
+  }
+
   if not left.is_quick_to_list(slot) or not right.is_quick_to_list(slot) { return :too_long }
 
   // Where a carried count falls, tallies don't rule out the omitted labels. Listing the others
@@ -68,29 +73,25 @@ fn joined_roster<T: Owned>(left: Tree<T>, right: Tree<T>, slot: Size, scheme: Sc
 fn Tree.is_rising(self, slot: Size) -> Bool { @rosters.get(slot) is none | some(:rising) }
 
 fn Tree.is_quick_to_list(self, slot: Size) -> Bool {
-  @runs(slot) is not none or (@is_rising(slot) and @size <= max_walk)
+  @listing(slot) is not none or (@is_rising(slot) and @size <= max_walk)
 }
 
-// Returns the runs of a slot's labels, if they're known without a walk.
-fn Tree.runs(self, slot: Size) -> [Run]? {
-  if not @tallies[slot].has(:item) { return [] }
-  if @rosters.get(slot) is some(:listed(runs) | :partly_listed(runs)) { runs } else { none }
+// Returns a slot's labels, if they're known without a walk.
+fn Tree.listing(self, slot: Size) -> read Listing? {
+  if not @tallies[slot].has(:item) { return no_labels }
+  if @rosters.get(slot) is some(:listed(listing)) { listing } else { none }
 }
 
-fn Tree.omits_carried(self, slot: Size) -> Bool { @rosters.get(slot) is some(:partly_listed(_)) }
+fn Tree.omits_carried(self, slot: Size) -> Bool {
+  @listing(slot) is some(listing) and listing.omits_carried
+}
 
 fn Tree.add_to(self, edit draft: Draft<T>, scheme: Scheme) {
   proved require @is_sound(scheme), draft.is_sound(scheme)
   claim draft.has_added(old draft, @entries(), scheme)
 
-  if @runs(draft.slot) is some(runs) {
-    return draft.add_segment(
-      runs,
-      @omits_carried(draft.slot),
-      @tallies,
-      proof_only(@entries()),
-      proof_only(scheme),
-    )
+  if @listing(draft.slot) is some(listing) {
+    return draft.add_segment(listing, @tallies, proof_only(@entries()), proof_only(scheme))
   }
 
   match @body {

@@ -5,7 +5,7 @@ import ./samples { Repeat, chapter_with, entries_from, entry_in, outline }
 test "a restart gives a roster to the labels that show it, even if they're leaves away" {
   empty_chapters = List.filled(4 * leaf_capacity, entry_in(0))
   volume = [entry_in(0, :restart(1))] + empty_chapters + chapter_with(3)
-  expect Tree.of(volume + volume, outline()).runs(1)?.size == 1
+  expect Tree.of(volume + volume, outline()).listing(1)?.runs.size == 1
 }
 
 test "a tree whose labels only rise has no rosters" {

@@ -6,7 +6,7 @@ part events, lookup, subtree_rosters, proofs/lookup, proofs/tree
 
 import ./entry { Entry, counted_label, effects }
 import ./lists { is_rising_below }
-import ./roster { Draft, Roster, Run, have_key, listed_label_is_had, may_have }
+import ./roster { Draft, Listing, Roster, listed_label_is_had, no_labels }
 import ./scheme { Scheme }
 import ./tally {
   Event, Tally, counted, happens, joined_tally_sums_up, origin_after,

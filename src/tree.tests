@@ -19,7 +19,9 @@ fn Tree.leaf_count(self) -> Int {
 }
 
 // This is here so that the tests of both rosters and lookups can use it.
-fn Tree.is_listed(self, slot: Size) -> Bool { @runs(slot) is not none and not @omits_carried(slot) }
+fn Tree.is_listed(self, slot: Size) -> Bool {
+  @listing(slot) is some(listing) and not listing.omits_carried
+}
 
 test "splices of any size keep the order, the balance and the numbers" {
   var rng = random.new(each(0..10))

@@ -150,27 +150,26 @@ spec fn Lookup.carries_none<T: Owned>(self, tree: Tree<T>) -> Bool {
 
 proof fn missing_key_rules_out<T: Owned>(
   lookup: Lookup,
-  runs: [Run],
-  omits_carried: Bool,
+  listing: Listing,
   tree: Tree<T>,
   scheme: Scheme,
 ) {
   spec entries = tree.entries()
 
   require tree.is_sound(scheme), lookup.shown == scheme.shown_by(lookup.slot)
-  require roster.lists(runs, omits_carried, entries, lookup.slot, scheme)
-  require not omits_carried or lookup.carries_none(tree)
+  require listing.is_true_of(entries, lookup.slot, scheme)
+  require not listing.omits_carried or lookup.carries_none(tree)
 
-  claim have_key(runs, lookup.numbers, lookup.wanted) or lookup.matches_none(entries, scheme)
+  claim listing.has_key(lookup.numbers, lookup.wanted) or lookup.matches_none(entries, scheme)
 
   prove every offset in 0..entries.size {
-    if lookup.matches(entries, offset, scheme) { have_key(runs, lookup.numbers, lookup.wanted) }
+    if lookup.matches(entries, offset, scheme) { listing.has_key(lookup.numbers, lookup.wanted) }
   } by {
     listed_label_is_had(
-      runs, omits_carried, entries, lookup.slot, offset, lookup.numbers, lookup.wanted, scheme,
+      listing, entries, lookup.slot, offset, lookup.numbers, lookup.wanted, scheme,
     )
     prove every index, slot in lookup.shown {
-      if omits_carried {
+      if listing.omits_carried {
         origin_after(effects(entries[..offset + 1], slot, scheme)) is not :carried
       }
     } by {

@@ -117,29 +117,38 @@ spec fn only_grew(before: [Run], after: [Run]) -> Bool {
   every run in before { run.is_within(after) }
 }
 
+// Whether `first_carried` is true of the first `count` numbers, or is still what it was before.
+spec fn Draft.has_noted_carried(self, before: Draft<T>, count: Int, scheme: Scheme) -> Bool {
+  index = @first_carried else return true
+  if index < count {
+    is_carried_at(index, @entries, @shown, scheme)
+  } else {
+    before.first_carried == index
+  }
+}
+
 proof fn wider_runs_list<T: Owned>(
-  before: [Run],
-  after: [Run],
-  omits_carried: Bool,
+  before: Listing,
+  after: Listing,
   entries: [Entry<T>],
   slot: Int,
   scheme: Scheme,
 ) {
-  require only_grew(before, after), lists(before, omits_carried, entries, slot, scheme)
-  claim lists(after, omits_carried, entries, slot, scheme)
-    and lists(after, true, entries, slot, scheme)
+  require only_grew(before.runs, after.runs), after.omits_carried == before.omits_carried
+  require before.is_true_of(entries, slot, scheme)
+  claim after.is_true_of(entries, slot, scheme)
 }
 
 proof fn fresh_runs_list<T: Owned>(
-  runs: [Run],
-  fresh: [Run],
+  whole: Listing,
+  fresh: Listing,
   entries: [Entry<T>],
   slot: Int,
   scheme: Scheme,
 ) {
-  require lists(runs, true, entries, slot, scheme)
-  require every run in runs { run.is_carried or fresh.has(run) }
-  claim lists(fresh, true, entries, slot, scheme)
+  require whole.is_true_of(entries, slot, scheme), fresh.omits_carried
+  require every run in whole.runs { run.is_carried or fresh.runs.has(run) }
+  claim fresh.is_true_of(entries, slot, scheme)
 }
 
 // Whether each of a later segment's runs is among the wider ones, once it's shifted.
@@ -148,12 +157,14 @@ spec fn are_shifted_into(
   wider: [Run],
   before: [Int],
   open: Int,
-  carried: Int,
+  first_carried: Size?,
 ) -> Bool {
   every run in runs {
     any other in wider {
       other.open == min(open, run.open)
-        and (run.is_carried or carried < run.open or not other.is_carried)
+        and (run.is_carried
+          or (first_carried is some(index) and index < run.open)
+          or not other.is_carried)
         and wrapped(run.first + exact_key(before, run.open) - other.first) + run.extra
           <= other.extra
     }
@@ -161,37 +172,41 @@ spec fn are_shifted_into(
 }
 
 proof fn joined_runs_list<T: Owned>(
-  joined: [Run],
-  later: [Run],
-  omits_carried: Bool,
+  joined: Listing,
+  later: Listing,
   first: [Entry<T>],
   second: [Entry<T>],
   slot: Int,
   open: Size,
-  carried: Size,
+  first_carried: Size?,
   scheme: Scheme,
 ) {
   spec shown = scheme.shown_by(slot)
 
-  require lists(joined, omits_carried, first, slot, scheme)
-  require lists(later, false, second, slot, scheme)
-    or (omits_carried and lists(later, true, second, slot, scheme))
-  require carried >= shown.size or has_carried(first, shown[carried], scheme)
+  require joined.is_true_of(first, slot, scheme), later.is_true_of(second, slot, scheme)
+  require joined.omits_carried or not later.omits_carried
+  require is_carried_at(first_carried, first, shown, scheme)
   require leaves_open(first, shown, open, scheme)
-  require are_shifted_into(later, joined, own_numbers(first, shown, scheme), open, carried)
+  require are_shifted_into(
+    later.runs,
+    joined.runs,
+    own_numbers(first, shown, scheme),
+    open,
+    first_carried,
+  )
 
-  claim lists(joined, omits_carried, first + second, slot, scheme)
+  claim joined.is_true_of(first + second, slot, scheme)
 
   both = first + second
   prove every position, entry in both {
     if entry.effect(slot, scheme).is_a(:item) {
-      accounts_for(joined, omits_carried, both[..position + 1], shown, scheme)
+      joined.accounts_for(both[..position + 1], shown, scheme)
     }
   } by {
     if position >= first.size {
       more = second[..position - first.size + 1]
       stays_carried(first, more, shown, scheme)
-      if later.first_where(run => run.holds(more, shown, scheme)) is some(run) {
+      if later.runs.first_where(run => run.holds(more, shown, scheme)) is some(run) {
         shifted_run_holds(run, first, more, shown, open, scheme)
       }
     }
@@ -199,8 +214,7 @@ proof fn joined_runs_list<T: Owned>(
 }
 
 pub proof fn listed_label_is_had<T: Owned>(
-  runs: [Run],
-  omits_carried: Bool,
+  listing: Listing,
   entries: [Entry<T>],
   slot: Int,
   position: Int,
@@ -210,18 +224,18 @@ pub proof fn listed_label_is_had<T: Owned>(
 ) {
   spec shown = scheme.shown_by(slot)
 
-  require lists(runs, omits_carried, entries, slot, scheme), 0 <= position < entries.size
+  require listing.is_true_of(entries, slot, scheme), 0 <= position < entries.size
   require entries[position].effect(slot, scheme).is_a(:item)
   require before.size == shown.size, wanted.size == shown.size
   require every index, shown_slot in shown {
     wanted[index] == counted(effects(entries[..position + 1], shown_slot, scheme), before[index])
   }
 
-  claim have_key(runs, before, wanted)
-    or (omits_carried and ends_carried(entries[..position + 1], shown, scheme))
+  claim listing.has_key(before, wanted)
+    or (listing.omits_carried and ends_carried(entries[..position + 1], shown, scheme))
 
   segment = entries[..position + 1]
-  if runs.first_where(run => run.holds(segment, shown, scheme)) is some(run) {
+  if listing.runs.first_where(run => run.holds(segment, shown, scheme)) is some(run) {
     key_carries_on(segment, shown, run.open, before, wanted, scheme)
   }
 }
@@ -232,10 +246,10 @@ proof fn shifted_runs_stay(
   second: [Run],
   before: [Int],
   open: Int,
-  carried: Int,
+  first_carried: Size?,
 ) {
-  require are_shifted_into(later, first, before, open, carried), only_grew(first, second)
-  claim are_shifted_into(later, second, before, open, carried)
+  require are_shifted_into(later, first, before, open, first_carried), only_grew(first, second)
+  claim are_shifted_into(later, second, before, open, first_carried)
 }
 
 proof fn change_resets_the_rest<T: Owned>(entry: Entry<T>, shown: [Size], scheme: Scheme) {
@@ -249,19 +263,18 @@ proof fn change_resets_the_rest<T: Owned>(entry: Entry<T>, shown: [Size], scheme
 }
 
 proof fn one_more_is_listed<T: Owned>(
-  runs: [Run],
-  omits_carried: Bool,
+  listing: Listing,
   entries: [Entry<T>],
   entry: Entry<T>,
   slot: Int,
   scheme: Scheme,
 ) {
-  require lists(runs, omits_carried, entries, slot, scheme)
+  require listing.is_true_of(entries, slot, scheme)
   require if entry.effect(slot, scheme).is_a(:item) {
-    any run in runs { run.holds(entries + [entry], scheme.shown_by(slot), scheme) }
+    any run in listing.runs { run.holds(entries + [entry], scheme.shown_by(slot), scheme) }
   }
 
-  claim lists(runs, omits_carried, entries + [entry], slot, scheme)
+  claim listing.is_true_of(entries + [entry], slot, scheme)
 }
 
 // The first number that a later segment pins is followed only by pinned ones.
