@@ -53,35 +53,46 @@ fn Lookup.search<T: Owned>(edit self, tree: Tree<T>, scheme: Scheme) {
   }
 }
 
+// Returns false only if no entry of the subtree bears the label. There are four ways to tell.
 fn Lookup.may_match<T: Owned>(self, tree: Tree<T>, scheme: Scheme) -> Bool {
   proved require tree.is_sound(scheme), @shown == scheme.shown_by(@slot)
   claim result or @matches_none(tree.entries(), scheme)
 
   for index, slot in @shown {
-    if not tree.tallies[slot].may_reach(@numbers[index], @wanted[index]) {
+    tally = tree.tallies[slot]
+
+    // 1. One of the label's numbers is outside its slot's ranges. That's enough while labels only
+    // rise.
+    if not tally.may_reach(@numbers[index], @wanted[index]) {
       proof unreached_number_rules_out(self, tree, index, scheme)
       return false
     }
 
-    if @wanted[index] == 0
-        and slot != @slot
-        and not tree.tallies[slot].may_show_zero(@numbers[index]) {
+    // 2. The label has a 0 before its last number, as 2.0.1 does, and no label here shows that 0.
+    // Every reset puts 0 in range, but a label seldom shows it, since that takes a skipped level or
+    // a restart at 0.
+    if @wanted[index] == 0 and slot != @slot and not tally.may_show_zero(@numbers[index]) {
       proof unshown_zero_rules_out(self, tree, index, scheme)
       return false
     }
   }
 
+  // 3. The label ends in 0, and no item here restarts at 0. Resets put that in range too, but an
+  // item that counts on is at least 1.
   if @wanted.last() == 0 and not tree.tallies[@slot].has(:zero) {
     proof missing_zero_rules_out(self, tree, scheme)
     return false
   }
 
+  // 4. The roster doesn't list the label, and can't have omitted it. This is for labels that
+  // repeat, where each number may be in range though no item has them all.
   listing = tree.listing(@slot) else return true
   if listing.omits_carried and @may_be_carried(tree) { return true }
   proof missing_key_rules_out(self, listing, tree, scheme)
   listing.may_have(@numbers, @wanted)
 }
 
+// Returns false only if none of the label's numbers is carried anywhere in the subtree.
 fn Lookup.may_be_carried<T: Owned>(self, tree: Tree<T>) -> Bool {
   claim result or @carries_none(tree)
 
