@@ -3,13 +3,12 @@
 // The items after an edit do the same things to each number as they did before. So a number that's
 // the same just after the edit stays the same, and one that differs goes on differing until an item
 // pins it. A label has changed exactly when a number that it shows still differs.
-//
-// A block is a segment that an edit keeps together, such as all the entries after a splice.
 
 part moves, proofs/changes, proofs/moves
 
 import ./entry { Entry, counted_label, effects }
 import ./lists { moved_list, position_before_move }
+import ./plan { Plan }
 import ./scheme { Scheme }
 import ./tally { counted, counts_in_two_parts, offset_lasts_until_pinned }
 import ./tree { Tree }

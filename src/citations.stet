@@ -10,8 +10,9 @@ part proofs/citations
 import ./changes { Stretch }
 import ./entry { Entry, counted_label }
 import ./handle { Handle }
-import ./lenders { Block, cited_label, reference_label }
+import ./lenders { Loans, cited_label, reference_label }
 import ./lists { is_rising_below, moved_list }
+import ./plan { Block, Plan }
 import ./references { References }
 import ./scheme { Scheme }
 import ./sparse { HandleTable, are_distinct, empty_places, is_within }
@@ -121,7 +122,7 @@ pub fn Citations.splice<T: Owned>(
   claim @lists_stale_citers(old self, before, tree.entries(), scheme)
 
   count = added.size
-  rest = @kept_block(tree, end, tree.size, start + count, scheme)
+  rest = @loans(Plan.of_splice(tree.size, start, end, count).beyond(), tree, scheme)
   stretches = changes.splice(edit tree, start, end, added, scheme)
   @watched.splice(start, end, count)
   removed = @handles.splice(start, end, count)
@@ -192,7 +193,7 @@ pub fn Citations.set<T: Owned>(
   claim @lists_stale_citers(old self, before, tree.entries(), scheme)
 
   old_names = @names(position, position + 1, tree, scheme)
-  rest = @kept_block(tree, position + 1, tree.size, position + 1, scheme)
+  rest = @loans(Plan.of_set(tree.size, position).beyond(), tree, scheme)
   stretches = changes.splice(edit tree, position, position + 1, [entry], scheme)
 
   // If it's cited, it may have to be watched in another group.
@@ -262,16 +263,10 @@ pub fn Citations.move<T: Owned>(
   }
 
   old_names = @names(start, end, tree, scheme)
-  moved_end = to + end - start
-  passed = if to > start {
-    @kept_block(tree, end, moved_end, start, scheme)
-  } else {
-    @kept_block(tree, to, start, moved_end, scheme)
-  }
-
-  beyond = max(end, moved_end)
-  rest = @kept_block(tree, beyond, tree.size, beyond, scheme)
-  stretches = changes.move(edit tree, start, end, to, scheme)
+  plan = Plan.of_move(tree.size, start, end, to)
+  passed = @loans(plan.passed(), tree, scheme)
+  rest = @loans(plan.beyond(), tree, scheme)
+  stretches = changes.move(edit tree, plan, scheme)
   @watched.move(start, end, to)
   @handles.move(start, end, to)
   proof move_keeps_watching(old self, self, before, tree.entries(), start, end, to, scheme)
@@ -339,20 +334,12 @@ fn Citations.drop(edit self, gone: Handle) {
   @references.break_those_to(gone)
 }
 
-// Prepares for an edit that keeps start..end together, and makes it begin at `to`. Only a counter
-// whose unnumbered items have been cited takes any time.
-fn Citations.kept_block<T: Owned>(
-  self,
-  tree: Tree<T>,
-  start: Size,
-  end: Size,
-  to: Size,
-  scheme: Scheme,
-) -> Block {
+// Notes what a block borrows. Only a counter whose unnumbered items have been cited takes any time.
+fn Citations.loans<T: Owned>(self, block: Block, tree: Tree<T>, scheme: Scheme) -> Loans {
   proved require tree.is_sound(scheme)
-  claim @notes(result, tree.entries(), start, end, to, scheme)
+  claim @notes(result, block, tree.entries(), scheme)
 
-  Block.before_edit(tree, start, end, to, @watched.borrowing_counters(), scheme)
+  Loans.before_edit(tree, block, @watched.borrowing_counters(), scheme)
 }
 
 // Returns the cited items that show another label, given the stretches in which items' own labels

@@ -9,11 +9,12 @@ part proofs/lenders
 
 import ./changes { History, Stretch, covers_range, is_labeled_by }
 import ./entry { Entry, counted_label }
+import ./plan { Block }
 import ./scheme { Scheme }
 import ./tree { Tree }
 
-// A block of entries that an edit keeps together, and leaves at start..end.
-pub type Block {
+// What a block borrowed before an edit, which leaves it at start..end.
+pub type Loans {
   start: Size,
   end: Size,
   // For some counters, the last label before the block, as it was before the edit.
@@ -31,30 +32,30 @@ pub fn reference_label<T: Owned>(tree: Tree<T>, position: Size, scheme: Scheme) 
   label_before(tree, scheme.slots[entry.slot].counter, position, scheme)
 }
 
-// Notes what start..end borrows under some counters, before an edit that makes it begin at `to`.
-pub fn Block.before_edit<T: Owned>(
+// Notes what a block borrows under some counters. An empty one takes no time.
+pub fn Loans.before_edit<T: Owned>(
   tree: Tree<T>,
-  start: Size,
-  end: Size,
-  to: Size,
+  block: Block,
   counters: [Text],
   scheme: Scheme,
-) -> Block {
+) -> Loans {
   proved require tree.is_sound(scheme)
-  claim result.is_of(tree.entries(), start, end, to, scheme)
-  claim every counter in counters { result.has_noted(counter) }
+  claim result.are_of(block, tree.entries(), scheme)
+  claim block.start == block.end or every counter in counters { result.has_noted(counter) }
 
   var old_labels = Map<Text, List<Int>?>()
-  for counter in counters {
-    old_labels[counter] = label_before(tree, counter, start, scheme)
+  if block.start != block.end {
+    for counter in counters {
+      old_labels[counter] = label_before(tree, counter, block.start, scheme)
+    }
   }
 
-  Block { start: to, end: to + end - start, old_labels }
+  Loans { start: block.to, end: block.new_end(), old_labels }
 }
 
 // Returns stretches that cover just the entries in the block whose references the edit changed,
 // under the counters that were noted. `report` has the stretches whose own labels it changed.
-pub fn Block.changes<T: Owned>(
+pub fn Loans.changes<T: Owned>(
   self,
   report: [Stretch],
   tree: Tree<T>,
@@ -99,7 +100,7 @@ pub fn Block.changes<T: Owned>(
 
 // Returns the position of a counter's first numbered entry in the block from `from` on, or else the
 // block's end.
-fn Block.next_lender<T: Owned>(
+fn Loans.next_lender<T: Owned>(
   self,
   tree: Tree<T>,
   counter: Str,

@@ -5,51 +5,47 @@
 // if they're now just before it.
 part of changes
 
-// Moves the entries in start..end so that they begin at `to`, and returns at most two stretches for
-// each counter, in order of their starts. They cover the moved entries and those whose labels
-// changed, and no other label.
-pub fn move<T: Owned>(
-  edit tree: Tree<T>,
-  start: Size,
-  end: Size,
-  to: Size,
-  scheme: Scheme,
-) -> List<Stretch> {
-  proved require tree.is_sound(scheme)
-  require start <= end <= tree.size, to + end - start <= tree.size
+// Makes a move, and returns at most two stretches for each counter, in order of their starts. They
+// cover the moved entries and those whose labels changed, and no other label.
+pub fn move<T: Owned>(edit tree: Tree<T>, plan: Plan, scheme: Scheme) -> List<Stretch> {
+  proved require tree.is_sound(scheme), plan.size == tree.size, plan.keeps_items
   spec before = (old tree).entries()
-  claim tree.is_sound(scheme) and identical(tree.entries(), moved_list(before, start, end, to))
-  claim reports_move(result, before, tree.entries(), start, end, to, scheme)
+  claim tree.is_sound(scheme)
+    and identical(tree.entries(), moved_list(before, plan.start, plan.end, plan.to))
+  claim reports_move(result, before, tree.entries(), plan.start, plan.end, plan.to, scheme)
 
-  moved_end = to + end - start
-  beyond = max(end, moved_end)
-  passed_numbers = numbers_after(tree, if to > start { end } else { to }, scheme)
-  beyond_numbers = numbers_after(tree, beyond, scheme)
+  Plan { start, end, to, .. } = plan
+  passed = plan.passed()
+  beyond = plan.beyond()
+  passed_numbers = numbers_after(tree, passed.start, scheme)
+  beyond_numbers = numbers_after(tree, beyond.start, scheme)
   moved = tree.cut(start, end, scheme)
   covered = cover(moved, to, scheme)
   tree.splice(to, to, moved, scheme)
 
-  spec stale = stale_flags_of_move(before, tree.entries(), start, end, to, scheme)
   var near = List<Stretch>(), far = List<Stretch>()
-  if to > start {
-    far = covered
-    spec history = History { before, start, end, stale }
-    include_block(edit near, tree, start, to, passed_numbers, proof_only(history), scheme)
-  } else {
-    near = covered
-    spec history = History { before, start: to, end: to, stale }
-    include_block(edit near, tree, moved_end, end, passed_numbers, proof_only(history), scheme)
-  }
+  if to > start { far = covered } else { near = covered }
 
-  spec history = History { before, start: if to > start { to } else { end }, end: beyond, stale }
-  include_block(edit far, tree, beyond, tree.size, beyond_numbers, proof_only(history), scheme)
+  spec stale = stale_flags_of_move(before, tree.entries(), start, end, to, scheme)
+  spec first = History { before, start: min(start, to), end: passed.start, stale }
+  spec second = History { before, start: passed.new_end(), end: beyond.start, stale }
+  include_block(
+    edit near,
+    tree,
+    passed.to,
+    passed.new_end(),
+    passed_numbers,
+    proof_only(first),
+    scheme,
+  )
+  include_block(edit far, tree, beyond.to, tree.size, beyond_numbers, proof_only(second), scheme)
 
   // The labels before both the moved and the passed entries are as they were.
   prove every position in 0..min(start, to) { not stale[position] } by {
     label_ignores_later_entries(before, tree.entries(), position, scheme)
   }
 
-  merged(near, far, tree, proof_only(stale), proof_only(history.start), scheme)
+  merged(near, far, tree, proof_only(stale), proof_only(second.start), scheme)
 }
 
 // Puts two reports together. A counter keeps two stretches only if it has a label between them.

@@ -27,20 +27,19 @@ spec fn Citations.is_named<T: Owned>(
   @places().find(target) is some(position) and name.is_of(entries, position, scheme)
 }
 
-// Whether a block has the old labels of every counter that has an unnumbered item that's watched.
+// Whether a block's loans are noted for every counter that has an unnumbered item that's watched.
 spec fn Citations.notes<T: Owned>(
   self,
+  loans: Loans,
   block: Block,
   entries: [Entry<T>],
-  start: Int,
-  end: Int,
-  to: Int,
   scheme: Scheme,
 ) -> Bool {
   opaque
 
-  block.is_of(entries, start, end, to, scheme) and every counter: Text {
-    block.has_noted(counter)
+  loans.are_of(block, entries, scheme) and every counter: Text {
+    block.start == block.end
+      or loans.has_noted(counter)
       or @watched.row(Group { counter, is_numbered: false }) == empty_places(@watched.size)
   }
 }
@@ -207,14 +206,16 @@ proof fn covered_if_lent_another<T: Owned>(
   before: [Entry<T>],
   after: [Entry<T>],
   stale: [Bool],
-  start: Int,
-  end: Int,
-  to: Int,
-  stretches: [Stretch],
   block: Block,
+  stretches: [Stretch],
+  loans: Loans,
   borrowed: [Stretch],
   scheme: Scheme,
 ) {
+  spec start = block.start
+  spec end = block.end
+  spec to = block.to
+
   require earlier.watches(before, scheme), earlier.references.has_citer(target)
   require later.watches(after, scheme), later.references.has_citer(target)
   require 0 <= now < after.size, later.places()[now] == target
@@ -225,9 +226,10 @@ proof fn covered_if_lent_another<T: Owned>(
     scheme,
   )
   require changes.reports_part(stretches, after, stale, 0, after.size, scheme)
-  require earlier.notes(block, before, start, end, to, scheme)
-  require block.has_changes(borrowed, stretches, after, scheme)
+  require earlier.notes(loans, block, before, scheme)
+  require loans.has_changes(borrowed, stretches, after, scheme)
   require if to <= now < to + end - start { earlier.places()[now - to + start] == target }
+
   claim later.watched.covers(target, borrowed, false)
     == (to <= now < to + end - start
       and after[now].mark is :unnumbered
@@ -235,11 +237,11 @@ proof fn covered_if_lent_another<T: Owned>(
 
   covered_if_borrowing(later, target, now, after, borrowed, scheme)
   if after[now].mark is :unnumbered and after.get(now)?.counter(scheme) is some(counter) {
-    lenders.changes_stay_in_block(block, borrowed, stretches, after, counter, now, scheme)
+    lenders.changes_stay_in_block(loans, borrowed, stretches, after, counter, now, scheme)
     if to <= now < to + end - start {
       prove earlier.watched.row(Group { counter, is_numbered: false })[now - to + start] == target
       lenders.changes_are_exact(
-        block, borrowed, stretches, before, after, stale, start, end, to, counter, now, scheme,
+        loans, borrowed, stretches, before, after, stale, block, counter, now, scheme,
       )
     }
   }
@@ -281,7 +283,7 @@ proof fn splice_changes<T: Owned>(
   end: Int,
   count: Int,
   stretches: [Stretch],
-  rest: Block,
+  rest: Loans,
   borrowed: [Stretch],
   scheme: Scheme,
 ) {
@@ -296,7 +298,12 @@ proof fn splice_changes<T: Owned>(
   require later.places()[..start] == earlier.places()[..start],
     later.places()[start + count..] == earlier.places()[end..]
   require changes.reports_changes(stretches, before, after, start, start + count, scheme)
-  require earlier.notes(rest, before, end, before.size, start + count, scheme)
+  require earlier.notes(
+    rest,
+    Block { start: end, end: before.size, to: start + count },
+    before,
+    scheme,
+  )
   require rest.has_changes(borrowed, stretches, after, scheme)
   claim is_within(target, earlier.places(), start, end)
     or is_within(target, later.places(), start, start + count)
@@ -317,9 +324,7 @@ proof fn splice_changes<T: Owned>(
       before,
       after,
       stale,
-      end,
-      before.size,
-      start + count,
+      Block { start: end, end: before.size, to: start + count },
       stretches,
       rest,
       borrowed,
@@ -342,9 +347,9 @@ proof fn move_changes<T: Owned>(
   end: Int,
   to: Int,
   stretches: [Stretch],
-  passed: Block,
+  passed: Loans,
   near: [Stretch],
-  rest: Block,
+  rest: Loans,
   far: [Stretch],
   scheme: Scheme,
 ) {
@@ -357,14 +362,10 @@ proof fn move_changes<T: Owned>(
   require changes.reports_move(stretches, before, after, start, end, to, scheme)
   require later.places().has(target) == earlier.places().has(target)
 
-  spec moved_end = to + end - start
-  spec beyond = max(end, moved_end)
-  spec passed_start = if to > start { end } else { to }
-  spec passed_end = if to > start { moved_end } else { start }
-  spec passed_to = if to > start { start } else { moved_end }
+  spec plan = Plan.of_move(before.size, start, end, to)
 
-  require earlier.notes(passed, before, passed_start, passed_end, passed_to, scheme)
-  require earlier.notes(rest, before, beyond, before.size, beyond, scheme)
+  require earlier.notes(passed, plan.passed(), before, scheme)
+  require earlier.notes(rest, plan.beyond(), before, scheme)
   require passed.has_changes(near, stretches, after, scheme)
   require rest.has_changes(far, stretches, after, scheme)
 
@@ -380,12 +381,32 @@ proof fn move_changes<T: Owned>(
     changed_if_relabeled(target, was, now, earlier.places(), later.places(), before, after, scheme)
     changes.move_keeps_two_blocks(before, after, start, end, to, scheme)
     covered_if_lent_another(
-      target, now, earlier, later, before, after, stale, passed_start, passed_end, passed_to,
-      stretches, passed, near, scheme,
+      target,
+      now,
+      earlier,
+      later,
+      before,
+      after,
+      stale,
+      plan.passed(),
+      stretches,
+      passed,
+      near,
+      scheme,
     )
     covered_if_lent_another(
-      target, now, earlier, later, before, after, stale, beyond, before.size, beyond, stretches,
-      rest, far, scheme,
+      target,
+      now,
+      earlier,
+      later,
+      before,
+      after,
+      stale,
+      plan.beyond(),
+      stretches,
+      rest,
+      far,
+      scheme,
     )
     prove later.watched.covers(target, near + far, false)
       == (later.watched.covers(target, near, false) or later.watched.covers(target, far, false))

@@ -17,24 +17,19 @@ spec fn lender_from<T: Owned>(
   lender_from(entries, counter, from + 1, end, scheme)
 }
 
-// Whether this block is start..end of `before`, and now begins at `to`.
-pub spec fn Block.is_of<T: Owned>(
-  self,
-  before: [Entry<T>],
-  start: Int,
-  end: Int,
-  to: Int,
-  scheme: Scheme,
-) -> Bool {
-  @start == to and @end == to + end - start and every counter, old_label in @old_labels {
-    old_label == lent_label(before, counter, start, scheme)
-  }
+// Whether these are what a block of `before` borrowed.
+pub spec fn Loans.are_of<T: Owned>(self, block: Block, before: [Entry<T>], scheme: Scheme) -> Bool {
+  @start == block.to
+    and @end == block.to + block.end - block.start
+    and every counter, old_label in @old_labels {
+      old_label == lent_label(before, counter, block.start, scheme)
+    }
 }
 
-pub spec fn Block.has_noted(self, counter: Str) -> Bool { @old_labels.has(counter) }
+pub spec fn Loans.has_noted(self, counter: Str) -> Bool { @old_labels.has(counter) }
 
 // Whether a position borrows from before the block, where the counter's last label has changed.
-spec fn Block.changes_head<T: Owned>(
+spec fn Loans.changes_head<T: Owned>(
   self,
   counter: Str,
   position: Int,
@@ -47,7 +42,7 @@ spec fn Block.changes_head<T: Owned>(
 }
 
 // Whether a position's lender is in both the block and the report.
-spec fn Block.changes_lender<T: Owned>(
+spec fn Loans.changes_lender<T: Owned>(
   self,
   counter: Str,
   position: Int,
@@ -63,7 +58,7 @@ spec fn Block.changes_lender<T: Owned>(
 }
 
 // Whether the stretches cover just those two kinds of position.
-pub spec fn Block.has_changes<T: Owned>(
+pub spec fn Loans.has_changes<T: Owned>(
   self,
   stretches: [Stretch],
   report: [Stretch],
@@ -133,7 +128,7 @@ proof fn block_keeps_lender<T: Owned>(
 }
 
 pub proof fn changes_stay_in_block<T: Owned>(
-  block: Block,
+  loans: Loans,
   stretches: [Stretch],
   report: [Stretch],
   entries: [Entry<T>],
@@ -141,29 +136,30 @@ pub proof fn changes_stay_in_block<T: Owned>(
   position: Int,
   scheme: Scheme,
 ) {
-  require block.has_changes(stretches, report, entries, scheme), 0 <= position < entries.size
+  require loans.has_changes(stretches, report, entries, scheme), 0 <= position < entries.size
   claim if covers_range(stretches, counter, position, position + 1) {
-    block.start <= position < block.end
+    loans.start <= position < loans.end
   }
 }
 
 // A block's changes cover one of its positions just if the label that's lent there has changed.
 pub proof fn changes_are_exact<T: Owned>(
-  block: Block,
+  loans: Loans,
   stretches: [Stretch],
   report: [Stretch],
   before: [Entry<T>],
   after: [Entry<T>],
   stale: [Bool],
-  start: Int,
-  end: Int,
-  to: Int,
+  block: Block,
   counter: Text,
   position: Int,
   scheme: Scheme,
 ) {
-  require block.is_of(before, start, end, to, scheme),
-    block.has_changes(stretches, report, after, scheme)
+  spec start = block.start
+  spec end = block.end
+  spec to = block.to
+
+  require loans.are_of(block, before, scheme), loans.has_changes(stretches, report, after, scheme)
   require History { before, start: to, end: start, stale }.led_to(
     after,
     to,
@@ -171,7 +167,8 @@ pub proof fn changes_are_exact<T: Owned>(
     scheme,
   )
   require changes.reports_part(report, after, stale, 0, after.size, scheme)
-  require block.has_noted(counter), to <= position < to + end - start
+  require loans.has_noted(counter), to <= position < to + end - start
+
   claim covers_range(stretches, counter, position, position + 1)
     == (lent_label(after, counter, position + 1, scheme)
       != lent_label(before, counter, position - to + start + 1, scheme))
@@ -179,7 +176,7 @@ pub proof fn changes_are_exact<T: Owned>(
   // Its lender is either the same entry of the block as it was, or the last one before the block.
   block_keeps_lender(before, after, start, to, position + 1 - to, counter, scheme)
   if lender_before(after, counter, position + 1, scheme) is some(lender) and lender >= to {
-    prove block.changes_lender(counter, position, report, after, scheme)
+    prove loans.changes_lender(counter, position, report, after, scheme)
       == covers_range(report, counter, lender, lender + 1)
   }
 }
