@@ -1,11 +1,10 @@
 // Makes each edit, keeps the handles and references in step with it, and works out which citing
 // items it leaves stale.
 //
-// Every label in a stretch has changed, apart from those of the items that were set or moved, which
-// are compared one by one. So the other changed targets are just the cited items in the stretches
-// that are numbered, and the unnumbered ones that now borrow another label.
+// A splice, a set and a move each take a snapshot, change the tree and the handles in their own
+// way, and then list the stale citers. src/stale_citers.stet has the first and last of those steps.
 
-part proofs/citations
+part stale_citers, proofs/citations, proofs/stale_citers
 
 import ./changes { Stretch }
 import ./entry { Entry, counted_label }
@@ -27,9 +26,6 @@ pub type Citations {
   // The positions of the items that cite something that the latest edit changed.
   pub readonly to_redraw: List<Size> = [],
 }
-
-// What a reference to an item shows, and whether that label is the item's own.
-type Name { group: Group, numbers: List<Int>? }
 
 pub fn Citations.new() -> Citations { Citations {} }
 
@@ -122,53 +118,16 @@ pub fn Citations.splice<T: Owned>(
   claim @lists_stale_citers(old self, before, tree.entries(), scheme)
 
   count = added.size
-  rest = @loans(Plan.of_splice(tree.size, start, end, count).beyond(), tree, scheme)
+  snapshot = @snapshot(Plan.of_splice(tree.size, start, end, count), tree, scheme)
   stretches = changes.splice(edit tree, start, end, added, scheme)
   @watched.splice(start, end, count)
   removed = @handles.splice(start, end, count)
-  proof splice_keeps_watching(old self, self, before, tree.entries(), start, end, count, scheme)
-  spec spliced = @handles
-  for done, gone in removed {
-    invariant identical(@handles, spliced) and @has_dropped(old @references, removed[..done])
-    invariant @watches(tree.entries(), scheme)
+  proof splice_keeps_watching(snapshot, self, tree.entries(), scheme)
+  @drop_all(removed)
+  @list_stale_citers(snapshot, removed, stretches, tree, scheme)
 
-    @drop(gone)
-  }
-
-  borrowed = rest.changes(stretches, tree, scheme)
-  renumbered = @renumbered(stretches, borrowed)
-  prove every target: Handle {
-    if @references.has_citer(target) {
-      (removed + renumbered).has(target)
-        == is_changed(target, (old self).places(), @places(), before, tree.entries(), scheme)
-    }
-  } by {
-    splice_changes(
-      target,
-      old self,
-      self,
-      before,
-      tree.entries(),
-      start,
-      end,
-      count,
-      stretches,
-      rest,
-      borrowed,
-      scheme,
-    )
-
-    // This keeps the proof's search short.
-    removed_is_gone(target, (old self).places(), @places(), start, end, count)
-  }
-
-  spec dropped = removed
-  spec changed = removed + renumbered
-  @to_redraw = @citers(removed + renumbered)
-
-  // These keep the proof's search short.
-  proof citers_are_stale(old self, self, changed, before, tree.entries(), scheme)
-  proof dropping_keeps_consistent(old self, self, dropped, start, end, count)
+  // This keeps the proof's search short.
+  proof dropping_keeps_consistent(old self, self, removed, snapshot.plan)
   stretches
 }
 
@@ -192,43 +151,17 @@ pub fn Citations.set<T: Owned>(
   claim @watches(tree.entries(), scheme)
   claim @lists_stale_citers(old self, before, tree.entries(), scheme)
 
-  old_names = @names(position, position + 1, tree, scheme)
-  rest = @loans(Plan.of_set(tree.size, position).beyond(), tree, scheme)
+  snapshot = @snapshot(Plan.of_set(tree.size, position), tree, scheme)
   stretches = changes.splice(edit tree, position, position + 1, [entry], scheme)
 
   // If it's cited, it may have to be watched in another group.
-  if old_names.keys().first() is some(target) {
+  if snapshot.old_names.keys().first() is some(target) {
     @watched.remove(position)
     @watch(target, tree, scheme)
   }
 
   prove @watches(tree.entries(), scheme)
-  borrowed = rest.changes(stretches, tree, scheme)
-  renumbered = @renumbered(stretches, borrowed)
-  renamed = @renamed(old_names, renumbered, tree, scheme)
-  prove every target: Handle {
-    if @references.has_citer(target) {
-      renamed.has(target)
-        == is_changed(target, @places(), @places(), before, tree.entries(), scheme)
-    }
-  } by {
-    splice_changes(
-      target,
-      old self,
-      self,
-      before,
-      tree.entries(),
-      position,
-      position + 1,
-      1,
-      stretches,
-      rest,
-      borrowed,
-      scheme,
-    )
-  }
-
-  @to_redraw = @citers(renamed)
+  @list_stale_citers(snapshot, [], stretches, tree, scheme)
   stretches
 }
 
@@ -262,48 +195,27 @@ pub fn Citations.move<T: Owned>(
     return []
   }
 
-  old_names = @names(start, end, tree, scheme)
-  plan = Plan.of_move(tree.size, start, end, to)
-  passed = @loans(plan.passed(), tree, scheme)
-  rest = @loans(plan.beyond(), tree, scheme)
-  stretches = changes.move(edit tree, plan, scheme)
+  snapshot = @snapshot(Plan.of_move(tree.size, start, end, to), tree, scheme)
+  stretches = changes.move(edit tree, snapshot.plan, scheme)
   @watched.move(start, end, to)
   @handles.move(start, end, to)
-  proof move_keeps_watching(old self, self, before, tree.entries(), start, end, to, scheme)
-  near = passed.changes(stretches, tree, scheme)
-  far = rest.changes(stretches, tree, scheme)
-  spec parts = (near, far)
-  renumbered = @renumbered(stretches, near + far)
-  renamed = @renamed(old_names, renumbered, tree, scheme)
-  prove every target: Handle {
-    if @references.has_citer(target) {
-      renamed.has(target)
-        == is_changed(target, (old self).places(), @places(), before, tree.entries(), scheme)
-    }
-  } by {
-    move_changes(
-      target,
-      old self,
-      self,
-      before,
-      tree.entries(),
-      start,
-      end,
-      to,
-      stretches,
-      passed,
-      parts.0,
-      rest,
-      parts.1,
-      scheme,
-    )
-  }
-
-  @to_redraw = @citers(renamed)
-
-  // This keeps the proof's search short.
-  proof citers_are_stale(old self, self, renamed, before, tree.entries(), scheme)
+  proof move_keeps_watching(snapshot, self, tree.entries(), scheme)
+  @list_stale_citers(snapshot, [], stretches, tree, scheme)
   stretches
+}
+
+fn Citations.drop_all(edit self, removed: [Handle]) {
+  proved require every target in @references.broken { @references.has_citer(target) }
+  proved require @watches_only_cited()
+  claim identical(@handles, old @handles) and @has_dropped(old @references, removed)
+  claim @unwatches(old self)
+
+  for done, gone in removed {
+    invariant identical(@handles, old @handles) and @has_dropped(old @references, removed[..done])
+    invariant @unwatches(old self)
+
+    @drop(gone)
+  }
 }
 
 // Drops the references that a removed item made, and breaks those to it.
@@ -334,78 +246,6 @@ fn Citations.drop(edit self, gone: Handle) {
   @references.break_those_to(gone)
 }
 
-// Notes what a block borrows. Only a counter whose unnumbered items have been cited takes any time.
-fn Citations.loans<T: Owned>(self, block: Block, tree: Tree<T>, scheme: Scheme) -> Loans {
-  proved require tree.is_sound(scheme)
-  claim @notes(result, block, tree.entries(), scheme)
-
-  Loans.before_edit(tree, block, @watched.borrowing_counters(), scheme)
-}
-
-// Returns the cited items that show another label, given the stretches in which items' own labels
-// changed, and those in which borrowed ones did.
-fn Citations.renumbered(self, own: [Stretch], borrowed: [Stretch]) -> List<Handle> {
-  claim every target: Handle { result.has(target) == @covers(target, own, borrowed) }
-
-  @watched.within(own, is_numbered: true) + @watched.within(borrowed, is_numbered: false)
-}
-
-// Returns the names of the cited items in start..end.
-fn Citations.names<T: Owned>(
-  self,
-  start: Size,
-  end: Size,
-  tree: Tree<T>,
-  scheme: Scheme,
-) -> Map<Handle, Name> {
-  proved require tree.is_sound(scheme)
-  claim every target: Handle {
-    result.has(target)
-      == (@references.has_citer(target) and is_within(target, @places(), start, end))
-  }
-
-  claim every target, name in result { @is_named(target, name, tree.entries(), scheme) }
-
-  var names = Map<Handle, Name>()
-  handles = @handles.within(start, end)
-  for done, handle in handles {
-    invariant every target: Handle {
-      names.has(target) == (@references.has_citer(target) and handles[..done].has(target))
-    }
-
-    if @references.is_cited(handle) { names[handle] = name_at(@position_of(handle), tree, scheme) }
-  }
-
-  names
-}
-
-// Returns the cited items whose names an edit changed, given the old names of those that it set or
-// moved, and which of the others it renumbered.
-fn Citations.renamed<T: Owned>(
-  self,
-  old_names: Map<Handle, Name>,
-  renumbered: [Handle],
-  tree: Tree<T>,
-  scheme: Scheme,
-) -> List<Handle> {
-  proved require tree.is_sound(scheme)
-  claim every target: Handle {
-    result.has(target)
-      == if old_names.get(target) is some(name) {
-        not @is_named(target, name, tree.entries(), scheme)
-      } else {
-        renumbered.has(target)
-      }
-  }
-
-  var targets = renumbered.filter(target => not old_names.has(target))
-  for target, old_name in old_names {
-    if name_at(@position_of(target), tree, scheme) != old_name { targets.push(target) }
-  }
-
-  targets
-}
-
 fn Citations.watch<T: Owned>(edit self, target: Handle, tree: Tree<T>, scheme: Scheme) {
   proved require @watched.size == tree.size, @places().size == tree.size
   claim identical(self, Citations { ..old self, watched: @watched }) and @watched.size == tree.size
@@ -425,14 +265,6 @@ fn Citations.position_of(self, handle: Handle) -> Size {
   claim @places().find(handle) == result
 
   @handles.position_of(handle) else panic("the item isn't gone")
-}
-
-fn name_at<T: Owned>(position: Size, tree: Tree<T>, scheme: Scheme) -> Name {
-  proved require tree.is_sound(scheme)
-  claim result.is_of(tree.entries(), position, scheme)
-
-  group = group_of(tree.get(position), scheme)
-  Name { group, numbers: reference_label(tree, position, scheme) }
 }
 
 fn group_of<T: Owned>(entry: Entry<T>, scheme: Scheme) -> Group {

@@ -64,6 +64,8 @@ pub fn Loans.changes<T: Owned>(
   proved require tree.is_sound(scheme)
   claim @has_changes(result, report, tree.entries(), scheme)
 
+  if @old_labels.is_empty() { return [] }
+
   var stretches = List<Stretch>()
   for counter, old_label in @old_labels {
     invariant every name: Text {

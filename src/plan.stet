@@ -50,3 +50,20 @@ pub fn Plan.beyond(self) -> Block {
 
 // Returns where it ends after the edit.
 pub fn Block.new_end(self) -> Size { @to + @end - @start }
+
+// Whether a list has the size that the edit leaves, and is as it was apart from what's put in.
+pub spec fn Plan.keeps<T: Exact>(self, before: [T], after: [T]) -> Bool {
+  first = min(@start, @to)
+  before.size == @size
+    and after.size == @size + @count - (@end - @start)
+    and identical(after[..first], before[..first])
+    and every block in [@passed(), @beyond()] {
+      identical(after[block.to..block.new_end()], before[block.start..block.end])
+    }
+}
+
+// Where an entry that the edit didn't put in was before it.
+pub spec fn Plan.position_before(self, position: Int) -> Int {
+  among_others = if position < @to { position } else { position - @count }
+  if among_others < @start { among_others } else { among_others + @end - @start }
+}

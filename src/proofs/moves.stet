@@ -11,26 +11,35 @@ proof fn label_ignores_later_entries<T: Owned>(
   claim counted_label(after, position, scheme) == counted_label(before, position, scheme)
 }
 
-pub proof fn move_keeps_two_blocks<T: Owned>(
+// The flags that an edit's stretches report.
+pub spec fn stale_flags_of<T: Owned>(
+  plan: Plan,
   before: [Entry<T>],
   after: [Entry<T>],
-  start: Int,
-  end: Int,
-  to: Int,
+  scheme: Scheme,
+) -> [Bool] {
+  if plan.to == plan.start {
+    stale_flags(before, after, plan.start, plan.start + plan.count, scheme)
+  } else {
+    stale_flags_of_move(before, after, plan.start, plan.end, plan.to, scheme)
+  }
+}
+
+pub proof fn edit_keeps_two_blocks<T: Owned>(
+  plan: Plan,
+  before: [Entry<T>],
+  after: [Entry<T>],
   scheme: Scheme,
 ) {
-  require 0 <= start <= end <= before.size, 0 <= to <= before.size - (end - start)
-  require identical(after, moved_list(before, start, end, to))
+  require plan.keeps(before, after)
 
-  spec stale = stale_flags_of_move(before, after, start, end, to, scheme)
-  spec moved_end = to + end - start
-  spec beyond = max(end, moved_end)
-  claim History { before, start: beyond, end: beyond, stale }.led_to(
-    after, beyond, after.size, scheme,
-  )
-  claim if to > start {
-    History { before, start, end, stale }.led_to(after, start, to, scheme)
-  } else {
-    History { before, start: moved_end, end: to, stale }.led_to(after, moved_end, end, scheme)
+  spec stale = stale_flags_of(plan, before, after, scheme)
+  claim every block in [plan.passed(), plan.beyond()] {
+    History { before, start: block.to, end: block.start, stale }.led_to(
+      after,
+      block.to,
+      block.new_end(),
+      scheme,
+    )
   }
 }
