@@ -16,6 +16,14 @@ pub type References {
 
 pub fn References.new() -> References { References {} }
 
+pub fn References.is_empty(self) -> Bool {
+  claim if result {
+    every target: Handle { not @has_citer(target) }
+  }
+
+  @citers_by_target.sets.is_empty()
+}
+
 pub fn References.targets(self, citer: Handle) -> List<Handle> {
   claim every target: Handle { result.has(target) == @cites(citer, target) }
 

@@ -32,6 +32,8 @@ const radix: u64 = 2_654_435
 pub type Roster =
   // The tallies are enough, so the labels aren't listed.
   | rising
+  // No item is in the slot.
+  | empty
   | listed(Listing)
   // Listing them would have slowed an edit too much.
   | too_long
@@ -82,11 +84,14 @@ pub type Draft<T: Owned> {
   pub readonly entries: ProofOnly<List<Entry<T>>> = proof_only([]),
 }
 
-pub fn Draft.new(slot: Size, scheme: Scheme) -> Draft<T> {
+// `room` is how many runs it can take before it has to grow.
+pub fn Draft.new(slot: Size, scheme: Scheme, room: Size = 0) -> Draft<T> {
   claim result.is_sound(scheme) and result.slot == slot and result.entries.size == 0
 
   shown = scheme.slots[slot].shown
-  Draft { slot, shown, numbers: List.filled(shown.size, 0), open: shown.size }
+  var draft = Draft<T> { slot, shown, numbers: List.filled(shown.size, 0), open: shown.size }
+  draft.listing.runs.reserve(room)
+  draft
 }
 
 pub fn Draft.add_entries(edit self, entries: [Entry<T>], scheme: Scheme) {
@@ -307,7 +312,7 @@ pub spec fn Roster.is_true_of<T: Owned>(
 ) -> Bool {
   match self {
     :listed(listing) => listing.is_true_of(entries, slot, scheme)
-    :rising | :too_long => true
+    :rising | :empty | :too_long => true
   }
 }
 

@@ -52,11 +52,14 @@ fn Citations.list_stale_citers<T: Owned>(
   claim identical(self, Citations { ..old self, to_redraw: @to_redraw })
   claim @lists_stale_citers(snapshot.citations, snapshot.entries, tree.entries(), scheme)
 
+  if @references.is_empty() { return @to_redraw.clear() }
+
   near = snapshot.passed.changes(stretches, tree, scheme)
   far = snapshot.beyond.changes(stretches, tree, scheme)
   spec parts = (near, far)
   renumbered = @renumbered(stretches, near + far)
-  changed = removed + @renamed(snapshot.old_names, renumbered, tree, scheme)
+  var changed = @renamed(snapshot.old_names, renumbered, tree, scheme)
+  changed.extend(removed)
   prove every target: Handle {
     if @references.has_citer(target) {
       changed.has(target) == snapshot.has_changed(target, self, tree.entries(), scheme)
@@ -116,7 +119,7 @@ fn Citations.names<T: Owned>(
 fn Citations.renamed<T: Owned>(
   self,
   old_names: Map<Handle, Name>,
-  renumbered: [Handle],
+  take renumbered: List<Handle>,
   tree: Tree<T>,
   scheme: Scheme,
 ) -> List<Handle> {
@@ -126,11 +129,12 @@ fn Citations.renamed<T: Owned>(
       == if old_names.get(target) is some(name) {
         not @is_named(target, name, tree.entries(), scheme)
       } else {
-        renumbered.has(target)
+        (old renumbered).has(target)
       }
   }
 
-  var targets = renumbered.filter(target => not old_names.has(target))
+  var targets = renumbered
+  if not old_names.is_empty() { targets.retain(target => not old_names.has(target)) }
   for target, old_name in old_names {
     if name_at(@position_of(target), tree, scheme) != old_name { targets.push(target) }
   }

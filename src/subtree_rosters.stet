@@ -18,9 +18,7 @@ fn leaf_rosters<T: Owned>(entries: [Entry<T>], tallies: [Tally], scheme: Scheme)
       or (has_restart and entries.any(entry => entry.restarts_label(slot, scheme)))
     if may_repeat {
       rosters.grow_to(slot, :rising)
-      rosters.push(
-        if tally.has(:item) { roster_of(entries, slot, scheme) } else { :listed(Listing {}) }
-      )
+      rosters.push(if tally.has(:item) { roster_of(entries, slot, scheme) } else { :empty })
     }
   }
 
@@ -49,9 +47,7 @@ fn joined_roster<T: Owned>(left: Tree<T>, right: Tree<T>, slot: Size, scheme: Sc
   claim result.is_true_of(left.entries() + right.entries(), slot, scheme)
 
   if left.is_rising(slot) and right.is_rising(slot) { return :rising }
-  if not left.tallies[slot].has(:item) and not right.tallies[slot].has(:item) {
-    return :listed(Listing {})
-  }
+  if not left.tallies[slot].has(:item) and not right.tallies[slot].has(:item) { return :empty }
 
   if not left.is_quick_to_list(slot) or not right.is_quick_to_list(slot) { return :too_long }
 
@@ -64,7 +60,8 @@ fn joined_roster<T: Owned>(left: Tree<T>, right: Tree<T>, slot: Size, scheme: Sc
     return :too_long
   }
 
-  var draft = Draft<T>.new(slot, scheme)
+  room = (left.listing(slot)?.runs.size else 0) + (right.listing(slot)?.runs.size else 0)
+  var draft = Draft<T>.new(slot, scheme, room)
   left.add_to(edit draft, scheme)
   right.add_to(edit draft, scheme)
   draft.finish(proof_only(scheme))
