@@ -126,7 +126,7 @@ pub fn Citations.splice<T: Owned>(
   @drop_all(removed)
   @list_stale_citers(snapshot, removed, stretches, tree, scheme)
 
-  // This keeps the proof's search short.
+  // Kept for a user's release, as src/proofs/README.md explains.
   proof dropping_keeps_consistent(old self, self, removed, snapshot.plan)
   stretches
 }

@@ -139,7 +139,7 @@ pub fn HandleTable.move(edit self, start: Size, end: Size, to: Size) {
   claim @places() == moved_list((old self).places(), start, end, to) and @keeps_given(old self)
   claim every handle: Handle { @places().has(handle) == (old self).places().has(handle) }
 
-  // Without this step, the proof can be too long a search for a user's release.
+  // Kept for a user's release, as src/proofs/README.md explains.
   proof move_keeps_handles(@row.places(), start, end, to)
   @row.move(start, end, to)
   @row.relink(none, 0, edit @links)

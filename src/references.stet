@@ -38,7 +38,7 @@ pub fn References.citers(self, targets: [Handle]) -> Set<Handle> {
 
   var citers = Set<Handle>()
   for done, target in targets {
-    // This keeps the proof's search short.
+    // Kept for a user's release, as src/proofs/README.md explains.
     invariant every citer: Handle {
       citers.has(citer) == any earlier in targets[..done] { @cites(citer, earlier) }
     }

@@ -63,7 +63,7 @@ pub fn Listing.may_have(self, before: [Int], wanted: [Int]) -> Bool {
       target = whole -% key(before, open)
     }
 
-    // This keeps the proof's search short.
+    // Kept for a user's release, as src/proofs/README.md explains.
     prove (wrapped(target - run.first) <= run.extra)
       == run.has(exact_key(wanted, wanted.size) - exact_key(before, run.open))
     if target -% run.first <= run.extra { return true }
@@ -181,7 +181,7 @@ pub fn Draft.add_segment(
 
     invariant @has_noted_carried(before, index, scheme)
 
-    // This keeps the proof's search short.
+    // Kept for a user's release, as src/proofs/README.md explains.
     invariant @open <= before.open
       and (@open == before.open or happens(:pin, effects(entries, @shown[@open], scheme)))
       and every done in 0..min(index, @open) {

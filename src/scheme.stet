@@ -129,7 +129,7 @@ fn Scheme.declare(edit self, counter: Counter) fails CounterError {
   var slots = List<Slot>()
   first = @slots.size
 
-  // These keep the proof's search short.
+  // Kept for a user's release, as src/proofs/README.md explains.
   prove @is_nested(prefix)
   prove every place, slot in prefix {
     slot < first

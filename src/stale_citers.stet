@@ -67,13 +67,13 @@ fn Citations.list_stale_citers<T: Owned>(
   } by {
     kept_item_changes(target, snapshot, self, tree.entries(), stretches, parts.0, parts.1, scheme)
 
-    // This keeps the proof's search short.
+    // Kept for a user's release, as src/proofs/README.md explains.
     removed_is_gone(target, snapshot.citations.places(), @places(), snapshot.plan)
   }
 
   @to_redraw = @citers(changed)
 
-  // This keeps the proof's search short.
+  // Kept for a user's release, as src/proofs/README.md explains.
   proof citers_are_stale(snapshot, self, changed, tree.entries(), scheme)
 }
 

@@ -32,7 +32,7 @@ pub fn Watched.remove(edit self, position: Size) {
   }
 
   for _, edit row in @rows {
-    // This keeps the proof's search short.
+    // Kept for a user's release, as src/proofs/README.md explains.
     invariant every group: Group {
       @rows.has(group) == (old @rows).has(group)
         and if (old @rows).get(group) is some(before) {

@@ -1,5 +1,4 @@
-# For the scripts that release a program as a user would. The package's own proofs can pass where a
-# user's fail, since a user's project proves them again, with its own types and without proofs/found/.
+# For the scripts that release a program as a user would. src/proofs/README.md says why they do.
 set -euo pipefail
 
 package=$(cd "$(dirname "${BASH_SOURCE[0]}")/.." && pwd)

@@ -48,7 +48,7 @@ proof fn dropping_keeps_consistent(
 
   claim later.is_consistent() and later.keeps_references(earlier)
 
-  // This keeps the proof's search short.
+  // Kept for a user's release, as src/proofs/README.md explains.
   prove every handle: Handle {
     before.has(handle) == (later.places().has(handle) or removed.has(handle))
       and not (later.places().has(handle) and removed.has(handle))

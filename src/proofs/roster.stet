@@ -52,7 +52,7 @@ proof fn segments_join<T: Owned>(first: [Entry<T>], second: [Entry<T>], slot: In
   claim happens(:pin, both) == (happens(:pin, early) or happens(:pin, late))
   claim origin_after(both) == origin_after(if happens(:pin, late) { late } else { early })
 
-  // These keep the proof's search short.
+  // Kept for a user's release, as src/proofs/README.md explains.
   prove both == early + late
   counts_in_two_parts(early, late, 0)
   origin_is_the_latest(early, late)
