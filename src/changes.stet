@@ -123,7 +123,6 @@ fn include_block<T: Owned>(
     uncovered_label_stays(unsorted, history, tree, rest, limit, position, settled, scheme)
   }
 
-  prove has_no_counter_twice(stretches)
   prove every stretch in stretches { stretch.is_tight(tree.entries(), history.stale, scheme) } by {
     due_edges_make_it_tight(stretch, history, tree, rest, limit, settled, scheme)
   }

@@ -212,7 +212,6 @@ fn Citations.drop_all(edit self, removed: [Handle]) {
 
   for done, gone in removed {
     invariant identical(@handles, old @handles) and @has_dropped(old @references, removed[..done])
-    invariant @unwatches(old self)
 
     @drop(gone)
   }

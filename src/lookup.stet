@@ -77,9 +77,9 @@ fn Lookup.may_match<T: Owned>(self, tree: Tree<T>, scheme: Scheme) -> Bool {
     }
   }
 
-  // 3. The label ends in 0, and no item here restarts at 0. Resets put that in range too, but an
-  // item that counts on is at least 1.
+  // 3. The label ends in 0, and no item here restarts at 0. Resets put that in range too.
   if @wanted.last() == 0 and not tree.tallies[@slot].has(:zero) {
+    // An item that counts on is at least 1.
     proof missing_zero_rules_out(self, tree, scheme)
     return false
   }

@@ -208,8 +208,10 @@ proof fn changed_if_relabeled<T: Owned>(
       counted_label(after, now, scheme) != counted_label(before, was, scheme)
     }
 
-  // A reference to a numbered item changes just when its own label does.
+  // A reference to a numbered item showed its own label before the edit.
   lenders.shows_own_label(before, was, scheme)
+
+  // It does afterward too, so it changes just when that label does.
   lenders.shows_own_label(after, now, scheme)
 }
 
