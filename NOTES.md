@@ -19,7 +19,7 @@ None.
 
 ## Other rules
 - A skipped level shows 0, so a third-level item straight after 2 is 2.0.1. It isn't an item, so 2.0 isn't found just because 2.0.1 exists.
-- A restart's number is from 0 to 2^62. It sets only the item's own level, and resets what any item at that level does.
+- A restart sets only the item's own level, and resets what any item at that level does.
 - A lookup finds only the items of the counter that it names, and nothing if the label has too many or too few numbers. It's refused if that counter isn't declared.
 - `Label.parse` takes only digits with single dots between them, and ignores leading zeros.
 - An item that's put in by `set` or `splice`, or is moved, is in a stretch even if its label is the same. An item that was removed, or that only shifted and kept its label, isn't reported.

@@ -1,7 +1,8 @@
 # numbering
-An editable sequence of leveled items, such as clauses, figures and steps, that derives labels such as 3.2.1 on demand. It honors restarts, unnumbered items and independent counters, keeps cross-references right, and says after each edit which rows a display has to refresh.
+This Stet package numbers the clauses, figures and steps of a document, with labels such as 3.2.1 that stay right as you edit it. An item may restart its count or go unnumbered, and may cite other items. After each edit, the package tells you which rows of your display to redraw. It stays quick on a million items.
 
-Add it to a Stet project with `stet add PATH_TO_THIS_FOLDER docs/numbering`, and then:
+## Getting started
+Run `stet add PATH_TO_THIS_FOLDER docs/numbering` in your project. Then put this in src/main.stet, and run it with `stet run`.
 
 ```stet
 import docs/numbering { Anchor, Counter, Item, Label, Sequence }
@@ -29,16 +30,16 @@ fn main() {
 demo/main.stet is a longer example, with live cross-references and a display that redraws only what changed.
 
 ## Counters and items
-A `Counter` has a `name` and some `levels` (1 by default). It's independent unless it names a level of an earlier counter, by an `Anchor { counter, level }`:
+A `Counter` has a `name` and some `levels`, which is 1 by default. It counts on its own unless it names a level of an earlier counter, with an `Anchor { counter, level }`:
 - `within: anchor` resets it at each item of that level or a shallower one, and begins its labels with that level's numbers, as in Figure 3.1.
 - `reset_by: [anchors]` resets it in the same way, and adds nothing to its labels.
 
-The counters may have 10,000 levels in all, unless you pass `Sequence.new` another `max_levels`. Declare no more than you need, since unused levels cost time and memory too.
+Resets carry through a chain, so if panels are within figures and figures within clauses, a clause resets both. The counters may have 10,000 levels in all, unless you pass `Sequence.new` another `max_levels`.
 
-An `Item` has a `counter`, a `level` (1 by default), a `value` of your own, and a `mark`: `:next` (the default), `:restart(n)` to take the number n, or `:unnumbered`.
+An `Item` has a `counter`, a `level` that is 1 by default, a `value` of your own and a `mark`. The default mark, `:next`, takes the next number. `:restart(n)` takes the number n, from 0 to 2^62. An `:unnumbered` item has no label, and the others are numbered as if it weren't there.
 
-## Calls
-Items are named by their positions, from 0.
+## Reading and editing
+Positions count from 0, and a range `start..end` leaves out `end`.
 
 | Call | What it does |
 |-|-|
@@ -47,14 +48,14 @@ Items are named by their positions, from 0.
 | `find(counter, label)` | Returns the positions of all the items that bear a label, in order. `Label.parse("3.2.1")` reads one from text. |
 | `push(item)`, `insert(position, item)`, `set(position, item)`, `remove(position)` | Edit one item. |
 | `splice(start, end, items)` | Replaces a range with any number of items. Use it to load, cut or paste. |
-| `move(start, end, to)` | Moves a range, so that its first item then has the position `to`. The items keep their handles, references, levels and marks. |
+| `move(start, end, to)` | Moves a range, so that its first item then has the position `to`. |
 
-Each edit returns a list of `Stretch { counter, start, end }`, in order of their starts, with at most one for each counter. A move may return two, if an unchanged label lies between them. A stretch says to redraw that counter's items in `start..end`, by their positions after the edit. Every numbered one of them is new, was moved or has a new label. Other counters' items may lie between them, and needn't be redrawn.
+Each edit returns a list of `Stretch { counter, start, end }`. A stretch tells you to redraw that counter's items in `start..end`, by their positions after the edit. Other counters' items may lie between them, and needn't be redrawn.
 
 A bad position fails with `NoItem` or `OutOfRange`, a move's bad destination with `NoRoom`, and a bad counter or level with `CounterError`.
 
 ## Handles and cross-references
-A `Handle` stands for one item, wherever edits take it. To go on with the book above:
+A `Handle` stands for one item, wherever edits take it. This goes on with the book above:
 
 ```stet
 legs = book.handle(3)
@@ -69,28 +70,27 @@ if book.reference_label(legs) is some(label) {
 
 | Call | What it does |
 |-|-|
-| `handle(position)` | Returns an item's handle, the same one each time. An item has none until you ask, so this call needs a sequence that you can edit. |
+| `handle(position)` | Returns an item's handle, the same one each time. It needs a sequence that you can edit. |
 | `position(handle)` | Returns the item's position now, or none if it's gone. |
-| `reference_label(target)` | Returns the `Label` that a reference to an item shows, or none if there's none to show or the item is gone. It only reads. |
-| `cite(citer, target)` | Makes one item cite any other, or itself. Twice is the same as once. It fails with `Gone` if either is gone. |
+| `reference_label(target)` | Returns the `Label` that a reference to an item shows, if there is one. |
+| `cite(citer, target)` | Makes one item cite another, or itself. Twice is the same as once. It fails with `Gone` if either is gone. |
 | `withdraw(citer, target)` | Withdraws a reference, if there is one. |
 | `targets(citer)` | Returns the handles of what an item cites. Their order changes only when it cites or withdraws. |
-| `citers(target)` | Returns the positions of the items that cite one. |
-| `broken_citers()` | Returns the positions of the items that cite one that's gone. |
-| `citers_to_redraw()` | Returns the positions of the items that cite something that the latest edit removed, or gave another counter, label or `reference_label`. |
+| `citers(target)`, `broken_citers()` | Return the positions, in order, of the items that cite this one, or any that's gone. |
+| `citers_to_redraw()` | Returns the positions, in order, of the items that cite something that the latest edit changed. |
 
-A reference to a numbered item shows its own label. One to an unnumbered item, such as a proviso in clause 2.2, borrows the label of the nearest numbered item of the same counter before it, whatever the level of either. Other counters' items between them make no difference, even those that reset this counter. The proviso still has no `label`, and `find` doesn't return it.
+After each edit, redraw its stretches and `citers_to_redraw()`. Don't wait, since the next edit replaces that list.
 
-After each edit, redraw its stretches and `citers_to_redraw()`. The next edit replaces that list. Positions are always listed in order, without repeats.
+A reference to an unnumbered item, such as a proviso in clause 2.2, shows the label of the nearest numbered item of the same counter before it, whatever their levels and whatever lies between them.
 
-`set` and `move` keep an item's handle. `remove`, or a `splice` over it, makes the handle gone and drops the references that the item made. References to it stay, broken, until they're withdrawn.
+`set` and `move` keep an item's handle and its references. If you `remove` it or `splice` over it, its handle is gone and the references that it made are dropped. References to it stay, broken, until they're withdrawn.
 
-Handles can be compared and used as keys. They're ordered by when they were first given, and not by position.
+Handles can be compared and used as keys. They sort by when they were first given, and not by position.
 
-**A handle means something only in the sequence that gave it,** and in copies of that sequence that are made afterward. Any other sequence takes it for a gone item or for one of its own, and can't tell you of the mistake.
+**A handle means something only in the sequence that gave it,** and in later copies of that sequence. Any other sequence takes it for a gone item or for one of its own, and can't tell you of the mistake.
 
 ## Undo and redo
-Save a `copy` of the sequence, and go back or forward to it with `restore`. To go on with the book:
+Save a `copy` of the sequence, and go back or forward to it with `restore`. This goes on with the book too:
 
 ```stet
 before = copy book
@@ -104,55 +104,42 @@ for (step, saved) in [("undone", before), ("redone", after)] {
 }
 ```
 
-The items, labels and references are then the copy's, and `restore` reports no stretches, so redraw everything. A handle that the copy had leads where it did there, even if its item was removed in between. Every other handle is gone, unless you later restore a copy that has it. So an item that had no handle in the copy gets a new one when you next ask. Making a copy takes time and memory for the whole sequence, and `restore` takes time to free the one that it replaces.
+`restore` reports no stretches, so redraw everything. A handle that the copy had leads where it did there, even if its item was removed in between. Every other handle is gone, unless you later restore a copy that has it. So an item that had no handle in the copy gets a new one when you next ask.
 
-**Don't undo by `book = saved`,** unless you drop every handle that was given since that copy was made. The copy doesn't know of those, and would give them again to other items. For the same reason, keep one sequence as the document and only read the saved copies. If a copy gives a handle of its own, by `handle`, that's another sequence's handle.
+**Don't undo by `book = saved`,** unless you drop every handle that was given since that copy was made. The copy doesn't know of those, and would give them again to other items. For the same reason, keep one sequence as the document, and don't edit the saved copies or ask them for handles.
 
-## Speed
-A label takes logarithmic time, and so does an edit of one item, however many labels it changes. On a million items, test/million.stet measured about 1 µs for a label, 2 µs for a lookup and 2 to 6 µs for an edit, in under 100 MB.
+## Speed and memory
+On a million items with 8 levels in all, a label takes about 1 µs, a lookup 2 µs, an edit of one item 2 to 6 µs and a move 12 µs. The sequence takes under 100 MB. An edit takes no longer for renumbering more items, or for moving them further. These things cost more:
+- **Every declared level costs time and memory,** even if it's unused. Under a thousand counters of nine levels, 40,000 items took 1.8 GB and 1 to 3 ms an edit. So restart one counter for each list, and don't give each its own. An edit's time also grows with the square of one counter's levels.
+- **Restarts, and labels that `reset_by` repeats, slow the edits among them** to between 10 and 120 µs. A million restarts took up to 290 MB.
+- **Each handle takes 120 bytes.** With one for every item, an edit takes 30 to 40 µs.
+- **An edit takes time for each reference that it affects.** When a million items each cited another, they took 760 MB, and an insert that changed every reference took half a second. Once any of a counter's unnumbered items has been cited, every edit takes a few microseconds more for that counter.
+- **A copy takes time and memory for the whole sequence,** and `restore` takes time to free the one that it replaces.
 
-Those figures are for 8 levels in all. The time of an edit and the memory for each item grow with that total, whether or not the levels are used: 40,000 items under a thousand counters of nine levels took 1.8 GB, and 1 to 3 ms an edit. So restart one counter for each list, and don't give each its own. An edit's time also grows with the square of one counter's levels, and was 0.5 ms for a thousand.
-
-Handles and references take logarithmic time too. An edit also takes that for each reference that it affects, and at most that for each item that it adds, removes or moves. It takes none for other references, or for the distance moved. A document with no handles takes no more memory for them, and about 0.2 µs more for an edit. On a million items, moving one at random took 12 µs. With a handle for every item, that took 40 µs, an insert 30 µs and `position` 0.5 µs, and each handle added 120 bytes. When every item also cited another, the whole took 760 MB, and an insert that left all million references stale took half a second.
-
-`reference_label` takes logarithmic time however far back the numbered item is, and took 0.3 µs across a million paragraphs. Once a counter's unnumbered items have been cited, each edit takes a few more searches for that counter, which were 1 to 3 µs. It still visits no reference that it leaves unchanged, unless it sets or moves the target.
-
-A lookup skips each part of the sequence whose ranges of numbers rule the label out. That's enough while labels only rise, or restarts carry a count on past resets, as when each clause's steps go on from the last clause's. Where restarts or `reset_by` repeat them, each part also lists its labels, in runs such as 3.1 to 3.30. So a lookup takes logarithmic time for each item that it finds, even among 20,000 volumes that each restart at 1. Keeping those lists makes an edit among restarts take 10 to 70 µs with three levels, and up to 120 µs with nine. A million restarts took up to 290 MB.
-
-A part with more than 128 runs leaves out the labels whose count is carried on, so a few that repeat among those, such as a step 0.1 in each clause, are still listed.
-
-Labels aren't listed beyond 128 other runs, or across several hundred items in a row with no restart, since that would slow edits further. So a lookup's time grows with the document in these three cases. The times are for a million items.
-- **Repeated parts have more than 128 runs between them,** even if no one part has. That took up to 1 ms for volumes of 130 to 300 chapters, or for two kinds of clause with 100 runs each and 175 together, and 5 ms for sections of 130 steps that go up by tens.
-- **A repeated part has several hundred items in a row with no restart.** A lookup may have to look into each repeat.
-- **Items restart at unrelated numbers,** even just one item in ten. That took 0.4 ms, and up to 7 ms when every item did, which is a scan of the whole sequence.
+A lookup stays quick when labels repeat, as in 20,000 volumes that each restart at 1, and when restarts carry a count on from clause to clause. But it slows as the document grows in three cases, where the times are for a million items:
+- **The parts that repeat have more than 128 runs of labels between them,** even if no one part has. A run is a series in which only the last number goes up, by one, such as 3.1 to 3.30. A lookup took up to 1 ms among volumes of 130 to 300 chapters, or among two kinds of clause with 100 runs each and 175 together. It took 5 ms among sections of 130 steps that go up by tens.
+- **A part that repeats has several hundred items in a row with no restart.** A lookup may then look into every repeat.
+- **Items restart at unrelated numbers.** A lookup took 0.4 ms when one item in ten did, and up to 7 ms when all did.
 
 ## What's proved
 - `Sequence.new` accepts counters just when each has a name of its own and at least one level, its anchors name levels of earlier counters, and all their levels fit in `max_levels`.
-- Every label is the one that's found by counting from the beginning. It has a number for each level down to the item's own, after the numbers of whatever its counter is `within`.
-- A numbered item resets just its counter's deeper levels, and the counters that depend on it, directly or through others. An unnumbered item resets nothing.
+- Every label is the one that's found by counting from the beginning. A numbered item resets just its counter's deeper levels and the counters that depend on it, and an unnumbered one resets nothing.
 - A lookup returns every item that bears the label and no other, in order and once each.
-- An edit's stretches cover every item that it put in, moved or gave another label, and no other numbered item of their counters. Each lies within the sequence, and begins and ends at an item that needs redrawing.
-- The stretches are in order, with at most one for each counter. A move may give a counter two, but only if an unchanged label of that counter lies between them. Moving nothing, or to where it is, reports nothing.
+- An edit's stretches cover every item that it put in, moved or gave another label, and no other numbered item of their counters. Each begins and ends at an item that needs redrawing. Moving nothing, or to where it is, reports nothing.
+- The stretches are in order of their starts, with at most one for each counter. A move may give a counter two, but only if an unchanged label of that counter lies between them.
 - An edit changes only the items that it names, and a move changes only their order. An edit is refused just when a position, a counter or a level doesn't exist, or a move doesn't fit, and then it changes nothing.
-- An item's handle is the same each time, follows it through every edit, and leads to its position and no other. Once the item is removed, the handle stays gone, unless a copy that has it is restored.
-- `restore` leaves the copy's items, references and handles, and every other handle that the sequence has given is then gone. An item that has no handle is never given one that the sequence has given before, even before a `restore`.
-- Citing and withdrawing change just that one reference. Citing is refused just when either item is gone, and then changes nothing. An edit drops just the references that its removed items made.
+- A handle follows its item through every edit. Once the item is removed, the handle stays gone, unless a copy that has it is restored.
+- `restore` leaves the copy's items, references and handles, and every other handle that the sequence has given is then gone. An item that has no handle is never given one that the sequence gave before.
+- Citing and withdrawing change just that one reference, and citing is refused just when either item is gone. An edit drops just the references that its removed items made.
 - The lists of an item's targets, of its citers and of the items with a broken reference are exact, with no repeats.
 - A reference shows its target's own label, or else that of the nearest numbered item of its counter before it. It has none to show just when there's no such item, or the target is gone.
 - After an edit, `citers_to_redraw()` lists exactly the items that cite something that the edit removed, or whose counter, `label` or `reference_label` it changed.
-- The trees that hold the items and the handles stay balanced. How long a call takes is only tested.
+- The trees that hold the items and the handles stay balanced.
 
-The proofs have three limits:
-- They cover the calls that return, and don't rule out a panic or an endless loop. An index or a sum that isn't proved safe is checked at run time, and would panic before it gave a wrong answer.
-- They follow a handle only from the sequence that gave it, and can't tell whether what you pass to `restore` is a copy of that sequence.
-- They're checked for sequences whose values are Ints. The code never looks at a value, so other types are treated the same way.
+The proofs cover the calls that return, and don't rule out a panic or an endless loop. They follow a handle only in the sequence that gave it, and can't tell whether what you pass to `restore` is a copy of that sequence. They're checked with Ints as the values, but the code never looks at a value.
 
 ## What's only tested
-- The speed of labels, lookups and edits. test/scaling.stet times them on a thousand items and on a million, in a document for each way of skipping items, and fails if the larger is over 20 times slower. test/carrying_on.stet does the same for lookups where numbering carries on, and test/references.stet for handles, references, borrowed labels and moves. The slow lookups under Speed were only measured by hand, as were memory and the figures for handles.
-- That a repeated part of up to 128 runs is listed, and that a lookup goes nearly straight to its items in random documents whose numbering carries on. The proofs only say that no item is skipped.
-- That a program which uses the package can be released from a fresh project. The scripts in test/ release one that makes every call, and slow/releases.sh releases the examples above and the demo.
-- Which error a refusal gives.
-- That another sequence's handle causes no panic, and that edits keep the order of an item's targets.
-- Printing and parsing labels.
-
-Random edits, moves, references, undo and redo under random declarations, and lookups in long repetitive documents, are also compared with a plain model.
+- The scripts in test/ time calls on a thousand items and on a million, and fail if the larger is over 20 times slower. Other tests check that lookups skip repeated parts of up to 128 runs, and numbering that carries on. The figures above were only measured, and no test checks them.
+- The scripts also release a program that makes every call from a fresh project, and slow/releases.sh does that for the examples above and the demo.
+- Tests check which error a refusal gives, how labels are printed and parsed, that edits keep the order of an item's targets, and that another sequence's handle causes no panic.
+- Random edits, lookups, references, undo and redo are also compared with a plain model.
