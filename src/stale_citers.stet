@@ -52,7 +52,10 @@ fn Citations.list_stale_citers<T: Owned>(
   claim identical(self, Citations { ..old self, to_redraw: @to_redraw })
   claim @lists_stale_citers(snapshot.citations, snapshot.entries, tree.entries(), scheme)
 
-  if @references.is_empty() { return @to_redraw.clear() }
+  if @references.is_empty() {
+    @to_redraw = []
+    return
+  }
 
   near = snapshot.passed.changes(stretches, tree, scheme)
   far = snapshot.beyond.changes(stretches, tree, scheme)
